@@ -1,0 +1,19 @@
+# Notes
+
+## Open questions
+- Is it a fault to remove an item and insert it again in one operation, or to reset a list in which
+  some items survive? Both count as needlessly broad, even if the model really works that way,
+  because a view loses those items' selection. `allows_broad` turns that off.
+- Does every change need an advance warning? All but updates do. A model that has no warnings sets
+  `needs_warnings` to false.
+- May a warning and its completion belong to different operations? No: both operations are faulted.
+
+## Rules that must always hold
+1. A correct stream of notifications leaves the mirror exactly equal to my snapshot, and passes.
+2. A stream that doesn't rebuild my snapshot never passes.
+3. I'm offered a correction only if applying it removes the disagreement.
+4. One mistake never makes my later correct operations fail.
+5. A warning that nothing completes, or a change that lacks its warning, never passes.
+6. A notification that's sent at the wrong moment, or that covers items that didn't change, is
+   reported even though the mirror comes out right.
+7. No notification crashes the auditor, however wild its numbers are.
