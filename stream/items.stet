@@ -1,0 +1,62 @@
+// The items of a list or a tree, and the positions that address them.
+
+// One row of a model. A snapshot is the list of a model's top-level items.
+pub data Item {
+  // Stays the same for as long as the item exists, and is unique in the whole tree.
+  id: Text,
+  // Whatever a view shows of the item. A change to it has to be announced as an update.
+  value: Text = "",
+  children: List<Item> = [],
+}
+
+// The indexes that lead to an item from the top, counted from 0. [2] is the third item of a list,
+// and [2, 0] is that item's first child. Any numbers are allowed, since a faulty model sends them.
+pub type Position = List<Int>
+
+// Returns the position of an item's parent, which is empty at the top level.
+pub fn parent_of(position: [Int]) -> [Int] { position[..max(position.size - 1, 0)] }
+
+// Returns the children of the item at `parent`, or all the items if `parent` is empty.
+pub fn children_at(items: [Item], parent: [Int]) -> [Item]? {
+  var level = items
+  for index in parent { level = (try level.get(index)).children }
+  level
+}
+
+// Puts `added` in place of `count` items from `position` on, and returns those items. If they
+// aren't all there, it changes nothing and returns none.
+pub fn splice(edit items: List<Item>, position: [Int], count: Int, added: [Item]) -> List<Item>? {
+  [index, ..] = position else return none
+  if position.size > 1 {
+    edit parent = try items.get(index)
+    return splice(edit parent.children, position[1..], count, added)
+  }
+
+  if not is_within(index, count, items.size) { return none }
+  removed = copy items[index..index + count]
+  items.replace_range(index, index + count, copy added)
+  removed
+}
+
+// Gives new values to the items from `position` on, and returns their old ones. If they aren't all
+// there, it changes nothing and returns none.
+pub fn swap_values(edit items: List<Item>, position: [Int], values: [Text]) -> List<Text>? {
+  [index, ..] = position else return none
+  if position.size > 1 {
+    edit parent = try items.get(index)
+    return swap_values(edit parent.children, position[1..], values)
+  }
+
+  if not is_within(index, values.size, items.size) { return none }
+  var previous = List<Text>()
+  for offset, value in values {
+    previous.push(replace(edit items[index + offset].value, value))
+  }
+
+  previous
+}
+
+// Whether a list of `size` items has `count` of them from `index` on.
+pub fn is_within(index: Int, count: Int, size: Size) -> Bool {
+  0 <= index <= size and 0 <= count <= size - index
+}
