@@ -3,9 +3,63 @@
 
 pub module
 
+import ./checks/agreement
+import ./checks/faults
 import ./stream/changes
 import ./stream/items
+import ./stream/notifications
 
 pub type Item = items.Item
 pub type Position = items.Position
 pub type Change = changes.Change
+pub type Extent = notifications.Extent
+pub type Announcement = notifications.Announcement
+pub type Notification = notifications.Notification
+pub type Fault = faults.Fault
+pub type Difference = faults.Difference
+
+// Makes an advance warning.
+pub fn will(take extent: Extent) -> Notification { Notification { announcement: :will(extent) } }
+
+// Makes a completion.
+pub fn did(take change: Change) -> Notification { Notification { announcement: :did(change) } }
+
+// Follows one model through its operations.
+pub type Auditor { pub readonly mirror: List<Item> }
+
+// Starts from a snapshot of the model before its first operation.
+pub fn Auditor.new(take snapshot: List<Item>) -> Auditor { Auditor { mirror: snapshot } }
+
+// Audits one operation, given all that it sent and a snapshot from after it. Whatever is found, the
+// next operation starts from that snapshot.
+pub fn Auditor.audit(edit self, stream: [Notification], take snapshot: List<Item>) -> Report {
+  report = examine(@mirror, stream, snapshot)
+  @mirror = snapshot
+  report
+}
+
+// Audits one operation, and fails with the report if it has any fault.
+pub fn Auditor.check(edit self, stream: [Notification], take snapshot: List<Item>) fails Report {
+  report = @audit(stream, snapshot)
+  if not report.is_clean() { fail report }
+}
+
+fn examine(before: [Item], stream: [Notification], snapshot: [Item]) -> Report {
+  var found = List<Fault>()
+  if agreement.find_disagreement(before, stream, snapshot) is some(fault) { found.push(fault) }
+  if items.find_duplicate_id(snapshot) is some(id) { found.push(:duplicate_id(id)) }
+
+  Report { faults: found, sent: stream.map(sent => sent.announcement) }
+}
+
+// What was found in one operation. It prints as lines for a person to read.
+pub type Report { pub readonly faults: List<Fault>, sent: List<Announcement> }
+
+pub fn Report.is_clean(self) -> Bool { @faults.is_empty() }
+
+Report is Shown {
+  fn text(self) -> Text {
+    if @is_clean() { return "no faults" }
+    @faults.map(fault => "fault: {faults.describe(fault, @sent)}").join("\n")
+  }
+}

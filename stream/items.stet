@@ -60,3 +60,27 @@ pub fn swap_values(edit items: List<Item>, position: [Int], values: [Text]) -> L
 pub fn is_within(index: Int, count: Int, size: Size) -> Bool {
   0 <= index <= size and 0 <= count <= size - index
 }
+
+// Returns the ids of the items and all their descendants, with each parent before its children.
+pub fn all_ids(items: [Item]) -> List<Text> {
+  var ids = List<Text>()
+  add_ids(edit ids, items)
+  ids
+}
+
+fn add_ids(edit ids: List<Text>, items: [Item]) {
+  for item in items {
+    ids.push(item.id)
+    add_ids(edit ids, item.children)
+  }
+}
+
+pub fn find_duplicate_id(items: [Item]) -> Text? {
+  var seen = Set<Text>()
+  for id in all_ids(items) {
+    if seen.has(id) { return id }
+    seen.add(id)
+  }
+
+  none
+}

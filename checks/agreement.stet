@@ -1,0 +1,33 @@
+// Checks that the notifications rebuild the snapshot.
+
+import ../stream/changes { apply }
+import ../stream/items { Item, Position }
+import ../stream/notifications { Notification }
+import ./faults { Difference, Fault }
+
+// Applies the completions to the mirror, and returns the first way in which they go wrong.
+pub fn find_disagreement(before: [Item], stream: [Notification], snapshot: [Item]) -> Fault? {
+  var mirror = copy before
+  for number, sent in stream {
+    if sent.announcement is :did(change) and apply(edit mirror, change) is none {
+      return :out_of_range(number)
+    }
+  }
+
+  (position, difference) = try first_difference(mirror, snapshot)
+  :mismatch(position, difference)
+}
+
+fn first_difference(mirror: [Item], snapshot: [Item]) -> (Position, Difference)? {
+  for index, real in snapshot {
+    mirrored = mirror.get(index) else return ([index], :lacks(real.id))
+    if mirrored.id != real.id { return ([index], :other_item(mirrored.id, real.id)) }
+    if mirrored.value != real.value { return ([index], :other_value(mirrored.value, real.value)) }
+    if first_difference(mirrored.children, real.children) is some((below, difference)) {
+      return ([index] + below, difference)
+    }
+  }
+
+  extra = try mirror.get(snapshot.size)
+  ([snapshot.size], :extra(extra.id))
+}

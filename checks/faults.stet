@@ -1,0 +1,40 @@
+// What an audit can find.
+
+import ../stream/items { Position }
+import ../stream/notifications { Announcement }
+
+// A notification is named by its index among those of its operation, counted from 0.
+pub type Fault =
+  // A completion names items, or a parent, that the mirror doesn't have.
+  | out_of_range(completion: Size)
+  // The first place where the rebuilt mirror differs from the snapshot.
+  | mismatch(at: Position, difference: Difference)
+  // The snapshot has two items with this id, so it can't show whether they were mixed up.
+  | duplicate_id(id: Text)
+
+// How the mirror differs from the snapshot. Items are named by their ids.
+pub type Difference =
+  | lacks(id: Text)
+  | extra(id: Text)
+  | other_item(mirror: Text, snapshot: Text)
+  | other_value(mirror: Text, snapshot: Text)
+
+pub fn describe(fault: Fault, sent: [Announcement]) -> Text {
+  match fault {
+    :out_of_range(completion) => "{cite(sent, completion)} is out of range"
+    :mismatch(at, difference) => "at {at}, the mirror {describe_difference(difference)}"
+    :duplicate_id(id) => "the snapshot has more than one item with the id \"{id}\""
+  }
+}
+
+fn describe_difference(difference: Difference) -> Text {
+  match difference {
+    :lacks(id) => "has nothing, but the model has \"{id}\""
+    :extra(id) => "has \"{id}\", but the model has nothing"
+    :other_item(mirrored, real) => "has \"{mirrored}\", but the model has \"{real}\""
+    :other_value(mirrored, real) => "has the value \"{mirrored}\", but the model has \"{real}\""
+  }
+}
+
+// Names a notification in a report.
+pub fn cite(sent: [Announcement], number: Size) -> Text { "#{number} ({sent[number]})" }

@@ -1,0 +1,42 @@
+import auditor { Auditor, Change, Fault, Report, did }
+import ./trees { tree }
+
+fn audited(before: Str, changes: [Change], after: Str) -> Report {
+  var watcher = Auditor.new(tree(before))
+  watcher.audit(changes.map(change => did(change)), tree(after))
+}
+
+expect audited("", [], "").is_clean()
+expect audited("a b", [:remove([0], 1), :insert([0, 0], tree("c"))], "b ( c )").is_clean()
+
+test "the first difference is reported" {
+  expect audited("a", [], "a b").faults == [:mismatch([1], :lacks("b"))]
+  expect audited("a ( b )", [], "a").faults == [:mismatch([0, 0], :extra("b"))]
+  expect audited("a b c", [:remove([2], 1)], "a c").faults
+    == [:mismatch([1], :other_item("b", "c"))]
+  expect audited("a b=1", [], "a b=2").faults == [:mismatch([1], :other_value("1", "2"))]
+}
+
+test "items that look alike are told apart by their ids" {
+  expect not audited("a=1 b=1", [:remove([0], 1)], "a=1").is_clean()
+}
+
+test "a completion that's out of range is a fault, even if the rest rebuild the snapshot" {
+  report = audited("a", [:remove([0], 1), :remove([0], 1)], "")
+  expect report.faults == [:out_of_range(1)]
+  expect "{report}".lines()[0] == "fault: #1 (did remove 1 at [0]) is out of range"
+}
+
+test "a correct operation passes after a faulty one" {
+  var watcher = Auditor.new(tree("a b c"))
+  expect watcher.check([did(:remove([each(1, 7)], 1))], tree("b c")) fails Report { .. }
+  watcher.check([did(:remove([0], 1))], tree("c"))
+  expect watcher.mirror == tree("c")
+}
+
+test "a duplicate id is a fault, and the operation that removes it passes" {
+  var watcher = Auditor.new(tree("a"))
+  report = watcher.audit([did(:insert([0, 0], tree("a")))], tree("a ( a )"))
+  expect report.faults == [:duplicate_id("a")]
+  watcher.check([did(:remove([0, 0], 1))], tree("a"))
+}
