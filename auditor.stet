@@ -5,6 +5,7 @@ pub module
 
 import ./checks/agreement
 import ./checks/faults
+import ./checks/pairing
 import ./stream/changes
 import ./stream/items
 import ./stream/notifications
@@ -24,16 +25,23 @@ pub fn will(take extent: Extent) -> Notification { Notification { announcement: 
 // Makes a completion.
 pub fn did(take change: Change) -> Notification { Notification { announcement: :did(change) } }
 
+pub data Options {
+  // Whether all changes but updates need a warning. One that's sent always has to be completed.
+  needs_warnings: Bool = true,
+}
+
 // Follows one model through its operations.
-pub type Auditor { pub readonly mirror: List<Item> }
+pub type Auditor { pub readonly mirror: List<Item>, options: Options }
 
 // Starts from a snapshot of the model before its first operation.
-pub fn Auditor.new(take snapshot: List<Item>) -> Auditor { Auditor { mirror: snapshot } }
+pub fn Auditor.new(take snapshot: List<Item>, options: Options = Options {}) -> Auditor {
+  Auditor { mirror: snapshot, options }
+}
 
 // Audits one operation, given all that it sent and a snapshot from after it. Whatever is found, the
 // next operation starts from that snapshot.
 pub fn Auditor.audit(edit self, stream: [Notification], take snapshot: List<Item>) -> Report {
-  report = examine(@mirror, stream, snapshot)
+  report = examine(@mirror, stream, snapshot, @options)
   @mirror = snapshot
   report
 }
@@ -44,8 +52,8 @@ pub fn Auditor.check(edit self, stream: [Notification], take snapshot: List<Item
   if not report.is_clean() { fail report }
 }
 
-fn examine(before: [Item], stream: [Notification], snapshot: [Item]) -> Report {
-  var found = List<Fault>()
+fn examine(before: [Item], stream: [Notification], snapshot: [Item], options: Options) -> Report {
+  var found = pairing.find_faults(stream, options.needs_warnings)
   if agreement.find_disagreement(before, stream, snapshot) is some(fault) { found.push(fault) }
   if items.find_duplicate_id(snapshot) is some(id) { found.push(:duplicate_id(id)) }
 

@@ -11,6 +11,12 @@ pub type Fault =
   | mismatch(at: Position, difference: Difference)
   // The snapshot has two items with this id, so it can't show whether they were mixed up.
   | duplicate_id(id: Text)
+  | never_completed(warning: Size)
+  | unwarned(completion: Size)
+  // The two are of the same kind, but cover different items.
+  | wrong_warning(warning: Size, completion: Size)
+  // Another change shifted items between this warning and its completion.
+  | interrupted(warning: Size, other: Size)
 
 // How the mirror differs from the snapshot. Items are named by their ids.
 pub type Difference =
@@ -24,6 +30,11 @@ pub fn describe(fault: Fault, sent: [Announcement]) -> Text {
     :out_of_range(completion) => "{cite(sent, completion)} is out of range"
     :mismatch(at, difference) => "at {at}, the mirror {describe_difference(difference)}"
     :duplicate_id(id) => "the snapshot has more than one item with the id \"{id}\""
+    :never_completed(warning) => "{cite(sent, warning)} was never completed"
+    :unwarned(completion) => "{cite(sent, completion)} had no warning"
+    :wrong_warning(warning, completion) =>
+      "{cite(sent, warning)} doesn't match {cite(sent, completion)}"
+    :interrupted(warning, other) => "{cite(sent, warning)} was interrupted by {cite(sent, other)}"
   }
 }
 

@@ -11,6 +11,15 @@ pub type Extent =
   | update(at: Position, count: Int)
   | reset(parent: Position)
 
+// A structural change shifts the positions of other items.
+pub table Kind | is_structural: Bool {
+  insert       | true
+  remove       | true
+  move         | true
+  update       | false
+  reset        | true
+}
+
 pub type Announcement = will(Extent) | did(Change)
 
 pub data Notification { announcement: Announcement }
@@ -22,6 +31,16 @@ pub fn extent_of(change: Change) -> Extent {
     :move(from, count, to) => :move(from, count, to)
     :update(at, values) => :update(at, values.size)
     :reset(parent, _) => :reset(parent)
+  }
+}
+
+pub fn kind_of(extent: Extent) -> Kind {
+  match extent {
+    :insert(_, _) => :insert
+    :remove(_, _) => :remove
+    :move(_, _, _) => :move
+    :update(_, _) => :update
+    :reset(_) => :reset
   }
 }
 

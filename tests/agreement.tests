@@ -1,8 +1,8 @@
-import auditor { Auditor, Change, Fault, Report, did }
+import auditor { Auditor, Change, Options, Report, did }
 import ./trees { tree }
 
 fn audited(before: Str, changes: [Change], after: Str) -> Report {
-  var watcher = Auditor.new(tree(before))
+  var watcher = Auditor.new(tree(before), Options { needs_warnings: false })
   watcher.audit(changes.map(change => did(change)), tree(after))
 }
 
@@ -28,14 +28,14 @@ test "a completion that's out of range is a fault, even if the rest rebuild the 
 }
 
 test "a correct operation passes after a faulty one" {
-  var watcher = Auditor.new(tree("a b c"))
+  var watcher = Auditor.new(tree("a b c"), Options { needs_warnings: false })
   expect watcher.check([did(:remove([each(1, 7)], 1))], tree("b c")) fails Report { .. }
   watcher.check([did(:remove([0], 1))], tree("c"))
   expect watcher.mirror == tree("c")
 }
 
 test "a duplicate id is a fault, and the operation that removes it passes" {
-  var watcher = Auditor.new(tree("a"))
+  var watcher = Auditor.new(tree("a"), Options { needs_warnings: false })
   report = watcher.audit([did(:insert([0, 0], tree("a")))], tree("a ( a )"))
   expect report.faults == [:duplicate_id("a")]
   watcher.check([did(:remove([0, 0], 1))], tree("a"))

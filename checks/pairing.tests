@@ -1,0 +1,60 @@
+import ../auditor { did, will }
+
+// The capitals are warnings, and the small letters are their completions.
+fn notification(letter: u8) -> Notification {
+  match letter {
+    'A' => will(:remove([0], 1))
+    'a' => did(:remove([0], 1))
+    'B' => will(:remove([1], 1))
+    'b' => did(:remove([1], 1))
+    'R' => will(:reset([]))
+    'r' => did(:reset([], []))
+    'U' => will(:update([0], 1))
+    'u' => did(:update([0], ["1"]))
+    else => did(:update([1], ["1"]))
+  }
+}
+
+fn faults_in(letters: [u8], needs_warnings: Bool = true) -> List<Fault> {
+  find_faults(letters.map(notification), needs_warnings)
+}
+
+expect faults_in("AaBbRrUu").is_empty()
+expect faults_in("AuaUvu").is_empty()
+expect faults_in("A") == [:never_completed(0)]
+expect faults_in("AAa") == [:never_completed(0)]
+expect faults_in("Aaa") == [:unwarned(2)]
+expect faults_in("aA") == [:unwarned(0), :never_completed(1)]
+expect faults_in("Ar") == [:never_completed(0), :unwarned(1)]
+expect faults_in("Ab") == [:wrong_warning(0, 1)]
+expect faults_in("ABba") == [:interrupted(0, 2)]
+expect faults_in("ABab") == [:interrupted(1, 2)]
+expect faults_in("aB", needs_warnings: false) == [:never_completed(1)]
+
+// The rule, put plainly: each warning is completed before any other structural change.
+fn is_well_paired(letters: [u8], needs_warnings: Bool) -> Bool {
+  var awaited = List<u8>()
+  for letter in letters {
+    if letter != letter.lower_ascii() {
+      awaited.push(letter.lower_ascii())
+      continue
+    }
+
+    warning = awaited.find(letter)
+    if warning is some(at) { awaited.remove(at) }
+    if letter is 'u' | 'v' { continue }
+    if not awaited.is_empty() or (needs_warnings and warning is none) { return false }
+  }
+
+  awaited.is_empty()
+}
+
+test "every short stream passes just if it follows the plain rule" {
+  needs_warnings = each(true, false)
+  size = each(0..=5)
+  alphabet = "AaBbRrUuv"
+  for code in 0..alphabet.size.pow(size) {
+    letters = List.filled_by(size, at => alphabet[code / alphabet.size.pow(at) % alphabet.size])
+    expect faults_in(letters, needs_warnings).is_empty() == is_well_paired(letters, needs_warnings)
+  }
+}
