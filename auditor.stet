@@ -6,6 +6,7 @@ pub module
 import ./checks/agreement
 import ./checks/faults
 import ./checks/pairing
+import ./checks/timing
 import ./stream/changes
 import ./stream/items
 import ./stream/notifications
@@ -19,11 +20,15 @@ pub type Notification = notifications.Notification
 pub type Fault = faults.Fault
 pub type Difference = faults.Difference
 
-// Makes an advance warning.
-pub fn will(take extent: Extent) -> Notification { Notification { announcement: :will(extent) } }
+// Makes an advance warning. To have its timing checked, pass a snapshot taken as it was sent.
+pub fn will(take extent: Extent, take seen: List<Item>? = none) -> Notification {
+  Notification { announcement: :will(extent), seen }
+}
 
-// Makes a completion.
-pub fn did(take change: Change) -> Notification { Notification { announcement: :did(change) } }
+// Makes a completion. To have its timing checked, pass a snapshot taken as it was sent.
+pub fn did(take change: Change, take seen: List<Item>? = none) -> Notification {
+  Notification { announcement: :did(change), seen }
+}
 
 pub data Options {
   // Whether all changes but updates need a warning. One that's sent always has to be completed.
@@ -54,7 +59,12 @@ pub fn Auditor.check(edit self, stream: [Notification], take snapshot: List<Item
 
 fn examine(before: [Item], stream: [Notification], snapshot: [Item], options: Options) -> Report {
   var found = pairing.find_faults(stream, options.needs_warnings)
-  if agreement.find_disagreement(before, stream, snapshot) is some(fault) { found.push(fault) }
+  if agreement.find_disagreement(before, stream, snapshot) is some(fault) {
+    found.push(fault)
+  } else if timing.find_fault(before, stream) is some(fault) {
+    found.push(fault)
+  }
+
   if items.find_duplicate_id(snapshot) is some(id) { found.push(:duplicate_id(id)) }
 
   Report { faults: found, sent: stream.map(sent => sent.announcement) }

@@ -17,6 +17,12 @@ pub type Fault =
   | wrong_warning(warning: Size, completion: Size)
   // Another change shifted items between this warning and its completion.
   | interrupted(warning: Size, other: Size)
+  // When this was sent, the model hadn't yet made a change that had been completed.
+  | early(notification: Size)
+  // When this was sent, the model had already made a change that was yet to be completed.
+  | late(notification: Size)
+  // When this was sent, the model was in a state that the notifications never pass through.
+  | out_of_step(notification: Size)
 
 // How the mirror differs from the snapshot. Items are named by their ids.
 pub type Difference =
@@ -35,6 +41,9 @@ pub fn describe(fault: Fault, sent: [Announcement]) -> Text {
     :wrong_warning(warning, completion) =>
       "{cite(sent, warning)} doesn't match {cite(sent, completion)}"
     :interrupted(warning, other) => "{cite(sent, warning)} was interrupted by {cite(sent, other)}"
+    :early(number) => "{cite(sent, number)} came too early: the model hadn't changed yet"
+    :late(number) => "{cite(sent, number)} came too late: the model had already moved on"
+    :out_of_step(number) => "{cite(sent, number)} came while the model was in an unannounced state"
   }
 }
 

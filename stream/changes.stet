@@ -39,6 +39,11 @@ pub fn apply(edit mirror: List<Item>, change: Change) -> Change? {
   }
 }
 
+// Applies a change that's known to be in range.
+pub fn apply_in_range(edit mirror: List<Item>, change: Change) -> Change {
+  apply(edit mirror, change) else panic("the change is in range")
+}
+
 // Returns what the changes make of `before`, or none if one of them is out of range.
 pub fn replay(before: [Item], changes: [Change]) -> List<Item>? {
   var mirror = copy before

@@ -22,7 +22,11 @@ pub table Kind | is_structural: Bool {
 
 pub type Announcement = will(Extent) | did(Change)
 
-pub data Notification { announcement: Announcement }
+pub data Notification {
+  announcement: Announcement,
+  // A snapshot from the moment at which this was sent. Without one, its timing isn't checked.
+  seen: List<Item>? = none,
+}
 
 pub fn extent_of(change: Change) -> Extent {
   match change {

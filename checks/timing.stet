@@ -1,0 +1,44 @@
+// Checks that a listener would have found the model in the state that had been announced so far.
+
+import ../stream/changes { Change, apply_in_range }
+import ../stream/items { Item }
+import ../stream/notifications { Notification, changes_of }
+import ./faults { Fault }
+
+// Returns the first notification that was sent at the wrong moment. The stream has to rebuild the
+// snapshot, since a wrong index would otherwise look like bad timing.
+pub fn find_fault(before: [Item], stream: [Notification]) -> Fault? {
+  var mirror = copy before, announced = 0
+  for number, sent in stream {
+    if sent.announcement is :did(change) {
+      _ = apply_in_range(edit mirror, change)
+      announced += 1
+    }
+
+    seen = sent.seen else continue
+    if seen == mirror { continue }
+
+    // A state can recur, so take the nearest. In a tie, assume the usual mistake, which is a late
+    // warning or an early completion.
+    is_warning = sent.announcement is :will(_)
+    made = steps_that_reach(seen, before, changes_of(stream))
+        .min_by(steps => ((steps - announced).abs(), (steps > announced) != is_warning))
+      else return :out_of_step(number)
+
+    return if made > announced { :late(number) } else { :early(number) }
+  }
+
+  none
+}
+
+// Returns each number of changes after which the mirror equals `state`.
+fn steps_that_reach(state: [Item], before: [Item], changes: [Change]) -> List<Int> {
+  var mirror = copy before, steps = List<Int>()
+  if mirror == state { steps.push(0) }
+  for index, change in changes {
+    _ = apply_in_range(edit mirror, change)
+    if mirror == state { steps.push(index + 1) }
+  }
+
+  steps
+}
