@@ -4,6 +4,7 @@
 pub module
 
 import ./checks/agreement
+import ./checks/breadth
 import ./checks/faults
 import ./checks/pairing
 import ./checks/timing
@@ -33,6 +34,8 @@ pub fn did(take change: Change, take seen: List<Item>? = none) -> Notification {
 pub data Options {
   // Whether all changes but updates need a warning. One that's sent always has to be completed.
   needs_warnings: Bool = true,
+  // Whether a notification may cover items that didn't change, as a reset after a small edit does.
+  allows_broad: Bool = false,
 }
 
 // Follows one model through its operations.
@@ -59,13 +62,17 @@ pub fn Auditor.check(edit self, stream: [Notification], take snapshot: List<Item
 
 fn examine(before: [Item], stream: [Notification], snapshot: [Item], options: Options) -> Report {
   var found = pairing.find_faults(stream, options.needs_warnings)
+  duplicate = items.find_duplicate_id(snapshot)
+  if duplicate is some(id) { found.push(:duplicate_id(id)) }
+
   if agreement.find_disagreement(before, stream, snapshot) is some(fault) {
     found.push(fault)
-  } else if timing.find_fault(before, stream) is some(fault) {
-    found.push(fault)
+  } else {
+    if timing.find_fault(before, stream) is some(fault) { found.push(fault) }
+    if not options.allows_broad and duplicate is none {
+      found.append(breadth.find_faults(before, stream, snapshot))
+    }
   }
-
-  if items.find_duplicate_id(snapshot) is some(id) { found.push(:duplicate_id(id)) }
 
   Report { faults: found, sent: stream.map(sent => sent.announcement) }
 }

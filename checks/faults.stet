@@ -23,6 +23,9 @@ pub type Fault =
   | late(notification: Size)
   // When this was sent, the model was in a state that the notifications never pass through.
   | out_of_step(notification: Size)
+  // These items were announced as updated with the same values, or as new though they weren't.
+  | too_broad(completion: Size, ids: List<Text>)
+  | no_effect(completion: Size)
 
 // How the mirror differs from the snapshot. Items are named by their ids.
 pub type Difference =
@@ -44,6 +47,8 @@ pub fn describe(fault: Fault, sent: [Announcement]) -> Text {
     :early(number) => "{cite(sent, number)} came too early: the model hadn't changed yet"
     :late(number) => "{cite(sent, number)} came too late: the model had already moved on"
     :out_of_step(number) => "{cite(sent, number)} came while the model was in an unannounced state"
+    :too_broad(completion, ids) => "{cite(sent, completion)} needlessly covers {quote_some(ids)}"
+    :no_effect(completion) => "{cite(sent, completion)} changes nothing"
   }
 }
 
@@ -55,6 +60,16 @@ fn describe_difference(difference: Difference) -> Text {
     :other_value(mirrored, real) => "has the value \"{mirrored}\", but the model has \"{real}\""
   }
 }
+
+// Lists the first few texts, so that a line of a report stays readable.
+pub fn quote_some(texts: [Text]) -> Text {
+  shown = texts.first_items(5)
+  quoted = shown.map(text => "\"{text}\"").join(", ")
+  if shown.size < texts.size { "{quoted} and {texts.size - shown.size} more" } else { quoted }
+}
+
+expect quote_some(["a", "b"]) == `"a", "b"`
+expect quote_some(["a", "b", "c", "d", "e", "f"]) == `"a", "b", "c", "d", "e" and 1 more`
 
 // Names a notification in a report.
 pub fn cite(sent: [Announcement], number: Size) -> Text { "#{number} ({sent[number]})" }

@@ -23,6 +23,13 @@ pub fn children_at(items: [Item], parent: [Int]) -> [Item]? {
   level
 }
 
+// Returns the item at `position` and its later siblings. That's an empty list just past the last.
+pub fn items_from(items: [Item], position: [Int]) -> [Item]? {
+  siblings = try children_at(items, parent_of(position))
+  index = try position.last()
+  if 0 <= index <= siblings.size { siblings[index..] } else { none }
+}
+
 // Puts `added` in place of `count` items from `position` on, and returns those items. If they
 // aren't all there, it changes nothing and returns none.
 pub fn splice(edit items: List<Item>, position: [Int], count: Int, added: [Item]) -> List<Item>? {
