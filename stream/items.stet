@@ -91,3 +91,12 @@ pub fn find_duplicate_id(items: [Item]) -> Text? {
 
   none
 }
+
+pub fn find_item(items: [Item], id: Str) -> Position? {
+  for index, item in items {
+    if item.id == id { return [index] }
+    if find_item(item.children, id) is some(below) { return [index] + below }
+  }
+
+  none
+}
