@@ -1,0 +1,144 @@
+// A correct model that edits itself at random and announces what it did. It keeps its tree as
+// indented lines, and shares no logic with the package.
+
+import auditor { Change, Item, Notification, Position, did, will }
+import random
+
+data Line { depth: Int, id: Text, value: Text }
+
+// A place between lines where items can go.
+data Gap { line: Int, position: Position }
+
+// Some neighboring siblings, which with their descendants fill the lines from `start` to `end`.
+data Run { start: Int, end: Int, position: Position, count: Int }
+
+pub type Outline {
+  rng: random.Rng,
+  is_tree: Bool,
+  lines: List<Line> = [],
+  serial: Int = 0,
+  sent: List<Notification> = [],
+}
+
+pub data Operation { before: List<Item>, stream: List<Notification>, after: List<Item> }
+
+pub fn Operation.changes(self) -> List<Change> {
+  @stream.filter_map(sent => if sent.announcement is :did(change) { change } else { none })
+}
+
+pub fn Outline.new(seed: Int, is_tree: Bool) -> Outline {
+  var outline = Outline { rng: random.new(seed), is_tree }
+  for _ in 0..outline.rng.below(7) { outline.insert() }
+  outline
+}
+
+pub fn Outline.snapshot(self) -> List<Item> { nest(@lines) }
+
+// Makes `steps` random changes.
+pub fn Outline.operate(edit self, steps: Int) -> Operation {
+  before = @snapshot()
+  @sent.clear()
+  for _ in 0..steps {
+    match if @lines.is_empty() { 0 } else { @rng.below(4) } {
+      0 => @insert()
+      1 => @remove()
+      2 => @move()
+      else => @update()
+    }
+  }
+
+  Operation { before, stream: @sent.take(), after: @snapshot() }
+}
+
+fn Outline.insert(edit self) {
+  gap = @pick_gap()
+  added = List.filled_by(1 + @rng.below(3), _ => Line { depth: 0, id: @fresh(), value: "" })
+  @sent.push(will(:insert(gap.position, added.size), @snapshot()))
+  @paste(gap, added)
+  @sent.push(did(:insert(gap.position, nest(added)), @snapshot()))
+}
+
+fn Outline.remove(edit self) {
+  run = @pick_run()
+  @sent.push(will(:remove(run.position, run.count), @snapshot()))
+  @lines.remove_range(run.start, run.end)
+  @sent.push(did(:remove(run.position, run.count), @snapshot()))
+}
+
+fn Outline.move(edit self) {
+  before = @snapshot()
+  run = @pick_run()
+  moved = copy @lines[run.start..run.end]
+  @lines.remove_range(run.start, run.end)
+  gap = @pick_gap()
+  @paste(gap, moved)
+  if @snapshot() == before { return }
+  @sent.push(will(:move(run.position, run.count, gap.position), before))
+  @sent.push(did(:move(run.position, run.count, gap.position), @snapshot()))
+}
+
+fn Outline.update(edit self) {
+  run = @pick_run()
+  var values = List<Text>()
+  for at in run.start..run.end {
+    if @lines[at].depth != @lines[run.start].depth { continue }
+    value = @fresh()
+    @lines[at].value = value
+    values.push(value)
+  }
+
+  @sent.push(did(:update(run.position, values), @snapshot()))
+}
+
+fn Outline.paste(edit self, gap: Gap, pasted: [Line]) {
+  indent = gap.position.size - 1 - pasted[0].depth
+  indented = pasted.map(line => Line { ..line, depth: line.depth + indent })
+  @lines.replace_range(gap.line, gap.line, indented)
+}
+
+fn Outline.pick_gap(edit self) -> Gap {
+  line = @rng.below(@lines.size + 1)
+  shallowest = @lines.get(line)?.depth else 0
+  deepest = if @is_tree and line > 0 { @lines[line - 1].depth + 1 } else { 0 }
+  depth = shallowest + @rng.below(deepest - shallowest + 1)
+  Gap { line, position: position_after(@lines[..line], depth) }
+}
+
+fn Outline.pick_run(edit self) -> Run {
+  start = @rng.below(@lines.size)
+  depth = @lines[start].depth
+  most = 1 + @rng.below(2)
+  var end = start, count = 0
+  while count < most and @lines.get(end)?.depth == depth {
+    end += subtree_size(@lines[end..])
+    count += 1
+  }
+
+  Run { start, end, position: position_after(@lines[..start], depth), count }
+}
+
+fn Outline.fresh(edit self) -> Text {
+  @serial += 1
+  "n{@serial}"
+}
+
+// Returns the position that a line of this depth would have, if it came after these lines.
+fn position_after(lines: [Line], depth: Int) -> Position {
+  var position = List<Int>()
+  for level in lines.map(line => line.depth) + [depth] {
+    position.truncate(level + 1)
+    if position.size == level { position.push(0) } else { position[level] += 1 }
+  }
+
+  position
+}
+
+fn subtree_size(lines: [Line]) -> Int {
+  1 + (lines[1..].find_where(line => line.depth <= lines[0].depth) else (lines.size - 1))
+}
+
+fn nest(lines: [Line]) -> List<Item> {
+  first = lines.first() else return []
+  size = subtree_size(lines)
+  [Item { id: first.id, value: first.value, children: nest(lines[1..size]) }] + nest(lines[size..])
+}

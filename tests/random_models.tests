@@ -1,0 +1,55 @@
+import auditor { Auditor, Notification, Options, did }
+import ../explain/differ { changes_between }
+import ../stream/changes { replay }
+import ./outline { Outline }
+
+test "a correct stream rebuilds the snapshot, and passes" {
+  is_tree = each(true, false)
+  for seed in 0..300 {
+    var model = Outline.new(seed, is_tree), watcher = Auditor.new(model.snapshot())
+    for steps in 0..6 {
+      operation = model.operate(steps)
+      expect replay(operation.before, operation.changes()) == operation.after
+      watcher.check(operation.stream, operation.after)
+    }
+  }
+}
+
+test "losing any one notification is a fault, and the next operation passes" {
+  is_tree = each(true, false)
+  for seed in 0..300 {
+    var model = Outline.new(seed, is_tree)
+    faulty = model.operate(1)
+    next = model.operate(3)
+    for lost in 0..faulty.stream.size {
+      var watcher = Auditor.new(faulty.before)
+      stream = faulty.stream[..lost] + faulty.stream[lost + 1..]
+      expect not watcher.audit(stream, faulty.after).is_clean()
+      watcher.check(next.stream, next.after)
+    }
+  }
+}
+
+test "wild notifications can be audited, and do no lasting harm" (
+  seed: u8,
+  wild: List<Notification>,
+) {
+  var model = Outline.new(seed, true), watcher = Auditor.new(model.snapshot())
+  faulty = model.operate(2)
+  report = watcher.audit(faulty.stream + wild, faulty.after)
+  expect ("{report}" == "no faults") == report.is_clean()
+  next = model.operate(2)
+  watcher.check(next.stream, next.after)
+}
+
+test "the changes between any two snapshots pass an audit" {
+  is_tree = each(true, false)
+  for seed in 0..500 {
+    var model = Outline.new(seed, is_tree)
+    operation = model.operate(seed % 12)
+    changes = changes_between(operation.before, operation.after) else panic("the ids are unique")
+    var watcher = Auditor.new(operation.before, Options { needs_warnings: false })
+    watcher.check(changes.map(change => did(change)), operation.after)
+    if operation.changes().size == 1 { expect changes.size == 1 }
+  }
+}
