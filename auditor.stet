@@ -8,6 +8,8 @@ import ./checks/breadth
 import ./checks/faults
 import ./checks/pairing
 import ./checks/timing
+import ./explain/search
+import ./explain/suggestions { Shortlist }
 import ./stream/changes
 import ./stream/items
 import ./stream/notifications
@@ -20,6 +22,9 @@ pub type Announcement = notifications.Announcement
 pub type Notification = notifications.Notification
 pub type Fault = faults.Fault
 pub type Difference = faults.Difference
+pub type Suggestion = suggestions.Suggestion
+pub type Cause = suggestions.Cause
+pub type Edit = suggestions.Edit
 
 // Makes an advance warning. To have its timing checked, pass a snapshot taken as it was sent.
 pub fn will(take extent: Extent, take seen: List<Item>? = none) -> Notification {
@@ -36,6 +41,8 @@ pub data Options {
   needs_warnings: Bool = true,
   // Whether a notification may cover items that didn't change, as a reset after a small edit does.
   allows_broad: Bool = false,
+  // How many corrections to offer for each cause. In a long stream, hundreds may fit equally well.
+  suggestions_per_cause: Size = 3,
 }
 
 // Follows one model through its operations.
@@ -61,6 +68,28 @@ pub fn Auditor.check(edit self, stream: [Notification], take snapshot: List<Item
 }
 
 fn examine(before: [Item], stream: [Notification], snapshot: [Item], options: Options) -> Report {
+  found = find_faults(before, stream, snapshot, options)
+
+  var shortlist = Shortlist.new(before, stream, snapshot, options.suggestions_per_cause)
+  if found.any(fault => fault.is_disagreement()) {
+    search.explain_disagreement(edit shortlist)
+  } else if found.any(fault => fault is :too_broad(_, _)) {
+    search.offer_rewrite(edit shortlist, :too_broad)
+  }
+
+  Report {
+    faults: found,
+    suggestions: shortlist.accepted.sorted_by(suggestion => Int(suggestion.cause)),
+    sent: stream.map(sent => sent.announcement),
+  }
+}
+
+fn find_faults(
+  before: [Item],
+  stream: [Notification],
+  snapshot: [Item],
+  options: Options,
+) -> List<Fault> {
   var found = pairing.find_faults(stream, options.needs_warnings)
   duplicate = items.find_duplicate_id(snapshot)
   if duplicate is some(id) { found.push(:duplicate_id(id)) }
@@ -74,17 +103,25 @@ fn examine(before: [Item], stream: [Notification], snapshot: [Item], options: Op
     }
   }
 
-  Report { faults: found, sent: stream.map(sent => sent.announcement) }
+  found
 }
 
 // What was found in one operation. It prints as lines for a person to read.
-pub type Report { pub readonly faults: List<Fault>, sent: List<Announcement> }
+pub type Report {
+  pub readonly faults: List<Fault>,
+  // Alternative corrections, each of which rebuilds the snapshot.
+  pub readonly suggestions: List<Suggestion>,
+  sent: List<Announcement>,
+}
 
 pub fn Report.is_clean(self) -> Bool { @faults.is_empty() }
 
 Report is Shown {
   fn text(self) -> Text {
     if @is_clean() { return "no faults" }
-    @faults.map(fault => "fault: {faults.describe(fault, @sent)}").join("\n")
+
+    found = @faults.map(fault => "fault: {faults.describe(fault, @sent)}")
+    offered = @suggestions.map(offer => "suggestion: {suggestions.describe(offer, @sent)}")
+    (found + offered).join("\n")
   }
 }

@@ -34,6 +34,9 @@ pub type Difference =
   | other_item(mirror: Text, snapshot: Text)
   | other_value(mirror: Text, snapshot: Text)
 
+// Whether this says that the notifications don't rebuild the snapshot.
+pub fn Fault.is_disagreement(self) -> Bool { self is :out_of_range(_) | :mismatch(_, _) }
+
 pub fn describe(fault: Fault, sent: [Announcement]) -> Text {
   match fault {
     :out_of_range(completion) => "{cite(sent, completion)} is out of range"

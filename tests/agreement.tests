@@ -1,7 +1,7 @@
 import auditor { Auditor, Change, Options, Report, did }
 import ./trees { tree }
 
-fn audited(before: Str, changes: [Change], after: Str) -> Report {
+pub fn audited(before: Str, changes: [Change], after: Str) -> Report {
   var watcher = Auditor.new(tree(before), Options { needs_warnings: false })
   watcher.audit(changes.map(change => did(change)), tree(after))
 }

@@ -1,0 +1,31 @@
+// Looks for the corrections to offer.
+
+import ../stream/changes { replay }
+import ../stream/notifications { changes_of }
+import ./differ { changes_between }
+import ./suggestions { Cause, Edit, Shortlist }
+
+// Tries the common explanations for a stream that doesn't rebuild its snapshot.
+pub fn explain_disagreement(edit shortlist: Shortlist) {
+  if not shortlist.has(:missing) { offer_missing_end(edit shortlist) }
+  if shortlist.accepted.is_empty() { offer_rewrite(edit shortlist, :unexplained) }
+}
+
+// Offers to replace the whole stream with the changes between the two snapshots.
+pub fn offer_rewrite(edit shortlist: Shortlist, cause: Cause) {
+  changes = changes_between(shortlist.before, shortlist.snapshot) else return
+  shortlist.offer(cause, [Edit { at: 0, count: shortlist.stream.size, changes }])
+}
+
+// Supposes that all that was announced is right, and that more should have followed.
+fn offer_missing_end(edit shortlist: Shortlist) {
+  announced = changes_of(shortlist.stream)
+  mirror = replay(shortlist.before, announced) else return
+  rest = changes_between(mirror, shortlist.snapshot) else return
+  whole = changes_between(shortlist.before, shortlist.snapshot) else return
+
+  // More changes can mend any mirror. They only explain it if they needn't undo what was announced.
+  if announced.size + rest.size <= whole.size {
+    shortlist.offer(:missing, [Edit { at: shortlist.stream.size, count: 0, changes: rest }])
+  }
+}

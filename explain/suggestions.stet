@@ -1,0 +1,105 @@
+// Corrections to a stream, and the check that each one has to pass before it's offered.
+
+import ../checks/faults { cite, quote_some }
+import ../stream/changes { Change, replay }
+import ../stream/items { Item }
+import ../stream/notifications { Announcement, Notification, changes_of, extent_of }
+
+// Suggestions are listed in this order, which puts the more specific causes first.
+pub table Cause | summary: Str {
+  missing       | "a change wasn't announced"
+  too_broad     | "narrower notifications would do"
+  unexplained   | "no common mistake fits"
+}
+
+// Says to announce `changes` in place of the `count` notifications from index `at` on.
+pub data Edit { at: Size, count: Size, changes: List<Change> }
+
+pub data Suggestion {
+  cause: Cause,
+  // These are in order, and don't overlap. They leave it to the reader to mend the warnings too.
+  edits: List<Edit>,
+  // All of the operation's changes, once the edits are made.
+  corrected: List<Change>,
+}
+
+pub fn apply_edits(stream: [Notification], edits: [Edit]) -> List<Change> {
+  var corrected = List<Change>(), next = 0
+  for step in edits {
+    corrected.append(changes_of(stream[next..step.at]))
+    corrected.extend(step.changes)
+    next = step.at + step.count
+  }
+
+  corrected + changes_of(stream[next..])
+}
+
+// Collects the suggestions for one operation. A search may offer it any guess.
+pub type Shortlist {
+  pub readonly before: [Item],
+  pub readonly stream: [Notification],
+  pub readonly snapshot: [Item],
+  most_per_cause: Size,
+  pub readonly accepted: List<Suggestion> = [],
+}
+
+pub fn Shortlist.new(
+  before: [Item],
+  stream: [Notification],
+  snapshot: [Item],
+  most_per_cause: Size,
+) -> Shortlist {
+  Shortlist { before, stream, snapshot, most_per_cause }
+}
+
+// Keeps a guess if it's new, and the edited stream rebuilds the snapshot.
+pub fn Shortlist.offer(edit self, cause: Cause, take edits: List<Edit>) {
+  if @accepted.count(kept => kept.cause == cause) >= @most_per_cause { return }
+  if @accepted.any(kept => kept.cause == cause and kept.edits == edits) { return }
+
+  corrected = apply_edits(@stream, edits)
+  if replay(@before, corrected) is some(mirror) and mirror == @snapshot {
+    @accepted.push(Suggestion { cause, edits, corrected })
+  }
+}
+
+pub fn Shortlist.has(self, cause: Cause) -> Bool { @accepted.any(kept => kept.cause == cause) }
+
+pub fn describe(suggestion: Suggestion, sent: [Announcement]) -> Text {
+  var text = "{suggestion.cause.summary}"
+  for step in suggestion.edits {
+    text.add("\n  {describe_edit(step, sent)}")
+    for change in step.changes { text.add("\n    {describe_change(change)}") }
+  }
+
+  text
+}
+
+fn describe_edit(step: Edit, sent: [Announcement]) -> Text {
+  if step.count == 0 {
+    return if step.at == 0 {
+      "start by announcing:"
+    } else {
+      "after {cite(sent, step.at - 1)}, announce:"
+    }
+  }
+
+  replaced = if step.count == 1 {
+    cite(sent, step.at)
+  } else {
+    "#{step.at} to #{step.at + step.count - 1}"
+  }
+
+  if step.changes.is_empty() { "leave out {replaced}" } else { "in place of {replaced}, announce:" }
+}
+
+fn describe_change(change: Change) -> Text {
+  contents: List<Text> = match change {
+    :insert(_, added) | :reset(_, added) => added.map(item => item.id)
+    :update(_, values) => values
+    :remove(_, _) | :move(_, _, _) => []
+  }
+
+  extent = extent_of(change)
+  if contents.is_empty() { "{extent}" } else { "{extent}: {quote_some(contents)}" }
+}
