@@ -6,10 +6,17 @@ import ../stream/items { Item }
 import ../stream/notifications { Announcement, Notification, changes_of, extent_of }
 
 // Suggestions are listed in this order, which puts the more specific causes first.
-pub table Cause | summary: Str {
-  missing       | "a change wasn't announced"
-  too_broad     | "narrower notifications would do"
-  unexplained   | "no common mistake fits"
+pub table Cause     | summary: Str {
+  stale_index       | "an index was taken before an earlier removal, insertion or move"
+  stale_destination | "a move's destination was counted before its items were taken out"
+  reversed_move     | "a move's source and destination are swapped"
+  index_off_by_one  | "an index is off by one"
+  count_off_by_one  | "a count is off by one"
+  end_as_count      | "the end of a range was given as its count"
+  wrong_order       | "changes were announced in the wrong order"
+  missing           | "a change wasn't announced"
+  too_broad         | "narrower notifications would do"
+  unexplained       | "no common mistake fits"
 }
 
 // Says to announce `changes` in place of the `count` notifications from index `at` on.

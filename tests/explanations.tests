@@ -35,3 +35,47 @@ test "if no common mistake fits, the report says so, and gives a stream that wor
         remove 1 at [2]
     """
 }
+
+test "indexes that were all taken before the operation" {
+  expect best("a b c d e f", [:remove([0], 1), :remove([2], 1), :remove([4], 1)], "b d f")
+    == (:stale_index, [:remove([0], 1), :remove([1], 1), :remove([2], 1)])
+
+  expect best("a b c ( d )", [:remove([0], 2), :update([2, 0], ["1"])], "c ( d=1 )")
+    == (:stale_index, [:remove([0], 2), :update([0, 0], ["1"])])
+
+  expect best("a b c", [:insert([0], tree("x y")), :move([0], 1, [2])], "x y b c a")
+    == (:stale_index, [:insert([0], tree("x y")), :move([2], 1, [4])])
+}
+
+test "a batch whose removals have old indexes, and whose insertions have new ones" {
+  expect best("a b c d e", [:remove([0], 2), :remove([3], 1), :insert([1], tree("x"))], "c x e")
+    == (:stale_index, [:remove([0], 2), :remove([1], 1), :insert([1], tree("x"))])
+}
+
+test "indexes that are counted from 1" {
+  expect best("a b c", [:update([3], ["1"]), :remove([1], 1)], "b c=1")
+    == (:index_off_by_one, [:update([2], ["1"]), :remove([0], 1)])
+}
+
+test "wrong counts" {
+  expect best("a b c d e", [:remove([0], 0), :remove([1], 1)], "b e")
+    == (:count_off_by_one, [:remove([0], 1), :remove([1], 2)])
+
+  expect best("a b c d e f", [:remove([3], each(4, 5))], "a b c f")
+    == (:end_as_count, [:remove([3], 2)])
+}
+
+test "mistakes in a move" {
+  expect best("a b c d", [:move([0], 1, [3])], "b c a d")
+    == (:stale_destination, [:move([0], 1, [2])])
+  expect best("a b c d", [:move([2], 1, [0])], "b c a d") == (:reversed_move, [:move([0], 1, [2])])
+}
+
+test "a stream that was sent backward" {
+  changes: List<Change> = [
+    :insert([0], tree("x")),
+    :insert([0, 0], tree("y")),
+    :update([0, 0], ["1"]),
+  ]
+  expect best("", changes.reversed(), "x ( y=1 )") == (:wrong_order, changes)
+}

@@ -1,0 +1,42 @@
+// Tries mistakes that run through a whole operation, as a bug in a loop does.
+
+import ../stream/changes { Change }
+import ../stream/notifications { Extent, Kind, changes_of, extent_of, kind_of }
+import ./slips { Slip, mend, mend_stale }
+import ./suggestions { Cause, Edit, Shortlist }
+
+pub fn offer_all(edit shortlist: Shortlist) {
+  // A model often has separate code for each kind of change, so a habit may affect just one kind.
+  for kinds in [copy Kind.all[..]] + Kind.all.map(kind => List.filled(1, kind)) {
+    offer_habit(edit shortlist, :stale_index, kinds, mend_stale)
+    for slip in Slip.all {
+      offer_habit(edit shortlist, slip.cause, kinds, (change, _) => mend(change, slip))
+    }
+  }
+
+  backward = changes_of(shortlist.stream).reversed()
+  offer_habit(edit shortlist, :wrong_order, Kind.all, (_, earlier) => backward[earlier.size])
+}
+
+// Corrects every change of the given kinds. `correct` also gets the earlier ones, as corrected.
+fn offer_habit(
+  edit shortlist: Shortlist,
+  cause: Cause,
+  kinds: [Kind],
+  correct: fn(Change, [Extent]) -> Change?,
+) {
+  var edits = List<Edit>(), earlier = List<Extent>()
+  for number, sent in shortlist.stream {
+    :did(change) = sent.announcement else continue
+    if not kinds.has(kind_of(extent_of(change))) {
+      earlier.push(extent_of(change))
+      continue
+    }
+
+    mended = correct(change, earlier) else return
+    earlier.push(extent_of(mended))
+    if mended != change { edits.push(Edit { at: number, count: 1, changes: [mended] }) }
+  }
+
+  if not edits.is_empty() { shortlist.offer(cause, edits) }
+}
