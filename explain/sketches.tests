@@ -1,0 +1,34 @@
+import ../tests/outline { Outline }
+import ../tests/trees { tree }
+
+test "a removed item and an updated value become blanks" {
+  var sketch = Sketch.new(tree("a=2 c"))
+  expect sketch.undo(:remove([1], 1)) and sketch.undo(:update([0], ["2"]))
+  expect sketch.first_mismatch(tree("a=1 x ( y ) c")) is none
+  expect sketch.first_mismatch(tree("a=1 x c ( y )")) == [2, 0]
+  expect sketch.first_mismatch(tree("a=1 c")) == [2]
+  expect sketch.find("c") == [2]
+  expect sketch.from_position([1]) is some(with_blank) and to_items(with_blank) is none
+  expect sketch.from_position([2]) is some(known) and to_items(known) == tree("c")
+}
+
+test "a change that can't have led to the snapshot isn't undone" {
+  impossible: List<Change> = [
+    :insert([0], tree("x")),
+    :update([0], ["1"]),
+    :remove([3], 1),
+    :reset([], []),
+  ]
+  var sketch = Sketch.new(tree("a b"))
+  expect not sketch.undo(impossible[each(0..impossible.size)])
+}
+
+test "undoing a correct stream gives a sketch of the state before it" {
+  for seed in 0..500 {
+    var model = Outline.new(seed, true)
+    operation = model.operate(5)
+    var sketch = Sketch.new(operation.after)
+    for change in operation.changes().reversed() { expect sketch.undo(change) }
+    expect sketch.first_mismatch(operation.before) is none
+  }
+}
