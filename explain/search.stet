@@ -4,11 +4,13 @@ import ../stream/changes { replay }
 import ../stream/notifications { changes_of }
 import ./differ { changes_between }
 import ./habits
+import ./single_mistakes
 import ./suggestions { Cause, Edit, Shortlist }
 
 // Tries the common explanations for a stream that doesn't rebuild its snapshot.
 pub fn explain_disagreement(edit shortlist: Shortlist) {
   habits.offer_all(edit shortlist)
+  single_mistakes.offer_all(edit shortlist)
   if not shortlist.has(:missing) { offer_missing_end(edit shortlist) }
   if shortlist.accepted.is_empty() { offer_rewrite(edit shortlist, :unexplained) }
 }

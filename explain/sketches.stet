@@ -16,8 +16,8 @@ fn sketch_all(items: [Item]) -> List<Sketch> {
 }
 
 // Steps back to before the change. Returns false if the change can't have led to this state, and
-// then the sketch is of no further use. The caller has to bound a removal's count, since this makes
-// that many blanks.
+// then the sketch is of no further use. The caller has to bound the change's count, since this
+// makes that many blanks.
 pub fn Sketch.undo(edit self, change: Change) -> Bool {
   match change {
     :insert(at, added) => @cut(at, added.size) is some(cut) and mismatch_in(cut, added) is none

@@ -14,7 +14,14 @@ pub table Cause     | summary: Str {
   count_off_by_one  | "a count is off by one"
   end_as_count      | "the end of a range was given as its count"
   wrong_order       | "changes were announced in the wrong order"
+  repeated          | "a change was announced twice"
+  spurious          | "a change was announced but not made"
+  wrong_parent      | "a position has the wrong parent"
+  wrong_index       | "an index is wrong"
+  wrong_count       | "a count is wrong"
+  wrong_contents    | "the announced items or values aren't the model's"
   missing           | "a change wasn't announced"
+  wrong_kind        | "a change was announced as another kind"
   too_broad         | "narrower notifications would do"
   unexplained       | "no common mistake fits"
 }

@@ -1,0 +1,191 @@
+// Looks for one mistake in a stream that's otherwise right.
+//
+// If a step is the only wrong one, then the changes before it give the state that it started from,
+// and undoing those after it gives a sketch of the state that it had to reach. Comparing the two
+// shows what it should have been, and rules out most guesses without replaying the whole stream.
+
+import ../stream/changes { Change, apply, apply_in_range }
+import ../stream/items { Item, Position, all_ids, parent_of }
+import ../stream/notifications { Extent, changes_of, extent_of, kind_of }
+import ../stream/positions { follow }
+import ./guesses { guess_changes }
+import ./sketches { Sketch }
+import ./slips { Slip, mend }
+import ./suggestions { Cause, Edit, Shortlist }
+
+pub fn offer_all(edit shortlist: Shortlist) {
+  var search = Search.new(shortlist)
+
+  // No more items can be removed or moved than ever existed, which bounds the sketch's blanks.
+  var supply = all_ids(shortlist.before).size + search.changes.sum(count_added)
+
+  search.offer_missing(edit shortlist, search.changes.size)
+  for step in reverse 0..search.changes.size {
+    search.offer_replacements(edit shortlist, step)
+    if step > 0 { search.offer_swap(edit shortlist, step - 1) }
+
+    change = search.changes[step]
+    if change is :remove(_, count) | :move(_, count, _) and count > supply { return }
+    if not search.goal.undo(change) { return }
+    if change is :remove(_, count) { supply -= count }
+
+    search.offer_missing(edit shortlist, step)
+  }
+}
+
+// A step is an index into `changes`.
+type Search {
+  changes: List<Change>,
+  // Each change's index among the notifications.
+  numbers: List<Size>,
+  // The state after the first few changes, and what undoes each of those.
+  mirror: List<Item>,
+  undos: List<Change> = [],
+  // The state that the step being tried has to reach.
+  goal: Sketch,
+}
+
+fn Search.new(shortlist: Shortlist) -> Search {
+  var numbers = List<Size>()
+  for number, sent in shortlist.stream {
+    if sent.announcement is :did(_) { numbers.push(number) }
+  }
+
+  Search {
+    changes: changes_of(shortlist.stream),
+    numbers,
+    mirror: copy shortlist.before,
+    goal: Sketch.new(shortlist.snapshot),
+  }
+}
+
+// Tries a change that wasn't announced before this step. It often fits at many steps, so only the
+// last of them is offered.
+fn Search.offer_missing(edit self, edit shortlist: Shortlist, step: Size) {
+  if shortlist.has(:missing) or not @seek(step) { return }
+
+  fitting = @keep_fitting(guess_changes(@mirror, @goal, none))
+  change = fitting.min_by(count_moved) else return
+  at = if step == 0 { 0 } else { @numbers[step - 1] + 1 }
+  shortlist.offer(:missing, [Edit { at, count: 0, changes: [change] }])
+}
+
+// Tries leaving this step out, and putting other changes in its place.
+fn Search.offer_replacements(edit self, edit shortlist: Shortlist, step: Size) {
+  if not @seek(step) { return }
+
+  announced = @changes[step]
+  at = @numbers[step]
+  if @changes.get(step + 1) != announced and @reaches_goal([]) {
+    cause: Cause = if @changes.get(step - 1) == announced { :repeated } else { :spurious }
+    shortlist.offer(cause, [Edit { at, count: 1, changes: [] }])
+  }
+
+  var guesses = guess_changes(@mirror, @goal, announced)
+  for slip in Slip.all {
+    if mend(announced, slip) is some(mended) { guesses.push_unique(mended) }
+  }
+
+  for right in @keep_fitting(guesses.filter(guess => guess != announced)).sorted_by(count_moved) {
+    for cause in name_causes(announced, right, @undos) {
+      shortlist.offer(cause, [Edit { at, count: 1, changes: [right] }])
+    }
+  }
+}
+
+// Tries this step and the next in the opposite order.
+fn Search.offer_swap(edit self, edit shortlist: Shortlist, step: Size) {
+  first = @changes[step]
+  second = @changes[step + 1]
+  if first == second or not @seek(step) or not @reaches_goal([second, first]) { return }
+
+  shortlist.offer(:wrong_order, [
+    Edit { at: @numbers[step], count: 1, changes: [second] },
+    Edit { at: @numbers[step + 1], count: 1, changes: [first] },
+  ])
+}
+
+// Brings the mirror to just before this step. Returns false if an earlier change is out of range.
+fn Search.seek(edit self, step: Size) -> Bool {
+  while @undos.size > step and @undos.pop() is some(undo) { _ = apply_in_range(edit @mirror, undo) }
+  while @undos.size < step {
+    undo = apply(edit @mirror, @changes[@undos.size]) else return false
+    @undos.push(undo)
+  }
+
+  true
+}
+
+fn Search.keep_fitting(edit self, guesses: [Change]) -> List<Change> {
+  guesses.filter(guess => @reaches_goal([guess]))
+}
+
+// Tries the changes on the mirror, and then undoes them.
+fn Search.reaches_goal(edit self, trial: [Change]) -> Bool {
+  [change, ..] = trial else return @goal.first_mismatch(@mirror) is none
+  undo = apply(edit @mirror, change) else return false
+  is_reached = @reaches_goal(trial[1..])
+  _ = apply_in_range(edit @mirror, undo)
+  is_reached
+}
+
+// Returns each common mistake that turns the right change into the announced one, or else just
+// says how the two differ. `undos` undo the operation's earlier changes.
+fn name_causes(announced: Change, right: Change, undos: [Change]) -> List<Cause> {
+  // Contents are ignored, since a listener that reads them at a wrong index gets wrong ones too.
+  said = extent_of(announced)
+  meant = extent_of(right)
+
+  var causes = List<Cause>()
+  if is_stale(positions_of(said)[0], positions_of(meant)[0], undos) { causes.push(:stale_index) }
+  for slip in Slip.all {
+    if mend(announced, slip) is some(mended) and extent_of(mended) == meant {
+      causes.push(slip.cause)
+    }
+  }
+
+  if causes.is_empty() { [plain_difference(said, meant)] } else { causes }
+}
+
+// Whether `said` is where the place that's now at `meant` was earlier in the operation.
+fn is_stale(said: [Int], meant: [Int], undos: [Change]) -> Bool {
+  if said == meant { return false }
+
+  var position = copy meant
+  for _, undo in reverse undos {
+    if not follow(edit position, extent_of(undo)) { return false }
+    if position == said { return true }
+  }
+
+  false
+}
+
+fn plain_difference(said: Extent, meant: Extent) -> Cause {
+  if kind_of(said) != kind_of(meant) { return :wrong_kind }
+  if said == meant { return :wrong_contents }
+
+  said_at = positions_of(said)
+  meant_at = positions_of(meant)
+  if said_at == meant_at { return :wrong_count }
+  for index, position in said_at {
+    if parent_of(position) != parent_of(meant_at[index]) { return :wrong_parent }
+  }
+
+  :wrong_index
+}
+
+fn positions_of(extent: Extent) -> List<Position> {
+  match extent {
+    :insert(at, _) | :remove(at, _) | :update(at, _) | :reset(at) => [at]
+    :move(from, _, to) => [from, to]
+  }
+}
+
+fn count_added(change: Change) -> Int {
+  if change is :insert(_, added) | :reset(_, added) { all_ids(added).size } else { 0 }
+}
+
+// Moving one item past many looks the same as moving those past it, but is the likelier change.
+fn count_moved(change: Change) -> Int {
+  if change is :move(_, count, _) { count } else { 0 }
+}

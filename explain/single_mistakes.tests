@@ -1,0 +1,60 @@
+import ../tests/agreement { audited }
+import ../tests/trees { tree }
+
+const before = "a b c d e f g ( h i ) j"
+const after = "c x e f=1 g ( j h i )"
+
+fn correct_stream() -> List<Change> {
+  [
+    :remove([0], 2),
+    :remove([1], 1),
+    :insert([1], tree("x")),
+    :update([3], ["1"]),
+    :move([5], 1, [4, 0]),
+  ]
+}
+
+// Spoils the stream, and returns the causes of the suggestions that restore it exactly.
+fn causes_found(start: Size, end: Size, take planted: List<Change>) -> List<Cause> {
+  var spoiled = correct_stream()
+  spoiled.replace_range(start, end, planted)
+  offered = audited(before, spoiled, after).suggestions
+  offered.filter(offer => offer.corrected == correct_stream()).map(offer => offer.cause)
+}
+
+expect audited(before, correct_stream(), after).is_clean()
+expect causes_found(3, 4, [:update([5], ["1"])]) == [:stale_index]
+expect causes_found(3, 4, [:update([2], ["1"])]) == [:stale_index, :index_off_by_one]
+expect causes_found(1, 2, [:remove([0], 1)]) == [:index_off_by_one]
+expect causes_found(0, 1, [:remove([0], 3)]) == [:count_off_by_one]
+expect causes_found(1, 3, [:insert([1], tree("x")), :remove([1], 1)]) == [:wrong_order]
+expect causes_found(2, 2, [:remove([1], 1)]) == [:repeated]
+expect causes_found(2, 2, [:remove([0], Int.max_value())]) == [:spurious]
+expect causes_found(2, 3, [:insert([3, 1], tree("x"))]) == [:wrong_parent]
+expect causes_found(3, 4, [:update([0], ["1"])]) == [:wrong_index]
+expect causes_found(4, 5, [:move([5], 1, [4, 2])]) == [:wrong_index]
+expect causes_found(0, 1, [:remove([0], 7)]) == [:wrong_count]
+expect causes_found(2, 3, [:insert([1], tree("y"))]) == [:wrong_contents]
+expect causes_found(2, 3, [:update([1], ["x"])]) == [:wrong_kind]
+
+test "a change that's missing from the middle of a stream" {
+  step = each(0, 2, 4)
+  expect causes_found(step, step + 1, []) == [:missing]
+}
+
+test "a missing change that fits at several steps is offered at the last" {
+  var spoiled = correct_stream()
+  spoiled.remove(1)
+  offered = audited(before, spoiled, after).suggestions.filter(offer => offer.cause == :missing)
+  expect offered.flat_map(offer => offer.edits)
+    == [Edit { at: 2, count: 0, changes: [:remove([2], 1)] }]
+}
+
+test "an insertion whose contents were read at its wrong index" {
+  expect causes_found(2, 3, [:insert([2], tree("e"))]) == [:stale_index, :index_off_by_one]
+}
+
+test "a reset whose contents were read before the model changed" {
+  suggestion = audited("a ( b )", [:reset([0], tree("b"))], "a ( c d )").suggestions[0]
+  expect suggestion.cause == :wrong_contents and suggestion.corrected == [:reset([0], tree("c d"))]
+}
