@@ -1,0 +1,75 @@
+// Plants one mistake in a random model's stream, and looks at what's suggested.
+
+import auditor { Auditor, Change, Options, Report, did }
+import random
+import ./outline { Operation, Outline }
+
+type Mistake = lose | repeat | swap | misindex | wild_index
+
+fn plant(take changes: List<Change>, mistake: Mistake, seed: Int) -> List<Change> {
+  var rng = random.new(seed)
+  step = rng.below(changes.size)
+  match mistake {
+    :lose => _ = changes.remove(step)
+    :repeat => changes.insert(step, changes[step])
+    :swap => changes.swap(step, max(step - 1, 0))
+    :misindex => changes[step] = with_index(changes[step], rng.below(6))
+    :wild_index => {
+      wild = [Int.min_value(), -1, Int.max_value()]
+      changes[step] = with_index(changes[step], wild[rng.below(3)])
+    }
+  }
+
+  changes
+}
+
+fn with_index(take change: Change, index: Int) -> Change {
+  match edit change {
+    :insert(at, _) | :remove(at, _) | :move(at, _, _) | :update(at, _) | :reset(at, _) =>
+      at[at.size - 1] = index
+  }
+
+  change
+}
+
+fn audited(operation: Operation, changes: [Change]) -> Report {
+  var watcher = Auditor.new(operation.before, Options { needs_warnings: false, allows_broad: true })
+  watcher.audit(changes.map(change => did(change)), operation.after)
+}
+
+test "making a suggestion's edits removes the disagreement" {
+  mistake = each(Mistake.all)
+  is_tree = each(true, false)
+  for seed in 0..200 {
+    var model = Outline.new(seed, is_tree)
+    operation = model.operate(1 + seed % 6)
+    if operation.changes().is_empty() { continue }
+
+    spoiled = plant(operation.changes(), mistake, seed)
+    report = audited(operation, spoiled)
+    expect report.is_clean() == report.suggestions.is_empty()
+    for suggestion in report.suggestions {
+      var edited = copy spoiled
+      for _, step in reverse suggestion.edits {
+        edited.replace_range(step.at, step.at + step.count, step.changes)
+      }
+
+      expect edited == suggestion.corrected
+      expect audited(operation, edited).is_clean()
+    }
+  }
+}
+
+// Other mistakes can go unexplained, when a later change removes or overwrites the evidence.
+test "a repeat, a swap, or any mistake in an operation of one change is explained" {
+  mistake = each(Mistake.all)
+  is_tree = each(true, false)
+  for seed in 0..200 {
+    var model = Outline.new(seed, is_tree)
+    operation = model.operate(if mistake is :repeat | :swap { 5 } else { 1 })
+    if operation.changes().is_empty() { continue }
+
+    report = audited(operation, plant(operation.changes(), mistake, seed))
+    expect report.is_clean() or report.suggestions[0].cause != :unexplained
+  }
+}
