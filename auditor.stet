@@ -56,6 +56,18 @@ pub fn Auditor.new(take snapshot: List<Item>, options: Options = Options {}) -> 
 // Audits one operation, given all that it sent and a snapshot from after it. Whatever is found, the
 // next operation starts from that snapshot.
 pub fn Auditor.audit(edit self, stream: [Notification], take snapshot: List<Item>) -> Report {
+  spec agrees = changes.rebuilds(old @mirror, notifications.changes_of(stream), old snapshot)
+
+  // A disagreement is reported just if there is one.
+  claim result.faults.any(fault => fault.is_disagreement()) == not agrees
+  claim if result.is_clean() { agrees }
+  claim every offered in result.suggestions {
+    suggestions.is_sound(offered, old @mirror, stream, old snapshot)
+  }
+
+  // Nothing of this operation is left to affect the next.
+  claim self == Auditor.new(old snapshot, old @options) and @mirror == old snapshot
+
   report = examine(@mirror, stream, snapshot, @options)
   @mirror = snapshot
   report
@@ -63,6 +75,12 @@ pub fn Auditor.audit(edit self, stream: [Notification], take snapshot: List<Item
 
 // Audits one operation, and fails with the report if it has any fault.
 pub fn Auditor.check(edit self, stream: [Notification], take snapshot: List<Item>) fails Report {
+  claim if succeeds {
+    changes.rebuilds(old @mirror, notifications.changes_of(stream), old snapshot)
+  }
+
+  claim self == Auditor.new(old snapshot, old @options)
+
   report = @audit(stream, snapshot)
   if not report.is_clean() { fail report }
 }
@@ -90,6 +108,9 @@ fn find_faults(
   snapshot: [Item],
   options: Options,
 ) -> List<Fault> {
+  claim result.any(fault => fault.is_disagreement())
+    == not changes.rebuilds(before, notifications.changes_of(stream), snapshot)
+
   var found = pairing.find_faults(stream, options.needs_warnings)
   duplicate = items.find_duplicate_id(snapshot)
   if duplicate is some(id) { found.push(:duplicate_id(id)) }

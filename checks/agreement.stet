@@ -1,12 +1,17 @@
 // Checks that the notifications rebuild the snapshot.
 
-import ../stream/changes { apply }
+import ../stream/changes { apply, rebuilds }
 import ../stream/items { Item, Position }
-import ../stream/notifications { Notification }
+import ../stream/notifications { Notification, changes_of }
 import ./faults { Difference, Fault }
 
 // Applies the completions to the mirror, and returns the first way in which they go wrong.
 pub fn find_disagreement(before: [Item], stream: [Notification], snapshot: [Item]) -> Fault? {
+  claim (result is none) == rebuilds(before, changes_of(stream), snapshot)
+  claim if result is some(fault) { fault.is_disagreement() }
+
+  if rebuilds(before, changes_of(stream), snapshot) { return none }
+
   var mirror = copy before
   for number, sent in stream {
     if sent.announcement is :did(change) and apply(edit mirror, change) is none {
@@ -14,7 +19,7 @@ pub fn find_disagreement(before: [Item], stream: [Notification], snapshot: [Item
     }
   }
 
-  (position, difference) = try first_difference(mirror, snapshot)
+  (position, difference) = first_difference(mirror, snapshot) else panic("the two differ")
   :mismatch(position, difference)
 }
 

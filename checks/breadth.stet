@@ -7,6 +7,8 @@ import ./faults { Fault }
 
 // The stream has to rebuild the snapshot.
 pub fn find_faults(before: [Item], stream: [Notification], snapshot: [Item]) -> List<Fault> {
+  claim every fault in result { not fault.is_disagreement() }
+
   survivors = Set.of(all_ids(before)).intersection(Set.of(all_ids(snapshot)))
   var mirror = copy before, found = List<Fault>()
   for number, sent in stream {

@@ -5,6 +5,8 @@ import ./faults { Fault }
 
 // Returns the faults in the order of their notifications.
 pub fn find_faults(stream: [Notification], needs_warnings: Bool) -> List<Fault> {
+  claim every fault in result { not fault.is_disagreement() }
+
   var partners = List<Size?>.filled(stream.size, none)
   pair_by(edit partners, stream, extent => copy extent)
 

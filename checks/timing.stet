@@ -8,6 +8,8 @@ import ./faults { Fault }
 // Returns the first notification that was sent at the wrong moment. The stream has to rebuild the
 // snapshot, since a wrong index would otherwise look like bad timing.
 pub fn find_fault(before: [Item], stream: [Notification]) -> Fault? {
+  claim if result is some(fault) { not fault.is_disagreement() }
+
   var mirror = copy before, announced = 0
   for number, sent in stream {
     if sent.announcement is :did(change) {

@@ -31,19 +31,25 @@ type Differ {
   changes: List<Change> = [],
 }
 
-// Removes each subtree below the cursor that has no item of the new snapshot in it.
-fn Differ.remove_dead(edit self) {
+// Removes each subtree that has no item of the new snapshot in it.
+fn Differ.remove_dead(edit self) { @remove_dead_among(copy @mirror) }
+
+// `present` is a copy of the items that are below the cursor.
+fn Differ.remove_dead_among(edit self, present: [Item]) {
   @cursor.push(0)
-  while not @ahead().is_empty() {
-    dead = @ahead().find_where(item => holds_any(item, @new_ids)) else @ahead().size
-    if dead > 0 {
-      @make(:remove(@cursor, dead))
-    } else {
-      @remove_dead()
-      @advance()
+  var dead = 0
+  for item in present {
+    if not holds_any(item, @new_ids) {
+      dead += 1
+      continue
     }
+
+    if dead > 0 { @make(:remove(@cursor, replace(edit dead, 0))) }
+    @remove_dead_among(item.children)
+    @advance()
   }
 
+  if dead > 0 { @make(:remove(@cursor, dead)) }
   @cursor.pop()
 }
 

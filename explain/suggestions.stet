@@ -1,7 +1,7 @@
 // Corrections to a stream, and the check that each one has to pass before it's offered.
 
 import ../checks/faults { cite, quote_some }
-import ../stream/changes { Change, replay }
+import ../stream/changes { Change, rebuilds }
 import ../stream/items { Item }
 import ../stream/notifications { Announcement, Notification, changes_of, extent_of }
 
@@ -56,6 +56,18 @@ pub type Shortlist {
   most_per_cause: Size,
   pub readonly accepted: List<Suggestion> = [],
 }
+  claim every kept in @accepted { is_sound(kept, @before, @stream, @snapshot) }
+
+// Making the suggestion's edits gives its corrected changes, and those rebuild the snapshot.
+pub spec fn is_sound(
+  offered: Suggestion,
+  before: [Item],
+  stream: [Notification],
+  snapshot: [Item],
+) -> Bool {
+  offered.corrected == apply_edits(stream, offered.edits)
+    and rebuilds(before, offered.corrected, snapshot)
+}
 
 pub fn Shortlist.new(
   before: [Item],
@@ -72,7 +84,7 @@ pub fn Shortlist.offer(edit self, cause: Cause, take edits: List<Edit>) {
   if @accepted.any(kept => kept.cause == cause and kept.edits == edits) { return }
 
   corrected = apply_edits(@stream, edits)
-  if replay(@before, corrected) is some(mirror) and mirror == @snapshot {
+  if rebuilds(@before, corrected, @snapshot) {
     @accepted.push(Suggestion { cause, edits, corrected })
   }
 }

@@ -50,3 +50,7 @@ pub fn replay(before: [Item], changes: [Change]) -> List<Item>? {
   for change in changes { _ = try apply(edit mirror, change) }
   mirror
 }
+
+pub fn rebuilds(before: [Item], changes: [Change], snapshot: [Item]) -> Bool {
+  replay(before, changes) is some(mirror) and mirror == snapshot
+}
