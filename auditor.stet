@@ -60,7 +60,10 @@ pub fn Auditor.audit(edit self, stream: [Notification], take snapshot: List<Item
 
   // A disagreement is reported just if there is one.
   claim result.faults.any(fault => fault.is_disagreement()) == not agrees
-  claim if result.is_clean() { agrees }
+  claim if result.is_clean() {
+    agrees and pairing.all_answered(stream, @options.needs_warnings)
+  }
+
   claim every offered in result.suggestions {
     suggestions.is_sound(offered, old @mirror, stream, old snapshot)
   }
@@ -110,6 +113,7 @@ fn find_faults(
 ) -> List<Fault> {
   claim result.any(fault => fault.is_disagreement())
     == not changes.rebuilds(before, notifications.changes_of(stream), snapshot)
+  claim if result.is_empty() { pairing.all_answered(stream, options.needs_warnings) }
 
   var found = pairing.find_faults(stream, options.needs_warnings)
   duplicate = items.find_duplicate_id(snapshot)

@@ -33,6 +33,16 @@ pub fn items_from(items: [Item], position: [Int]) -> [Item]? {
 // Puts `added` in place of `count` items from `position` on, and returns those items. If they
 // aren't all there, it changes nothing and returns none.
 pub fn splice(edit items: List<Item>, position: [Int], count: Int, added: [Item]) -> List<Item>? {
+  claim if position is [at] {
+    if 0 <= at and 0 <= count and at + count <= (old items).size {
+      result is some(taken)
+        and taken == (old items)[at..at + count]
+        and items == (old items)[..at] + added + (old items)[at + count..]
+    } else {
+      result is none and items == old items
+    }
+  }
+
   [index, ..] = position else return none
   if position.size > 1 {
     edit parent = try items.get(index)
@@ -48,6 +58,11 @@ pub fn splice(edit items: List<Item>, position: [Int], count: Int, added: [Item]
 // Gives new values to the items from `position` on, and returns their old ones. If they aren't all
 // there, it changes nothing and returns none.
 pub fn swap_values(edit items: List<Item>, position: [Int], values: [Text]) -> List<Text>? {
+  claim if position is [at] {
+    (result is not none) == (0 <= at and at + values.size <= (old items).size)
+      and if result is not none { is_updated(old items, items, at, values) }
+  }
+
   [index, ..] = position else return none
   if position.size > 1 {
     edit parent = try items.get(index)
@@ -57,10 +72,22 @@ pub fn swap_values(edit items: List<Item>, position: [Int], values: [Text]) -> L
   if not is_within(index, values.size, items.size) { return none }
   var previous = List<Text>()
   for offset, value in values {
+    invariant is_updated(old items, items, index, values[..offset])
+
     previous.push(replace(edit items[index + offset].value, value))
   }
 
   previous
+}
+
+// Whether the items from `at` on have taken these values, and nothing else has changed.
+pub spec fn is_updated(before: [Item], after: [Item], at: Int, values: [Text]) -> Bool {
+  after.size == before.size and every index, item in after {
+    item.id == before[index].id
+      and item.children == before[index].children
+      and item.value
+        == if at <= index < at + values.size { values[index - at] } else { before[index].value }
+  }
 }
 
 // Whether a list of `size` items has `count` of them from `index` on.
