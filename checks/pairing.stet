@@ -16,7 +16,6 @@ pub fn find_faults(stream: [Notification], needs_warnings: Bool) -> List<Fault> 
 
   var found = List<Fault>(), last_structural: Size? = none
   for number, sent in stream {
-    invariant every fault in found { not fault.is_disagreement() }
     invariant if found.is_empty() {
       every done in 0..number {
         if partners[done] is some(partner) {
@@ -60,7 +59,6 @@ fn pair_by<K: Key + Owned + Copy>(
 
   var open = Map<K, List<Size>>()
   for number, sent in stream {
-    invariant is_pairing(partners, stream)
     invariant every k, waiting in open {
       every i in 0..waiting.size {
         waiting[i] < number

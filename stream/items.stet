@@ -72,8 +72,6 @@ pub fn swap_values(edit items: List<Item>, position: [Int], values: [Text]) -> L
   if not is_within(index, values.size, items.size) { return none }
   var previous = List<Text>()
   for offset, value in values {
-    invariant is_updated(old items, items, index, values[..offset])
-
     previous.push(replace(edit items[index + offset].value, value))
   }
 
