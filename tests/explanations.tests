@@ -79,3 +79,10 @@ test "a stream that was sent backward" {
   ]
   expect best("", changes.reversed(), "x ( y=1 )") == (:wrong_order, changes)
 }
+
+test "when many corrections fit equally well, a few are offered for each cause" {
+  before = List.filled_by(200, index => "n{index}").join(" ")
+  offered = audited(before, List.filled(199, Change.remove([0], 1)), "").suggestions
+  expect offered.count(offer => offer.cause == :count_off_by_one) == 3
+  expect offered.count(offer => offer.cause == :missing) == 1
+}
