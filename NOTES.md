@@ -17,3 +17,18 @@
 6. A notification that's sent at the wrong moment, or that covers items that didn't change, is
    reported even though the mirror comes out right.
 7. No notification crashes the auditor, however wild its numbers are.
+
+## Other rules
+- Only updates may complete between a warning and its completion. So nested structural changes are
+  a fault.
+- Warnings are paired even when the mirror disagrees. One that's sent has to be completed even if
+  `needs_warnings` is false.
+- An operation reports only its first disagreement, its first mistimed notification and its first
+  duplicate id.
+- A completion that's out of range is a fault even if the others rebuild the snapshot.
+- An id may appear twice partway through an operation, but not in the snapshot that ends it. The
+  first snapshot isn't checked. Breadth isn't judged while there's a duplicate.
+- A change that a later one undoes isn't too broad, and nor is a move of more items than were
+  needed, since snapshots can't show what the model really did.
+- A missing change that fits at several points of a stream is suggested at the last one.
+- A suggested stream may have more moves than are needed.
