@@ -1,7 +1,7 @@
 // Guesses at the one change that would turn a mirror into what a sketch shows.
 
 import ../stream/changes { Change }
-import ../stream/items { Item, find_item, items_from }
+import ../stream/items { Item, find_item, items_from, parent_of }
 import ./sketches { Sketch, to_items }
 
 // The guesses come from the first place where the two differ. `announced` is the change that the
@@ -19,10 +19,11 @@ pub fn guess_changes(mirror: [Item], goal: Sketch, announced: Change?) -> List<C
   }
 
   if announced is some(:insert(_, added)) { guesses.push_unique(:insert(at, added)) }
+  if announced is some(:reset(_, added)) { guesses.push(:reset(parent_of(at), added)) }
   if announced is some(:reset(parent, _))
       and goal.from_position(parent + [0]) is some(children)
       and to_items(children) is some(added) {
-    guesses.push(:reset(parent, added))
+    guesses.push_unique(:reset(parent, added))
   }
 
   values = changed_values(present, wanted)

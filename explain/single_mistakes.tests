@@ -58,3 +58,8 @@ test "a reset whose contents were read before the model changed" {
   suggestion = audited("a ( b )", [:reset([0], tree("b"))], "a ( c d )").suggestions[0]
   expect suggestion.cause == :wrong_contents and suggestion.corrected == [:reset([0], tree("c d"))]
 }
+
+test "a reset of the wrong item's children" {
+  suggestion = audited("a ( b ) c d", [:reset([2], tree("x"))], "a ( x ) c d").suggestions[0]
+  expect suggestion.cause == :wrong_index and suggestion.corrected == [:reset([0], tree("x"))]
+}

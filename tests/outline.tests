@@ -1,7 +1,7 @@
 // A correct model that edits itself at random and announces what it did. It keeps its tree as
 // indented lines, and shares no logic with the package.
 
-import auditor { Change, Item, Notification, Position, did, will }
+import auditor { Change, Extent, Item, Notification, Position, did, will }
 import random
 
 data Line { depth: Int, id: Text, value: Text }
@@ -17,6 +17,7 @@ pub type Outline {
   is_tree: Bool,
   lines: List<Line> = [],
   serial: Int = 0,
+  steps_left: Int = 0,
   sent: List<Notification> = [],
 }
 
@@ -38,47 +39,61 @@ pub fn Outline.snapshot(self) -> List<Item> { nest(@lines) }
 pub fn Outline.operate(edit self, steps: Int) -> Operation {
   before = @snapshot()
   @sent.clear()
-  for _ in 0..steps {
-    match if @lines.is_empty() { 0 } else { @rng.below(4) } {
-      0 => @insert()
-      1 => @remove()
-      2 => @move()
-      else => @update()
+  @steps_left = steps
+  while @steps_left > 0 {
+    @steps_left -= 1
+    match if @lines.is_empty() { 0 } else { @rng.below(9) } {
+      0 | 1 => @insert()
+      2 | 3 => @remove()
+      4 | 5 => @move()
+      6 | 7 => @update()
+      else => @reset()
     }
   }
 
   Operation { before, stream: @sent.take(), after: @snapshot() }
 }
 
+// Sends a warning. Sometimes the model then updates some items before it makes the change.
+fn Outline.warn(edit self, take extent: Extent) {
+  @sent.push(will(extent, @snapshot()))
+  if @steps_left > 0 and not @lines.is_empty() and @rng.below(5) == 0 {
+    @steps_left -= 1
+    @update()
+  }
+}
+
 fn Outline.insert(edit self) {
-  gap = @pick_gap()
-  added = List.filled_by(1 + @rng.below(3), _ => Line { depth: 0, id: @fresh(), value: "" })
-  @sent.push(will(:insert(gap.position, added.size), @snapshot()))
+  gap = pick_gap(edit @rng, @lines, @is_tree)
+  added = @fresh_lines(1 + @rng.below(3))
+  @warn(:insert(gap.position, nest(added).size))
   @paste(gap, added)
   @sent.push(did(:insert(gap.position, nest(added)), @snapshot()))
 }
 
 fn Outline.remove(edit self) {
   run = @pick_run()
-  @sent.push(will(:remove(run.position, run.count), @snapshot()))
+  @warn(:remove(run.position, run.count))
   @lines.remove_range(run.start, run.end)
   @sent.push(did(:remove(run.position, run.count), @snapshot()))
 }
 
 fn Outline.move(edit self) {
-  before = @snapshot()
   run = @pick_run()
+  gap = pick_gap(edit @rng, @lines[..run.start] + @lines[run.end..], @is_tree)
+  if gap.position == run.position { return }
+
+  @warn(:move(run.position, run.count, gap.position))
   moved = copy @lines[run.start..run.end]
   @lines.remove_range(run.start, run.end)
-  gap = @pick_gap()
   @paste(gap, moved)
-  if @snapshot() == before { return }
-  @sent.push(will(:move(run.position, run.count, gap.position), before))
   @sent.push(did(:move(run.position, run.count, gap.position), @snapshot()))
 }
 
 fn Outline.update(edit self) {
   run = @pick_run()
+  if @rng.below(2) == 0 { @warn(:update(run.position, run.count)) }
+
   var values = List<Text>()
   for at in run.start..run.end {
     if @lines[at].depth != @lines[run.start].depth { continue }
@@ -90,18 +105,49 @@ fn Outline.update(edit self) {
   @sent.push(did(:update(run.position, values), @snapshot()))
 }
 
+// Replaces the whole model, or the children of one item, with new items.
+fn Outline.reset(edit self) {
+  var start = 0, end = @lines.size, parent = List<Int>()
+  if @is_tree and @rng.below(4) > 0 {
+    line = @rng.below(@lines.size)
+    parent = position_after(@lines[..line], @lines[line].depth)
+    start = line + 1
+    end = line + subtree_size(@lines[line..])
+  }
+
+  added = @fresh_lines(@rng.below(4))
+  if added.is_empty() and start == end { return }
+
+  @warn(:reset(parent))
+  @lines.remove_range(start, end)
+  @paste(Gap { line: start, position: parent + [0] }, added)
+  @sent.push(did(:reset(parent, nest(added)), @snapshot()))
+}
+
+// Makes new items, which in a tree may have children.
+fn Outline.fresh_lines(edit self, count: Int) -> List<Line> {
+  var lines = List<Line>()
+  for _ in 0..count {
+    depth = if @is_tree and lines.last() is some(above) { @rng.below(above.depth + 2) } else { 0 }
+    lines.push(Line { depth, id: @fresh(), value: "" })
+  }
+
+  lines
+}
+
 fn Outline.paste(edit self, gap: Gap, pasted: [Line]) {
-  indent = gap.position.size - 1 - pasted[0].depth
+  first = pasted.first() else return
+  indent = gap.position.size - 1 - first.depth
   indented = pasted.map(line => Line { ..line, depth: line.depth + indent })
   @lines.replace_range(gap.line, gap.line, indented)
 }
 
-fn Outline.pick_gap(edit self) -> Gap {
-  line = @rng.below(@lines.size + 1)
-  shallowest = @lines.get(line)?.depth else 0
-  deepest = if @is_tree and line > 0 { @lines[line - 1].depth + 1 } else { 0 }
-  depth = shallowest + @rng.below(deepest - shallowest + 1)
-  Gap { line, position: position_after(@lines[..line], depth) }
+fn pick_gap(edit rng: random.Rng, lines: [Line], is_tree: Bool) -> Gap {
+  line = rng.below(lines.size + 1)
+  shallowest = lines.get(line)?.depth else 0
+  deepest = if is_tree and line > 0 { lines[line - 1].depth + 1 } else { 0 }
+  depth = shallowest + rng.below(deepest - shallowest + 1)
+  Gap { line, position: position_after(lines[..line], depth) }
 }
 
 fn Outline.pick_run(edit self) -> Run {

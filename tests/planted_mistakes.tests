@@ -25,8 +25,11 @@ fn plant(take changes: List<Change>, mistake: Mistake, seed: Int) -> List<Change
 
 fn with_index(take change: Change, index: Int) -> Change {
   match edit change {
-    :insert(at, _) | :remove(at, _) | :move(at, _, _) | :update(at, _) | :reset(at, _) =>
-      at[at.size - 1] = index
+    :insert(at, _)
+      | :remove(at, _)
+      | :move(at, _, _)
+      | :update(at, _)
+      | :reset(at, _) => if at.is_empty() { at.push(index) } else { at[at.size - 1] = index }
   }
 
   change

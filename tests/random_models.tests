@@ -1,6 +1,7 @@
 import auditor { Auditor, Notification, Options, did }
 import ../explain/differ { changes_between }
 import ../stream/changes { replay }
+import ../stream/items { children_at }
 import ./outline { Outline }
 
 test "a correct stream rebuilds the snapshot, and passes" {
@@ -15,7 +16,7 @@ test "a correct stream rebuilds the snapshot, and passes" {
   }
 }
 
-test "losing any one notification is a fault, and the next operation passes" {
+test "losing any notification but an update's warning is a fault, and the next operation passes" {
   is_tree = each(true, false)
   for seed in 0..300 {
     var model = Outline.new(seed, is_tree)
@@ -24,7 +25,8 @@ test "losing any one notification is a fault, and the next operation passes" {
     for lost in 0..faulty.stream.size {
       var watcher = Auditor.new(faulty.before)
       stream = faulty.stream[..lost] + faulty.stream[lost + 1..]
-      expect not watcher.audit(stream, faulty.after).is_clean()
+      is_optional = faulty.stream[lost].announcement is :will(:update(_, _))
+      expect watcher.audit(stream, faulty.after).is_clean() == is_optional
       watcher.check(next.stream, next.after)
     }
   }
@@ -50,6 +52,14 @@ test "the changes between any two snapshots pass an audit" {
     changes = changes_between(operation.before, operation.after) else panic("the ids are unique")
     var watcher = Auditor.new(operation.before, Options { needs_warnings: false })
     watcher.check(changes.map(change => did(change)), operation.after)
-    if operation.changes().size == 1 { expect changes.size == 1 }
+
+    // A reset comes back as a removal of the old items, if any, and an insertion of the new ones.
+    [only] = operation.changes() else continue
+    if only is :reset(parent, added) {
+      replaced = children_at(operation.before, parent) else panic("the reset is in range")
+      expect changes.size == Int(not replaced.is_empty()) + Int(not added.is_empty())
+    } else {
+      expect changes.size == 1
+    }
   }
 }
