@@ -28,7 +28,9 @@
 - A completion that's out of range is a fault even if the others rebuild the snapshot.
 - An id may appear twice partway through an operation, but not in the snapshot that ends it. The
   first snapshot isn't checked. Breadth isn't judged while there's a duplicate.
-- A change that a later one undoes isn't too broad, and nor is a move of more items than were
-  needed, since snapshots can't show what the model really did.
+- An insertion or a reset is too broad if it announces an id that's there both before and after the
+  operation. A reset is also too broad if it keeps any of the items that it replaces.
+- Otherwise a change that a later one undoes isn't too broad, and nor is a move of more items than
+  were needed, since snapshots can't show what the model really did.
 - A missing change that fits at several points of a stream is suggested at the last one.
 - A suggested stream may have more moves than are needed.

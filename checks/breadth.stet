@@ -39,7 +39,11 @@ fn does_nothing(mirror: [Item], change: Change) -> Bool {
 // Returns the items that a view would redraw or rebuild for nothing.
 fn untouched_ids(mirror: [Item], change: Change, survivors: Set<Text>) -> List<Text> {
   match change {
-    :insert(_, added) | :reset(_, added) => all_ids(added).filter(id => survivors.has(id))
+    :insert(_, added) => all_ids(added).filter(id => survivors.has(id))
+    :reset(parent, added) => {
+      replaced = Set.of(all_ids(children_at(mirror, parent) else panic("the reset is in range")))
+      all_ids(added).filter(id => survivors.has(id) or replaced.has(id))
+    }
     :remove(_, _) | :move(_, _, _) => []
     :update(at, values) => {
       covered = items_from(mirror, at) else panic("the update is in range")

@@ -17,6 +17,13 @@ test "a reset is too broad if any item survives it" {
   expect faults_in([:reset([], tree("x ( c )"))], "x ( c )", allows_broad: true).is_empty()
 }
 
+test "a reset is too broad even if what it keeps is new, or is removed later" {
+  expect faults_in([:reset([0], tree("x")), :reset([0], tree("x y"))], "a=1 ( x y ) b=1 ( c )")
+    == [:too_broad(1, ["x"])]
+  expect faults_in([:reset([1], tree("c x")), :remove([1, 0], 1)], "a=1 b=1 ( x )")
+    == [:too_broad(0, ["c"])]
+}
+
 test "a removal and an insertion don't stand in for a move, in either order" {
   after = "b=1 ( c ) a=1"
   expect faults_in([:remove([0], 1), :insert([1], tree("a=1"))], after) == [:too_broad(1, ["a"])]
