@@ -1,8 +1,9 @@
 // Audits streams that have nothing to do with their snapshots. Their numbers are mostly small
 // enough to be in range, and their ids often collide.
 
-import auditor { Auditor, Change, Item, Position, did }
+import auditor { Auditor, Change, Fault, Item, Notification, Options, Position, Report, did, will }
 import random { Rng }
+import ./plain_audit { Verdict, changed, judge, warning_for }
 
 fn number(edit rng: Rng) -> Int {
   wild = [-1, Int.min_value(), Int.max_value(), Int.max_value() - 1]
@@ -41,4 +42,87 @@ test "nonsense never crashes the auditor, or spoils its mirror" {
     expect "{report}".starts_with("fault: ") != report.is_clean()
     expect watcher.mirror == snapshot
   }
+}
+
+// Returns a stream and a snapshot that are right often enough to reach every check.
+fn half_sense(edit rng: Rng, before: [Item]) -> (List<Notification>, List<Item>) {
+  var stream = List<Notification>(), states: List<List<Item>> = [before]
+  for _ in 0..rng.below(5) {
+    state = states[states.size - 1]
+    var made = change(edit rng)
+    while changed(state, made) is none and rng.below(20) > 0 { made = change(edit rng) }
+
+    for _ in 0..[0, 1, 1, 1, 1, 1, 1, 2][rng.below(8)] {
+      warned = if rng.below(10) == 0 { change(edit rng) } else { made }
+      stream.push(will(warning_for(warned), glimpse(edit rng, states)))
+    }
+
+    states.push(changed(state, made) else state)
+    stream.push(did(made, glimpse(edit rng, states)))
+  }
+
+  if not stream.is_empty() and rng.below(4) == 0 {
+    stream.swap(rng.below(stream.size), rng.below(stream.size))
+  }
+
+  (stream, glimpse(edit rng, states) else states[states.size - 1])
+}
+
+// Usually returns the latest state, and otherwise an earlier one, a random one or none.
+fn glimpse(edit rng: Rng, states: [List<Item>]) -> List<Item>? {
+  match rng.below(12) {
+    0 => items(edit rng, 2)
+    1 => states[rng.below(states.size)]
+    2..=5 => none
+    else => states[states.size - 1]
+  }
+}
+
+fn verdict_of(faults: [Fault]) -> Verdict {
+  var verdict = Verdict {}
+  for fault in faults {
+    match fault {
+      :out_of_range(_) | :mismatch(_, _) => verdict.disagrees = true
+      :duplicate_id(_) => verdict.has_duplicate = true
+      :never_completed(_) | :unwarned(_) | :wrong_warning(_, _) | :interrupted(_, _) =>
+        verdict.is_unpaired = true
+      :early(_) | :late(_) | :out_of_step(_) => verdict.is_mistimed = true
+      :too_broad(_, _) | :no_effect(_) => verdict.is_broad = true
+    }
+  }
+
+  verdict
+}
+
+test "nonsense with warnings and snapshots gets the same verdict as from a plain audit" {
+  options = Options { needs_warnings: each(true, false), allows_broad: each(true, false) }
+  var rng = random.new(each(0..3)), verdicts = Set<Verdict>()
+  for _ in 0..2000 {
+    before = items(edit rng, 2)
+    (stream, snapshot) = half_sense(edit rng, before)
+    var watcher = Auditor.new(before, options), checker = Auditor.new(before, options)
+    report = watcher.audit(stream, snapshot)
+    verdict = judge(before, stream, snapshot, options)
+    verdicts.add(verdict)
+    expect verdict_of(report.faults) == verdict
+    expect "{report}".starts_with("fault: ") == (verdict != Verdict {})
+    if report.is_clean() {
+      checker.check(stream, snapshot)
+    } else {
+      expect checker.check(stream, snapshot) fails report
+    }
+
+    expect watcher.mirror == snapshot and checker.mirror == snapshot
+    for suggestion in report.suggestions {
+      expect not judge(
+        before,
+        suggestion.corrected.map(made => did(made)),
+        snapshot,
+        options,
+      ).disagrees
+    }
+  }
+
+  // Each combination of faults that's possible came up.
+  expect verdicts.size == if options.allows_broad { 12 } else { 16 }
 }

@@ -3,6 +3,7 @@
 
 import auditor { Auditor, Change, Fault, Item, Notification, Options, did }
 import ./outline { Operation, Outline }
+import ./plain_audit { ids_in }
 
 fn operations(is_tree: Bool) -> List<Operation> {
   List.filled_by(200, seed => {
@@ -66,8 +67,6 @@ fn faults_with(operation: Operation, step: Size, take planted: List<Change>) -> 
 
   report.faults
 }
-
-fn ids_in(items: [Item]) -> List<Text> { items.flat_map(item => [item.id] + ids_in(item.children)) }
 
 fn siblings_at(items: [Item], position: [Int]) -> List<Item> {
   if position.size == 1 { return items }
