@@ -2,7 +2,7 @@
 // proofs.
 
 import ./stream/changes { apply }
-import ./stream/items { Item, is_updated }
+import ./stream/items { Item }
 
 pub fn insert(edit list: List<Item>, at: Int, added: [Item]) -> Bool {
   claim result == (0 <= at <= (old list).size)
@@ -40,4 +40,14 @@ pub fn reset(edit list: List<Item>, added: [Item]) -> Bool {
   claim result and list == added
 
   apply(edit list, :reset([], added)) is not none
+}
+
+// Whether the items from `at` on have taken these values, and nothing else has changed.
+spec fn is_updated(before: [Item], after: [Item], at: Int, values: [Text]) -> Bool {
+  after.size == before.size and every index, item in after {
+    item.id == before[index].id
+      and item.children == before[index].children
+      and item.value
+        == if at <= index < at + values.size { values[index - at] } else { before[index].value }
+  }
 }

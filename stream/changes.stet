@@ -1,6 +1,10 @@
 // The changes that a model can announce, and what each one does to a mirror.
 
 import ./items { Item, Position, children_at, splice, swap_values }
+import ./levels {
+  level_at, level_reads_back, run_at, run_goes_back, same_level_is_no_change, with_level, with_run,
+  with_values,
+}
 
 // A change to neighboring items under one parent. Its positions take all earlier changes into
 // account, even those of the same operation.
@@ -16,14 +20,27 @@ pub type Change =
 // Makes the change, and returns the change that undoes it. If it's out of range, this leaves the
 // mirror as it was and returns none.
 pub fn apply(edit mirror: List<Item>, change: Change) -> Change? {
+  claim applied(old mirror, change) == if result is none { none } else { mirror }
+  claim if result is some(undo) {
+    applied(mirror, undo) == old mirror
+  } else {
+    mirror == old mirror
+  }
+
   match change {
     :insert(at, added) => {
+      proof run_goes_back(mirror, at, 0, added)
       _ = try splice(edit mirror, at, 0, added)
       :remove(at, added.size)
     }
-    :remove(at, count) => :insert(at, try splice(edit mirror, at, count, []))
+    :remove(at, count) => {
+      proof run_goes_back(mirror, at, count, [])
+      :insert(at, try splice(edit mirror, at, count, []))
+    }
     :move(from, count, to) => {
+      proof run_goes_back(mirror, from, count, [])
       moved = try splice(edit mirror, from, count, [])
+      proof run_goes_back(mirror, to, 0, moved)
       if splice(edit mirror, to, 0, moved) is none {
         _ = splice(edit mirror, from, 0, moved) else panic("the items go back where they were")
         return none
@@ -31,8 +48,25 @@ pub fn apply(edit mirror: List<Item>, change: Change) -> Change? {
 
       :move(to, count, from)
     }
-    :update(at, values) => :update(at, try swap_values(edit mirror, at, values))
+    :update(at, values) => {
+      proof {
+        if run_at(mirror, at, values.size) is some(run) {
+          run_goes_back(mirror, at, values.size, with_values(run, values))
+          prove with_values(with_values(run, values), run.map(item => item.value)) == run
+        }
+      }
+
+      :update(at, try swap_values(edit mirror, at, values))
+    }
     :reset(parent, added) => {
+      proof {
+        if level_at(mirror, parent) is some(level) {
+          level_reads_back(mirror, parent, added, level)
+          same_level_is_no_change(mirror, parent, level)
+          prove (parent + [0])[..parent.size] == parent
+        }
+      }
+
       count = (try children_at(mirror, parent)).size
       :reset(parent, try splice(edit mirror, parent + [0], count, added))
     }
@@ -53,4 +87,22 @@ pub fn replay(before: [Item], changes: [Change]) -> List<Item>? {
 
 pub fn rebuilds(before: [Item], changes: [Change], snapshot: [Item]) -> Bool {
   replay(before, changes) is some(mirror) and mirror == snapshot
+}
+
+// What a change makes of a tree, or none if it's out of range. This is the definition that `apply`
+// is proved to follow.
+pub spec fn applied(items: [Item], change: Change) -> [Item]? {
+  match change {
+    :insert(at, added) => with_run(items, at, 0, added)
+    :remove(at, count) => with_run(items, at, count, [])
+    :move(from, count, to) =>
+      with_run(try with_run(items, from, count, []), to, 0, try run_at(items, from, count))
+    :update(at, values) =>
+      with_run(items, at, values.size, with_values(try run_at(items, at, values.size), values))
+    :reset(parent, added) => if level_at(items, parent) is none {
+      none
+    } else {
+      with_level(items, parent, added)
+    }
+  }
 }

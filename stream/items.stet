@@ -1,5 +1,7 @@
 // The items of a list or a tree, and the positions that address them.
 
+import ./levels { level_at, run_at, with_run, with_values }
+
 // One row of a model. A snapshot is the list of a model's top-level items.
 pub data Item {
   // Stays the same for as long as the item exists, and is unique in the whole tree.
@@ -18,8 +20,15 @@ pub fn parent_of(position: [Int]) -> [Int] { position[..max(position.size - 1, 0
 
 // Returns the children of the item at `parent`, or all the items if `parent` is empty.
 pub fn children_at(items: [Item], parent: [Int]) -> [Item]? {
+  claim result == level_at(items, parent)
+
   var level = items
-  for index in parent { level = (try level.get(index)).children }
+  for depth, index in parent {
+    invariant level_at(level, parent[depth..]) == level_at(items, parent)
+
+    level = (try level.get(index)).children
+  }
+
   level
 }
 
@@ -33,14 +42,11 @@ pub fn items_from(items: [Item], position: [Int]) -> [Item]? {
 // Puts `added` in place of `count` items from `position` on, and returns those items. If they
 // aren't all there, it changes nothing and returns none.
 pub fn splice(edit items: List<Item>, position: [Int], count: Int, added: [Item]) -> List<Item>? {
-  claim if position is [at] {
-    if 0 <= at and 0 <= count and at + count <= (old items).size {
-      result is some(taken)
-        and taken == (old items)[at..at + count]
-        and items == (old items)[..at] + added + (old items)[at + count..]
-    } else {
-      result is none and items == old items
-    }
+  claim result == run_at(old items, position, count)
+  claim if result is none {
+    items == old items
+  } else {
+    with_run(old items, position, count, added) == items
   }
 
   [index, ..] = position else return none
@@ -58,9 +64,10 @@ pub fn splice(edit items: List<Item>, position: [Int], count: Int, added: [Item]
 // Gives new values to the items from `position` on, and returns their old ones. If they aren't all
 // there, it changes nothing and returns none.
 pub fn swap_values(edit items: List<Item>, position: [Int], values: [Text]) -> List<Text>? {
-  claim if position is [at] {
-    (result is not none) == (0 <= at and at + values.size <= (old items).size)
-      and if result is not none { is_updated(old items, items, at, values) }
+  claim match run_at(old items, position, values.size) {
+    none => result is none and items == old items
+    some(run) => result == run.map(item => item.value)
+      and with_run(old items, position, values.size, with_values(run, values)) == items
   }
 
   [index, ..] = position else return none
@@ -76,16 +83,6 @@ pub fn swap_values(edit items: List<Item>, position: [Int], values: [Text]) -> L
   }
 
   previous
-}
-
-// Whether the items from `at` on have taken these values, and nothing else has changed.
-pub spec fn is_updated(before: [Item], after: [Item], at: Int, values: [Text]) -> Bool {
-  after.size == before.size and every index, item in after {
-    item.id == before[index].id
-      and item.children == before[index].children
-      and item.value
-        == if at <= index < at + values.size { values[index - at] } else { before[index].value }
-  }
 }
 
 // Whether a list of `size` items has `count` of them from `index` on.
