@@ -56,7 +56,7 @@ pub fn Auditor.new(take snapshot: List<Item>, options: Options = Options {}) -> 
 // Audits one operation, given all that it sent and a snapshot from after it. Whatever is found, the
 // next operation starts from that snapshot.
 pub fn Auditor.audit(edit self, stream: [Notification], take snapshot: List<Item>) -> Report {
-  spec agrees = changes.rebuilds(old @mirror, notifications.changes_of(stream), old snapshot)
+  spec agrees = notifications.agrees(old @mirror, stream, old snapshot)
 
   // A disagreement is reported just if there is one.
   claim result.faults.any(fault => fault.is_disagreement()) == not agrees
@@ -78,9 +78,7 @@ pub fn Auditor.audit(edit self, stream: [Notification], take snapshot: List<Item
 
 // Audits one operation, and fails with the report if it has any fault.
 pub fn Auditor.check(edit self, stream: [Notification], take snapshot: List<Item>) fails Report {
-  claim if succeeds {
-    changes.rebuilds(old @mirror, notifications.changes_of(stream), old snapshot)
-  }
+  claim if succeeds { notifications.agrees(old @mirror, stream, old snapshot) }
 
   claim self == Auditor.new(old snapshot, old @options)
 
@@ -112,7 +110,7 @@ fn find_faults(
   options: Options,
 ) -> List<Fault> {
   claim result.any(fault => fault.is_disagreement())
-    == not changes.rebuilds(before, notifications.changes_of(stream), snapshot)
+    == not notifications.agrees(before, stream, snapshot)
   claim if result.is_empty() { pairing.all_answered(stream, options.needs_warnings) }
 
   var found = pairing.find_faults(stream, options.needs_warnings)

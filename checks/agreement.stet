@@ -2,12 +2,12 @@
 
 import ../stream/changes { apply, rebuilds }
 import ../stream/items { Item, Position }
-import ../stream/notifications { Notification, changes_of }
+import ../stream/notifications { Notification, agrees, changes_of }
 import ./faults { Difference, Fault }
 
 // Applies the completions to the mirror, and returns the first way in which they go wrong.
 pub fn find_disagreement(before: [Item], stream: [Notification], snapshot: [Item]) -> Fault? {
-  claim (result is none) == rebuilds(before, changes_of(stream), snapshot)
+  claim (result is none) == agrees(before, stream, snapshot)
   claim if result is some(fault) { fault.is_disagreement() }
 
   if rebuilds(before, changes_of(stream), snapshot) { return none }

@@ -1,9 +1,9 @@
 // Corrections to a stream, and the check that each one has to pass before it's offered.
 
 import ../checks/faults { cite, quote_some }
-import ../stream/changes { Change, rebuilds }
+import ../stream/changes { Change, rebuilds, replayed }
 import ../stream/items { Item }
-import ../stream/notifications { Announcement, Notification, changes_of, extent_of }
+import ../stream/notifications { Announcement, Notification, changes_of, completed, extent_of }
 
 // Suggestions are listed in this order, which puts the more specific causes first.
 pub table Cause     | summary: Str {
@@ -38,8 +38,13 @@ pub data Suggestion {
 }
 
 pub fn apply_edits(stream: [Notification], edits: [Edit]) -> List<Change> {
+  claim are_in_order(edits, stream.size) and result == edited(stream, edits, stream.size)
+
   var corrected = List<Change>(), next = 0
-  for step in edits {
+  for done, step in edits {
+    invariant next == end_of(edits[..done]) and are_in_order(edits[..done], next)
+    invariant corrected == edited(stream, edits[..done], next)
+
     corrected.append(changes_of(stream[next..step.at]))
     corrected.extend(step.changes)
     next = step.at + step.count
@@ -65,8 +70,33 @@ pub spec fn is_sound(
   stream: [Notification],
   snapshot: [Item],
 ) -> Bool {
-  offered.corrected == apply_edits(stream, offered.edits)
-    and rebuilds(before, offered.corrected, snapshot)
+  are_in_order(offered.edits, stream.size)
+    and offered.corrected == edited(stream, offered.edits, stream.size)
+    and replayed(before, offered.corrected) == snapshot
+}
+
+// The edits are in order, don't overlap, and are among the first `size` notifications.
+pub spec fn are_in_order(edits: [Edit], size: Int) -> Bool {
+  every i in 0..edits.size {
+    edits[i].at + edits[i].count <= size
+      and (i == 0 or edits[i - 1].at + edits[i - 1].count <= edits[i].at)
+  }
+}
+
+spec fn end_of(edits: [Edit]) -> Int {
+  if edits.last() is some(last) { last.at + last.count } else { 0 }
+}
+
+// The changes that the notifications before `end` complete, once the edits are made.
+spec fn edited(stream: [Notification], edits: [Edit], end: Int) -> [Change] {
+  kept = if end_of(edits) <= end <= stream.size {
+    completed(stream[end_of(edits)..end])
+  } else {
+    []
+  }
+
+  last = edits.last() else return kept
+  edited(stream, edits[..edits.size - 1], last.at) + last.changes + kept
 }
 
 pub fn Shortlist.new(

@@ -80,12 +80,22 @@ pub fn apply_in_range(edit mirror: List<Item>, change: Change) -> Change {
 
 // Returns what the changes make of `before`, or none if one of them is out of range.
 pub fn replay(before: [Item], changes: [Change]) -> List<Item>? {
+  claim result == replayed(before, changes)
+
   var mirror = copy before
-  for change in changes { _ = try apply(edit mirror, change) }
+  for step, change in changes {
+    invariant replayed(before, changes[..step]) == mirror
+
+    proof refusal_is_final(before, changes, step + 1)
+    _ = try apply(edit mirror, change)
+  }
+
   mirror
 }
 
 pub fn rebuilds(before: [Item], changes: [Change], snapshot: [Item]) -> Bool {
+  claim result == (replayed(before, changes) == snapshot)
+
   replay(before, changes) is some(mirror) and mirror == snapshot
 }
 
@@ -105,4 +115,18 @@ pub spec fn applied(items: [Item], change: Change) -> [Item]? {
       with_level(items, parent, added)
     }
   }
+}
+
+// What the changes make of a tree in turn, or none if one of them is out of range.
+pub spec fn replayed(before: [Item], changes: [Change]) -> [Item]? {
+  last = changes.last() else return before
+  applied(try replayed(before, changes[..changes.size - 1]), last)
+}
+
+// No later change makes up for one that's out of range.
+pub proof fn refusal_is_final(before: [Item], changes: [Change], count: Int) {
+  require 0 <= count <= changes.size
+  claim if replayed(before, changes[..count]) is none { replayed(before, changes) is none }
+
+  if count < changes.size { refusal_is_final(before, changes[..changes.size - 1], count) }
 }

@@ -1,6 +1,6 @@
 // What a model sends: advance warnings, and the completions that change the mirror.
 
-import ./changes { Change }
+import ./changes { Change, applied, replayed }
 import ./items { Item, Position }
 
 // The items that a change covers, without their contents. This is all that a warning says.
@@ -50,6 +50,8 @@ pub fn kind_of(extent: Extent) -> Kind {
 
 // Returns the changes that were completed, in order.
 pub fn changes_of(notifications: [Notification]) -> List<Change> {
+  claim result == completed(notifications)
+
   notifications.filter_map(sent => if sent.announcement is :did(change) { change } else { none })
 }
 
@@ -73,4 +75,29 @@ Announcement is Shown {
       :did(change) => "did {extent_of(change)}"
     }
   }
+}
+
+// The changes that a stream completes, in order.
+pub spec fn completed(stream: [Notification]) -> [Change] {
+  claim result
+    == stream.filter_map(sent => if sent.announcement is :did(change) { change } else { none })
+
+  last = stream.last() else return []
+  earlier = completed(stream[..stream.size - 1])
+  if last.announcement is :did(change) { earlier + [change] } else { earlier }
+}
+
+// The state that the first `count` notifications announce, or none if one is out of range.
+pub spec fn state_after(before: [Item], stream: [Notification], count: Int) -> [Item]? {
+  require 0 <= count <= stream.size
+  claim result == replayed(before, completed(stream[..count]))
+
+  if count == 0 { return before }
+  state = try state_after(before, stream, count - 1)
+  if stream[count - 1].announcement is :did(change) { applied(state, change) } else { state }
+}
+
+// The stream's completions turn `before` into the snapshot.
+pub spec fn agrees(before: [Item], stream: [Notification], snapshot: [Item]) -> Bool {
+  replayed(before, completed(stream)) == snapshot
 }
