@@ -120,6 +120,7 @@ fn find_faults(
   if agreement.find_disagreement(before, stream, snapshot) is some(fault) {
     found.push(fault)
   } else {
+    proof notifications.agreement_is_in_range(before, stream, snapshot)
     if timing.find_fault(before, stream) is some(fault) { found.push(fault) }
     if not options.allows_broad and duplicate is none {
       found.append(breadth.find_faults(before, stream, snapshot))

@@ -2,16 +2,28 @@
 
 import ../stream/changes { Change, apply_in_range }
 import ../stream/items { Item }
-import ../stream/notifications { Notification, changes_of }
+import ../stream/notifications { Notification, changes_of, is_in_range, state_after }
 import ./faults { Fault }
 
 // Returns the first notification that was sent at the wrong moment. The stream has to rebuild the
 // snapshot, since a wrong index would otherwise look like bad timing.
 pub fn find_fault(before: [Item], stream: [Notification]) -> Fault? {
-  claim if result is some(fault) { not fault.is_disagreement() }
+  proved require is_in_range(before, stream)
+  claim (result is none) == is_timely(before, stream)
+
+  // The fault names the first notification that's mistimed.
+  claim if result is some(fault) {
+    fault is :early(number) | :late(number) | :out_of_step(number)
+      and number < stream.size
+      and not is_on_time(before, stream, number)
+      and every earlier in 0..number { is_on_time(before, stream, earlier) }
+  }
 
   var mirror = copy before, announced = 0
   for number, sent in stream {
+    invariant state_after(before, stream, number) == mirror
+    invariant every earlier in 0..number { is_on_time(before, stream, earlier) }
+
     if sent.announcement is :did(change) {
       _ = apply_in_range(edit mirror, change)
       announced += 1
@@ -43,4 +55,16 @@ fn steps_that_reach(state: [Item], before: [Item], changes: [Change]) -> List<In
   }
 
   steps
+}
+
+// Each snapshot on a notification shows just what had been announced by then: for a warning, the
+// state before its change, and for a completion, the state after it.
+pub spec fn is_timely(before: [Item], stream: [Notification]) -> Bool {
+  every number in 0..stream.size { is_on_time(before, stream, number) }
+}
+
+spec fn is_on_time(before: [Item], stream: [Notification], number: Int) -> Bool {
+  require 0 <= number < stream.size
+
+  if stream[number].seen is some(seen) { state_after(before, stream, number + 1) == seen }
 }

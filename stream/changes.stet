@@ -75,6 +75,8 @@ pub fn apply(edit mirror: List<Item>, change: Change) -> Change? {
 
 // Applies a change that's known to be in range.
 pub fn apply_in_range(edit mirror: List<Item>, change: Change) -> Change {
+  claim applied(old mirror, change) == mirror and applied(mirror, result) == old mirror
+
   apply(edit mirror, change) else panic("the change is in range")
 }
 

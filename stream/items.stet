@@ -34,6 +34,12 @@ pub fn children_at(items: [Item], parent: [Int]) -> [Item]? {
 
 // Returns the item at `position` and its later siblings. That's an empty list just past the last.
 pub fn items_from(items: [Item], position: [Int]) -> [Item]? {
+  claim (result is none) == (run_at(items, position, 0) is none)
+  claim every count: Int {
+    run_at(items, position, count)
+      == if result is some(rest) and 0 <= count <= rest.size { rest[..count] } else { none }
+  }
+
   siblings = try children_at(items, parent_of(position))
   index = try position.last()
   if 0 <= index <= siblings.size { siblings[index..] } else { none }
@@ -92,21 +98,39 @@ pub fn is_within(index: Int, count: Int, size: Size) -> Bool {
 
 // Returns the ids of the items and all their descendants, with each parent before its children.
 pub fn all_ids(items: [Item]) -> List<Text> {
+  claim result == ids_of(items)
+
   var ids = List<Text>()
   add_ids(edit ids, items)
   ids
 }
 
 fn add_ids(edit ids: List<Text>, items: [Item]) {
-  for item in items {
+  claim ids == old ids + ids_of(items)
+
+  for index, item in items {
+    invariant ids == old ids + ids_of(items[..index])
+
     ids.push(item.id)
     add_ids(edit ids, item.children)
   }
 }
 
+// The ids of the items and all their descendants.
+pub spec fn ids_of(items: [Item]) -> [Text] {
+  items.flat_map(item => [item.id] + ids_of(item.children))
+}
+
+pub spec fn has_unique_ids(items: [Item]) -> Bool { ids_of(items).all_distinct(id => id) }
+
 pub fn find_duplicate_id(items: [Item]) -> Text? {
+  claim (result is none) == has_unique_ids(items)
+
   var seen = Set<Text>()
-  for id in all_ids(items) {
+  for index, id in all_ids(items) {
+    invariant every known: Text { seen.has(known) == ids_of(items)[..index].has(known) }
+    invariant ids_of(items)[..index].all_distinct(known => known)
+
     if seen.has(id) { return id }
     seen.add(id)
   }

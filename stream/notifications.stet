@@ -101,3 +101,28 @@ pub spec fn state_after(before: [Item], stream: [Notification], count: Int) -> [
 pub spec fn agrees(before: [Item], stream: [Notification], snapshot: [Item]) -> Bool {
   replayed(before, completed(stream)) == snapshot
 }
+
+// Every completion is in range when its turn comes.
+pub spec fn is_in_range(before: [Item], stream: [Notification]) -> Bool {
+  every count in 0..=stream.size { state_after(before, stream, count) is not none }
+}
+
+pub proof fn agreement_is_in_range(before: [Item], stream: [Notification], snapshot: [Item]) {
+  claim if agrees(before, stream, snapshot) { is_in_range(before, stream) }
+
+  prove state_after(before, stream, stream.size) == replayed(before, completed(stream))
+  prove every count in 0..=stream.size {
+    if state_after(before, stream, count) is none {
+      state_after(before, stream, stream.size) is none
+    }
+  } by {
+    stays_out_of_range(before, stream, count, stream.size)
+  }
+}
+
+proof fn stays_out_of_range(before: [Item], stream: [Notification], count: Int, later: Int) {
+  require 0 <= count <= later <= stream.size
+  claim if state_after(before, stream, count) is none { state_after(before, stream, later) is none }
+
+  if count < later { stays_out_of_range(before, stream, count, later - 1) }
+}
