@@ -7,6 +7,7 @@ import ./checks/agreement
 import ./checks/breadth
 import ./checks/faults
 import ./checks/pairing
+import ./checks/pairs
 import ./checks/timing
 import ./explain/search
 import ./explain/suggestions { Shortlist }
@@ -60,9 +61,7 @@ pub fn Auditor.audit(edit self, stream: [Notification], take snapshot: List<Item
 
   // A disagreement is reported just if there is one.
   claim result.faults.any(fault => fault.is_disagreement()) == not agrees
-  claim if result.is_clean() {
-    agrees and pairing.all_answered(stream, @options.needs_warnings)
-  }
+  claim if result.is_clean() { agrees and pairs.pairs_up(stream, @options.needs_warnings) }
 
   claim every offered in result.suggestions {
     suggestions.is_sound(offered, old @mirror, stream, old snapshot)
@@ -111,7 +110,7 @@ fn find_faults(
 ) -> List<Fault> {
   claim result.any(fault => fault.is_disagreement())
     == not notifications.agrees(before, stream, snapshot)
-  claim if result.is_empty() { pairing.all_answered(stream, options.needs_warnings) }
+  claim if result.is_empty() { pairs.pairs_up(stream, options.needs_warnings) }
 
   var found = pairing.find_faults(stream, options.needs_warnings)
   duplicate = items.find_duplicate_id(snapshot)

@@ -2,28 +2,37 @@
 
 import ../stream/notifications { Extent, Notification, extent_of, kind_of }
 import ./faults { Fault }
+import ./pairs {
+  greedy_is_best, is_greedy, is_open, is_pairing, is_settled, is_valid, pairs_up, shifts_items,
+}
 
 // Returns the faults in the order of their notifications.
 pub fn find_faults(stream: [Notification], needs_warnings: Bool) -> List<Fault> {
   claim every fault in result { not fault.is_disagreement() }
-  claim if result.is_empty() { all_answered(stream, needs_warnings) }
+  claim result.is_empty() == pairs_up(stream, needs_warnings)
 
   var partners = List<Size?>.filled(stream.size, none)
   pair_by(edit partners, stream, extent => copy extent)
+  spec exact = partners
+  prove is_greedy(exact, stream)
+  proof greedy_is_best(exact, stream, needs_warnings)
 
   // A warning with a wrong number is one mistake, so it's paired too, and reported only once.
   pair_by(edit partners, stream, kind_of)
+  prove if is_valid(exact, stream, needs_warnings) { partners == exact } by {
+    prove every number in 0..stream.size { partners[number] == exact[number] } by {
+      prove is_settled(exact, stream, number, needs_warnings)
+      if partners[number] is some(other) { prove is_settled(exact, stream, other, needs_warnings) }
+    }
+  }
 
   var found = List<Fault>(), last_structural: Size? = none
   for number, sent in stream {
-    invariant if found.is_empty() {
-      every done in 0..number {
-        if partners[done] is some(partner) {
-          if stream[done].announcement is :did(_) { completes(stream, partner, done) }
-        } else {
-          not needs_partner(stream[done], needs_warnings)
-        }
-      }
+    invariant found.is_empty()
+      == every done in 0..number { is_settled(partners, stream, done, needs_warnings) }
+    invariant if last_structural is some(other) { other < number and shifts_items(stream[other]) }
+    invariant every done in 0..number {
+      if shifts_items(stream[done]) { last_structural is some(other) and done <= other }
     }
 
     :did(change) = sent.announcement else {
@@ -45,6 +54,7 @@ pub fn find_faults(stream: [Notification], needs_warnings: Bool) -> List<Fault> 
     if kind_of(extent).is_structural { last_structural = number }
   }
 
+  prove found.is_empty() == is_valid(partners, stream, needs_warnings)
   found
 }
 
@@ -56,6 +66,7 @@ fn pair_by<K: Key + Owned + Copy>(
 ) {
   proved require is_pairing(partners, stream)
   claim is_pairing(partners, stream)
+  claim is_greedy_by(old partners, partners, stream, stream.size, key)
 
   var open = Map<K, List<Size>>()
   for number, sent in stream {
@@ -66,6 +77,15 @@ fn pair_by<K: Key + Owned + Copy>(
           and stream[waiting[i]].announcement is :will(warned)
           and key(warned) == k
           and every j in 0..i { waiting[j] < waiting[i] }
+      }
+    }
+
+    invariant is_pairing(partners, stream)
+    invariant is_greedy_by(old partners, partners, stream, number, key)
+    invariant every later in number..stream.size { partners[later] == (old partners)[later] }
+    invariant every warning in 0..number {
+      if partners[warning] is none and stream[warning].announcement is :will(warned) {
+        open.get(key(warned)) is some(waiting) and waiting.has(warning)
       }
     }
 
@@ -82,43 +102,38 @@ fn pair_by<K: Key + Owned + Copy>(
   }
 }
 
-// The claims above are written in terms of these definitions.
-
-// Each warning has a later completion that matches it, and each completion that needs a warning has
-// an earlier one.
-pub spec fn all_answered(stream: [Notification], needs_warnings: Bool) -> Bool {
-  every number in 0..stream.size { is_answered(stream, number, needs_warnings) }
+spec fn have_same_key<K: Key + Owned + Copy>(
+  warning: Notification,
+  completion: Notification,
+  key: fn(Extent) -> K,
+) -> Bool {
+  warning.announcement is :will(extent)
+    and completion.announcement is :did(change)
+    and key(extent) == key(extent_of(change))
 }
 
-spec fn completes(stream: [Notification], warning: Int, completion: Int) -> Bool {
-  0 <= warning < completion < stream.size
-    and stream[warning].announcement is :will(extent)
-    and stream[completion].announcement is :did(change)
-    and extent_of(change) == extent
-}
-
-spec fn needs_partner(sent: Notification, needs_warnings: Bool) -> Bool {
-  match sent.announcement {
-    :will(_) => true
-    :did(change) => needs_warnings and change is not :update(_, _)
-  }
-}
-
-spec fn is_answered(stream: [Notification], number: Int, needs_warnings: Bool) -> Bool {
-  not needs_partner(stream[number], needs_warnings) or any other in 0..stream.size {
-    completes(stream, number, other) or completes(stream, other, number)
-  }
-}
-
-// Partners name each other, and each pair is a warning and a later completion.
-spec fn is_pairing(partners: [Size?], stream: [Notification]) -> Bool {
-  partners.size == stream.size and every number in 0..stream.size {
-    if partners[number] is some(other) {
-      other < stream.size
-        and other != number
-        and partners[other] is some(back)
-        and back == number
-        and (stream[number].announcement is :will(_)) == (number < other)
+// Among the first `count` notifications, earlier pairs are kept, new ones have the same key, and no
+// completion is left alone while a warning with its key is open.
+spec fn is_greedy_by<K: Key + Owned + Copy>(
+  earlier: [Size?],
+  partners: [Size?],
+  stream: [Notification],
+  count: Int,
+  key: fn(Extent) -> K,
+) -> Bool {
+  earlier.size == partners.size == stream.size
+    and count <= stream.size
+    and every number in 0..count {
+      if earlier[number] is not none {
+        partners[number] == earlier[number]
+      } else if partners[number] is some(other) {
+        if other < number { have_same_key(stream[other], stream[number], key) }
+      } else {
+        every warning in 0..number {
+          if earlier[warning] is none and have_same_key(stream[warning], stream[number], key) {
+            not is_open(partners, warning, number)
+          }
+        }
+      }
     }
-  }
 }
