@@ -46,6 +46,20 @@ pub data Options {
   suggestions_per_cause: Size = 3,
 }
 
+// What it means for an operation's notifications to be right.
+pub spec fn is_correct(
+  before: [Item],
+  stream: [Notification],
+  snapshot: [Item],
+  options: Options,
+) -> Bool {
+  notifications.agrees(before, stream, snapshot)
+    and items.has_unique_ids(snapshot)
+    and pairs.pairs_up(stream, options.needs_warnings)
+    and timing.is_timely(before, stream)
+    and (options.allows_broad or breadth.is_narrow(before, stream, snapshot))
+}
+
 // Follows one model through its operations.
 pub type Auditor { pub readonly mirror: List<Item>, options: Options }
 
@@ -57,11 +71,11 @@ pub fn Auditor.new(take snapshot: List<Item>, options: Options = Options {}) -> 
 // Audits one operation, given all that it sent and a snapshot from after it. Whatever is found, the
 // next operation starts from that snapshot.
 pub fn Auditor.audit(edit self, stream: [Notification], take snapshot: List<Item>) -> Report {
-  spec agrees = notifications.agrees(old @mirror, stream, old snapshot)
+  claim result.is_clean() == is_correct(old @mirror, stream, old snapshot, old @options)
 
   // A disagreement is reported just if there is one.
-  claim result.faults.any(fault => fault.is_disagreement()) == not agrees
-  claim if result.is_clean() { agrees and pairs.pairs_up(stream, @options.needs_warnings) }
+  claim result.faults.any(fault => fault.is_disagreement())
+    == not notifications.agrees(old @mirror, stream, old snapshot)
 
   claim every offered in result.suggestions {
     suggestions.is_sound(offered, old @mirror, stream, old snapshot)
@@ -77,8 +91,8 @@ pub fn Auditor.audit(edit self, stream: [Notification], take snapshot: List<Item
 
 // Audits one operation, and fails with the report if it has any fault.
 pub fn Auditor.check(edit self, stream: [Notification], take snapshot: List<Item>) fails Report {
-  claim if succeeds { notifications.agrees(old @mirror, stream, old snapshot) }
-
+  claim fails == not is_correct(old @mirror, stream, old snapshot, old @options)
+  claim if fails Report(report) { not report.is_clean() }
   claim self == Auditor.new(old snapshot, old @options)
 
   report = @audit(stream, snapshot)
@@ -110,7 +124,7 @@ fn find_faults(
 ) -> List<Fault> {
   claim result.any(fault => fault.is_disagreement())
     == not notifications.agrees(before, stream, snapshot)
-  claim if result.is_empty() { pairs.pairs_up(stream, options.needs_warnings) }
+  claim result.is_empty() == is_correct(before, stream, snapshot, options)
 
   var found = pairing.find_faults(stream, options.needs_warnings)
   duplicate = items.find_duplicate_id(snapshot)

@@ -1,8 +1,94 @@
-// What each change does to a list, or to the top level of a tree. This file is only here for its
-// proofs.
+// What a tester can count on, put more plainly than the rules that `is_correct` is made of. This
+// file is only here for its proofs.
 
-import ./stream/changes { apply }
-import ./stream/items { Item }
+import ./auditor { Auditor, Notification, Options, did, is_correct, will }
+import ./checks/pairs { is_valid }
+import ./stream/changes { applied, apply }
+import ./stream/items { Item, Position, has_unique_ids, ids_of }
+import ./stream/notifications { agrees, completed, state_after }
+
+fn passes(before: [Item], stream: [Notification], snapshot: [Item], options: Options) -> Bool {
+  claim result == is_correct(before, stream, snapshot, options)
+
+  var watcher = Auditor.new(before, options)
+  watcher.audit(stream, snapshot).is_clean()
+}
+
+// Whatever the last operation sent, a correct one passes.
+pub fn passes_after_anything(
+  first: [Item],
+  wild: [Notification],
+  before: [Item],
+  stream: [Notification],
+  snapshot: [Item],
+  options: Options,
+) -> Bool {
+  claim if is_correct(before, stream, snapshot, options) { result }
+
+  var watcher = Auditor.new(first, options)
+  _ = watcher.audit(wild, before)
+  watcher.audit(stream, snapshot).is_clean()
+}
+
+// A removal at any depth that's warned of, made and then announced raises no false alarm.
+pub fn honest_removal(before: [Item], at: Position, count: Int, after: [Item]) -> Bool {
+  claim if count > 0 and applied(before, :remove(at, count)) == after and has_unique_ids(after) {
+    result
+  }
+
+  stream = [will(:remove(at, count), before), did(:remove(at, count), after)]
+  prove is_valid([1, 0], stream, true)
+  prove state_after(before, stream, 1) == before
+  prove state_after(before, stream, 2) == applied(before, :remove(at, count))
+  passes(before, stream, after, Options {})
+}
+
+// A view is never left showing old items by a model that completed nothing.
+pub proof fn silence_never_passes(
+  before: [Item],
+  stream: [Notification],
+  after: [Item],
+  options: Options,
+) {
+  require every sent in stream { sent.announcement is :will(_) }
+  claim if is_correct(before, stream, after, options) { before == after and stream.is_empty() }
+
+  prove completed(stream) == []
+
+  if not stream.is_empty() {
+    prove every partners: List<Size?> {
+      not is_valid(partners, stream, options.needs_warnings)
+    } by {
+      if is_valid(partners, stream, options.needs_warnings) {
+        prove pairs.is_settled(partners, stream, stream.size - 1, options.needs_warnings)
+      }
+    }
+  }
+}
+
+// No item that a listener saw just before a reset of the whole model is there again just after it.
+pub proof fn a_reset_keeps_nothing(
+  before: [Item],
+  stream: [Notification],
+  after: [Item],
+  number: Size,
+  id: Text,
+) {
+  require 0 < number < stream.size
+  claim if is_correct(before, stream, after, Options {})
+      and stream[number].announcement is :did(:reset([], _))
+      and stream[number - 1].seen is some(earlier)
+      and stream[number].seen is some(later) {
+    not (ids_of(earlier).has(id) and ids_of(later).has(id))
+  }
+
+  if is_correct(before, stream, after, Options {}) {
+    prove if stream[number - 1].seen is some(seen) { state_after(before, stream, number) == seen }
+    prove if stream[number].seen is some(seen) { state_after(before, stream, number + 1) == seen }
+  }
+}
+
+// The rest say what each change does to a list, without the definitions that trees need.
 
 pub fn insert(edit list: List<Item>, at: Int, added: [Item]) -> Bool {
   claim result == (0 <= at <= (old list).size)
