@@ -125,6 +125,7 @@ fn find_faults(
   claim result.any(fault => fault.is_disagreement())
     == not notifications.agrees(before, stream, snapshot)
   claim result.is_empty() == is_correct(before, stream, snapshot, options)
+  claim never panics except ["deep recursion", "deep values"]
 
   var found = pairing.find_faults(stream, options.needs_warnings)
   duplicate = items.find_duplicate_id(snapshot)

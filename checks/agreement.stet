@@ -2,7 +2,7 @@
 
 import ../stream/changes { apply, rebuilds }
 import ../stream/items { Item, Position }
-import ../stream/notifications { Notification, agrees, changes_of }
+import ../stream/notifications { Notification, agrees, changes_of, state_after }
 import ./faults { Difference, Fault }
 
 // Applies the completions to the mirror, and returns the first way in which they go wrong.
@@ -14,6 +14,8 @@ pub fn find_disagreement(before: [Item], stream: [Notification], snapshot: [Item
 
   var mirror = copy before
   for number, sent in stream {
+    invariant state_after(before, stream, number) == mirror
+
     if sent.announcement is :did(change) and apply(edit mirror, change) is none {
       return :out_of_range(number)
     }
@@ -24,7 +26,11 @@ pub fn find_disagreement(before: [Item], stream: [Notification], snapshot: [Item
 }
 
 fn first_difference(mirror: [Item], snapshot: [Item]) -> (Position, Difference)? {
+  claim (result is none) == (mirror == snapshot)
+
   for index, real in snapshot {
+    invariant index <= mirror.size and mirror[..index] == snapshot[..index]
+
     mirrored = mirror.get(index) else return ([index], :lacks(real.id))
     if mirrored.id != real.id { return ([index], :other_item(mirrored.id, real.id)) }
     if mirrored.value != real.value { return ([index], :other_value(mirrored.value, real.value)) }

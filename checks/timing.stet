@@ -1,6 +1,6 @@
 // Checks that a listener would have found the model in the state that had been announced so far.
 
-import ../stream/changes { Change, apply_in_range }
+import ../stream/changes { Change, apply_in_range, refusal_is_final, replayed }
 import ../stream/items { Item }
 import ../stream/notifications { Notification, changes_of, is_in_range, state_after }
 import ./faults { Fault }
@@ -34,6 +34,7 @@ pub fn find_fault(before: [Item], stream: [Notification]) -> Fault? {
 
     // A state can recur, so take the nearest. In a tie, assume the usual mistake, which is a late
     // warning or an early completion.
+    prove state_after(before, stream, stream.size) is not none
     is_warning = sent.announcement is :will(_)
     made = steps_that_reach(seen, before, changes_of(stream))
         .min_by(steps => ((steps - announced).abs(), (steps > announced) != is_warning))
@@ -47,9 +48,15 @@ pub fn find_fault(before: [Item], stream: [Notification]) -> Fault? {
 
 // Returns each number of changes after which the mirror equals `state`.
 fn steps_that_reach(state: [Item], before: [Item], changes: [Change]) -> List<Int> {
+  proved require replayed(before, changes) is not none
+  claim every count in result { 0 <= count <= changes.size }
+
   var mirror = copy before, steps = List<Int>()
   if mirror == state { steps.push(0) }
   for index, change in changes {
+    invariant replayed(before, changes[..index]) == mirror
+
+    proof refusal_is_final(before, changes, index + 1)
     _ = apply_in_range(edit mirror, change)
     if mirror == state { steps.push(index + 1) }
   }
