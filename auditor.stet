@@ -9,6 +9,7 @@ import ./checks/faults
 import ./checks/pairing
 import ./checks/pairs
 import ./checks/timing
+import ./explain/differ
 import ./explain/search
 import ./explain/suggestions { Shortlist }
 import ./stream/changes
@@ -83,6 +84,16 @@ pub fn Auditor.audit(edit self, stream: [Notification], take snapshot: List<Item
 
   // Nothing of this operation is left to affect the next.
   claim self == Auditor.new(old snapshot, old @options) and @mirror == old snapshot
+
+  // The differ only ever gets two trees, so none of a notification's numbers can reach it.
+  claim never panics except [
+    "deep recursion",
+    "deep values",
+    differ.Differ.advance,
+    differ.Differ.ahead,
+    differ.Differ.move_here,
+    differ.Differ.make,
+  ]
 
   report = examine(@mirror, stream, snapshot, @options)
   @mirror = snapshot

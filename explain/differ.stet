@@ -1,6 +1,6 @@
 // Works out changes that turn one snapshot into another.
 
-import ../stream/changes { Change, apply_in_range }
+import ../stream/changes { Change, apply }
 import ../stream/items {
   Item, Position, all_ids, find_duplicate_id, find_item, items_from, parent_of,
 }
@@ -111,7 +111,7 @@ fn Differ.ahead(self) -> [Item] {
 fn Differ.advance(edit self) { @cursor[@cursor.size - 1] += 1 }
 
 fn Differ.make(edit self, take change: Change) {
-  _ = apply_in_range(edit @mirror, change)
+  _ = apply(edit @mirror, change) else panic("the change is in range")
   @changes.push(change)
 }
 

@@ -1,9 +1,11 @@
 // Tries mistakes that run through a whole operation, as a bug in a loop does.
 
 import ../stream/changes { Change }
-import ../stream/notifications { Extent, Kind, changes_of, extent_of, kind_of }
+import ../stream/notifications {
+  Extent, Kind, changes_of, completed, completed_grows, extent_of, kind_of,
+}
 import ./slips { Slip, mend, mend_stale }
-import ./suggestions { Cause, Edit, Shortlist }
+import ./suggestions { Cause, Edit, Shortlist, are_in_order }
 
 pub fn offer_all(edit shortlist: Shortlist) {
   // A model often has separate code for each kind of change, so a habit may affect just one kind.
@@ -19,7 +21,7 @@ pub fn offer_all(edit shortlist: Shortlist) {
 }
 
 // Corrects every change of the given kinds. `correct` also gets the earlier ones, as corrected.
-fn offer_habit(
+inline fn offer_habit(
   edit shortlist: Shortlist,
   cause: Cause,
   kinds: [Kind],
@@ -27,6 +29,11 @@ fn offer_habit(
 ) {
   var edits = List<Edit>(), earlier = List<Extent>()
   for number, sent in shortlist.stream {
+    invariant earlier.size == completed(shortlist.stream[..number]).size
+    invariant are_in_order(edits, number)
+
+    proof completed_grows(shortlist.stream, number + 1)
+
     :did(change) = sent.announcement else continue
     if not kinds.has(kind_of(extent_of(change))) {
       earlier.push(extent_of(change))

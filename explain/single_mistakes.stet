@@ -4,9 +4,9 @@
 // and undoing those after it gives a sketch of the state that it had to reach. Comparing the two
 // shows what it should have been, and rules out most guesses without replaying the whole stream.
 
-import ../stream/changes { Change, apply, apply_in_range }
+import ../stream/changes { Change, applied, apply, apply_in_range }
 import ../stream/items { Item, Position, all_ids, parent_of }
-import ../stream/notifications { Extent, changes_of, extent_of, kind_of }
+import ../stream/notifications { Extent, changes_of, completed, extent_of, kind_of }
 import ../stream/positions { follow }
 import ./guesses { guess_changes }
 import ./sketches { Sketch }
@@ -17,7 +17,7 @@ pub fn offer_all(edit shortlist: Shortlist) {
   var search = Search.new(shortlist)
 
   // No more items can be removed or moved than ever existed, which bounds the sketch's blanks.
-  var supply = all_ids(shortlist.before).size + search.changes.sum(count_added)
+  var supply = all_ids(shortlist.before).size + search.changes.flat_map(added_ids).size
 
   search.offer_missing(edit shortlist, search.changes.size)
   for step in reverse 0..search.changes.size {
@@ -44,10 +44,28 @@ type Search {
   // The state that the step being tried has to reach.
   goal: Sketch,
 }
+  claim @numbers.size == @changes.size and can_undo(@mirror, @undos)
+  claim every step in 1..@numbers.size { @numbers[step - 1] < @numbers[step] }
+
+// Each of the undos is in range when its turn comes, starting from the last.
+spec fn can_undo(mirror: [Item], undos: [Change]) -> Bool {
+  last = undos.last() else return true
+  applied(mirror, last) is some(earlier) and can_undo(earlier, undos[..undos.size - 1])
+}
+
+spec fn Search.is_for(self, shortlist: Shortlist) -> Bool {
+  every number in @numbers { number < shortlist.stream.size }
+}
 
 fn Search.new(shortlist: Shortlist) -> Search {
+  claim result.is_for(shortlist)
+
   var numbers = List<Size>()
   for number, sent in shortlist.stream {
+    invariant numbers.size == completed(shortlist.stream[..number]).size
+    invariant every earlier in numbers { earlier < number }
+    invariant every step in 1..numbers.size { numbers[step - 1] < numbers[step] }
+
     if sent.announcement is :did(_) { numbers.push(number) }
   }
 
@@ -62,6 +80,8 @@ fn Search.new(shortlist: Shortlist) -> Search {
 // Tries a change that wasn't announced before this step. It often fits at many steps, so only the
 // last of them is offered.
 fn Search.offer_missing(edit self, edit shortlist: Shortlist, step: Size) {
+  proved require @is_for(shortlist) and step <= @changes.size
+
   if shortlist.has(:missing) or not @seek(step) { return }
 
   fitting = @keep_fitting(guess_changes(@mirror, @goal, none))
@@ -72,11 +92,13 @@ fn Search.offer_missing(edit self, edit shortlist: Shortlist, step: Size) {
 
 // Tries leaving this step out, and putting other changes in its place.
 fn Search.offer_replacements(edit self, edit shortlist: Shortlist, step: Size) {
+  proved require @is_for(shortlist) and step < @changes.size
+
   if not @seek(step) { return }
 
   announced = @changes[step]
   at = @numbers[step]
-  if @changes.get(step + 1) != announced and @reaches_goal([]) {
+  if @changes.get(step + 1) != announced and reaches(edit @mirror, @goal, []) {
     cause: Cause = if @changes.get(step - 1) == announced { :repeated } else { :spurious }
     shortlist.offer(cause, [Edit { at, count: 1, changes: [] }])
   }
@@ -95,9 +117,13 @@ fn Search.offer_replacements(edit self, edit shortlist: Shortlist, step: Size) {
 
 // Tries this step and the next in the opposite order.
 fn Search.offer_swap(edit self, edit shortlist: Shortlist, step: Size) {
+  proved require @is_for(shortlist) and step + 1 < @changes.size
+
   first = @changes[step]
   second = @changes[step + 1]
-  if first == second or not @seek(step) or not @reaches_goal([second, first]) { return }
+  if first == second or not @seek(step) or not reaches(edit @mirror, @goal, [second, first]) {
+    return
+  }
 
   shortlist.offer(:wrong_order, [
     Edit { at: @numbers[step], count: 1, changes: [second] },
@@ -107,8 +133,17 @@ fn Search.offer_swap(edit self, edit shortlist: Shortlist, step: Size) {
 
 // Brings the mirror to just before this step. Returns false if an earlier change is out of range.
 fn Search.seek(edit self, step: Size) -> Bool {
-  while @undos.size > step and @undos.pop() is some(undo) { _ = apply_in_range(edit @mirror, undo) }
+  proved require step <= @changes.size
+
+  while @undos.size > step {
+    invariant can_undo(@mirror, @undos)
+
+    _ = apply_in_range(edit @mirror, @undos.remove(@undos.size - 1))
+  }
+
   while @undos.size < step {
+    invariant can_undo(@mirror, @undos)
+
     undo = apply(edit @mirror, @changes[@undos.size]) else return false
     @undos.push(undo)
   }
@@ -117,15 +152,21 @@ fn Search.seek(edit self, step: Size) -> Bool {
 }
 
 fn Search.keep_fitting(edit self, guesses: [Change]) -> List<Change> {
-  guesses.filter(guess => @reaches_goal([guess]))
+  guesses.filter(guess => {
+    invariant @mirror == old @mirror
+
+    reaches(edit @mirror, @goal, [guess])
+  })
 }
 
 // Tries the changes on the mirror, and then undoes them.
-fn Search.reaches_goal(edit self, trial: [Change]) -> Bool {
-  [change, ..] = trial else return @goal.first_mismatch(@mirror) is none
-  undo = apply(edit @mirror, change) else return false
-  is_reached = @reaches_goal(trial[1..])
-  _ = apply_in_range(edit @mirror, undo)
+fn reaches(edit mirror: List<Item>, goal: Sketch, trial: [Change]) -> Bool {
+  claim mirror == old mirror
+
+  [change, ..] = trial else return goal.first_mismatch(mirror) is none
+  undo = apply(edit mirror, change) else return false
+  is_reached = reaches(edit mirror, goal, trial[1..])
+  _ = apply_in_range(edit mirror, undo)
   is_reached
 }
 
@@ -181,8 +222,8 @@ fn positions_of(extent: Extent) -> List<Position> {
   }
 }
 
-fn count_added(change: Change) -> Int {
-  if change is :insert(_, added) | :reset(_, added) { all_ids(added).size } else { 0 }
+fn added_ids(change: Change) -> List<Text> {
+  if change is :insert(_, added) | :reset(_, added) { all_ids(added) } else { [] }
 }
 
 // Moving one item past many looks the same as moving those past it, but is the likelier change.

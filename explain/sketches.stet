@@ -5,6 +5,7 @@
 
 import ../stream/changes { Change }
 import ../stream/items { Item, Position, is_within, parent_of }
+import ../stream/levels { is_place, place_below }
 
 // An item, or at the root the whole model. A field is none if it's unknown.
 pub data Sketch { id: Text? = none, value: Text? = none, children: List<Sketch>? = none }
@@ -21,9 +22,10 @@ fn sketch_all(items: [Item]) -> List<Sketch> {
 pub fn Sketch.undo(edit self, change: Change) -> Bool {
   match change {
     :insert(at, added) => @cut(at, added.size) is some(cut) and mismatch_in(cut, added) is none
-    :remove(at, count) => count >= 0 and @paste(at, blanks(count))
+    :remove(at, count) => Size.of(count) is some(size) and @paste(at, blanks(size))
     :move(from, count, to) => @cut(to, count) is some(moved) and @paste(from, moved)
-    :update(at, values) => @edit_run(at, values.size, (edit siblings, index) => {
+    :update(at, values) => @edit_siblings(at, (edit siblings, index) => {
+      if not is_within(index, values.size, siblings.size) { return false }
       for offset, value in values {
         if siblings[index + offset].value.take() is some(known) and known != value { return false }
       }
@@ -39,7 +41,8 @@ pub fn Sketch.undo(edit self, change: Change) -> Bool {
 
 fn Sketch.cut(edit self, at: [Int], count: Int) -> List<Sketch>? {
   var cut = blanks(try Size.of(count))
-  is_in_range = @edit_run(at, count, (edit siblings, index) => {
+  is_in_range = @edit_siblings(at, (edit siblings, index) => {
+    if not is_within(index, count, siblings.size) { return false }
     cut = copy siblings[index..index + count]
     siblings.remove_range(index, index + count)
     true
@@ -49,24 +52,20 @@ fn Sketch.cut(edit self, at: [Int], count: Int) -> List<Sketch>? {
 }
 
 fn Sketch.paste(edit self, at: [Int], pasted: [Sketch]) -> Bool {
-  @edit_run(at, 0, (edit siblings, index) => {
+  @edit_siblings(at, (edit siblings, index) => {
+    if not is_within(index, 0, siblings.size) { return false }
     siblings.replace_range(index, index, copy pasted)
     true
   })
 }
 
-// Calls `change` with the siblings and the first index of a run, unless they're unknown. Returns
-// false if the run is out of range, or `change` returns false.
-fn Sketch.edit_run(
-  edit self,
-  at: [Int],
-  count: Int,
-  change: fn(edit List<Sketch>, Int) -> Bool,
-) -> Bool {
+// Calls `change` with the siblings at a position and its last index, unless they're unknown.
+// Returns false if their parent is out of range, or `change` returns false.
+fn Sketch.edit_siblings(edit self, at: [Int], change: fn(edit List<Sketch>, Int) -> Bool) -> Bool {
   index = at.last() else return false
   @edit_item(parent_of(at), (edit parent) => {
     edit siblings = parent.children else return true
-    is_within(index, count, siblings.size) and change(edit siblings, index)
+    change(edit siblings, index)
   })
 }
 
@@ -77,17 +76,29 @@ fn Sketch.edit_item(edit self, position: [Int], change: fn(edit Sketch) -> Bool)
   child.edit_item(position[1..], change)
 }
 
-fn blanks(count: Int) -> List<Sketch> { List.filled(count, Sketch {}) }
+fn blanks(count: Size) -> List<Sketch> { List.filled(count, Sketch {}) }
 
 // Returns the first position at which the items contradict what's known of this sketch's children.
-pub fn Sketch.first_mismatch(self, items: [Item]) -> Position? { mismatch_in(try @children, items) }
+pub fn Sketch.first_mismatch(self, items: [Item]) -> Position? {
+  claim if result is some(at) { is_place(items, at) and @knows(at) }
+
+  mismatch_in(try @children, items)
+}
 
 fn mismatch_in(sketches: [Sketch], items: [Item]) -> Position? {
+  claim if result is some(at) { is_place(items, at) and is_known(sketches, at) }
+
   for index, sketch in sketches {
+    invariant index <= items.size
+
     item = items.get(index) else return [index]
     if sketch.id is some(id) and id != item.id { return [index] }
     if sketch.value is some(value) and value != item.value { return [index] }
-    if sketch.first_mismatch(item.children) is some(below) { return [index] + below }
+    if sketch.first_mismatch(item.children) is some(below) {
+      proof place_below(items, index, below)
+      prove ([index] + below)[1..] == below
+      return [index] + below
+    }
   }
 
   if items.size > sketches.size { [sketches.size] } else { none }
@@ -95,6 +106,8 @@ fn mismatch_in(sketches: [Sketch], items: [Item]) -> Position? {
 
 // Returns the sketch at `position` and its later siblings, if they're known.
 pub fn Sketch.from_position(self, position: [Int]) -> [Sketch]? {
+  claim (result is not none) == @knows(position)
+
   [index, ..] = position else return none
   children = try @children
   if position.size > 1 {
@@ -104,7 +117,22 @@ pub fn Sketch.from_position(self, position: [Int]) -> [Sketch]? {
   if 0 <= index <= children.size { children[index..] } else { none }
 }
 
+// The position is in range, among siblings that are known.
+pub spec fn Sketch.knows(self, position: [Int]) -> Bool {
+  @children is some(children) and is_known(children, position)
+}
+
+spec fn is_known(sketches: [Sketch], position: [Int]) -> Bool {
+  index = position.first() else return false
+  if position.size == 1 { return 0 <= index <= sketches.size }
+  sketches.get(index) is some(sketch)
+    and sketch.children is some(children)
+    and is_known(children, position[1..])
+}
+
 pub fn Sketch.find(self, id: Str) -> Position? {
+  claim if result is some(at) { @knows(at) }
+
   for index, child in try @children {
     if child.id is some(known) and known == id { return [index] }
     if child.find(id) is some(below) { return [index] + below }

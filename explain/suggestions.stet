@@ -110,6 +110,8 @@ pub fn Shortlist.new(
 
 // Keeps a guess if it's new, and the edited stream rebuilds the snapshot.
 pub fn Shortlist.offer(edit self, cause: Cause, take edits: List<Edit>) {
+  proved require are_in_order(edits, @stream.size)
+
   if @accepted.count(kept => kept.cause == cause) >= @most_per_cause { return }
   if @accepted.any(kept => kept.cause == cause and kept.edits == edits) { return }
 

@@ -1,6 +1,6 @@
 // The items of a list or a tree, and the positions that address them.
 
-import ./levels { level_at, run_at, with_run, with_values }
+import ./levels { is_place, level_at, place_below, run_at, with_run, with_values }
 
 // One row of a model. A snapshot is the list of a model's top-level items.
 pub data Item {
@@ -34,7 +34,7 @@ pub fn children_at(items: [Item], parent: [Int]) -> [Item]? {
 
 // Returns the item at `position` and its later siblings. That's an empty list just past the last.
 pub fn items_from(items: [Item], position: [Int]) -> [Item]? {
-  claim (result is none) == (run_at(items, position, 0) is none)
+  claim (result is not none) == is_place(items, position)
   claim every count: Int {
     run_at(items, position, count)
       == if result is some(rest) and 0 <= count <= rest.size { rest[..count] } else { none }
@@ -139,9 +139,14 @@ pub fn find_duplicate_id(items: [Item]) -> Text? {
 }
 
 pub fn find_item(items: [Item], id: Str) -> Position? {
+  claim if result is some(at) { is_place(items, at) }
+
   for index, item in items {
     if item.id == id { return [index] }
-    if find_item(item.children, id) is some(below) { return [index] + below }
+    if find_item(item.children, id) is some(below) {
+      proof place_below(items, index, below)
+      return [index] + below
+    }
   }
 
   none

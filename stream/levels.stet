@@ -34,6 +34,16 @@ pub spec fn run_at(items: [Item], at: [Int], count: Int) -> [Item]? {
   if 0 <= index <= index + count <= level.size { level[index..index + count] } else { none }
 }
 
+// The position is that of an item, or is just past the last of some siblings.
+pub spec fn is_place(items: [Item], at: [Int]) -> Bool { run_at(items, at, 0) is not none }
+
+pub proof fn place_below(items: [Item], index: Int, below: [Int]) {
+  require 0 <= index < items.size, is_place(items[index].children, below)
+  claim is_place(items, [index] + below)
+
+  prove ([index] + below)[..below.size][1..] == below[..below.size - 1]
+}
+
 // The tree with `added` in place of that run.
 pub spec fn with_run(items: [Item], at: [Int], count: Int, added: [Item]) -> [Item]? {
   index = try at.last()

@@ -87,6 +87,13 @@ pub spec fn completed(stream: [Notification]) -> [Change] {
   if last.announcement is :did(change) { earlier + [change] } else { earlier }
 }
 
+pub proof fn completed_grows(stream: [Notification], count: Int) {
+  require 0 <= count <= stream.size
+  claim completed(stream[..count]).size <= completed(stream).size
+
+  if count < stream.size { completed_grows(stream[..stream.size - 1], count) }
+}
+
 // The state that the first `count` notifications announce, or none if one is out of range.
 pub spec fn state_after(before: [Item], stream: [Notification], count: Int) -> [Item]? {
   require 0 <= count <= stream.size
