@@ -136,6 +136,7 @@ fn find_faults(
   claim result.any(fault => fault.is_disagreement())
     == not notifications.agrees(before, stream, snapshot)
   claim result.is_empty() == is_correct(before, stream, snapshot, options)
+  claim every fault in result { fault.is_among(stream.size) }
   claim never panics except ["deep recursion", "deep values"]
 
   var found = pairing.find_faults(stream, options.needs_warnings)
@@ -162,11 +163,15 @@ pub type Report {
   pub readonly suggestions: List<Suggestion>,
   sent: List<Announcement>,
 }
+  claim every fault in @faults { fault.is_among(@sent.size) }
+  claim every offered in @suggestions { suggestions.are_in_order(offered.edits, @sent.size) }
 
 pub fn Report.is_clean(self) -> Bool { @faults.is_empty() }
 
 Report is Shown {
   fn text(self) -> Text {
+    claim never panics
+
     if @is_clean() { return "no faults" }
 
     found = @faults.map(fault => "fault: {faults.describe(fault, @sent)}")

@@ -2,6 +2,7 @@
 // file is only here for its proofs.
 
 import ./auditor { Auditor, Notification, Options, did, is_correct, will }
+import ./checks/breadth { is_needless }
 import ./checks/pairs { is_valid }
 import ./stream/changes { applied, apply }
 import ./stream/items { Item, Position, has_unique_ids, ids_of }
@@ -85,6 +86,10 @@ pub proof fn a_reset_keeps_nothing(
   if is_correct(before, stream, after, Options {}) {
     prove if stream[number - 1].seen is some(seen) { state_after(before, stream, number) == seen }
     prove if stream[number].seen is some(seen) { state_after(before, stream, number + 1) == seen }
+
+    // Without these steps, the proof takes a long search.
+    prove not is_needless(before, stream, after, number)
+    unfold is_needless(before, stream, after, number)
   }
 }
 

@@ -8,7 +8,7 @@ import ./faults { Difference, Fault }
 // Applies the completions to the mirror, and returns the first way in which they go wrong.
 pub fn find_disagreement(before: [Item], stream: [Notification], snapshot: [Item]) -> Fault? {
   claim (result is none) == agrees(before, stream, snapshot)
-  claim if result is some(fault) { fault.is_disagreement() }
+  claim if result is some(fault) { fault.is_disagreement() and fault.is_among(stream.size) }
 
   if rebuilds(before, changes_of(stream), snapshot) { return none }
 

@@ -95,7 +95,12 @@ pub spec fn names_needless(
     and is_needless(before, stream, snapshot, number)
 }
 
-spec fn is_needless(before: [Item], stream: [Notification], snapshot: [Item], number: Int) -> Bool {
+pub spec fn is_needless(
+  before: [Item],
+  stream: [Notification],
+  snapshot: [Item],
+  number: Int,
+) -> Bool {
   opaque
 
   require 0 <= number < stream.size

@@ -37,7 +37,21 @@ pub type Difference =
 // Whether this says that the notifications don't rebuild the snapshot.
 pub fn Fault.is_disagreement(self) -> Bool { self is :out_of_range(_) | :mismatch(_, _) }
 
+// The notifications that this names are among the first `size`.
+pub spec fn Fault.is_among(self, size: Int) -> Bool {
+  match self {
+    :mismatch(_, _) | :duplicate_id(_) => true
+    :out_of_range(number) | :never_completed(number) | :unwarned(number) => number < size
+    :early(number) | :late(number) | :out_of_step(number) => number < size
+    :too_broad(number, _) | :no_effect(number) => number < size
+    :wrong_warning(first, second) | :interrupted(first, second) => first < size and second < size
+  }
+}
+
 pub fn describe(fault: Fault, sent: [Announcement]) -> Text {
+  proved require fault.is_among(sent.size)
+  claim never panics
+
   match fault {
     :out_of_range(completion) => "{cite(sent, completion)} is out of range"
     :mismatch(at, difference) => "at {at}, the mirror {describe_difference(difference)}"

@@ -8,7 +8,7 @@ import ./pairs {
 
 // Returns the faults in the order of their notifications.
 pub fn find_faults(stream: [Notification], needs_warnings: Bool) -> List<Fault> {
-  claim every fault in result { not fault.is_disagreement() }
+  claim every fault in result { not fault.is_disagreement() and fault.is_among(stream.size) }
   claim result.is_empty() == pairs_up(stream, needs_warnings)
 
   var partners = List<Size?>.filled(stream.size, none)

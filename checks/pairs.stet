@@ -1,6 +1,7 @@
 // What it means for warnings to pair with completions, and why a greedy search finds such a pairing
 // if there is one. None of this is ever run.
 
+import ../stream/changes { Change }
 import ../stream/notifications { Extent, Notification, extent_of }
 
 // There's a way to give each warning a completion of its own, and each completion that needs one a
@@ -56,7 +57,22 @@ pub spec fn completes(stream: [Notification], warning: Int, completion: Int) -> 
   0 <= warning < completion < stream.size
     and stream[warning].announcement is :will(extent)
     and stream[completion].announcement is :did(change)
-    and extent_of(change) == extent
+    and warns_of(extent, change)
+}
+
+spec fn warns_of(extent: Extent, change: Change) -> Bool {
+  opaque
+
+  claim result == (extent_of(change) == extent)
+
+  match change {
+    :insert(at, added) => extent is :insert(warned, count) and warned == at and count == added.size
+    :remove(at, count) => extent == :remove(at, count)
+    :move(from, count, to) => extent == :move(from, count, to)
+    :update(at, values) =>
+      extent is :update(warned, count) and warned == at and count == values.size
+    :reset(parent, _) => extent == :reset(parent)
+  }
 }
 
 // Every pair matches, and no completion went without a warning while one that matched was open.
@@ -193,7 +209,7 @@ proof fn greedy_has_fewest_open(
     count_steps(valid, stream, extent, number)
     prove is_settled(valid, stream, number, needs_warnings)
     if closes(valid, stream, extent, number) and not closes(greedy, stream, extent, number) {
-      prove stream[number].announcement is :did(change) and extent_of(change) == extent
+      prove stream[number].announcement is :did(change) and warns_of(extent, change)
       prove greedy[number] is none
       prove every warning in 0..stream.size {
         not awaits(greedy, stream, extent, number, warning)

@@ -124,6 +124,9 @@ pub fn Shortlist.offer(edit self, cause: Cause, take edits: List<Edit>) {
 pub fn Shortlist.has(self, cause: Cause) -> Bool { @accepted.any(kept => kept.cause == cause) }
 
 pub fn describe(suggestion: Suggestion, sent: [Announcement]) -> Text {
+  proved require are_in_order(suggestion.edits, sent.size)
+  claim never panics
+
   var text = "{suggestion.cause.summary}"
   for step in suggestion.edits {
     text.add("\n  {describe_edit(step, sent)}")
