@@ -9,7 +9,6 @@ import ./checks/faults
 import ./checks/pairing
 import ./checks/pairs
 import ./checks/timing
-import ./explain/differ
 import ./explain/search
 import ./explain/suggestions { Shortlist }
 import ./stream/changes
@@ -85,15 +84,7 @@ pub fn Auditor.audit(edit self, stream: [Notification], take snapshot: List<Item
   // Nothing of this operation is left to affect the next.
   claim self == Auditor.new(old snapshot, old @options) and @mirror == old snapshot
 
-  // The differ only ever gets two trees, so none of a notification's numbers can reach it.
-  claim never panics except [
-    "deep recursion",
-    "deep values",
-    differ.Differ.advance,
-    differ.Differ.ahead,
-    differ.Differ.move_here,
-    differ.Differ.make,
-  ]
+  claim never panics except ["deep recursion", "deep values"]
 
   report = examine(@mirror, stream, snapshot, @options)
   @mirror = snapshot
@@ -105,6 +96,7 @@ pub fn Auditor.check(edit self, stream: [Notification], take snapshot: List<Item
   claim fails == not is_correct(old @mirror, stream, old snapshot, old @options)
   claim if fails Report(report) { not report.is_clean() }
   claim self == Auditor.new(old snapshot, old @options)
+  claim never panics except ["deep recursion", "deep values"]
 
   report = @audit(stream, snapshot)
   if not report.is_clean() { fail report }

@@ -95,7 +95,7 @@ fn mismatch_in(sketches: [Sketch], items: [Item]) -> Position? {
     if sketch.id is some(id) and id != item.id { return [index] }
     if sketch.value is some(value) and value != item.value { return [index] }
     if sketch.first_mismatch(item.children) is some(below) {
-      proof place_below(items, index, below)
+      proof place_below(items, index, below, 0)
       prove ([index] + below)[1..] == below
       return [index] + below
     }

@@ -2,8 +2,8 @@
 
 import ./items { Item, Position, children_at, splice, swap_values }
 import ./levels {
-  level_at, level_reads_back, run_at, run_goes_back, same_level_is_no_change, with_level, with_run,
-  with_values,
+  is_place, level_at, level_reads_back, run_at, run_goes_back, same_level_is_no_change, with_level,
+  with_run, with_values,
 }
 
 // A change to neighboring items under one parent. Its positions take all earlier changes into
@@ -21,6 +21,7 @@ pub type Change =
 // mirror as it was and returns none.
 pub fn apply(edit mirror: List<Item>, change: Change) -> Change? {
   claim applied(old mirror, change) == if result is none { none } else { mirror }
+  claim (result is not none) == fits(old mirror, change)
   claim if result is some(undo) {
     applied(mirror, undo) == old mirror
   } else {
@@ -116,6 +117,17 @@ pub spec fn applied(items: [Item], change: Change) -> [Item]? {
     } else {
       with_level(items, parent, added)
     }
+  }
+}
+
+// The items and places that the change names are all there.
+pub spec fn fits(items: [Item], change: Change) -> Bool {
+  match change {
+    :insert(at, _) => is_place(items, at)
+    :remove(at, count) => run_at(items, at, count) is not none
+    :move(from, count, to) => with_run(items, from, count, []) is some(rest) and is_place(rest, to)
+    :update(at, values) => run_at(items, at, values.size) is not none
+    :reset(parent, _) => level_at(items, parent) is not none
   }
 }
 

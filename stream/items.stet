@@ -121,6 +121,20 @@ pub spec fn ids_of(items: [Item]) -> [Text] {
   items.flat_map(item => [item.id] + ids_of(item.children))
 }
 
+pub spec fn has_id(items: [Item], id: Text) -> Bool {
+  items.any(item => item.id == id or has_id(item.children, id))
+}
+
+pub proof fn has_id_in_ids(items: [Item], id: Text) {
+  claim has_id(items, id) == ids_of(items).has(id)
+
+  if items.last() is some(last) {
+    has_id_in_ids(items[..items.size - 1], id)
+    has_id_in_ids(last.children, id)
+    prove items == items[..items.size - 1] + [last]
+  }
+}
+
 pub spec fn has_unique_ids(items: [Item]) -> Bool { ids_of(items).all_distinct(id => id) }
 
 pub fn find_duplicate_id(items: [Item]) -> Text? {
@@ -139,12 +153,13 @@ pub fn find_duplicate_id(items: [Item]) -> Text? {
 }
 
 pub fn find_item(items: [Item], id: Str) -> Position? {
-  claim if result is some(at) { is_place(items, at) }
+  claim (result is not none) == has_id(items, id)
+  claim if result is some(at) { run_at(items, at, 1) is some(run) and run[0].id == id }
 
   for index, item in items {
     if item.id == id { return [index] }
     if find_item(item.children, id) is some(below) {
-      proof place_below(items, index, below)
+      proof place_below(items, index, below, 1)
       return [index] + below
     }
   }

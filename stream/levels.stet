@@ -37,9 +37,9 @@ pub spec fn run_at(items: [Item], at: [Int], count: Int) -> [Item]? {
 // The position is that of an item, or is just past the last of some siblings.
 pub spec fn is_place(items: [Item], at: [Int]) -> Bool { run_at(items, at, 0) is not none }
 
-pub proof fn place_below(items: [Item], index: Int, below: [Int]) {
-  require 0 <= index < items.size, is_place(items[index].children, below)
-  claim is_place(items, [index] + below)
+pub proof fn place_below(items: [Item], index: Int, below: [Int], count: Int) {
+  require 0 <= index < items.size, below.size > 0
+  claim run_at(items, [index] + below, count) == run_at(items[index].children, below, count)
 
   prove ([index] + below)[..below.size][1..] == below[..below.size - 1]
 }
