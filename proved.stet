@@ -6,7 +6,7 @@ import ./checks/breadth { is_needless }
 import ./checks/pairs { is_valid }
 import ./stream/changes { applied, apply }
 import ./stream/items { Item, Position, has_unique_ids, ids_of }
-import ./stream/notifications { agrees, completed, state_after }
+import ./stream/notifications { agrees, state_after }
 
 fn passes(before: [Item], stream: [Notification], snapshot: [Item], options: Options) -> Bool {
   claim result == is_correct(before, stream, snapshot, options)
@@ -39,8 +39,6 @@ pub fn honest_removal(before: [Item], at: Position, count: Int, after: [Item]) -
 
   stream = [will(:remove(at, count), before), did(:remove(at, count), after)]
   prove is_valid([1, 0], stream, true)
-  prove state_after(before, stream, 1) == before
-  prove state_after(before, stream, 2) == applied(before, :remove(at, count))
   passes(before, stream, after, Options {})
 }
 
@@ -53,18 +51,6 @@ pub proof fn silence_never_passes(
 ) {
   require every sent in stream { sent.announcement is :will(_) }
   claim if is_correct(before, stream, after, options) { before == after and stream.is_empty() }
-
-  prove completed(stream) == []
-
-  if not stream.is_empty() {
-    prove every partners: List<Size?> {
-      not is_valid(partners, stream, options.needs_warnings)
-    } by {
-      if is_valid(partners, stream, options.needs_warnings) {
-        prove pairs.is_settled(partners, stream, stream.size - 1, options.needs_warnings)
-      }
-    }
-  }
 }
 
 // No item that a listener saw just before a reset of the whole model is there again just after it.

@@ -29,8 +29,6 @@ fn first_difference(mirror: [Item], snapshot: [Item]) -> (Position, Difference)?
   claim (result is none) == (mirror == snapshot)
 
   for index, real in snapshot {
-    invariant index <= mirror.size and mirror[..index] == snapshot[..index]
-
     mirrored = mirror.get(index) else return ([index], :lacks(real.id))
     if mirrored.id != real.id { return ([index], :other_item(mirrored.id, real.id)) }
     if mirrored.value != real.value { return ([index], :other_value(mirrored.value, real.value)) }

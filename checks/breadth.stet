@@ -21,13 +21,10 @@ pub fn find_faults(before: [Item], stream: [Notification], snapshot: [Item]) -> 
     invariant state_after(before, stream, number) == mirror
     invariant found.is_empty()
       == every earlier in 0..number { not is_needless(before, stream, snapshot, earlier) }
-    invariant every fault in found { names_needless(fault, before, stream, snapshot) }
 
     :did(change) = sent.announcement else continue
     prove state_after(before, stream, number + 1) == applied(mirror, change)
     untouched = untouched_ids(mirror, change, survivors)
-    prove covers_unchanged(mirror, change, survivors.keys())
-      == covers_unchanged(mirror, change, lasting)
     prove is_needless(before, stream, snapshot, number)
       == (not untouched.is_empty() or is_idle(mirror, change))
     if not untouched.is_empty() {

@@ -2,9 +2,7 @@
 
 import ../stream/notifications { Extent, Notification, extent_of, kind_of }
 import ./faults { Fault }
-import ./pairs {
-  greedy_is_best, is_greedy, is_open, is_pairing, is_settled, is_valid, pairs_up, shifts_items,
-}
+import ./pairs { greedy_is_best, is_open, is_pairing, is_settled, is_valid, pairs_up, shifts_items }
 
 // Returns the faults in the order of their notifications.
 pub fn find_faults(stream: [Notification], needs_warnings: Bool) -> List<Fault> {
@@ -13,18 +11,14 @@ pub fn find_faults(stream: [Notification], needs_warnings: Bool) -> List<Fault> 
 
   var partners = List<Size?>.filled(stream.size, none)
   pair_by(edit partners, stream, extent => copy extent)
+
+  // If the stream pairs up at all, this pass has found how, and the next one changes nothing.
   spec exact = partners
-  prove is_greedy(exact, stream)
   proof greedy_is_best(exact, stream, needs_warnings)
 
   // A warning with a wrong number is one mistake, so it's paired too, and reported only once.
   pair_by(edit partners, stream, kind_of)
-  prove if is_valid(exact, stream, needs_warnings) { partners == exact } by {
-    prove every number in 0..stream.size { partners[number] == exact[number] } by {
-      prove is_settled(exact, stream, number, needs_warnings)
-      if partners[number] is some(other) { prove is_settled(exact, stream, other, needs_warnings) }
-    }
-  }
+  prove if is_valid(exact, stream, needs_warnings) { partners == exact }
 
   var found = List<Fault>(), last_structural: Size? = none
   for number, sent in stream {
@@ -54,7 +48,6 @@ pub fn find_faults(stream: [Notification], needs_warnings: Bool) -> List<Fault> 
     if kind_of(extent).is_structural { last_structural = number }
   }
 
-  prove found.is_empty() == is_valid(partners, stream, needs_warnings)
   found
 }
 

@@ -149,16 +149,6 @@ proof fn greedy_settles(
         none_stays_open(greedy, valid, stream, between + 1, warning, needs_warnings)
       }
     }
-  } else if shifts_items(stream[number]) and valid[number] is some(warning) {
-    prove is_settled(valid, stream, number, needs_warnings)
-    prove completes(stream, warning, number)
-    prove not is_open(greedy, warning, number)
-    if greedy[warning] is some(other) {
-      prove completes(stream, warning, other)
-      prove shifts_items(stream[other])
-    }
-  } else {
-    prove is_settled(valid, stream, number, needs_warnings)
   }
 }
 
@@ -178,14 +168,7 @@ proof fn none_stays_open(
   claim not is_open(greedy, warning, count)
 
   if stream[warning].announcement is :will(extent) {
-    prove every other in 0..stream.size { not awaits(valid, stream, extent, count, other) } by {
-      prove is_settled(valid, stream, other, needs_warnings)
-      if valid[other] is some(partner) { prove is_settled(valid, stream, partner, needs_warnings) }
-    }
-
     greedy_has_fewest_open(greedy, valid, stream, extent, count, needs_warnings)
-    prove open_count(valid, stream, extent, count) == 0
-    prove not awaits(greedy, stream, extent, count, warning)
   }
 }
 
@@ -207,20 +190,6 @@ proof fn greedy_has_fewest_open(
     greedy_has_fewest_open(greedy, valid, stream, extent, number, needs_warnings)
     count_steps(greedy, stream, extent, number)
     count_steps(valid, stream, extent, number)
-    prove is_settled(valid, stream, number, needs_warnings)
-    if closes(valid, stream, extent, number) and not closes(greedy, stream, extent, number) {
-      prove stream[number].announcement is :did(change) and warns_of(extent, change)
-      prove greedy[number] is none
-      prove every warning in 0..stream.size {
-        not awaits(greedy, stream, extent, number, warning)
-      } by {
-        prove if awaits(greedy, stream, extent, number, warning) {
-          completes(stream, warning, number)
-        }
-      }
-
-      prove open_count(greedy, stream, extent, number) == 0
-    }
   }
 }
 
@@ -238,8 +207,6 @@ proof fn count_steps(partners: [Size?], stream: [Notification], extent: Extent, 
       + Int(stream[number].announcement == :will(extent))
       - Int(closes(partners, stream, extent, number))
 
-  unfold open_count(partners, stream, extent, number)
-  unfold open_count(partners, stream, extent, number + 1)
   count_differs_at(
     range_list(0, stream.size),
     min(number, partners[number] else number),

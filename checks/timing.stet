@@ -22,7 +22,6 @@ pub fn find_fault(before: [Item], stream: [Notification]) -> Fault? {
   var mirror = copy before, announced = 0
   for number, sent in stream {
     invariant state_after(before, stream, number) == mirror
-    invariant every earlier in 0..number { is_on_time(before, stream, earlier) }
 
     if sent.announcement is :did(change) {
       _ = apply_in_range(edit mirror, change)

@@ -28,27 +28,11 @@ pub proof fn unique_is_layered(items: [Item]) {
     not has_id(items[index].children, items[index].id) and is_layered(items[index].children)
   } by {
     item = items[index]
-    prove items == items[..index] + [item] + items[index + 1..]
     prove ids_of(items)
       == ids_of(items[..index]) + [item.id] + ids_of(item.children) + ids_of(items[index + 1..])
-    parts_are_distinct(
-      ids_of(items[..index]),
-      item.id,
-      ids_of(item.children),
-      ids_of(items[index + 1..]),
-    )
     has_id_in_ids(item.children, item.id)
     unique_is_layered(item.children)
   }
-}
-
-proof fn parts_are_distinct(left: [Text], id: Text, middle: [Text], right: [Text]) {
-  require (left + [id] + middle + right).all_distinct(each => each)
-  claim middle.all_distinct(each => each) and not middle.has(id)
-
-  whole = left + [id] + middle + right
-  prove whole[left.size] == id
-  prove every i in 0..middle.size { whole[left.size + 1 + i] == middle[i] }
 }
 
 // Going down one level from `parent`.
@@ -59,7 +43,6 @@ pub proof fn step_down(items: [Item], parent: [Int], index: Int) {
   }
 
   if parent.first() is some(first) and items.get(first) is some(item) {
-    prove (parent + [index])[1..] == parent[1..] + [index]
     step_down(item.children, parent[1..], index)
   }
 }
@@ -215,22 +198,7 @@ proof fn run_keeps_id(items: [Item], at: [Int], count: Int, added: [Item], id: T
     has_id(after, id)
   }
 
-  if with_run(items, at, count, added) is some(after) {
-    if at.size == 1 {
-      index = at[0]
-      prove items == items[..index] + items[index..index + count] + items[index + count..]
-      prove after == items[..index] + added + items[index + count..]
-      joined_has_id(items[..index], items[index..index + count], items[index + count..], id)
-      joined_has_id(items[..index], added, items[index + count..], id)
-    } else {
-      prove at[..at.size - 1][1..] == at[1..][..at.size - 2]
-      prove with_run(items[at[0]].children, at[1..], count, added) == after[at[0]].children
-      run_keeps_id(items[at[0]].children, at[1..], count, added, id)
-    }
+  if at.size > 1 and with_run(items, at, count, added) is not none {
+    run_keeps_id(items[at[0]].children, at[1..], count, added, id)
   }
-}
-
-proof fn joined_has_id(left: [Item], middle: [Item], right: [Item], id: Text) {
-  claim has_id(left + middle + right, id)
-    == (has_id(left, id) or has_id(middle, id) or has_id(right, id))
 }

@@ -29,7 +29,6 @@ pub fn changes_between(before: [Item], after: [Item]) -> List<Change>? {
     differ.old_ids.has(id) == has_id(before, id) and differ.new_ids.has(id) == has_id(after, id)
   } by {
     has_id_in_ids(before, id)
-    has_id_in_ids(after, id)
   }
 
   differ.remove_dead()
@@ -77,8 +76,6 @@ fn Differ.remove_dead_among(edit self, present: [Item]) {
       if has_id(present[index - dead..index], id) { not @new_ids.has(id) }
     }
 
-    invariant @keeps_survivors(old @mirror)
-
     if not holds_any(item, @new_ids) {
       dead += 1
       continue
@@ -86,12 +83,9 @@ fn Differ.remove_dead_among(edit self, present: [Item]) {
 
     spec level = kept + present[index..]
     proof level_reads_back(old @mirror, parent, kept + present[index - dead..], level)
-    prove (kept + present[index - dead..])[kept.size..kept.size + dead]
-      == present[index - dead..index]
     prove (kept + present[index - dead..])[..kept.size]
         + (kept + present[index - dead..])[kept.size + dead..]
       == level
-    prove @cursor[..parent.size] == parent
     if dead > 0 { @make(:remove(@cursor, replace(edit dead, 0))) }
     prove @mirror == with_level(old @mirror, parent, level)
     proof level_reads_back(old @mirror, parent, level, level)
@@ -101,7 +95,6 @@ fn Differ.remove_dead_among(edit self, present: [Item]) {
     spec children = level_at(@mirror, @cursor) else []
     proof edit_is_above(above, parent, level, kept.size, children)
     spec pruned = Item { ..item, children }
-    prove level.with_item_at(kept.size, pruned) == kept + [pruned] + present[index + 1..]
     proof level_reads_back(old @mirror, parent, level, kept + [pruned] + present[index + 1..])
     spec kept = kept + [pruned]
     @advance()
@@ -113,7 +106,6 @@ fn Differ.remove_dead_among(edit self, present: [Item]) {
   prove (kept + last)[kept.size..kept.size + dead] == last and (kept + last)[..kept.size] == kept
   prove @cursor[..parent.size] == parent
   if dead > 0 { @make(:remove(@cursor, dead)) }
-  prove @mirror == with_level(old @mirror, parent, kept)
   @cursor.pop()
 }
 

@@ -1,9 +1,7 @@
 // Tries mistakes that run through a whole operation, as a bug in a loop does.
 
 import ../stream/changes { Change }
-import ../stream/notifications {
-  Extent, Kind, changes_of, completed, completed_grows, extent_of, kind_of,
-}
+import ../stream/notifications { Extent, Kind, changes_of, completed, extent_of, kind_of }
 import ./slips { Slip, mend, mend_stale }
 import ./suggestions { Cause, Edit, Shortlist, are_in_order }
 
@@ -31,8 +29,6 @@ inline fn offer_habit(
   for number, sent in shortlist.stream {
     invariant earlier.size == completed(shortlist.stream[..number]).size
     invariant are_in_order(edits, number)
-
-    proof completed_grows(shortlist.stream, number + 1)
 
     :did(change) = sent.announcement else continue
     if not kinds.has(kind_of(extent_of(change))) {

@@ -63,8 +63,6 @@ fn Search.new(shortlist: Shortlist) -> Search {
   var numbers = List<Size>()
   for number, sent in shortlist.stream {
     invariant numbers.size == completed(shortlist.stream[..number]).size
-    invariant every earlier in numbers { earlier < number }
-    invariant every step in 1..numbers.size { numbers[step - 1] < numbers[step] }
 
     if sent.announcement is :did(_) { numbers.push(number) }
   }
@@ -136,8 +134,6 @@ fn Search.seek(edit self, step: Size) -> Bool {
   proved require step <= @changes.size
 
   while @undos.size > step {
-    invariant can_undo(@mirror, @undos)
-
     _ = apply_in_range(edit @mirror, @undos.remove(@undos.size - 1))
   }
 
@@ -152,11 +148,7 @@ fn Search.seek(edit self, step: Size) -> Bool {
 }
 
 fn Search.keep_fitting(edit self, guesses: [Change]) -> List<Change> {
-  guesses.filter(guess => {
-    invariant @mirror == old @mirror
-
-    reaches(edit @mirror, @goal, [guess])
-  })
+  guesses.filter(guess => reaches(edit @mirror, @goal, [guess]))
 }
 
 // Tries the changes on the mirror, and then undoes them.

@@ -5,7 +5,7 @@
 
 import ../stream/changes { Change }
 import ../stream/items { Item, Position, is_within, parent_of }
-import ../stream/levels { is_place, place_below }
+import ../stream/levels { is_place }
 
 // An item, or at the root the whole model. A field is none if it's unknown.
 pub data Sketch { id: Text? = none, value: Text? = none, children: List<Sketch>? = none }
@@ -89,16 +89,10 @@ fn mismatch_in(sketches: [Sketch], items: [Item]) -> Position? {
   claim if result is some(at) { is_place(items, at) and is_known(sketches, at) }
 
   for index, sketch in sketches {
-    invariant index <= items.size
-
     item = items.get(index) else return [index]
     if sketch.id is some(id) and id != item.id { return [index] }
     if sketch.value is some(value) and value != item.value { return [index] }
-    if sketch.first_mismatch(item.children) is some(below) {
-      proof place_below(items, index, below, 0)
-      prove ([index] + below)[1..] == below
-      return [index] + below
-    }
+    if sketch.first_mismatch(item.children) is some(below) { return [index] + below }
   }
 
   if items.size > sketches.size { [sketches.size] } else { none }

@@ -53,7 +53,6 @@ pub fn apply(edit mirror: List<Item>, change: Change) -> Change? {
       proof {
         if run_at(mirror, at, values.size) is some(run) {
           run_goes_back(mirror, at, values.size, with_values(run, values))
-          prove with_values(with_values(run, values), run.map(item => item.value)) == run
         }
       }
 
@@ -64,7 +63,6 @@ pub fn apply(edit mirror: List<Item>, change: Change) -> Change? {
         if level_at(mirror, parent) is some(level) {
           level_reads_back(mirror, parent, added, level)
           same_level_is_no_change(mirror, parent, level)
-          prove (parent + [0])[..parent.size] == parent
         }
       }
 
@@ -87,6 +85,7 @@ pub fn replay(before: [Item], changes: [Change]) -> List<Item>? {
 
   var mirror = copy before
   for step, change in changes {
+    // The mirror is what the changes so far have made, and a refusal settles the answer.
     invariant replayed(before, changes[..step]) == mirror
 
     proof refusal_is_final(before, changes, step + 1)

@@ -1,6 +1,6 @@
 // The items of a list or a tree, and the positions that address them.
 
-import ./levels { is_place, level_at, place_below, run_at, with_run, with_values }
+import ./levels { is_place, level_at, run_at, with_run, with_values }
 
 // One row of a model. A snapshot is the list of a model's top-level items.
 pub data Item {
@@ -23,11 +23,7 @@ pub fn children_at(items: [Item], parent: [Int]) -> [Item]? {
   claim result == level_at(items, parent)
 
   var level = items
-  for depth, index in parent {
-    invariant level_at(level, parent[depth..]) == level_at(items, parent)
-
-    level = (try level.get(index)).children
-  }
+  for index in parent { level = (try level.get(index)).children }
 
   level
 }
@@ -108,9 +104,7 @@ pub fn all_ids(items: [Item]) -> List<Text> {
 fn add_ids(edit ids: List<Text>, items: [Item]) {
   claim ids == old ids + ids_of(items)
 
-  for index, item in items {
-    invariant ids == old ids + ids_of(items[..index])
-
+  for item in items {
     ids.push(item.id)
     add_ids(edit ids, item.children)
   }
@@ -131,7 +125,6 @@ pub proof fn has_id_in_ids(items: [Item], id: Text) {
   if items.last() is some(last) {
     has_id_in_ids(items[..items.size - 1], id)
     has_id_in_ids(last.children, id)
-    prove items == items[..items.size - 1] + [last]
   }
 }
 
@@ -143,7 +136,6 @@ pub fn find_duplicate_id(items: [Item]) -> Text? {
   var seen = Set<Text>()
   for index, id in all_ids(items) {
     invariant every known: Text { seen.has(known) == ids_of(items)[..index].has(known) }
-    invariant ids_of(items)[..index].all_distinct(known => known)
 
     if seen.has(id) { return id }
     seen.add(id)
@@ -158,10 +150,7 @@ pub fn find_item(items: [Item], id: Str) -> Position? {
 
   for index, item in items {
     if item.id == id { return [index] }
-    if find_item(item.children, id) is some(below) {
-      proof place_below(items, index, below, 1)
-      return [index] + below
-    }
+    if find_item(item.children, id) is some(below) { return [index] + below }
   }
 
   none

@@ -37,13 +37,6 @@ pub spec fn run_at(items: [Item], at: [Int], count: Int) -> [Item]? {
 // The position is that of an item, or is just past the last of some siblings.
 pub spec fn is_place(items: [Item], at: [Int]) -> Bool { run_at(items, at, 0) is not none }
 
-pub proof fn place_below(items: [Item], index: Int, below: [Int], count: Int) {
-  require 0 <= index < items.size, below.size > 0
-  claim run_at(items, [index] + below, count) == run_at(items[index].children, below, count)
-
-  prove ([index] + below)[..below.size][1..] == below[..below.size - 1]
-}
-
 // The tree with `added` in place of that run.
 pub spec fn with_run(items: [Item], at: [Int], count: Int, added: [Item]) -> [Item]? {
   index = try at.last()
@@ -99,8 +92,6 @@ pub proof fn run_goes_back(items: [Item], at: [Int], count: Int, added: [Item]) 
     spliced = level[..index] + added + level[index + count..]
     level_reads_back(items, at[..at.size - 1], spliced, level)
     same_level_is_no_change(items, at[..at.size - 1], level)
-    prove spliced[index..index + added.size] == added
-    prove spliced[..index] + level[index..index + count] + spliced[index + added.size..] == level
   }
 }
 

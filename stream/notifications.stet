@@ -87,13 +87,6 @@ pub spec fn completed(stream: [Notification]) -> [Change] {
   if last.announcement is :did(change) { earlier + [change] } else { earlier }
 }
 
-pub proof fn completed_grows(stream: [Notification], count: Int) {
-  require 0 <= count <= stream.size
-  claim completed(stream[..count]).size <= completed(stream).size
-
-  if count < stream.size { completed_grows(stream[..stream.size - 1], count) }
-}
-
 // The state that the first `count` notifications announce, or none if one is out of range.
 pub spec fn state_after(before: [Item], stream: [Notification], count: Int) -> [Item]? {
   require 0 <= count <= stream.size
@@ -117,7 +110,6 @@ pub spec fn is_in_range(before: [Item], stream: [Notification]) -> Bool {
 pub proof fn agreement_is_in_range(before: [Item], stream: [Notification], snapshot: [Item]) {
   claim if agrees(before, stream, snapshot) { is_in_range(before, stream) }
 
-  prove state_after(before, stream, stream.size) == replayed(before, completed(stream))
   prove every count in 0..=stream.size {
     if state_after(before, stream, count) is none {
       state_after(before, stream, stream.size) is none
