@@ -36,7 +36,7 @@ pub proof fn unique_is_layered(items: [Item]) {
 }
 
 // Going down one level from `parent`.
-pub proof fn step_down(items: [Item], parent: [Int], index: Int) {
+proof fn step_down(items: [Item], parent: [Int], index: Int) {
   claim level_at(items, parent + [index]) == level_at(items, parent)?.get(index)?.children
   claim if level_at(items, parent)?.get(index) is some(item) {
     lineage(items, parent + [index]) == lineage(items, parent) + [item.id]
@@ -47,14 +47,63 @@ pub proof fn step_down(items: [Item], parent: [Int], index: Int) {
   }
 }
 
-// An edit of a child's children is an edit of the level that the child is in.
-pub proof fn edit_is_above(
+// The same, for a cursor that's at an item.
+pub proof fn step_into(items: [Item], at: [Int]) {
+  require at.size > 0
+  claim level_at(items, at) == run_at(items, at, 1)?.first()?.children
+  claim if run_at(items, at, 1) is some(run) {
+    lineage(items, at) == lineage(items, at[..at.size - 1]) + [run[0].id]
+      and lineage(items, at[..at.size - 1]) == lineage(items, at)[..lineage(items, at).size - 1]
+  }
+
+  prove at == at[..at.size - 1] + [at[at.size - 1]]
+
+  step_down(items, at[..at.size - 1], at[at.size - 1])
+}
+
+// A level that's being rewritten has the items that are `done`, and then the `rest`. This removes
+// the first `count` of the rest.
+pub proof fn run_is_dropped(items: [Item], parent: [Int], done: [Item], rest: [Item], count: Int) {
+  spec current = with_level(items, parent, done + rest)
+  spec next = with_level(items, parent, done + rest[count..])
+
+  require level_at(items, parent) is not none
+  require 0 <= count <= rest.size, done.size + rest.size <= most_items
+
+  claim run_at(current, parent + [done.size], count) == rest[..count]
+  claim with_run(current, parent + [done.size], count, []) == next
+  claim level_at(next, parent) == done + rest[count..]
+
+  level_reads_back(items, parent, done + rest, done + rest[count..])
+  level_reads_back(items, parent, done + rest[count..], [])
+  prove (parent + [done.size])[..parent.size] == parent
+  prove (done + rest)[..done.size] + (done + rest)[done.size + count..] == done + rest[count..]
+}
+
+// This gives the first of the rest new children.
+pub proof fn children_are_edited(
   items: [Item],
   parent: [Int],
-  level: [Item],
-  index: Int,
+  done: [Item],
+  rest: [Item],
   children: [Item],
 ) {
+  spec current = with_level(items, parent, done + rest)
+  spec level = done + [Item { ..rest[0], children }] + rest[1..]
+
+  require level_at(items, parent) is not none
+  require rest.size > 0, done.size + rest.size <= most_items, children.size <= most_items
+
+  claim level_at(current, parent + [done.size]) == rest[0].children
+  claim with_level(current, parent + [done.size], children) == with_level(items, parent, level)
+
+  level_reads_back(items, parent, done + rest, level)
+  step_down(current, parent, done.size)
+  edit_is_above(current, parent, done + rest, done.size, children)
+}
+
+// An edit of a child's children is an edit of the level that the child is in.
+proof fn edit_is_above(items: [Item], parent: [Int], level: [Item], index: Int, children: [Item]) {
   require level_at(items, parent) == level, 0 <= index < level.size
   require level.size <= most_items, children.size <= most_items
   claim with_level(items, parent + [index], children)
@@ -66,7 +115,7 @@ pub proof fn edit_is_above(
   }
 }
 
-pub proof fn lineage_is_kept(items: [Item], parent: [Int], level: [Item]) {
+proof fn lineage_is_kept(items: [Item], parent: [Int], level: [Item]) {
   require level.size <= most_items
   claim lineage(with_level(items, parent, level), parent) == lineage(items, parent)
 
@@ -91,6 +140,29 @@ pub proof fn run_is_replaced(items: [Item], at: [Int], count: Int, added: [Item]
     spliced = level[..index] + added + level[index + count..]
     level_reads_back(items, at[..at.size - 1], spliced, spliced)
     lineage_is_kept(items, at[..at.size - 1], spliced)
+  }
+}
+
+// Moving a run past some later siblings leaves the first of those where the run was.
+pub proof fn run_moves_on(items: [Item], at: [Int], count: Int, passed: Int) {
+  spec parent = at[..at.size - 1]
+  spec to = parent + [at[at.size - 1] + passed]
+
+  require at.size > 0, count >= 0, passed > 0, items.size <= most_items
+  require run_at(items, at, count + passed) is not none
+
+  claim with_run(items, at, count, []) is some(rest)
+    and is_place(rest, to)
+    and run_at(items, at, count) is some(run)
+    and if with_run(rest, to, 0, run) is some(after) {
+      lineage(after, parent) == lineage(items, parent)
+        and run_at(after, at, 1)?.first() == run_at(items, at, count + passed)?.get(count)
+    }
+
+  prove to[..parent.size] == parent
+  run_is_replaced(items, at, count, [])
+  if with_run(items, at, count, []) is some(rest) and run_at(items, at, count) is some(run) {
+    run_is_replaced(rest, to, 0, run)
   }
 }
 

@@ -6,13 +6,12 @@ import ../stream/items {
   parent_of,
 }
 import ../stream/levels {
-  is_place, level_at, level_reads_back, most_items, run_at, same_level_is_no_change, with_level,
-  with_values,
+  is_place, level_at, most_items, run_at, same_level_is_no_change, with_level, with_values,
 }
 import ../stream/positions { follow, shifted }
 import ./cursors {
-  after_removal, cursor_survives, edit_is_above, id_is_kept, is_layered, lineage, run_is_replaced,
-  step_down, unique_is_layered,
+  after_removal, cursor_survives, children_are_edited, id_is_kept, is_layered, lineage,
+  run_is_dropped, run_is_replaced, run_moves_on, step_into, unique_is_layered,
 }
 
 // Returns changes that keep every surviving item and update only the values that differ. They may
@@ -81,30 +80,17 @@ fn Differ.remove_dead_among(edit self, present: [Item]) {
       continue
     }
 
-    spec level = kept + present[index..]
-    proof level_reads_back(old @mirror, parent, kept + present[index - dead..], level)
-    prove (kept + present[index - dead..])[..kept.size]
-        + (kept + present[index - dead..])[kept.size + dead..]
-      == level
+    proof run_is_dropped(old @mirror, parent, kept, present[index - dead..], dead)
     if dead > 0 { @make(:remove(@cursor, replace(edit dead, 0))) }
-    prove @mirror == with_level(old @mirror, parent, level)
-    proof level_reads_back(old @mirror, parent, level, level)
-    proof step_down(@mirror, parent, kept.size)
-    spec above = @mirror
+    proof children_are_edited(old @mirror, parent, kept, present[index..], item.children)
     @remove_dead_among(item.children)
     spec children = level_at(@mirror, @cursor) else []
-    proof edit_is_above(above, parent, level, kept.size, children)
-    spec pruned = Item { ..item, children }
-    proof level_reads_back(old @mirror, parent, level, kept + [pruned] + present[index + 1..])
-    spec kept = kept + [pruned]
+    proof children_are_edited(old @mirror, parent, kept, present[index..], children)
+    spec kept = kept + [Item { ..item, children }]
     @advance()
   }
 
-  spec last = present[present.size - dead..]
-  proof level_reads_back(old @mirror, parent, kept + last, kept)
-  proof level_reads_back(old @mirror, parent, kept, kept)
-  prove (kept + last)[kept.size..kept.size + dead] == last and (kept + last)[..kept.size] == kept
-  prove @cursor[..parent.size] == parent
+  proof run_is_dropped(old @mirror, parent, kept, present[present.size - dead..], dead)
   if dead > 0 { @make(:remove(@cursor, dead)) }
   @cursor.pop()
 }
@@ -145,18 +131,13 @@ fn Differ.arrange(edit self, wanted: [Item]) {
     }
 
     @update_here(wanted[index..])
-    prove @cursor == @cursor[..@cursor.size - 1] + [@cursor[@cursor.size - 1]]
-    proof step_down(@mirror, @cursor[..@cursor.size - 1], @cursor[@cursor.size - 1])
-    prove lineage(@mirror, @cursor) == ancestors + [item.id]
+    proof step_into(@mirror, @cursor)
     prove every id: Text {
       if has_id(item.children, id) { has_id(wanted, id) and id != item.id }
     }
 
     @arrange(item.children)
-    prove @cursor == @cursor[..@cursor.size - 1] + [@cursor[@cursor.size - 1]]
-    proof step_down(@mirror, @cursor[..@cursor.size - 1], @cursor[@cursor.size - 1])
-    prove lineage(@mirror, @cursor[..@cursor.size - 1])
-      == lineage(@mirror, @cursor)[..ancestors.size]
+    proof step_into(@mirror, @cursor)
     @advance()
   }
 
@@ -202,17 +183,7 @@ fn Differ.move_here(edit self, wanted: [Item]) {
   // Among siblings, it comes to the same to move the items in between, and they may be fewer.
   between = @ahead().size - source.size
   if parent_of(from) == parent_of(@cursor) and 0 <= between < count {
-    spec parent = @cursor[..@cursor.size - 1]
-    spec to = parent + [@cursor[@cursor.size - 1] + count]
-    prove to[..parent.size] == parent
-    proof run_is_replaced(@mirror, @cursor, between, [])
-    proof {
-      if applied(@mirror, :remove(@cursor, between)) is some(rest)
-          and run_at(@mirror, @cursor, between) is some(run) {
-        run_is_replaced(rest, to, 0, run)
-      }
-    }
-
+    proof run_moves_on(@mirror, @cursor, between, count)
     @make(:move(@cursor, between, shifted(@cursor, count) else panic("the cursor is in range")))
     return
   }
