@@ -2,6 +2,7 @@
 
 import ../stream/changes { apply, rebuilds }
 import ../stream/items { Item, Position }
+import ../stream/levels { row_at }
 import ../stream/notifications { Notification, agrees, changes_of, state_after }
 import ./faults { Difference, Fault }
 
@@ -9,6 +10,18 @@ import ./faults { Difference, Fault }
 pub fn find_disagreement(before: [Item], stream: [Notification], snapshot: [Item]) -> Fault? {
   claim (result is none) == agrees(before, stream, snapshot)
   claim if result is some(fault) { fault.is_disagreement() and fault.is_among(stream.size) }
+
+  // The fault names the first completion that's out of range, or a place where the two differ.
+  claim if result is some(:out_of_range(number)) {
+    number < stream.size
+      and state_after(before, stream, number) is not none
+      and state_after(before, stream, number + 1) is none
+  }
+
+  claim if result is some(:mismatch(at, _)) {
+    state_after(before, stream, stream.size) is some(state)
+      and row_at(state, at) != row_at(snapshot, at)
+  }
 
   if rebuilds(before, changes_of(stream), snapshot) { return none }
 
@@ -27,6 +40,7 @@ pub fn find_disagreement(before: [Item], stream: [Notification], snapshot: [Item
 
 fn first_difference(mirror: [Item], snapshot: [Item]) -> (Position, Difference)? {
   claim (result is none) == (mirror == snapshot)
+  claim if result is some((at, _)) { row_at(mirror, at) != row_at(snapshot, at) }
 
   for index, real in snapshot {
     mirrored = mirror.get(index) else return ([index], :lacks(real.id))

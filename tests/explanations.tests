@@ -1,4 +1,4 @@
-import auditor { Cause, Change }
+import auditor { Auditor, Cause, Change, Options, did }
 import ./agreement { audited }
 import ./trees { tree }
 
@@ -85,4 +85,14 @@ test "when many corrections fit equally well, a few are offered for each cause" 
   offered = audited(before, List.filled(199, Change.remove([0], 1)), "").suggestions
   expect offered.count(offer => offer.cause == :count_off_by_one) == 3
   expect offered.count(offer => offer.cause == :missing) == 1
+}
+
+test "the limit on suggestions can be changed, and never hides a fault" {
+  most = each(0, 1, 5)
+  options = Options { needs_warnings: false, suggestions_per_cause: most }
+  var watcher = Auditor.new(tree("a b c d e f g h"), options)
+  report = watcher.audit(List.filled(7, did(:remove([0], 1))), [])
+  expect report.faults == [:mismatch([0], :extra("h"))]
+  expect report.suggestions.count(offer => offer.cause == :count_off_by_one) == most
+  expect report.suggestions.is_empty() == (most == 0)
 }

@@ -126,3 +126,12 @@ test "nonsense with warnings and snapshots gets the same verdict as from a plain
   // Each combination of faults that's possible came up.
   expect verdicts.size == if options.allows_broad { 12 } else { 16 }
 }
+
+// The proof that no audit panics doesn't cover memory, and the search makes a blank for each item
+// that a change says it removed or moved.
+test "a count that's far too large takes no memory" {
+  count = each(1 << 32, 1 << 40, 1 << 48)
+  var watcher = Auditor.new([Item { id: "a" }], Options { needs_warnings: false })
+  stream = [did(:remove([0], 1)), did(each(Change.remove([0], count), :move([0], count, [0])))]
+  expect watcher.audit(stream, []).faults == [:out_of_range(1)]
+}
