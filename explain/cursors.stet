@@ -35,19 +35,7 @@ pub proof fn unique_is_layered(items: [Item]) {
   }
 }
 
-// Going down one level from `parent`.
-proof fn step_down(items: [Item], parent: [Int], index: Int) {
-  claim level_at(items, parent + [index]) == level_at(items, parent)?.get(index)?.children
-  claim if level_at(items, parent)?.get(index) is some(item) {
-    lineage(items, parent + [index]) == lineage(items, parent) + [item.id]
-  }
-
-  if parent.first() is some(first) and items.get(first) is some(item) {
-    step_down(item.children, parent[1..], index)
-  }
-}
-
-// The same, for a cursor that's at an item.
+// Going down one level, into the item that a cursor is at.
 pub proof fn step_into(items: [Item], at: [Int]) {
   require at.size > 0
   claim level_at(items, at) == run_at(items, at, 1)?.first()?.children
@@ -55,10 +43,6 @@ pub proof fn step_into(items: [Item], at: [Int]) {
     lineage(items, at) == lineage(items, at[..at.size - 1]) + [run[0].id]
       and lineage(items, at[..at.size - 1]) == lineage(items, at)[..lineage(items, at).size - 1]
   }
-
-  prove at == at[..at.size - 1] + [at[at.size - 1]]
-
-  step_down(items, at[..at.size - 1], at[at.size - 1])
 }
 
 // A level that's being rewritten has the items that are `done`, and then the `rest`. This removes
@@ -75,9 +59,6 @@ pub proof fn run_is_dropped(items: [Item], parent: [Int], done: [Item], rest: [I
   claim level_at(next, parent) == done + rest[count..]
 
   level_reads_back(items, parent, done + rest, done + rest[count..])
-  level_reads_back(items, parent, done + rest[count..], [])
-  prove (parent + [done.size])[..parent.size] == parent
-  prove (done + rest)[..done.size] + (done + rest)[done.size + count..] == done + rest[count..]
 }
 
 // This gives the first of the rest new children.
@@ -98,7 +79,6 @@ pub proof fn children_are_edited(
   claim with_level(current, parent + [done.size], children) == with_level(items, parent, level)
 
   level_reads_back(items, parent, done + rest, level)
-  step_down(current, parent, done.size)
   edit_is_above(current, parent, done + rest, done.size, children)
 }
 
@@ -159,7 +139,6 @@ pub proof fn run_moves_on(items: [Item], at: [Int], count: Int, passed: Int) {
         and run_at(after, at, 1)?.first() == run_at(items, at, count + passed)?.get(count)
     }
 
-  prove to[..parent.size] == parent
   run_is_replaced(items, at, count, [])
   if with_run(items, at, count, []) is some(rest) and run_at(items, at, count) is some(run) {
     run_is_replaced(rest, to, 0, run)
