@@ -3,7 +3,8 @@
 ## Open questions
 - Is it a fault to remove an item and insert it again in one operation, or to reset a list in which
   some items survive? Both count as needlessly broad, even if the model really works that way,
-  because a view loses those items' selection. `allows_broad` turns that off.
+  because a view loses those items' selection. `allows_broad` turns that off. A removal and an
+  insertion are let off if the item wasn't there before the operation, or is gone by its end.
 - Does every change need an advance warning? All but updates do. A model that has no warnings sets
   `needs_warnings` to false.
 - May a warning and its completion belong to different operations? No: both operations are faulted.

@@ -93,22 +93,42 @@ looks for one mistake, or one habit that runs through the operation. If there ar
 later change removed the evidence, the cause may be `unexplained`, with a fresh stream that works.
 
 ## What's proved
-For every audit that returns:
-- The mirror is reported to disagree just when replaying the completions doesn't give the snapshot.
+The claims rest on definitions that never run, starting from `is_correct` in
+[auditor.stet](auditor.stet). They hold for lists and for trees.
+
+- **An operation passes just when it's correct.** `audit` gives a clean report, and `check`
+  succeeds, if all of these hold, and not otherwise:
+  - The completions, applied in turn, are in range and give the snapshot.
+  - The snapshot has no id twice.
+  - Each warning has a later completion of its own that matches it, and each completion that needs a
+    warning has one of its own. Only updates complete between the two.
+  - Each snapshot on a notification shows just what had been completed by then.
+  - Unless `allows_broad` is set, no change is empty, moves items to where they are, or gives an
+    item the value that it has. No reset keeps an item, and no insertion or reset announces an id
+    that's there both before and after the operation.
+- The mirror is reported to disagree just when the first of those fails.
+- Each change does what it says at any depth, and can be undone. It's refused just when it's out of
+  range, and then it leaves the mirror as it was.
 - Making a suggestion's edits gives changes that replay to the snapshot. This is checked on every
   call, and the proof is that no suggestion skips the check.
-- Afterward the auditor is the same as a new one made from the snapshot, so no mistake carries over.
-- In a clean operation, each warning has a later completion that matches it, and each completion
-  that needs a warning has an earlier one. That they pair one to one is only tested.
-- Each kind of change does just what it says to a list, or the top level of a tree, and is refused
-  just when it's out of range. Deeper changes, and replaying several in turn, are only tested.
+- Afterward the auditor is the same as a new one made from the snapshot, so a correct operation
+  passes whatever came before it.
+- No input makes `audit`, `check` or printing a report panic, unless it runs out of memory or a tree
+  is too deep for the stack. That holds for a tree that the notifications build, too.
 
-The rest is only tested: that correct streams get no other fault, the checks of timing and breadth,
-which causes are found, and that no notification causes a crash. The tests include a separately
-written model that edits itself at random, mistakes planted in its streams, and nonsense streams.
+The proofs stop there, and these are only tested:
+- Which faults a failing report lists, apart from a disagreement, and their details and wording.
+  That includes whether a mistimed notification is called early or late.
+- That a suggestion is found at all, that its cause is the right one, and that a fresh stream isn't
+  itself too broad. A suggestion doesn't mend warnings or timing.
+- That an audit ends, and that a huge count in a notification takes no memory.
+
+The tests have a separately written model that edits itself at random, with mistakes of index,
+order, timing and breadth planted in its streams. They also compare the verdicts on nonsense streams
+with those of a plain audit, and try the fresh stream between pairs of small trees of every shape.
 
 ## Speed
 The time grows with the number of items times the number of changes in an operation. In
 [bench/main.stet](bench/main.stet), 1,000 removals from 10,000 items take about 25 ms if they're
 correct, and 0.4 s to explain if one is missing. From 100,000 items, they take 0.4 s and 7 s. Trees
-are walked by recursion, and one of 10,000 levels works.
+are walked by recursion, so one of 100,000 levels works, but one of a million runs out of stack.
