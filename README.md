@@ -126,6 +126,7 @@ The proofs stop there, and these are only tested:
 The tests have a separately written model that edits itself at random, with mistakes of index,
 order, timing and breadth planted in its streams. They also compare the verdicts on nonsense streams
 with those of a plain audit, and try the fresh stream between pairs of small trees of every shape.
+[test/import.sh](test/import.sh) runs and proves the example above in a project of its own.
 
 ## Speed
 The time grows with the number of items times the number of changes in an operation. In

@@ -46,13 +46,15 @@ pub spec fn with_run(items: [Item], at: [Int], count: Int, added: [Item]) -> [It
   with_level(items, at[..at.size - 1], level[..index] + added + level[index + count..])
 }
 
-// The same items, with the same children, and these values.
+// The same items, with the same children, and these values. Without the limit on their size, or
+// with a `map` in place of the recursion, a project that imports the package can't prove it.
 pub spec fn with_values(run: [Item], values: [Text]) -> [Item] {
-  require run.size == values.size
+  require run.size == values.size, every value in values { value.size <= most_items }
   claim result.size == run.size
   claim every i in 0..run.size { result[i] == Item { ..run[i], value: values[i] } }
 
-  range_list(0, run.size).map(i => Item { ..run[i], value: values[i] })
+  if run.is_empty() { return [] }
+  [Item { ..run[0], value: values[0] }] + with_values(run[1..], values[1..])
 }
 
 // A level that's replaced reads back, and replacing it again leaves no trace of the first time.
