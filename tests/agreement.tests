@@ -40,3 +40,18 @@ test "a duplicate id is a fault, and the operation that removes it passes" {
   expect report.faults == [:duplicate_id("a")]
   watcher.check([did(:remove([0, 0], 1))], tree("a"))
 }
+
+test "a duplicate id fails the operation that added it, and not those that leave it there" {
+  options = Options { needs_warnings: false, allows_broad: each(true, false) }
+  var watcher = Auditor.new(tree("a b"), options)
+  insertion = [did(:insert([2], tree("a")))]
+  expect watcher.audit(insertion, tree("a b a")).faults == [:duplicate_id("a")]
+  watcher.check([did(:update([1], ["1"]))], tree("a b=1 a"))
+  expect watcher.audit(insertion, tree("a b=1 a a")).faults == [:duplicate_id("a")]
+}
+
+test "a duplicate id in the first snapshot is reported once" {
+  var watcher = Auditor.new(tree("a a"))
+  expect watcher.audit([], tree("a a")).faults == [:duplicate_id("a")]
+  watcher.check([], tree("a a"))
+}
