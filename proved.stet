@@ -8,7 +8,8 @@ import ./stream/changes { applied, apply }
 import ./stream/items { Item, Position, has_unique_ids, ids_of }
 import ./stream/notifications { agrees, state_after }
 
-fn passes(before: [Item], stream: [Notification], snapshot: [Item], options: Options) -> Bool {
+// The same rules hold from the first operation on.
+pub fn passes(before: [Item], stream: [Notification], snapshot: [Item], options: Options) -> Bool {
   claim result == is_correct(before, stream, snapshot, options)
 
   var watcher = Auditor.new(before, options)
@@ -31,15 +32,23 @@ pub fn passes_after_anything(
   watcher.audit(stream, snapshot).is_clean()
 }
 
-// A removal at any depth that's warned of, made and then announced raises no false alarm.
-pub fn honest_removal(before: [Item], at: Position, count: Int, after: [Item]) -> Bool {
-  claim if count > 0 and applied(before, :remove(at, count)) == after and has_unique_ids(after) {
-    result
-  }
+// A removal at any depth that's warned of, made and then announced raises no false alarm, whatever
+// the last operation sent, and whatever state it left the model in.
+pub fn honest_removal(
+  first: [Item],
+  wild: [Notification],
+  before: [Item],
+  at: Position,
+  count: Int,
+  after: [Item],
+) -> Bool {
+  claim if count > 0 and applied(before, :remove(at, count)) == after { result }
 
+  var watcher = Auditor.new(first)
+  _ = watcher.audit(wild, before)
   stream = [will(:remove(at, count), before), did(:remove(at, count), after)]
   prove is_valid([1, 0], stream, true)
-  passes(before, stream, after, Options {})
+  watcher.audit(stream, after).is_clean()
 }
 
 // A view is never left showing old items by a model that completed nothing.

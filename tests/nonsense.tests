@@ -44,6 +44,30 @@ test "nonsense never crashes the auditor, or spoils its mirror" {
   }
 }
 
+// Returns a real change, whose ids and values are new, unless its random numbers rule that out.
+fn honest_change(edit rng: Rng) -> Change? {
+  at = position(edit rng)
+  to = position(edit rng)
+  match rng.below(5) {
+    0 => :insert(at, [Item { id: "new" }])
+    1 => :remove(at, 1 + rng.below(2))
+    2 => if at == to { none } else { :move(at, 1 + rng.below(2), to) }
+    3 => :update(at, ["new"])
+    else => :reset(at, [Item { id: "new" }])
+  }
+}
+
+test "any honest change passes after nonsense, whatever state that left the model in" {
+  var rng = random.new(each(0..3)), watcher = Auditor.new([])
+  for _ in 0..2000 {
+    before = items(edit rng, 2)
+    _ = watcher.audit(half_sense(edit rng, watcher.mirror).0, before)
+    made = honest_change(edit rng) else continue
+    after = changed(before, made) else continue
+    watcher.check([will(warning_for(made), before), did(made, after)], after)
+  }
+}
+
 // Returns a stream and a snapshot that are right often enough to reach every check.
 fn half_sense(edit rng: Rng, before: [Item]) -> (List<Notification>, List<Item>) {
   var stream = List<Notification>(), states: List<List<Item>> = [before]
