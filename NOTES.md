@@ -27,8 +27,9 @@
 - An operation reports only its first disagreement, its first mistimed notification and its first
   duplicate id.
 - A completion that's out of range is a fault even if the others rebuild the snapshot.
-- An id may appear twice partway through an operation, but not in the snapshot that ends it. The
-  first snapshot isn't checked. Breadth isn't judged while there's a duplicate.
+- A duplicate id fails the operation whose snapshot first has that copy, and no later one. If the
+  model started with it, that's the first operation. Breadth isn't judged in that operation.
+- While an id is duplicated, no fresh stream is suggested, so a fault may have no suggestion.
 - An insertion or a reset is too broad if it announces an id that's there both before and after the
   operation. A reset is also too broad if it keeps any of the items that it replaces.
 - Otherwise a change that a later one undoes isn't too broad, and nor is a move of more items than

@@ -99,7 +99,7 @@ The claims rest on definitions that never run, starting from `is_correct` in
 - **An operation passes just when it's correct.** `audit` gives a clean report, and `check`
   succeeds, if all of these hold, and not otherwise:
   - The completions, applied in turn, are in range and give the snapshot.
-  - The snapshot has no id twice.
+  - The snapshot has no id twice, apart from the copies that the last audited snapshot had.
   - Each warning has a later completion of its own that matches it, and each completion that needs a
     warning has one of its own. Only updates complete between the two.
   - Each snapshot on a notification shows just what had been completed by then.
@@ -111,7 +111,7 @@ The claims rest on definitions that never run, starting from `is_correct` in
   range, and then it leaves the mirror as it was.
 - Making a suggestion's edits gives changes that replay to the snapshot. This is checked on every
   call, and the proof is that no suggestion skips the check.
-- Afterward the auditor is the same as a new one made from the snapshot, so a correct operation
+- Afterward the auditor keeps nothing of the operation but its snapshot, so a correct operation
   passes whatever came before it.
 - No input makes `audit`, `check` or printing a report panic, unless it runs out of memory or a tree
   is too deep for the stack. That holds for a tree that the notifications build, too.

@@ -5,6 +5,7 @@ pub module
 
 import ./checks/agreement
 import ./checks/breadth
+import ./checks/duplicates
 import ./checks/faults
 import ./checks/pairing
 import ./checks/pairs
@@ -54,24 +55,30 @@ pub spec fn is_correct(
   options: Options,
 ) -> Bool {
   notifications.agrees(before, stream, snapshot)
-    and items.has_unique_ids(snapshot)
+    and duplicates.has_no_new(before, snapshot)
     and pairs.pairs_up(stream, options.needs_warnings)
     and timing.is_timely(before, stream)
     and (options.allows_broad or breadth.is_narrow(before, stream, snapshot))
 }
 
 // Follows one model through its operations.
-pub type Auditor { pub readonly mirror: List<Item>, options: Options }
+pub type Auditor { pub readonly mirror: List<Item>, options: Options, is_new: Bool = true }
 
 // Starts from a snapshot of the model before its first operation.
 pub fn Auditor.new(take snapshot: List<Item>, options: Options = Options {}) -> Auditor {
   Auditor { mirror: snapshot, options }
 }
 
+// The first operation also answers for any duplicate ids that the model started with.
+pub spec fn Auditor.accepts(self, stream: [Notification], snapshot: [Item]) -> Bool {
+  is_correct(@mirror, stream, snapshot, @options)
+    and if @is_new { duplicates.has_no_new([], snapshot) }
+}
+
 // Audits one operation, given all that it sent and a snapshot from after it. Whatever is found, the
 // next operation starts from that snapshot.
 pub fn Auditor.audit(edit self, stream: [Notification], take snapshot: List<Item>) -> Report {
-  claim result.is_clean() == is_correct(old @mirror, stream, old snapshot, old @options)
+  claim result.is_clean() == (old self).accepts(stream, old snapshot)
 
   // A disagreement is reported just if there is one.
   claim result.faults.any(fault => fault.is_disagreement())
@@ -82,30 +89,31 @@ pub fn Auditor.audit(edit self, stream: [Notification], take snapshot: List<Item
   }
 
   // Nothing of this operation is left to affect the next.
-  claim self == Auditor.new(old snapshot, old @options) and @mirror == old snapshot
+  claim self == Auditor { mirror: old snapshot, options: old @options, is_new: false }
 
   claim never panics except ["deep recursion", "deep values"]
 
-  report = examine(@mirror, stream, snapshot, @options)
+  report = @examine(stream, snapshot)
   @mirror = snapshot
+  @is_new = false
   report
 }
 
 // Audits one operation, and fails with the report if it has any fault.
 pub fn Auditor.check(edit self, stream: [Notification], take snapshot: List<Item>) fails Report {
-  claim fails == not is_correct(old @mirror, stream, old snapshot, old @options)
+  claim fails == not (old self).accepts(stream, old snapshot)
   claim if fails Report(report) { not report.is_clean() }
-  claim self == Auditor.new(old snapshot, old @options)
+  claim self == Auditor { mirror: old snapshot, options: old @options, is_new: false }
   claim never panics except ["deep recursion", "deep values"]
 
   report = @audit(stream, snapshot)
   if not report.is_clean() { fail report }
 }
 
-fn examine(before: [Item], stream: [Notification], snapshot: [Item], options: Options) -> Report {
-  found = find_faults(before, stream, snapshot, options)
+fn Auditor.examine(self, stream: [Notification], snapshot: [Item]) -> Report {
+  found = @find_faults(stream, snapshot)
 
-  var shortlist = Shortlist.new(before, stream, snapshot, options.suggestions_per_cause)
+  var shortlist = Shortlist.new(@mirror, stream, snapshot, @options.suggestions_per_cause)
   if found.any(fault => fault.is_disagreement()) {
     search.explain_disagreement(edit shortlist)
   } else if found.any(fault => fault is :too_broad(_, _)) {
@@ -119,29 +127,26 @@ fn examine(before: [Item], stream: [Notification], snapshot: [Item], options: Op
   }
 }
 
-fn find_faults(
-  before: [Item],
-  stream: [Notification],
-  snapshot: [Item],
-  options: Options,
-) -> List<Fault> {
+fn Auditor.find_faults(self, stream: [Notification], snapshot: [Item]) -> List<Fault> {
   claim result.any(fault => fault.is_disagreement())
-    == not notifications.agrees(before, stream, snapshot)
-  claim result.is_empty() == is_correct(before, stream, snapshot, options)
+    == not notifications.agrees(@mirror, stream, snapshot)
+  claim result.is_empty() == @accepts(stream, snapshot)
   claim every fault in result { fault.is_among(stream.size) }
   claim never panics except ["deep recursion", "deep values"]
 
-  var found = pairing.find_faults(stream, options.needs_warnings)
-  duplicate = items.find_duplicate_id(snapshot)
+  var found = pairing.find_faults(stream, @options.needs_warnings)
+
+  // A duplicate that's already in the mirror has failed an earlier operation, if there was one.
+  duplicate = duplicates.find_new(if @is_new { [] } else { @mirror }, snapshot)
   if duplicate is some(id) { found.push(:duplicate_id(id)) }
 
-  if agreement.find_disagreement(before, stream, snapshot) is some(fault) {
+  if agreement.find_disagreement(@mirror, stream, snapshot) is some(fault) {
     found.push(fault)
   } else {
-    proof notifications.agreement_is_in_range(before, stream, snapshot)
-    if timing.find_fault(before, stream) is some(fault) { found.push(fault) }
-    if not options.allows_broad and duplicate is none {
-      found.append(breadth.find_faults(before, stream, snapshot))
+    proof notifications.agreement_is_in_range(@mirror, stream, snapshot)
+    if timing.find_fault(@mirror, stream) is some(fault) { found.push(fault) }
+    if not @options.allows_broad and duplicate is none {
+      found.append(breadth.find_faults(@mirror, stream, snapshot))
     }
   }
 

@@ -3,17 +3,30 @@
 
 import ./auditor { Auditor, Notification, Options, did, is_correct, will }
 import ./checks/breadth { is_needless }
+import ./checks/duplicates { copies, removal_adds_no_copy }
 import ./checks/pairs { is_valid }
 import ./stream/changes { applied, apply }
-import ./stream/items { Item, Position, has_unique_ids, ids_of }
+import ./stream/items { Item, Position, ids_of }
 import ./stream/notifications { agrees, state_after }
 
-// The same rules hold from the first operation on.
-pub fn passes(before: [Item], stream: [Notification], snapshot: [Item], options: Options) -> Bool {
-  claim result == is_correct(before, stream, snapshot, options)
+// A duplicate id fails one of the first two operations, even if the model started with it.
+pub fn both_pass(
+  first: [Item],
+  earlier: [Notification],
+  before: [Item],
+  stream: [Notification],
+  snapshot: [Item],
+  options: Options,
+) -> Bool {
+  claim result
+    == (is_correct(first, earlier, before, options)
+      and is_correct(before, stream, snapshot, options)
+      and every id: Text {
+        copies(ids_of(before), id) <= 1 and copies(ids_of(snapshot), id) <= 1
+      })
 
-  var watcher = Auditor.new(before, options)
-  watcher.audit(stream, snapshot).is_clean()
+  var watcher = Auditor.new(first, options)
+  watcher.audit(earlier, before).is_clean() and watcher.audit(stream, snapshot).is_clean()
 }
 
 // Whatever the last operation sent, a correct one passes.
@@ -48,6 +61,14 @@ pub fn honest_removal(
   _ = watcher.audit(wild, before)
   stream = [will(:remove(at, count), before), did(:remove(at, count), after)]
   prove is_valid([1, 0], stream, true)
+  prove every id: Text {
+    if applied(before, :remove(at, count)) == after {
+      copies(ids_of(after), id) <= copies(ids_of(before), id)
+    }
+  } by {
+    removal_adds_no_copy(before, at, count, id)
+  }
+
   watcher.audit(stream, after).is_clean()
 }
 

@@ -64,7 +64,8 @@ test "any honest change passes after nonsense, whatever state that left the mode
     _ = watcher.audit(half_sense(edit rng, watcher.mirror).0, before)
     made = honest_change(edit rng) else continue
     after = changed(before, made) else continue
-    watcher.check([will(warning_for(made), before), did(made, after)], after)
+    stream = [will(warning_for(made), before), did(made, after)]
+    expect watcher.check(stream, after) succeeds
   }
 }
 
