@@ -30,6 +30,17 @@ test "a removal and an insertion don't stand in for a move, in either order" {
   expect faults_in([:insert([2], tree("a=1")), :remove([0], 1)], after) == [:too_broad(0, ["a"])]
 }
 
+test "inserting an item again is too broad even if it's new, or is removed later" {
+  refill: List<Change> = [:insert([2], tree("x")), :remove([2], 1), :insert([2], tree("x y"))]
+  expect faults_in(refill, "a=1 b=1 ( c ) x y") == [:too_broad(2, ["x"])]
+
+  detour: List<Change> = [:remove([0], 1), :insert([1], tree("a=1")), :remove([1], 1)]
+  expect faults_in(detour, "b=1 ( c )") == [:too_broad(1, ["a"])]
+
+  twice: List<Change> = [:insert([1, 0], tree("x")), :insert([1, 0], tree("x")), :remove([1], 1)]
+  expect faults_in(twice, "a=1") == [:too_broad(1, ["x"])]
+}
+
 test "a change that does nothing is needless" {
   idle: List<Change> = [
     :insert([0], []),
