@@ -109,6 +109,29 @@ pub proof fn a_reset_keeps_nothing(
   }
 }
 
+// No item that a listener has seen is inserted later in that operation, as though it were new.
+pub proof fn nothing_comes_back(
+  before: [Item],
+  stream: [Notification],
+  after: [Item],
+  earlier: Size,
+  later: Size,
+  id: Text,
+) {
+  require earlier < later < stream.size
+  claim if is_correct(before, stream, after, Options {})
+      and stream[earlier].seen is some(seen)
+      and stream[later].announcement is :did(:insert(_, added)) {
+    not (ids_of(seen).has(id) and ids_of(added).has(id))
+  }
+
+  if is_correct(before, stream, after, Options {}) {
+    prove if stream[earlier].seen is some(seen) { state_after(before, stream, earlier + 1) == seen }
+    prove not is_needless(before, stream, after, later)
+    unfold is_needless(before, stream, after, later)
+  }
+}
+
 // The rest say what each change does to a list, without the definitions that trees need.
 
 pub fn insert(edit list: List<Item>, at: Int, added: [Item]) -> Bool {

@@ -99,16 +99,14 @@ test "an update of all the siblings names those that didn't change" {
   }
 }
 
-test "a removal and an insertion in place of a move name the items that last the operation" {
+test "a removal and an insertion in place of a move name all the items that were moved" {
   for operation in operations(each(true, false)) {
     states = states_of(operation)
     for step, change in operation.changes() {
       :move(from, count, to) = change else continue
       moved = siblings_at(states[step], from)[from[from.size - 1]..].first_items(count)
-      lasting = ids_in(moved)
-        .filter(id => ids_in(operation.before).has(id) and ids_in(operation.after).has(id))
       expect faults_with(operation, step, [:remove(from, count), :insert(to, moved)])
-        == if lasting.is_empty() { List<Fault>() } else { [:too_broad(step + 1, lasting)] }
+        == [:too_broad(step + 1, ids_in(moved))]
     }
   }
 }
