@@ -3,8 +3,7 @@
 ## Open questions
 - Is it a fault to remove an item and insert it again in one operation, or to reset a list in which
   some items survive? Both count as needlessly broad, even if the model really works that way,
-  because a view loses those items' selection. `allows_broad` turns that off. A removal and an
-  insertion are let off if the item wasn't there before the operation, or is gone by its end.
+  because a view loses those items' selection. `allows_broad` turns that off.
 - Does every change need an advance warning? All but updates do. A model that has no warnings sets
   `needs_warnings` to false.
 - May a warning and its completion belong to different operations? No: both operations are faulted.
@@ -30,8 +29,8 @@
 - A duplicate id fails the operation whose snapshot first has that copy, and no later one. If the
   model started with it, that's the first operation. Breadth isn't judged in that operation.
 - While an id is duplicated, no fresh stream is suggested, so a fault may have no suggestion.
-- An insertion or a reset is too broad if it announces an id that's there both before and after the
-  operation. A reset is also too broad if it keeps any of the items that it replaces.
+- An insertion or a reset is too broad if it announces an id that the mirror had at any earlier
+  point of that operation.
 - Otherwise a change that a later one undoes isn't too broad, and nor is a move of more items than
   were needed, since snapshots can't show what the model really did.
 - A missing change that fits at several points of a stream is suggested at the last one.

@@ -104,8 +104,8 @@ The claims rest on definitions that never run, starting from `is_correct` in
     warning has one of its own. Only updates complete between the two.
   - Each snapshot on a notification shows just what had been completed by then.
   - Unless `allows_broad` is set, no change is empty, moves items to where they are, or gives an
-    item the value that it has. No reset keeps an item, and no insertion or reset announces an id
-    that's there both before and after the operation.
+    item the value that it has. No insertion or reset announces an id that was there before the
+    operation, or that an earlier change in it announced.
 - The mirror is reported to disagree just when the first of those fails.
 - Each change does what it says at any depth, and can be undone. It's refused just when it's out of
   range, and then it leaves the mirror as it was.

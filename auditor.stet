@@ -58,7 +58,7 @@ pub spec fn is_correct(
     and duplicates.has_no_new(before, snapshot)
     and pairs.pairs_up(stream, options.needs_warnings)
     and timing.is_timely(before, stream)
-    and (options.allows_broad or breadth.is_narrow(before, stream, snapshot))
+    and (options.allows_broad or breadth.is_narrow(before, stream))
 }
 
 // Follows one model through its operations.
@@ -146,7 +146,7 @@ fn Auditor.find_faults(self, stream: [Notification], snapshot: [Item]) -> List<F
     proof notifications.agreement_is_in_range(@mirror, stream, snapshot)
     if timing.find_fault(@mirror, stream) is some(fault) { found.push(fault) }
     if not @options.allows_broad and duplicate is none {
-      found.append(breadth.find_faults(@mirror, stream, snapshot))
+      found.append(breadth.find_faults(@mirror, stream))
     }
   }
 

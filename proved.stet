@@ -5,9 +5,10 @@ import ./auditor { Auditor, Notification, Options, did, is_correct, will }
 import ./checks/breadth { is_needless }
 import ./checks/duplicates { copies, removal_adds_no_copy }
 import ./checks/pairs { is_valid }
+import ./stream/arrivals { state_has_arrived }
 import ./stream/changes { applied, apply }
 import ./stream/items { Item, Position, ids_of }
-import ./stream/notifications { agrees, state_after }
+import ./stream/notifications { agreement_is_in_range, state_after }
 
 // A duplicate id fails one of the first two operations, even if the model started with it.
 pub fn both_pass(
@@ -104,8 +105,9 @@ pub proof fn a_reset_keeps_nothing(
     prove if stream[number].seen is some(seen) { state_after(before, stream, number + 1) == seen }
 
     // Without these steps, the proof takes a long search.
-    prove not is_needless(before, stream, after, number)
-    unfold is_needless(before, stream, after, number)
+    prove not is_needless(before, stream, number)
+    unfold is_needless(before, stream, number)
+    state_has_arrived(before, stream, number, id)
   }
 }
 
@@ -127,8 +129,10 @@ pub proof fn nothing_comes_back(
 
   if is_correct(before, stream, after, Options {}) {
     prove if stream[earlier].seen is some(seen) { state_after(before, stream, earlier + 1) == seen }
-    prove not is_needless(before, stream, after, later)
-    unfold is_needless(before, stream, after, later)
+    prove not is_needless(before, stream, later)
+    unfold is_needless(before, stream, later)
+    state_has_arrived(before, stream, earlier + 1, id)
+    agreement_is_in_range(before, stream, after)
   }
 }
 

@@ -1,31 +1,32 @@
 // Checks that the notifications cover only what changed.
 
+import ../stream/arrivals { added_ids, arriving, has_arrived }
 import ../stream/changes { Change, applied, apply_in_range }
-import ../stream/items { Item, all_ids, children_at, ids_of, items_from }
+import ../stream/items { Item, all_ids, children_at, items_from }
 import ../stream/levels { level_at, run_at }
 import ../stream/notifications { Notification, is_in_range, state_after }
 import ./faults { Fault }
 
-// The stream has to rebuild the snapshot.
-pub fn find_faults(before: [Item], stream: [Notification], snapshot: [Item]) -> List<Fault> {
+// The stream has to rebuild the snapshot, since a wrong index would otherwise look too broad.
+pub fn find_faults(before: [Item], stream: [Notification]) -> List<Fault> {
   proved require is_in_range(before, stream)
-  claim result.is_empty() == is_narrow(before, stream, snapshot)
-  claim every fault in result { names_needless(fault, before, stream, snapshot) }
+  claim result.is_empty() == is_narrow(before, stream)
+  claim every fault in result { names_needless(fault, before, stream) }
 
-  survivors = Set.of(all_ids(before)).intersection(Set.of(all_ids(snapshot)))
-  spec lasting = ids_of(before).filter(id => ids_of(snapshot).has(id))
-  prove every id: Text { survivors.keys().has(id) == lasting.has(id) }
-
-  var mirror = copy before, found = List<Fault>()
+  var mirror = copy before, known = Set.of(all_ids(before)), found = List<Fault>()
   for number, sent in stream {
     invariant state_after(before, stream, number) == mirror
+    invariant every id: Text { known.has(id) == has_arrived(before, stream, number, id) }
     invariant found.is_empty()
-      == every earlier in 0..number { not is_needless(before, stream, snapshot, earlier) }
+      == every earlier in 0..number { not is_needless(before, stream, earlier) }
 
     :did(change) = sent.announcement else continue
     prove state_after(before, stream, number + 1) == applied(mirror, change)
-    untouched = untouched_ids(mirror, change, survivors)
-    prove is_needless(before, stream, snapshot, number)
+
+    // A view would rebuild or redraw these items for nothing.
+    added = added_ids(change)
+    untouched = added.filter(id => known.has(id)) + ids_with_same_value(mirror, change)
+    prove is_needless(before, stream, number)
       == (not untouched.is_empty() or is_idle(mirror, change))
     if not untouched.is_empty() {
       found.push(:too_broad(number, untouched))
@@ -33,6 +34,7 @@ pub fn find_faults(before: [Item], stream: [Notification], snapshot: [Item]) -> 
       found.push(:no_effect(number))
     }
 
+    known.extend(added)
     _ = apply_in_range(edit mirror, change)
   }
 
@@ -51,61 +53,43 @@ fn does_nothing(mirror: [Item], change: Change) -> Bool {
   }
 }
 
-// Returns the items that a view would redraw or rebuild for nothing.
-fn untouched_ids(mirror: [Item], change: Change, survivors: Set<Text>) -> List<Text> {
+// If the change is an update, returns the items that already have the values that it gives them.
+fn ids_with_same_value(mirror: [Item], change: Change) -> List<Text> {
   proved require applied(mirror, change) is not none
-  claim result.is_empty() == not covers_unchanged(mirror, change, survivors.keys())
+  claim result.is_empty() == not repeats_a_value(mirror, change)
 
-  match change {
-    :insert(_, added) => all_ids(added).filter(id => survivors.has(id))
-    :reset(parent, added) => {
-      replaced = Set.of(all_ids(children_at(mirror, parent) else panic("the reset is in range")))
-      all_ids(added).filter(id => survivors.has(id) or replaced.has(id))
-    }
-    :remove(_, _) | :move(_, _, _) => []
-    :update(at, values) => {
-      covered = items_from(mirror, at) else panic("the update is in range")
-      var ids = List<Text>()
-      for offset, value in values {
-        if covered[offset].value == value { ids.push(covered[offset].id) }
-      }
-
-      ids
-    }
+  :update(at, values) = change else return []
+  covered = items_from(mirror, at) else panic("the update is in range")
+  var ids = List<Text>()
+  for offset, value in values {
+    if covered[offset].value == value { ids.push(covered[offset].id) }
   }
+
+  ids
 }
 
 // The claims above are written in terms of these definitions.
 
-pub spec fn is_narrow(before: [Item], stream: [Notification], snapshot: [Item]) -> Bool {
-  every number in 0..stream.size { not is_needless(before, stream, snapshot, number) }
+pub spec fn is_narrow(before: [Item], stream: [Notification]) -> Bool {
+  every number in 0..stream.size { not is_needless(before, stream, number) }
 }
 
-pub spec fn names_needless(
-  fault: Fault,
-  before: [Item],
-  stream: [Notification],
-  snapshot: [Item],
-) -> Bool {
+pub spec fn names_needless(fault: Fault, before: [Item], stream: [Notification]) -> Bool {
   fault is :too_broad(number, _) | :no_effect(number)
     and number < stream.size
-    and is_needless(before, stream, snapshot, number)
+    and is_needless(before, stream, number)
 }
 
-pub spec fn is_needless(
-  before: [Item],
-  stream: [Notification],
-  snapshot: [Item],
-  number: Int,
-) -> Bool {
+pub spec fn is_needless(before: [Item], stream: [Notification], number: Int) -> Bool {
   opaque
 
   require 0 <= number < stream.size
 
-  lasting = ids_of(before).filter(id => ids_of(snapshot).has(id))
   stream[number].announcement is :did(change)
     and state_after(before, stream, number) is some(state)
-    and (is_idle(state, change) or covers_unchanged(state, change, lasting))
+    and (is_idle(state, change)
+      or repeats_a_value(state, change)
+      or any id in arriving(change) { has_arrived(before, stream, number, id) })
 }
 
 // The change is of no items, or leaves its items where and as they were.
@@ -119,15 +103,9 @@ spec fn is_idle(state: [Item], change: Change) -> Bool {
   }
 }
 
-// The change gives an item the value that it has, or announces one as new though it isn't.
-// `lasting` has the ids that are there both before and after the operation.
-spec fn covers_unchanged(state: [Item], change: Change, lasting: [Text]) -> Bool {
-  match change {
-    :insert(_, added) => any id in ids_of(added) { lasting.has(id) }
-    :remove(_, _) | :move(_, _, _) => false
-    :update(at, values) => run_at(state, at, values.size) is some(run)
-      and any i in 0..values.size { run[i].value == values[i] }
-    :reset(parent, added) => level_at(state, parent) is some(replaced)
-      and any id in ids_of(added) { lasting.has(id) or ids_of(replaced).has(id) }
-  }
+// The change gives an item the value that it has.
+spec fn repeats_a_value(state: [Item], change: Change) -> Bool {
+  change is :update(at, values)
+    and run_at(state, at, values.size) is some(run)
+    and any i in 0..values.size { run[i].value == values[i] }
 }

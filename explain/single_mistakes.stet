@@ -4,6 +4,7 @@
 // and undoing those after it gives a sketch of the state that it had to reach. Comparing the two
 // shows what it should have been, and rules out most guesses without replaying the whole stream.
 
+import ../stream/arrivals { added_ids }
 import ../stream/changes { Change, applied, apply, apply_in_range }
 import ../stream/items { Item, Position, all_ids, parent_of }
 import ../stream/notifications { Extent, changes_of, completed, extent_of, kind_of }
@@ -212,10 +213,6 @@ fn positions_of(extent: Extent) -> List<Position> {
     :insert(at, _) | :remove(at, _) | :update(at, _) | :reset(at) => [at]
     :move(from, _, to) => [from, to]
   }
-}
-
-fn added_ids(change: Change) -> List<Text> {
-  if change is :insert(_, added) | :reset(_, added) { all_ids(added) } else { [] }
 }
 
 // Moving one item past many looks the same as moving those past it, but is the likelier change.

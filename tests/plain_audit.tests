@@ -16,13 +16,13 @@ pub fn judge(before: [Item], stream: [Notification], after: [Item], options: Opt
   has_duplicate = Set.of(ids_in(after)).size < ids_in(after).size
   is_unpaired = not is_paired(stream, options.needs_warnings)
   disagreement = Verdict { disagrees: true, has_duplicate, is_unpaired }
-  lasting = ids_in(before).filter(id => ids_in(after).has(id))
 
-  var state = copy before, is_mistimed = false, is_broad = false
+  var state = copy before, shown = ids_in(before), is_mistimed = false, is_broad = false
   for sent in stream {
     if sent.announcement is :did(change) {
       next = changed(state, change) else return disagreement
-      if is_needless(state, change, lasting) { is_broad = true }
+      if is_needless(state, change, shown) { is_broad = true }
+      shown += ids_in(next)
       state = next
     }
 
@@ -85,9 +85,10 @@ fn split(items: [Item], at: [Int], count: Int) -> (List<Item>, List<Item>, List<
   (siblings[..start], siblings[start..end], siblings[end..])
 }
 
-fn is_needless(items: [Item], change: Change, lasting: [Text]) -> Bool {
+// `shown` has the ids of every state so far.
+fn is_needless(items: [Item], change: Change, shown: [Text]) -> Bool {
   match change {
-    :insert(_, added) => added.is_empty() or ids_in(added).any(id => lasting.has(id))
+    :insert(_, added) => added.is_empty() or ids_in(added).any(id => shown.has(id))
     :remove(_, count) => count == 0
     :move(from, count, to) => count == 0 or from == to
     :update(at, values) => {
@@ -96,8 +97,7 @@ fn is_needless(items: [Item], change: Change, lasting: [Text]) -> Bool {
     }
     :reset(parent, added) => {
       replaced = ids_in(level(items, parent) else panic("the reset is in range"))
-      (replaced.is_empty() and added.is_empty())
-        or ids_in(added).any(id => lasting.has(id) or replaced.has(id))
+      (replaced.is_empty() and added.is_empty()) or ids_in(added).any(id => shown.has(id))
     }
   }
 }
