@@ -63,3 +63,14 @@ test "a reset of the wrong item's children" {
   suggestion = audited("a ( b ) c d", [:reset([2], tree("x"))], "a ( x ) c d").suggestions[0]
   expect suggestion.cause == :wrong_index and suggestion.corrected == [:reset([0], tree("x"))]
 }
+
+test "a mistake is found though it's followed by a move of items that are then removed" {
+  changes: List<Change> = [:insert([0], tree("x")), :move([0], 3, [1]), :remove([0], 4)]
+  suggestion = audited("a b c d e", changes, "e x").suggestions[0]
+  expect suggestion.cause == :wrong_index and suggestion.corrected[0] == :insert([5], tree("x"))
+}
+
+test "a missing insertion is found though its items are then moved" {
+  offered = audited("a", [:move([1], 3, [0])], "x y z a").suggestions
+  expect offered.any(offer => offer.corrected == [:insert([1], tree("x y z")), :move([1], 3, [0])])
+}
