@@ -1,6 +1,6 @@
 // Plants one mistake in a random model's stream, and looks at what's suggested.
 
-import auditor { Auditor, Change, Options, Report, did }
+import auditor { Auditor, Change, Options, Position, Report, did }
 import random
 import ./outline { Operation, Outline }
 
@@ -21,6 +21,23 @@ fn plant(take changes: List<Change>, mistake: Mistake, seed: Int) -> List<Change
   }
 
   changes
+}
+
+// Shifts each of the change's positions among its siblings.
+fn nudged(take change: Change, offset: Int) -> Change {
+  match edit change {
+    :insert(at, _) | :remove(at, _) | :update(at, _) | :reset(at, _) => nudge(edit at, offset)
+    :move(from, _, to) => {
+      nudge(edit from, offset)
+      nudge(edit to, offset)
+    }
+  }
+
+  change
+}
+
+fn nudge(edit at: Position, offset: Int) {
+  if not at.is_empty() { at[at.size - 1] += offset }
 }
 
 fn with_index(take change: Change, index: Int) -> Change {
@@ -74,5 +91,31 @@ test "a repeat, a swap, or any mistake in an operation of one change is explaine
 
     report = audited(operation, plant(operation.changes(), mistake, seed))
     expect report.is_clean() or report.suggestions[0].cause != :unexplained
+  }
+}
+
+// Ends the operation with a large removal, which the random model seldom makes.
+fn keep_first_item(edit operation: Operation) {
+  if operation.after.size < 2 { return }
+  operation.stream.push(did(:remove([1], operation.after.size - 1)))
+  operation.after.truncate(1)
+}
+
+test "an index that's off by one is always put right, whatever comes before and after it" {
+  offset = each(-1, 1)
+  is_tree = each(true, false)
+  options = Options { needs_warnings: false, allows_broad: true, suggestions_per_cause: 99 }
+  for seed in 0..150 {
+    var model = Outline.new(seed, is_tree)
+    var operation = model.operate(8)
+    if seed % 2 == 0 { keep_first_item(edit operation) }
+    for step, change in operation.changes() {
+      var spoiled = operation.changes(), watcher = Auditor.new(operation.before, options)
+      spoiled[step] = nudged(change, offset)
+      report = watcher.audit(spoiled.map(sent => did(sent)), operation.after)
+      expect report.is_clean() or report.suggestions.any(offer => {
+        offer.cause == :index_off_by_one and offer.corrected == operation.changes()
+      })
+    }
   }
 }
