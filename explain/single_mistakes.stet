@@ -18,7 +18,10 @@ pub fn offer_all(edit shortlist: Shortlist) {
   var search = Search.new(shortlist)
 
   // No more items can be removed or moved than ever existed, which bounds the sketch's blanks.
-  var supply = all_ids(shortlist.before).size + search.changes.flat_map(added_ids).size
+  existed = (
+    all_ids(shortlist.before) + search.changes.flat_map(added_ids) + all_ids(shortlist.snapshot)
+  ).size
+  var supply: Int = existed
 
   search.offer_missing(edit shortlist, search.changes.size)
   for step in reverse 0..search.changes.size {
@@ -26,7 +29,8 @@ pub fn offer_all(edit shortlist: Shortlist) {
     if step > 0 { search.offer_swap(edit shortlist, step - 1) }
 
     change = search.changes[step]
-    if change is :remove(_, count) | :move(_, count, _) and count > supply { return }
+    if change is :remove(_, count) and count > supply { return }
+    if change is :move(_, count, _) and count > existed { return }
     if not search.goal.undo(change) { return }
     if change is :remove(_, count) { supply -= count }
 
