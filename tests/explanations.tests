@@ -96,3 +96,10 @@ test "the limit on suggestions can be changed, and never hides a fault" {
   expect report.suggestions.count(offer => offer.cause == :count_off_by_one) == most
   expect report.suggestions.is_empty() == (most == 0)
 }
+
+// The snapshot says nothing of these rows, so the search mustn't replay each guess about them.
+test "a long run of stale indexes is explained in time, though their parent is then removed" {
+  rows = List.filled_by(3000, index => "n{index}").join(" ")
+  changes = List.filled_by(3000, index => Change.remove([0, index], 1)) + [Change.remove([0], 1)]
+  expect best("folder ( {rows} )", changes, "").0 == :stale_index
+}

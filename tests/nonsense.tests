@@ -160,3 +160,10 @@ test "a count that's far too large takes no memory" {
   stream = [did(:remove([0], 1)), did(each(Change.remove([0], count), :move([0], count, [0])))]
   expect watcher.audit(stream, []).faults == [:out_of_range(1)]
 }
+
+test "many large counts take no more memory or time than one" {
+  rows = List.filled_by(20_002, index => Item { id: "{index}" })
+  var watcher = Auditor.new(rows, Options { needs_warnings: false })
+  stream = List.filled(1000, did(:move([0], 20_000, [0, 0]))) + [did(:remove([0], 1))]
+  expect watcher.audit(stream, []).faults == [:out_of_range(1)]
+}
