@@ -1,3 +1,4 @@
+import ../stream/changes { rebuilds }
 import ../tests/outline { Outline }
 import ../tests/trees { tree }
 
@@ -30,5 +31,25 @@ test "undoing a correct stream gives a sketch of the state before it" {
     var sketch = Sketch.new(operation.after)
     for change in operation.changes().reversed() { expect sketch.undo(change) }
     expect sketch.first_mismatch(operation.before) is none
+  }
+}
+
+test "a sketch fits just the states that the undone changes turn into the snapshot" {
+  is_tree = each(true, false)
+  for seed in 0..500 {
+    var model = Outline.new(seed, is_tree)
+    others = List.filled_by(3, _ => model.operate(1).before)
+    operation = model.operate(5)
+    changes = operation.changes()
+    states = others + operation.stream.filter_map(sent => sent.seen)
+
+    var sketch = Sketch.new(operation.after)
+    for step in reverse 0..changes.size {
+      expect sketch.undo(changes[step])
+      for state in states {
+        expect (sketch.first_mismatch(state) is none)
+          == rebuilds(state, changes[step..], operation.after)
+      }
+    }
   }
 }
