@@ -9,8 +9,8 @@ import ./sketches { Sketch, to_items }
 pub fn guess_changes(mirror: [Item], goal: Sketch, announced: Change?) -> List<Change> {
   at = goal.first_mismatch(mirror) else return []
   present = items_from(mirror, at) else panic("a mismatch is in range")
-  wanted = goal.from_position(at) else panic("a mismatch is among known items")
-  surplus = present.size - wanted.size
+  (wanted, is_open) = goal.from_position(at) else panic("a mismatch is among known items")
+  surplus = if is_open and present.size > wanted.size { 0 } else { present.size - wanted.size }
 
   var guesses = List<Change>()
   if surplus > 0 { guesses.push(:remove(at, surplus)) }
@@ -21,7 +21,7 @@ pub fn guess_changes(mirror: [Item], goal: Sketch, announced: Change?) -> List<C
   if announced is some(:insert(_, added)) { guesses.push_unique(:insert(at, added)) }
   if announced is some(:reset(_, added)) { guesses.push(:reset(parent_of(at), added)) }
   if announced is some(:reset(parent, _))
-      and goal.from_position(parent + [0]) is some(children)
+      and goal.from_position(parent + [0]) is some((children, false))
       and to_items(children) is some(added) {
     guesses.push_unique(:reset(parent, added))
   }
@@ -36,7 +36,7 @@ pub fn guess_changes(mirror: [Item], goal: Sketch, announced: Change?) -> List<C
   }
 
   if present.first() is some(item) and goal.find(item.id) is some(to) and to != at {
-    target = goal.from_position(to) else panic("the item was just found there")
+    (target, _) = goal.from_position(to) else panic("the item was just found there")
     guesses.push(:move(at, if surplus > 0 { surplus } else { shared_run(present, target) }, to))
   }
 

@@ -2,7 +2,7 @@
 //
 // If a step is the only wrong one, then the changes before it give the state that it started from,
 // and undoing those after it gives a sketch of the state that it had to reach. Comparing the two
-// shows what it should have been, and rules out most guesses without replaying the whole stream.
+// shows what it should have been, and rules out wrong guesses without replaying the whole stream.
 
 import ../stream/arrivals { added_ids }
 import ../stream/changes { Change, applied, apply, apply_in_range }
@@ -17,23 +17,15 @@ import ./suggestions { Cause, Edit, Shortlist }
 pub fn offer_all(edit shortlist: Shortlist) {
   var search = Search.new(shortlist)
 
-  // No more items can be removed or moved than ever existed, which bounds the sketch's blanks.
-  existed = (
-    all_ids(shortlist.before) + search.changes.flat_map(added_ids) + all_ids(shortlist.snapshot)
-  ).size
-  var supply: Int = existed
+  // Each blank stands for a different item that's gone, so there are no more than ever existed.
+  var spare: Size = (all_ids(shortlist.before) + search.changes.flat_map(added_ids)).size
 
   search.offer_missing(edit shortlist, search.changes.size)
   for step in reverse 0..search.changes.size {
     search.offer_replacements(edit shortlist, step)
     if step > 0 { search.offer_swap(edit shortlist, step - 1) }
 
-    change = search.changes[step]
-    if change is :remove(_, count) and count > supply { return }
-    if change is :move(_, count, _) and count > existed { return }
-    if not search.goal.undo(change) { return }
-    if change is :remove(_, count) { supply -= count }
-
+    if not search.goal.undo(search.changes[step], edit spare) { return }
     search.offer_missing(edit shortlist, step)
   }
 }

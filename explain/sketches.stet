@@ -1,49 +1,70 @@
 // What a snapshot and the last changes before it say about an earlier state of the model.
 //
 // Undoing a removal brings back items of which nothing is known, and undoing an update forgets a
-// value. So a sketch is a tree with blanks in it, and a blank matches anything.
+// value. So a sketch is a tree with blanks in it. A blank matches any item that has the descendants
+// that the undone changes named, so a state that fits the sketch replays to the snapshot.
 
 import ../stream/changes { Change }
 import ../stream/items { Item, Position, is_within, parent_of }
 import ../stream/levels { is_place }
 
 // An item, or at the root the whole model. A field is none if it's unknown.
-pub data Sketch { id: Text? = none, value: Text? = none, children: List<Sketch>? = none }
+pub data Sketch {
+  id: Text? = none,
+  value: Text? = none,
+  children: List<Sketch> = [],
+  // Whether other children may follow these.
+  is_open: Bool = true,
+}
 
-pub fn Sketch.new(snapshot: [Item]) -> Sketch { Sketch { children: sketch_all(snapshot) } }
+pub fn Sketch.new(snapshot: [Item]) -> Sketch {
+  Sketch { children: sketch_all(snapshot), is_open: false }
+}
 
 fn sketch_all(items: [Item]) -> List<Sketch> {
-  items.map(item => Sketch { id: item.id, value: item.value, children: sketch_all(item.children) })
+  items.map(item => {
+    Sketch { id: item.id, value: item.value, children: sketch_all(item.children), is_open: false }
+  })
 }
 
 // Steps back to before the change. Returns false if the change can't have led to this state, and
-// then the sketch is of no further use. The caller has to bound the change's count, since this
-// makes that many blanks.
-pub fn Sketch.undo(edit self, change: Change) -> Bool {
+// then the sketch is of no further use. Each new blank uses up one of the `spare` items.
+pub fn Sketch.undo(edit self, change: Change, edit spare: Size) -> Bool {
   match change {
-    :insert(at, added) => @cut(at, added.size) is some(cut) and mismatch_in(cut, added) is none
-    :remove(at, count) => Size.of(count) is some(size) and @paste(at, blanks(size))
-    :move(from, count, to) => @cut(to, count) is some(moved) and @paste(from, moved)
-    :update(at, values) => @edit_siblings(at, (edit siblings, index) => {
-      if not is_within(index, values.size, siblings.size) { return false }
-      for offset, value in values {
-        if siblings[index + offset].value.take() is some(known) and known != value { return false }
-      }
+    :insert(at, added) => @cut(at, added.size, edit spare) is some(cut)
+      and Sketch { children: cut }.first_mismatch(added) is none
+    :remove(at, count) =>
+      blanks(count, edit spare) is some(removed) and @paste(at, removed, edit spare)
+    :move(from, count, to) =>
+      @cut(to, count, edit spare) is some(moved) and @paste(from, moved, edit spare)
+    :update(at, values) => @extend_to(at, values.size, edit spare)
+      and @edit_siblings(at, (edit siblings, index) => {
+        if not is_within(index, values.size, siblings.size) { return false }
+        for offset, value in values {
+          if siblings[index + offset].value.take() is some(known) and known != value {
+            return false
+          }
+        }
 
-      true
-    })
-    :reset(parent, added) => @edit_item(parent, (edit item) => {
-      children = item.children.take() else return true
-      mismatch_in(children, added) is none
-    })
+        true
+      })
+    :reset(parent, added) => @extend_to(parent, 1, edit spare)
+      and @edit_item(parent, (edit item) => {
+        if item.first_mismatch(added) is not none { return false }
+        item.children.clear()
+        item.is_open = true
+        true
+      })
   }
 }
 
-fn Sketch.cut(edit self, at: [Int], count: Int) -> List<Sketch>? {
-  var cut = blanks(try Size.of(count))
+fn Sketch.cut(edit self, at: [Int], count: Int, edit spare: Size) -> List<Sketch>? {
+  if not @extend_to(at, count, edit spare) { return none }
+
+  var cut = List<Sketch>()
   is_in_range = @edit_siblings(at, (edit siblings, index) => {
     if not is_within(index, count, siblings.size) { return false }
-    cut = copy siblings[index..index + count]
+    cut = List.filled_by(count, offset => replace(edit siblings[index + offset], Sketch {}))
     siblings.remove_range(index, index + count)
     true
   })
@@ -51,83 +72,91 @@ fn Sketch.cut(edit self, at: [Int], count: Int) -> List<Sketch>? {
   if is_in_range { cut } else { none }
 }
 
-fn Sketch.paste(edit self, at: [Int], pasted: [Sketch]) -> Bool {
-  @edit_siblings(at, (edit siblings, index) => {
+fn Sketch.paste(edit self, at: [Int], take pasted: List<Sketch>, edit spare: Size) -> Bool {
+  @extend_to(at, 0, edit spare) and @edit_siblings(at, (edit siblings, index) => {
     if not is_within(index, 0, siblings.size) { return false }
-    siblings.replace_range(index, index, copy pasted)
+    siblings.replace_range(index, index, pasted.take())
     true
   })
 }
 
-// Calls `change` with the siblings at a position and its last index, unless they're unknown.
-// Returns false if their parent is out of range, or `change` returns false.
+// Adds the blanks that it takes for there to be `count` items from `at` on, wherever other children
+// may follow. Returns false if it finds that those items can't be there.
+fn Sketch.extend_to(edit self, at: [Int], count: Int, edit spare: Size) -> Bool {
+  decreases at.size
+
+  [index, ..] = at else return true
+  needed = index.checked_add(if at.size > 1 { 1 } else { count }) else return false
+  if @is_open and needed > @children.size {
+    @children.append(blanks(needed - @children.size, edit spare) else return false)
+  }
+
+  if at.size == 1 { return true }
+  edit child = @children.get(index) else return false
+
+  // allow(deep-input): each level is an item of the snapshot, or uses up a spare one.
+  child.extend_to(at[1..], count, edit spare)
+}
+
+// Calls `change` with the siblings at a position and its last index. Returns false if their parent
+// is out of range, or `change` returns false.
 fn Sketch.edit_siblings(edit self, at: [Int], change: fn(edit List<Sketch>, Int) -> Bool) -> Bool {
   index = at.last() else return false
-  @edit_item(parent_of(at), (edit parent) => {
-    edit siblings = parent.children else return true
-    change(edit siblings, index)
-  })
+  @edit_item(parent_of(at), (edit parent) => change(edit parent.children, index))
 }
 
 fn Sketch.edit_item(edit self, position: [Int], change: fn(edit Sketch) -> Bool) -> Bool {
   [index, ..] = position else return change(edit self)
-  edit children = @children else return true
-  edit child = children.get(index) else return false
+  edit child = @children.get(index) else return false
   child.edit_item(position[1..], change)
 }
 
-fn blanks(count: Size) -> List<Sketch> { List.filled(count, Sketch {}) }
+// A sketch only grows by these, so `spare` bounds its memory, however wild the counts are.
+fn blanks(count: Int, edit spare: Size) -> List<Sketch>? {
+  claim (result?.size else 0) + spare == old spare
+
+  if not (0 <= count <= spare) { return none }
+  spare -= count
+  List.filled(count, Sketch {})
+}
 
 // Returns the first position at which the items contradict what's known of this sketch's children.
 pub fn Sketch.first_mismatch(self, items: [Item]) -> Position? {
   claim if result is some(at) { is_place(items, at) and @knows(at) }
 
-  mismatch_in(try @children, items)
-}
-
-fn mismatch_in(sketches: [Sketch], items: [Item]) -> Position? {
-  claim if result is some(at) { is_place(items, at) and is_known(sketches, at) }
-
-  for index, sketch in sketches {
+  for index, sketch in @children {
     item = items.get(index) else return [index]
     if sketch.id is some(id) and id != item.id { return [index] }
     if sketch.value is some(value) and value != item.value { return [index] }
     if sketch.first_mismatch(item.children) is some(below) { return [index] + below }
   }
 
-  if items.size > sketches.size { [sketches.size] } else { none }
+  if items.size > @children.size and not @is_open { [@children.size] } else { none }
 }
 
-// Returns the sketch at `position` and its later siblings, if they're known.
-pub fn Sketch.from_position(self, position: [Int]) -> [Sketch]? {
+// Returns the sketch at `position` and its later siblings, and whether others may follow them.
+pub fn Sketch.from_position(self, position: [Int]) -> ([Sketch], Bool)? {
   claim (result is not none) == @knows(position)
 
   [index, ..] = position else return none
-  children = try @children
   if position.size > 1 {
-    return (try children.get(index)).from_position(position[1..])
+    return (try @children.get(index)).from_position(position[1..])
   }
 
-  if 0 <= index <= children.size { children[index..] } else { none }
+  if 0 <= index <= @children.size { (@children[index..], @is_open) } else { none }
 }
 
-// The position is in range, among siblings that are known.
+// The position is that of a sketch, or is just past the last of some siblings.
 pub spec fn Sketch.knows(self, position: [Int]) -> Bool {
-  @children is some(children) and is_known(children, position)
-}
-
-spec fn is_known(sketches: [Sketch], position: [Int]) -> Bool {
   index = position.first() else return false
-  if position.size == 1 { return 0 <= index <= sketches.size }
-  sketches.get(index) is some(sketch)
-    and sketch.children is some(children)
-    and is_known(children, position[1..])
+  if position.size == 1 { return 0 <= index <= @children.size }
+  @children.get(index) is some(child) and child.knows(position[1..])
 }
 
 pub fn Sketch.find(self, id: Str) -> Position? {
   claim if result is some(at) { @knows(at) }
 
-  for index, child in try @children {
+  for index, child in @children {
     if child.id is some(known) and known == id { return [index] }
     if child.find(id) is some(below) { return [index] + below }
   }
@@ -135,11 +164,12 @@ pub fn Sketch.find(self, id: Str) -> Position? {
   none
 }
 
-// Returns none if there's any blank.
+// Returns none if anything about them is unknown.
 pub fn to_items(sketches: [Sketch]) -> List<Item>? {
   var items = List<Item>()
   for sketch in sketches {
-    children = try to_items(try sketch.children)
+    if sketch.is_open { return none }
+    children = try to_items(sketch.children)
     items.push(Item { id: try sketch.id, value: try sketch.value, children })
   }
 

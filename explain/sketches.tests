@@ -2,15 +2,20 @@ import ../stream/changes { rebuilds }
 import ../tests/outline { Outline }
 import ../tests/trees { tree }
 
+fn Sketch.undoes(edit self, change: Change) -> Bool {
+  var spare: Size = 99
+  @undo(change, edit spare)
+}
+
 test "a removed item and an updated value become blanks" {
   var sketch = Sketch.new(tree("a=2 c"))
-  expect sketch.undo(:remove([1], 1)) and sketch.undo(:update([0], ["2"]))
+  expect sketch.undoes(:remove([1], 1)) and sketch.undoes(:update([0], ["2"]))
   expect sketch.first_mismatch(tree("a=1 x ( y ) c")) is none
   expect sketch.first_mismatch(tree("a=1 x c ( y )")) == [2, 0]
   expect sketch.first_mismatch(tree("a=1 c")) == [2]
   expect sketch.find("c") == [2]
-  expect sketch.from_position([1]) is some(with_blank) and to_items(with_blank) is none
-  expect sketch.from_position([2]) is some(known) and to_items(known) == tree("c")
+  expect sketch.from_position([1]) is some((with_blank, _)) and to_items(with_blank) is none
+  expect sketch.from_position([2]) is some((known, _)) and to_items(known) == tree("c")
 }
 
 test "a change that can't have led to the snapshot isn't undone" {
@@ -21,7 +26,7 @@ test "a change that can't have led to the snapshot isn't undone" {
     :reset([], []),
   ]
   var sketch = Sketch.new(tree("a b"))
-  expect not sketch.undo(impossible[each(0..impossible.size)])
+  expect not sketch.undoes(impossible[each(0..impossible.size)])
 }
 
 test "undoing a correct stream gives a sketch of the state before it" {
@@ -29,7 +34,7 @@ test "undoing a correct stream gives a sketch of the state before it" {
     var model = Outline.new(seed, true)
     operation = model.operate(5)
     var sketch = Sketch.new(operation.after)
-    for change in operation.changes().reversed() { expect sketch.undo(change) }
+    for change in operation.changes().reversed() { expect sketch.undoes(change) }
     expect sketch.first_mismatch(operation.before) is none
   }
 }
@@ -45,7 +50,7 @@ test "a sketch fits just the states that the undone changes turn into the snapsh
 
     var sketch = Sketch.new(operation.after)
     for step in reverse 0..changes.size {
-      expect sketch.undo(changes[step])
+      expect sketch.undoes(changes[step])
       for state in states {
         expect (sketch.first_mismatch(state) is none)
           == rebuilds(state, changes[step..], operation.after)

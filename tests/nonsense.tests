@@ -161,6 +161,13 @@ test "a count that's far too large takes no memory" {
   expect watcher.audit(stream, []).faults == [:out_of_range(1)]
 }
 
+test "nor does an index that's far too large, below an item that's then removed" {
+  at: Position = [0, each(1 << 32, 1 << 48, Int.max_value())]
+  wild = each(Change.remove(at, 1), :move([0, 0], 1, at), :update(at, ["1"]), :reset(at, []))
+  var watcher = Auditor.new([Item { id: "a" }], Options { needs_warnings: false })
+  expect watcher.audit([did(wild), did(:remove([0], 1))], []).faults == [:out_of_range(0)]
+}
+
 test "many large counts take no more memory or time than one" {
   rows = List.filled_by(20_002, index => Item { id: "{index}" })
   var watcher = Auditor.new(rows, Options { needs_warnings: false })
