@@ -1,6 +1,6 @@
 // The changes that a model can announce, and what each one does to a mirror.
 
-import ./items { Item, Position, children_at, splice, swap_values }
+import ./items { Item, Position, children_at, items_from, splice, swap_values }
 import ./levels {
   is_place, level_at, level_reads_back, run_at, run_goes_back, same_level_is_no_change, with_level,
   with_run, with_values,
@@ -42,11 +42,12 @@ pub fn apply(edit mirror: List<Item>, change: Change) -> Change? {
       proof run_goes_back(mirror, from, count, [])
       moved = try splice(edit mirror, from, count, [])
       proof run_goes_back(mirror, to, 0, moved)
-      if splice(edit mirror, to, 0, moved) is none {
+      if items_from(mirror, to) is none {
         _ = splice(edit mirror, from, 0, moved) else panic("the items go back where they were")
         return none
       }
 
+      _ = splice(edit mirror, to, 0, moved) else panic("the destination is in range")
       :move(to, count, from)
     }
     :update(at, values) => {

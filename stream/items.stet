@@ -43,12 +43,17 @@ pub fn items_from(items: [Item], position: [Int]) -> [Item]? {
 
 // Puts `added` in place of `count` items from `position` on, and returns those items. If they
 // aren't all there, it changes nothing and returns none.
-pub fn splice(edit items: List<Item>, position: [Int], count: Int, added: [Item]) -> List<Item>? {
+pub fn splice(
+  edit items: List<Item>,
+  position: [Int],
+  count: Int,
+  take added: List<Item>,
+) -> List<Item>? {
   claim result == run_at(old items, position, count)
   claim if result is none {
     items == old items
   } else {
-    with_run(old items, position, count, added) == items
+    with_run(old items, position, count, old added) == items
   }
 
   [index, ..] = position else return none
@@ -58,8 +63,14 @@ pub fn splice(edit items: List<Item>, position: [Int], count: Int, added: [Item]
   }
 
   if not is_within(index, count, items.size) { return none }
-  removed = copy items[index..index + count]
-  items.replace_range(index, index + count, copy added)
+
+  // The items are taken out, since a copy would include all their descendants.
+  var removed = List<Item>()
+  for offset in 0..count {
+    removed.push(replace(edit items[index + offset], Item { id: "" }))
+  }
+
+  items.replace_range(index, index + count, added)
   removed
 }
 
