@@ -65,6 +65,15 @@ test "wrong counts" {
     == (:end_as_count, [:remove([3], 2)])
 }
 
+test "a habit is found though one change of the stream can't have it" {
+  ends: List<Change> = [:remove([3], 5), :update([0], ["1"]), :move([4], 6, [0])]
+  expect best("a b c d e f g h i", ends, "g h a=1 b c f i")
+    == (:end_as_count, [:remove([3], 2), :update([0], ["1"]), :move([4], 2, [0])])
+
+  from_one: List<Change> = [:reset([], tree("a b c")), :update([3], ["1"]), :remove([1], 1)]
+  expect best("z", from_one, "b c=1").0 == :index_off_by_one
+}
+
 test "mistakes in a move" {
   expect best("a b c d", [:move([0], 1, [3])], "b c a d")
     == (:stale_destination, [:move([0], 1, [2])])
