@@ -119,3 +119,43 @@ test "an index that's off by one is always put right, whatever comes before and 
     }
   }
 }
+
+type Habit =
+  | high_index
+  | low_index
+  | high_count
+  | low_count
+  | end_as_count
+  | last_as_count
+  | reversed
+
+fn with_habit(take change: Change, habit: Habit) -> Change {
+  match habit {
+    :high_index => nudged(change, 1)
+    :low_index => nudged(change, -1)
+    :high_count => with_more(change, _ => 1)
+    :low_count => with_more(change, _ => -1)
+    :end_as_count => with_more(change, index => index)
+    :last_as_count => with_more(change, index => index - 1)
+    :reversed => if change is :move(from, count, to) { :move(to, count, from) } else { change }
+  }
+}
+
+// Adds to the count of a removal or a move. `extra` gets its first index.
+fn with_more(take change: Change, extra: fn(Int) -> Int) -> Change {
+  if edit change is :remove(at, count) | :move(at, count, _) { count += extra(at[at.size - 1]) }
+  change
+}
+
+test "a habit is always put right, whatever mix of changes it runs through" {
+  habit = each(Habit.all)
+  is_tree = each(true, false)
+  for seed in 0..200 {
+    var model = Outline.new(seed, is_tree)
+    operation = model.operate(1 + seed % 6)
+    report = audited(operation, operation.changes().map(change => with_habit(change, habit)))
+    expect report.is_clean() or report.suggestions.any(offer => {
+      offer.cause != :unexplained and offer.corrected == operation.changes()
+    })
+  }
+}
