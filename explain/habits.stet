@@ -18,7 +18,8 @@ pub fn offer_all(edit shortlist: Shortlist) {
   offer_habit(edit shortlist, :wrong_order, Kind.all, (_, earlier) => backward[earlier.size])
 }
 
-// Corrects every change of the given kinds. `correct` also gets the earlier ones, as corrected.
+// Corrects every change of the given kinds. `correct` also gets the earlier ones, as corrected,
+// and returns none for a change that can't have the habit.
 inline fn offer_habit(
   edit shortlist: Shortlist,
   cause: Cause,
@@ -36,7 +37,7 @@ inline fn offer_habit(
       continue
     }
 
-    mended = correct(change, earlier) else return
+    mended = correct(change, earlier) else change
     earlier.push(extent_of(mended))
     if mended != change { edits.push(Edit { at: number, count: 1, changes: [mended] }) }
   }
