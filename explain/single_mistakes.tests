@@ -74,3 +74,13 @@ test "a missing insertion is found though its items are then moved" {
   offered = audited("a", [:move([1], 3, [0])], "x y z a").suggestions
   expect offered.any(offer => offer.corrected == [:insert([1], tree("x y z")), :move([1], 3, [0])])
 }
+
+test "a wrong kind or count isn't called a stale index" {
+  expect causes_found(3, 4, [:remove([5], 1)]) == [:wrong_kind]
+  expect causes_found(3, 4, [:update([5], ["1", "2"])]) == [:wrong_index]
+}
+
+test "a move whose destination alone was taken before a removal" {
+  offered = audited("a b c d e f g", [:remove([0], 2), :move([4], 1, [3])], "c g d e f").suggestions
+  expect offered[0].cause == :stale_index and offered[0].corrected[1] == :move([4], 1, [1])
+}
