@@ -1,8 +1,10 @@
 // Plants one mistake in a random model's stream, and looks at what's suggested.
 
-import auditor { Auditor, Change, Options, Position, Report, did }
+import auditor { Auditor, Change, Extent, Options, Position, Report, did }
 import random
+import ../stream/changes { replay }
 import ./outline { Operation, Outline }
+import ./trees { tree }
 
 type Mistake = lose | repeat | swap | misindex | wild_index
 
@@ -157,5 +159,47 @@ test "a habit is always put right, whatever mix of changes it runs through" {
     expect report.is_clean() or report.suggestions.any(offer => {
       offer.cause != :unexplained and offer.corrected == operation.changes()
     })
+  }
+}
+
+fn without_positions(change: Change) -> Extent {
+  match change {
+    :insert(_, added) => :insert([], added.size)
+    :remove(_, count) => :remove([], count)
+    :move(_, count, _) => :move([], count, [])
+    :update(_, values) => :update([], values.size)
+    :reset(_, _) => :reset([])
+  }
+}
+
+test "a stale index or one that's off by one is only blamed if the kind and count are right" {
+  is_tree = each(true, false)
+  for seed in 0..500 {
+    var model = Outline.new(seed, is_tree)
+    operation = model.operate(4)
+    var spoiled = operation.changes()
+    _ = spoiled.pop()
+    spoiled.append(model.operate(1).changes())
+    for offer in audited(operation, spoiled).suggestions {
+      if offer.cause is not :stale_index | :index_off_by_one { continue }
+      for step in offer.edits {
+        expect step.changes.map(without_positions) == [without_positions(spoiled[step.at])]
+      }
+    }
+  }
+}
+
+test "either end of a move, or both, may have been taken before a removal" {
+  (from_excess, to_excess) = each((2, 0), (0, 2), (2, 2))
+  before = tree("a b c d e f g")
+  for from in 0..5 {
+    for to in 0..5 {
+      if from == to { continue }
+      right: List<Change> = [:remove([0], 2), :move([from], 1, [to])]
+      after = replay(before, right) else panic("the changes are in range")
+      spoiled = [right[0], :move([from + from_excess], 1, [to + to_excess])]
+      offered = audited(Operation { before, stream: [], after }, spoiled).suggestions
+      expect offered.any(offer => offer.cause == :stale_index and offer.corrected == right)
+    }
   }
 }
