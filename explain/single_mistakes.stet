@@ -167,7 +167,7 @@ fn name_causes(announced: Change, right: Change, undos: [Change]) -> List<Cause>
   meant = extent_of(right)
 
   var causes = List<Cause>()
-  if is_stale(positions_of(said)[0], positions_of(meant)[0], undos) { causes.push(:stale_index) }
+  if has_stale_position(said, meant, undos) { causes.push(:stale_index) }
   for slip in Slip.all {
     if mend(announced, slip) is some(mended) and extent_of(mended) == meant {
       causes.push(slip.cause)
@@ -175,6 +175,18 @@ fn name_causes(announced: Change, right: Change, undos: [Change]) -> List<Cause>
   }
 
   if causes.is_empty() { [plain_difference(said, meant)] } else { causes }
+}
+
+// Whether the two differ only in their positions, and one of those is stale.
+fn has_stale_position(said: Extent, meant: Extent, undos: [Change]) -> Bool {
+  if kind_of(said) != kind_of(meant) or count_of(said) != count_of(meant) { return false }
+
+  meant_at = positions_of(meant)
+  for index, position in positions_of(said) {
+    if is_stale(position, meant_at[index], undos) { return true }
+  }
+
+  false
 }
 
 // Whether `said` is where the place that's now at `meant` was earlier in the operation.
@@ -208,6 +220,13 @@ fn positions_of(extent: Extent) -> List<Position> {
   match extent {
     :insert(at, _) | :remove(at, _) | :update(at, _) | :reset(at) => [at]
     :move(from, _, to) => [from, to]
+  }
+}
+
+fn count_of(extent: Extent) -> Int? {
+  match extent {
+    :insert(_, count) | :remove(_, count) | :move(_, count, _) | :update(_, count) => count
+    :reset(_) => none
   }
 }
 
