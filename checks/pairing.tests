@@ -29,6 +29,8 @@ expect faults_in("Ar") == [:never_completed(0), :unwarned(1)]
 expect faults_in("Ab") == [:wrong_warning(0, 1)]
 expect faults_in("ABba") == [:interrupted(0, 2)]
 expect faults_in("ABab") == [:interrupted(1, 2)]
+expect faults_in("Aba") == [:unwarned(1), :interrupted(0, 1)]
+expect faults_in("AbBa") == [:wrong_warning(0, 1), :wrong_warning(2, 3)]
 expect faults_in("aB", needs_warnings: false) == [:never_completed(1)]
 
 // The rule, put plainly: each warning is completed before any other structural change.
