@@ -1,9 +1,11 @@
 // Plants mistakes that leave the mirror right at each point of a random model's streams, and
 // expects exactly the fault that was planted.
 
-import auditor { Auditor, Change, Fault, Item, Notification, Options, did }
+import auditor { Auditor, Change, Fault, Item, Notification, Options, did, will }
+import random
+import ../stream/notifications { kind_of }
 import ./outline { Operation, Outline }
-import ./plain_audit { ids_in }
+import ./plain_audit { ids_in, warning_for }
 
 fn operations(is_tree: Bool) -> List<Operation> {
   List.filled_by(200, seed => {
@@ -47,6 +49,31 @@ test "a notification that's sent one change too early or too late is named" {
       unannounced = states[step] + [Item { id: "stray" }]
       expect faults_if_seen(operation, number, unannounced) == [:out_of_step(number)]
     }
+  }
+}
+
+// Each warning is that of some change of the same kind, so it may match another completion.
+test "warnings with wrong numbers are each named, with their own completions" {
+  is_tree = each(true, false)
+  for seed in 0..200 {
+    var model = Outline.new(seed, is_tree), rng = random.new(seed)
+    operation = model.operate(8)
+    var stream = List<Notification>(), planted = List<Fault>()
+    for change in operation.changes() {
+      right = warning_for(change)
+      if kind_of(right).is_structural {
+        alike =
+          operation.changes().map(warning_for).filter(other => kind_of(other) == kind_of(right))
+        warned = alike[rng.below(alike.size)]
+        if warned != right { planted.push(:wrong_warning(stream.size, stream.size + 1)) }
+        stream.push(will(warned))
+      }
+
+      stream.push(did(change))
+    }
+
+    var watcher = Auditor.new(operation.before)
+    expect watcher.audit(stream, operation.after).faults == planted
   }
 }
 
