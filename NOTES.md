@@ -23,6 +23,8 @@
   a fault.
 - Warnings are paired even when the mirror disagrees. One that's sent has to be completed even if
   `needs_warnings` is false.
+- A completion that has just had a warning of its kind is reported with that one, even if a warning
+  from before an earlier structural change matches it better.
 - An operation reports only its first disagreement, its first mistimed notification and its first
   duplicate id.
 - A completion that's out of range is a fault even if the others rebuild the snapshot.

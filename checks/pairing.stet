@@ -1,6 +1,6 @@
 // Checks that advance warnings pair with completions.
 
-import ../stream/notifications { Extent, Notification, extent_of, kind_of }
+import ../stream/notifications { Extent, Kind, Notification, extent_of, kind_of }
 import ./faults { Fault }
 import ./pairs { greedy_is_best, is_open, is_pairing, is_settled, is_valid, pairs_up, shifts_items }
 
@@ -12,11 +12,13 @@ pub fn find_faults(stream: [Notification], needs_warnings: Bool) -> List<Fault> 
   var partners = List<Size?>.filled(stream.size, none)
   pair_by(edit partners, stream, extent => copy extent)
 
-  // If the stream pairs up at all, this pass has found how, and the next one changes nothing.
+  // If the stream pairs up at all, this pass has found how, and the next two change nothing.
   spec exact = partners
   proof greedy_is_best(exact, stream, needs_warnings)
 
   // A warning with a wrong number is one mistake, so it's paired too, and reported only once.
+  part_chance_pairs(edit partners, stream)
+  prove if is_valid(exact, stream, needs_warnings) { partners == exact }
   pair_by(edit partners, stream, kind_of)
   prove if is_valid(exact, stream, needs_warnings) { partners == exact }
 
@@ -90,6 +92,39 @@ fn pair_by<K: Key + Owned + Copy>(
         warning = warnings.pop() else continue
         partners[warning] = number
         partners[number] = warning
+      }
+    }
+  }
+}
+
+// A warning with a wrong number may happen to match a later change. This parts such a pair, if the
+// completion has had a warning of its own kind since the last structural change.
+fn part_chance_pairs(edit partners: [Size?], stream: [Notification]) {
+  proved require is_pairing(partners, stream)
+  claim is_pairing(partners, stream)
+  claim if is_valid(old partners, stream, false) { partners == old partners }
+
+  var last_structural: Size? = none, warned = List<Kind>()
+  for number, sent in stream {
+    invariant is_pairing(partners, stream)
+    invariant if is_valid(old partners, stream, false) { partners == old partners }
+    invariant if last_structural is some(other) { other < number and shifts_items(stream[other]) }
+
+    match sent.announcement {
+      :will(extent) => warned.push_unique(kind_of(extent))
+      :did(change) => {
+        kind = kind_of(extent_of(change))
+        if not kind.is_structural { continue }
+        if warned.has(kind)
+            and partners[number] is some(warning)
+            and last_structural is some(other)
+            and warning < other {
+          partners[warning] = none
+          partners[number] = none
+        }
+
+        last_structural = number
+        warned.clear()
       }
     }
   }
