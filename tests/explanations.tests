@@ -1,4 +1,4 @@
-import auditor { Auditor, Cause, Change, Options, did }
+import auditor { Auditor, Cause, Change, Item, Options, did }
 import ./agreement { audited }
 import ./trees { tree }
 
@@ -34,6 +34,19 @@ test "if no common mistake fits, the report says so, and gives a stream that wor
       in place of #0 to #1, announce:
         remove 1 at [2]
     """
+}
+
+test "a report shows how the announced items were wrong" {
+  var watcher = Auditor.new([], Options { needs_warnings: false })
+  announced = Item { id: "x", value: "1\r\n" }
+  real = Item { id: "x", value: "1\n", children: tree("y z") }
+  report = watcher.audit([did(:insert([0], [announced]))], [real])
+  expect "{report}".lines() == [
+    `fault: at [0], the mirror has the value "1\r\n", but the model has "1\n"`,
+    "suggestion: the announced items or values aren't the model's",
+    "  in place of #0 (did insert 1 at [0]), announce:",
+    `    insert 1 at [0]: "x" = "1\n" with 2 children`,
+  ]
 }
 
 test "indexes that were all taken before the operation" {
