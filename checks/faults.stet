@@ -1,5 +1,6 @@
 // What an audit can find.
 
+import json { quote }
 import ../stream/items { Position }
 import ../stream/notifications { Announcement }
 
@@ -55,7 +56,7 @@ pub fn describe(fault: Fault, sent: [Announcement]) -> Text {
   match fault {
     :out_of_range(completion) => "{cite(sent, completion)} is out of range"
     :mismatch(at, difference) => "at {at}, the mirror {describe_difference(difference)}"
-    :duplicate_id(id) => "the snapshot has more than one item with the id \"{id}\""
+    :duplicate_id(id) => "the snapshot has more than one item with the id {quote(id)}"
     :never_completed(warning) => "{cite(sent, warning)} was never completed"
     :unwarned(completion) => "{cite(sent, completion)} had no warning"
     :wrong_warning(warning, completion) =>
@@ -64,29 +65,31 @@ pub fn describe(fault: Fault, sent: [Announcement]) -> Text {
     :early(number) => "{cite(sent, number)} came too early: the model hadn't changed yet"
     :late(number) => "{cite(sent, number)} came too late: the model had already moved on"
     :out_of_step(number) => "{cite(sent, number)} came while the model was in an unannounced state"
-    :too_broad(completion, ids) => "{cite(sent, completion)} needlessly covers {quote_some(ids)}"
+    :too_broad(completion, ids) =>
+      "{cite(sent, completion)} needlessly covers {list_some(ids.map(id => quote(id)))}"
     :no_effect(completion) => "{cite(sent, completion)} changes nothing"
   }
 }
 
 fn describe_difference(difference: Difference) -> Text {
   match difference {
-    :lacks(id) => "has nothing, but the model has \"{id}\""
-    :extra(id) => "has \"{id}\", but the model has nothing"
-    :other_item(mirrored, real) => "has \"{mirrored}\", but the model has \"{real}\""
-    :other_value(mirrored, real) => "has the value \"{mirrored}\", but the model has \"{real}\""
+    :lacks(id) => "has nothing, but the model has {quote(id)}"
+    :extra(id) => "has {quote(id)}, but the model has nothing"
+    :other_item(mirrored, real) => "has {quote(mirrored)}, but the model has {quote(real)}"
+    :other_value(mirrored, real) =>
+      "has the value {quote(mirrored)}, but the model has {quote(real)}"
   }
 }
 
 // Lists the first few texts, so that a line of a report stays readable.
-pub fn quote_some(texts: [Text]) -> Text {
+pub fn list_some(texts: [Text]) -> Text {
   shown = texts.first_items(5)
-  quoted = shown.map(text => "\"{text}\"").join(", ")
-  if shown.size < texts.size { "{quoted} and {texts.size - shown.size} more" } else { quoted }
+  listed = shown.join(", ")
+  if shown.size < texts.size { "{listed} and {texts.size - shown.size} more" } else { listed }
 }
 
-expect quote_some(["a", "b"]) == `"a", "b"`
-expect quote_some(["a", "b", "c", "d", "e", "f"]) == `"a", "b", "c", "d", "e" and 1 more`
+expect list_some(["a", "b"]) == "a, b"
+expect list_some(["a", "b", "c", "d", "e", "f"]) == "a, b, c, d, e and 1 more"
 
 // Names a notification in a report.
 pub fn cite(sent: [Announcement], number: Size) -> Text { "#{number} ({sent[number]})" }

@@ -1,6 +1,7 @@
 // Corrections to a stream, and the check that each one has to pass before it's offered.
 
-import ../checks/faults { cite, quote_some }
+import json { quote }
+import ../checks/faults { cite, list_some }
 import ../stream/changes { Change, rebuilds, replayed }
 import ../stream/items { Item }
 import ../stream/notifications { Announcement, Notification, changes_of, completed, extent_of }
@@ -156,11 +157,21 @@ fn describe_edit(step: Edit, sent: [Announcement]) -> Text {
 
 fn describe_change(change: Change) -> Text {
   contents: List<Text> = match change {
-    :insert(_, added) | :reset(_, added) => added.map(item => item.id)
-    :update(_, values) => values
+    :insert(_, added) | :reset(_, added) => added.map(describe_item)
+    :update(_, values) => values.map(value => quote(value))
     :remove(_, _) | :move(_, _, _) => []
   }
 
   extent = extent_of(change)
-  if contents.is_empty() { "{extent}" } else { "{extent}: {quote_some(contents)}" }
+  if contents.is_empty() { "{extent}" } else { "{extent}: {list_some(contents)}" }
+}
+
+fn describe_item(item: Item) -> Text {
+  var text = quote(item.id)
+  if not item.value.is_empty() { text.add(" = {quote(item.value)}") }
+  if not item.children.is_empty() {
+    text.add(" with {item.children.size.with_noun("child", "children")}")
+  }
+
+  text
 }
