@@ -102,7 +102,12 @@ pub fn Auditor.audit(edit self, stream: [Notification], take snapshot: List<Item
 // Audits one operation, and fails with the report if it has any fault.
 pub fn Auditor.check(edit self, stream: [Notification], take snapshot: List<Item>) fails Report {
   claim fails == not (old self).accepts(stream, old snapshot)
-  claim if fails Report(report) { not report.is_clean() }
+  claim if fails Report(report) {
+    not report.is_clean() and every offered in report.suggestions {
+      suggestions.is_sound(offered, old @mirror, stream, old snapshot)
+    }
+  }
+
   claim self == Auditor { mirror: old snapshot, options: old @options, is_new: false }
   claim never panics except ["deep recursion", "deep values"]
 

@@ -6,9 +6,9 @@ import ./checks/breadth { is_needless }
 import ./checks/duplicates { copies, removal_adds_no_copy }
 import ./checks/pairs { is_valid }
 import ./stream/arrivals { state_has_arrived }
-import ./stream/changes { applied, apply }
+import ./stream/changes { Change, applied, apply }
 import ./stream/items { Item, Position, ids_of }
-import ./stream/notifications { agreement_is_in_range, state_after }
+import ./stream/notifications { agreement_is_in_range, extent_of, state_after }
 
 // A duplicate id fails one of the first two operations, even if the model started with it.
 pub fn both_pass(
@@ -70,6 +70,22 @@ pub fn honest_removal(
     removal_adds_no_copy(before, at, count, id)
   }
 
+  watcher.audit(stream, after).is_clean()
+}
+
+// A change that's warned of after it was made, or announced before, never passes.
+pub fn passes_seeing(
+  before: [Item],
+  change: Change,
+  at_warning: [Item],
+  at_completion: [Item],
+  after: [Item],
+  options: Options,
+) -> Bool {
+  claim if result { at_warning == before and at_completion == after }
+
+  var watcher = Auditor.new(before, options)
+  stream = [will(extent_of(change), at_warning), did(change, at_completion)]
   watcher.audit(stream, after).is_clean()
 }
 
