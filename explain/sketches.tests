@@ -1,4 +1,5 @@
 import ../stream/changes { rebuilds }
+import ../stream/items { find_item }
 import ../tests/outline { Outline }
 import ../tests/trees { tree }
 
@@ -56,5 +57,21 @@ test "a sketch fits just the states that the undone changes turn into the snapsh
           == rebuilds(state, changes[step..], operation.after)
       }
     }
+  }
+}
+
+// The search does each of these at every step of a stream.
+test "a position deep in a tree is found in time" {
+  var chain = tree("leaf"), other = tree("leaf=1")
+  for level in 0..30_000 {
+    chain = [Item { id: "{level}", children: chain }]
+    other = [Item { id: "{level}", children: other }]
+  }
+
+  sketch = Sketch.new(chain)
+  bottom: Position = List.filled(30_001, 0)
+  for _ in 0..100 {
+    expect find_item(chain, "leaf") == bottom
+    expect sketch.find("leaf") == bottom and sketch.first_mismatch(other) == bottom
   }
 }
