@@ -5,7 +5,7 @@
 // that the undone changes named, so a state that fits the sketch replays to the snapshot.
 
 import ../stream/changes { Change }
-import ../stream/items { Item, Position, is_within, parent_of }
+import ../stream/items { Item, Position, is_within, parent_of, step_out }
 import ../stream/levels { is_place }
 
 // An item, or at the root the whole model. A field is none if it's unknown.
@@ -124,11 +124,17 @@ fn blanks(count: Int, edit spare: Size) -> List<Sketch>? {
 pub fn Sketch.first_mismatch(self, items: [Item]) -> Position? {
   claim if result is some(at) { is_place(items, at) and @knows(at) }
 
+  (try @mismatch_reversed(items)).reversed()
+}
+
+fn Sketch.mismatch_reversed(self, items: [Item]) -> List<Int>? {
+  claim if result is some(path) { is_place(items, path.reversed()) and @knows(path.reversed()) }
+
   for index, sketch in @children {
     item = items.get(index) else return [index]
     if sketch.id is some(id) and id != item.id { return [index] }
     if sketch.value is some(value) and value != item.value { return [index] }
-    if sketch.first_mismatch(item.children) is some(below) { return [index] + below }
+    if sketch.mismatch_reversed(item.children) is some(below) { return step_out(below, index) }
   }
 
   if items.size > @children.size and not @is_open { [@children.size] } else { none }
@@ -156,9 +162,15 @@ pub spec fn Sketch.knows(self, position: [Int]) -> Bool {
 pub fn Sketch.find(self, id: Str) -> Position? {
   claim if result is some(at) { @knows(at) }
 
+  (try @find_reversed(id)).reversed()
+}
+
+fn Sketch.find_reversed(self, id: Str) -> List<Int>? {
+  claim if result is some(path) { @knows(path.reversed()) }
+
   for index, child in @children {
     if child.id is some(known) and known == id { return [index] }
-    if child.find(id) is some(below) { return [index] + below }
+    if child.find_reversed(id) is some(below) { return step_out(below, index) }
   }
 
   none

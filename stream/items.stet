@@ -159,10 +159,28 @@ pub fn find_item(items: [Item], id: Str) -> Position? {
   claim (result is not none) == has_id(items, id)
   claim if result is some(at) { run_at(items, at, 1) is some(run) and run[0].id == id }
 
+  (try find_reversed(items, id)).reversed()
+}
+
+// The position is built from its last index to its first, so that it isn't copied at each level.
+fn find_reversed(items: [Item], id: Str) -> List<Int>? {
+  claim (result is not none) == has_id(items, id)
+  claim if result is some(path) {
+    run_at(items, path.reversed(), 1) is some(run) and run[0].id == id
+  }
+
   for index, item in items {
     if item.id == id { return [index] }
-    if find_item(item.children, id) is some(below) { return [index] + below }
+    if find_reversed(item.children, id) is some(below) { return step_out(below, index) }
   }
 
   none
+}
+
+// Adds the next index outward to a position that's reversed.
+pub fn step_out(take path: List<Int>, index: Int) -> List<Int> {
+  claim result.reversed() == [index] + (old path).reversed()
+
+  path.push(index)
+  path
 }
