@@ -125,3 +125,10 @@ test "a long run of stale indexes is explained in time, though their parent is t
   changes = List.filled_by(3000, index => Change.remove([0, index], 1)) + [Change.remove([0], 1)]
   expect best("folder ( {rows} )", changes, "").0 == :stale_index
 }
+
+test "no time is spent on suggestions if none are wanted" {
+  rows = List.filled_by(100_000, index => Item { id: "row {index}" })
+  var watcher = Auditor.new(rows, Options { needs_warnings: false, suggestions_per_cause: 0 })
+  report = watcher.audit([did(:reset([], rows.reversed()))], rows.reversed())
+  expect report.faults is [:too_broad(0, _)]
+}
