@@ -119,11 +119,7 @@ fn Auditor.examine(self, stream: [Notification], snapshot: [Item]) -> Report {
   found = @find_faults(stream, snapshot)
 
   var shortlist = Shortlist.new(@mirror, stream, snapshot, @options.suggestions_per_cause)
-  if found.any(fault => fault.is_disagreement()) {
-    search.explain_disagreement(edit shortlist)
-  } else if found.any(fault => fault is :too_broad(_, _)) {
-    search.offer_rewrite(edit shortlist, :too_broad)
-  }
+  if @options.suggestions_per_cause > 0 { search.offer_corrections(edit shortlist, found) }
 
   Report {
     faults: found,

@@ -1,5 +1,6 @@
 // Looks for the corrections to offer.
 
+import ../checks/faults { Fault }
 import ../stream/changes { replay }
 import ../stream/notifications { changes_of }
 import ./differ { changes_between }
@@ -7,8 +8,16 @@ import ./habits
 import ./single_mistakes
 import ./suggestions { Cause, Edit, Shortlist }
 
+pub fn offer_corrections(edit shortlist: Shortlist, found: [Fault]) {
+  if found.any(fault => fault.is_disagreement()) {
+    explain_disagreement(edit shortlist)
+  } else if found.any(fault => fault is :too_broad(_, _)) {
+    offer_rewrite(edit shortlist, :too_broad)
+  }
+}
+
 // Tries the common explanations for a stream that doesn't rebuild its snapshot.
-pub fn explain_disagreement(edit shortlist: Shortlist) {
+fn explain_disagreement(edit shortlist: Shortlist) {
   habits.offer_all(edit shortlist)
   single_mistakes.offer_all(edit shortlist)
   if not shortlist.has(:missing) { offer_missing_end(edit shortlist) }
@@ -16,7 +25,7 @@ pub fn explain_disagreement(edit shortlist: Shortlist) {
 }
 
 // Offers to replace the whole stream with the changes between the two snapshots.
-pub fn offer_rewrite(edit shortlist: Shortlist, cause: Cause) {
+fn offer_rewrite(edit shortlist: Shortlist, cause: Cause) {
   changes = changes_between(shortlist.before, shortlist.snapshot) else return
   shortlist.offer(cause, [Edit { at: 0, count: shortlist.stream.size, changes }])
 }
