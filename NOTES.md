@@ -7,6 +7,11 @@
 - Does every change need an advance warning? All but updates do. A model that has no warnings sets
   `needs_warnings` to false.
 - May a warning and its completion belong to different operations? No: both operations are faulted.
+- Does a suggestion have to make the whole operation pass? No, it only has to rebuild the snapshot.
+  So one may contradict the snapshots on the notifications, or be a move that goes nowhere. The
+  alternative is to drop those, which would hide the right one from a model that's also mistimed.
+- Should a very deep tree be refused, or a long search cut short? Neither is, since the spec gives no
+  sizes. README.md has the costs.
 
 ## Rules that must always hold
 1. A correct stream of notifications leaves the mirror exactly equal to my snapshot, and passes.
@@ -16,7 +21,8 @@
 5. A warning that nothing completes, or a change that lacks its warning, never passes.
 6. A notification that's sent at the wrong moment, or that covers items that didn't change, is
    reported even though the mirror comes out right.
-7. No notification crashes the auditor, however wild its numbers are.
+7. No notification crashes the auditor, however wild its numbers are, unless the tree is too deep for
+   the stack.
 
 ## Other rules
 - Only updates may complete between a warning and its completion. So nested structural changes are

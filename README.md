@@ -69,7 +69,7 @@ of the notification,** as in `did(change, model.snapshot())`.
 |-|-|-|
 | `needs_warnings` | true | Set it to false if your model has no advance warnings. |
 | `allows_broad` | false | Set it to true to accept notifications that cover unchanged items. |
-| `suggestions_per_cause` | 3 | How many corrections to offer for each cause. |
+| `suggestions_per_cause` | 3 | How many corrections to offer for each cause. 0 skips the search. |
 
 ## What it reports
 Notifications are numbered from 0 in each operation.
@@ -91,6 +91,8 @@ earlier change, an index or count that's off by one, swapped ends of a move, a w
 change that's missing, repeated or never made ([all of them](explain/suggestions.stet)). The search
 looks for one mistake, or one habit that runs through the operation. If there are several, or a
 later change removed the evidence, the cause may be `unexplained`, with a fresh stream that works.
+So may a habit of wrong indexes, if your listener read the wrong items there. A printed suggestion
+shows the first five items of each change, and only counts their children, but `edits` has them all.
 
 ## What's proved
 The claims rest on definitions that never run, starting from `is_correct` in
@@ -121,6 +123,7 @@ The proofs stop there, and these are only tested:
   That includes whether a mistimed notification is called early or late.
 - That a suggestion is found at all, that its cause is the right one, and that a fresh stream isn't
   itself too broad. A suggestion doesn't mend warnings or timing.
+- How a suggestion is printed.
 - That an audit ends, and that a huge count in a notification takes no memory.
 
 The tests have a separately written model that edits itself at random, with mistakes of index,
@@ -129,7 +132,13 @@ with those of a plain audit, and try the fresh stream between pairs of small tre
 [test/import.sh](test/import.sh) runs and proves the example above in a project of its own.
 
 ## Speed
-The time grows with the number of items times the number of changes in an operation. In
-[bench/main.stet](bench/main.stet), 1,000 removals from 10,000 items take about 25 ms if they're
-correct, and 0.4 s to explain if one is missing. From 100,000 items, they take 0.4 s and 7 s. Trees
-are walked by recursion, so one of 100,000 levels works, but one of a million runs out of stack.
+Finding the faults takes time that grows with the number of items times the number of changes. In
+[bench/main.stet](bench/main.stet), 1,000 removals from 10,000 items take about 50 ms if they're
+correct, and 0.7 s to explain if one is missing. From 100,000 items, they take 0.7 s and 13 s.
+
+Suggestions can also grow with the square of the changes, of the items that were reordered, or of a
+tree's depth. They take 6 s for a faulty stream of 40,000 changes, 15 s for a reset that shuffles
+40,000 items, and 20 s for a tree of 30,000 levels. Set `suggestions_per_cause` to 0 to skip them.
+
+Trees are walked by recursion, so one of 100,000 levels can be checked, but one of a million runs
+out of stack.
