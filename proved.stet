@@ -144,9 +144,7 @@ pub proof fn nothing_comes_back(
   }
 
   if is_correct(before, stream, after, Options {}) {
-    prove if stream[earlier].seen is some(seen) { state_after(before, stream, earlier + 1) == seen }
     prove not is_needless(before, stream, later)
-    unfold is_needless(before, stream, later)
     state_has_arrived(before, stream, earlier + 1, id)
     agreement_is_in_range(before, stream, after)
   }

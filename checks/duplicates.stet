@@ -19,13 +19,7 @@ fn count_each(ids: [Text]) -> Map<Text, Int> {
   }
 
   var counts = Map<Text, Int>()
-  for index, id in ids {
-    invariant every known: Text {
-      counts.get(known) == if ids[..index].has(known) { copies(ids[..index], known) } else { none }
-    }
-
-    counts.increment(id)
-  }
+  for id in ids { counts.increment(id) }
 
   counts
 }
@@ -49,8 +43,6 @@ pub proof fn removal_adds_no_copy(items: [Item], at: [Int], count: Int, id: Text
     index = at[0]
     if at.size > 1 {
       removal_adds_no_copy(items[index].children, at[1..], count, id)
-      prove with_run(items[index].children, at[1..], count, []) == after[index].children
-      prove after[..index] == items[..index] and after[index + 1..] == items[index + 1..]
       ids_around(items, index)
       ids_around(after, index)
     } else {

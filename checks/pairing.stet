@@ -18,7 +18,6 @@ pub fn find_faults(stream: [Notification], needs_warnings: Bool) -> List<Fault> 
 
   // A warning with a wrong number is one mistake, so it's paired too, and reported only once.
   part_chance_pairs(edit partners, stream)
-  prove if is_valid(exact, stream, needs_warnings) { partners == exact }
   pair_by(edit partners, stream, kind_of)
   prove if is_valid(exact, stream, needs_warnings) { partners == exact }
 
@@ -107,7 +106,6 @@ fn part_chance_pairs(edit partners: [Size?], stream: [Notification]) {
   var last_structural: Size? = none, warned = List<Kind>()
   for number, sent in stream {
     invariant is_pairing(partners, stream)
-    invariant if is_valid(old partners, stream, false) { partners == old partners }
     invariant if last_structural is some(other) { other < number and shifts_items(stream[other]) }
 
     match sent.announcement {
