@@ -1,30 +1,40 @@
 # Notes
 
 ## Open questions
-- Is it a fault to remove an item and insert it again in one operation, or to reset a list in which
-  some items survive? Both count as needlessly broad, even if the model really works that way,
-  because a view loses those items' selection. `allows_broad` turns that off.
-- Does every change need an advance warning? All but updates do. A model that has no warnings sets
-  `needs_warnings` to false.
-- May a warning and its completion belong to different operations? No: both operations are faulted.
-- Does a suggestion have to make the whole operation pass? No, it only has to rebuild the snapshot.
-  So one may contradict the snapshots on the notifications, or be a move that goes nowhere. The
-  alternative is to drop those, which would hide the right one from a model that's also mistimed.
-- Should a very deep tree be refused, or a long search cut short? Neither is, since the spec gives no
-  sizes. README.md has the costs.
+- Do the snapshots after a mistimed one still settle contents? Yes, each one that fits does, so a
+  broad change is reported beside the mistiming, as with full completions. One that's also mistimed
+  but happens to fit can then make a change look too broad.
+- Is a full update too broad if it repeats an earlier full update's value, on an item that no
+  snapshot settles? Yes, since no contents would make it pass. The fault leaves out that item's id.
+- A stream may be reported as out of range for needing over a million unseen items, and yet one
+  that passes has to pass when it's made bare. Where the two clash, the limit wins.
 
 ## Rules that must always hold
 1. A correct stream of notifications leaves the mirror exactly equal to my snapshot, and passes.
 2. A stream that doesn't rebuild my snapshot never passes.
-3. I'm offered a correction only if applying it removes the disagreement.
+3. I'm offered a correction only if applying it removes the disagreement. That holds with the other
+   completions left bare, and its corrected changes replay to the snapshot.
 4. One mistake never makes my later correct operations fail.
 5. A warning that nothing completes, or a change that lacks its warning, never passes.
 6. A notification that's sent at the wrong moment, or that covers items that didn't change, is
    reported even though the mirror comes out right.
-7. No notification crashes the auditor, however wild its numbers are, unless the tree is too deep for
-   the stack.
+7. No notification crashes the auditor or fills memory, however wild its numbers are, unless the
+   tree is too deep for the stack.
+8. If an operation passes, it still passes with any of its completions made bare, unless it then
+   needs over a million items that no snapshot shows.
+9. A stream that no contents could make correct never passes.
+10. A fault or a printed suggestion never shows an id or value that I didn't supply, and none of
+    mine is mistaken for an unknown.
 
 ## Other rules
+- Removing an item and inserting it again in one operation is too broad, and so is a reset in which
+  some items survive, even if the model really works that way. `allows_broad` turns that off.
+- Every change but an update needs an advance warning, unless `needs_warnings` is false.
+- A warning and its completion belong to one operation. Otherwise both operations are faulted.
+- A suggestion only has to rebuild the snapshot. It may contradict the snapshots on the
+  notifications, be a move that goes nowhere, or give a bare completion contents that are too broad.
+- A very deep tree isn't refused, and a long search isn't cut short.
+- A path that's counted from 1 at every level has no cause of its own.
 - Only updates may complete between a warning and its completion. So nested structural changes are
   a fault.
 - Warnings are paired even when the mirror disagrees. One that's sent has to be completed even if
@@ -43,3 +53,9 @@
   were needed, since snapshots can't show what the model really did.
 - A missing change that fits at several points of a stream is suggested at the last one.
 - A suggested stream may have more moves than are needed.
+- A bare completion with a negative count is out of range, and one with a count of 0 changes nothing.
+- An unknown item beneath a bare insertion or reset counts as announced by that completion.
+- A snapshot that can't fit settles nothing. It's early or late if it fits another point of the
+  stream, given what the final snapshot and the earlier ones settled.
+- A bare reset changes nothing only if the list is known to be empty both before and after it.
+- A bare completion is never blamed for its contents, though a full one beside it may be.
