@@ -2,7 +2,7 @@
 
 import ../stream/changes { Change }
 import ../stream/items { Item, find_item, items_from, parent_of }
-import ./sketches { Sketch, to_items }
+import ../stream/sketches { Sketch, to_items }
 
 // The guesses come from the first place where the two differ. `announced` is the change that the
 // model sent at this step, if it sent one.

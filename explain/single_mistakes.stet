@@ -9,8 +9,8 @@ import ../stream/changes { Change, applied, apply, apply_in_range }
 import ../stream/items { Item, Position, all_ids, parent_of }
 import ../stream/notifications { Extent, changes_of, completed, extent_of, kind_of }
 import ../stream/positions { follow }
+import ../stream/sketches { Sketch }
 import ./guesses { guess_changes }
-import ./sketches { Sketch }
 import ./slips { Slip, mend }
 import ./suggestions { Cause, Edit, Shortlist }
 

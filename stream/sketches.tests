@@ -1,5 +1,5 @@
-import ../stream/changes { rebuilds }
-import ../stream/items { find_item }
+import ./changes { rebuilds }
+import ./items { find_item }
 import ../tests/outline { Outline }
 import ../tests/trees { tree }
 

@@ -4,9 +4,9 @@
 // value. So a sketch is a tree with blanks in it. A blank matches any item that has the descendants
 // that the undone changes named, so a state that fits the sketch replays to the snapshot.
 
-import ../stream/changes { Change }
-import ../stream/items { Item, Position, is_within, parent_of, step_out }
-import ../stream/levels { is_place }
+import ./changes { Change }
+import ./items { Item, Position, is_within, parent_of, step_out }
+import ./levels { is_place }
 
 // An item, or at the root the whole model. A field is none if it's unknown.
 pub data Sketch {
