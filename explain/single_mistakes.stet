@@ -10,22 +10,19 @@ import ../stream/items { Item, Position, all_ids, parent_of }
 import ../stream/notifications { Extent, changes_of, completed, extent_of, kind_of }
 import ../stream/positions { follow }
 import ../stream/sketches { Sketch }
+import ../stream/sketchpads { Sketchpad }
 import ./guesses { guess_changes }
 import ./slips { Slip, mend }
 import ./suggestions { Cause, Edit, Shortlist }
 
 pub fn offer_all(edit shortlist: Shortlist) {
   var search = Search.new(shortlist)
-
-  // Each blank stands for a different item that's gone, so there are no more than ever existed.
-  var spare: Size = (all_ids(shortlist.before) + search.changes.flat_map(added_ids)).size
-
   search.offer_missing(edit shortlist, search.changes.size)
   for step in reverse 0..search.changes.size {
     search.offer_replacements(edit shortlist, step)
     if step > 0 { search.offer_swap(edit shortlist, step - 1) }
 
-    if not search.goal.undo(search.changes[step], edit spare) { return }
+    if not search.goal.undo(:full(search.changes[step])) { return }
     search.offer_missing(edit shortlist, step)
   }
 }
@@ -39,7 +36,7 @@ type Search {
   mirror: List<Item>,
   undos: List<Change> = [],
   // The state that the step being tried has to reach.
-  goal: Sketch,
+  goal: Sketchpad,
 }
   claim @numbers.size == @changes.size and can_undo(@mirror, @undos)
   claim every step in 1..@numbers.size { @numbers[step - 1] < @numbers[step] }
@@ -64,11 +61,14 @@ fn Search.new(shortlist: Shortlist) -> Search {
     if sent.announcement is :did(_) { numbers.push(number) }
   }
 
+  // Each blank stands for a different item that's gone, so there are no more than ever existed.
+  changes = changes_of(shortlist.stream)
+  spare = (all_ids(shortlist.before) + changes.flat_map(added_ids)).size
   Search {
-    changes: changes_of(shortlist.stream),
+    changes,
     numbers,
     mirror: copy shortlist.before,
-    goal: Sketch.new(shortlist.snapshot),
+    goal: Sketchpad.new(shortlist.snapshot, spare),
   }
 }
 
@@ -79,7 +79,7 @@ fn Search.offer_missing(edit self, edit shortlist: Shortlist, step: Size) {
 
   if shortlist.has(:missing) or not @seek(step) { return }
 
-  fitting = @keep_fitting(guess_changes(@mirror, @goal, none))
+  fitting = @keep_fitting(guess_changes(@mirror, @goal.sketch, none))
   change = fitting.min_by(count_moved) else return
   at = if step == 0 { 0 } else { @numbers[step - 1] + 1 }
   shortlist.offer(:missing, [Edit { at, count: 0, changes: [change] }])
@@ -93,12 +93,12 @@ fn Search.offer_replacements(edit self, edit shortlist: Shortlist, step: Size) {
 
   announced = @changes[step]
   at = @numbers[step]
-  if @changes.get(step + 1) != announced and reaches(edit @mirror, @goal, []) {
+  if @changes.get(step + 1) != announced and reaches(edit @mirror, @goal.sketch, []) {
     cause: Cause = if @changes.get(step - 1) == announced { :repeated } else { :spurious }
     shortlist.offer(cause, [Edit { at, count: 1, changes: [] }])
   }
 
-  var guesses = guess_changes(@mirror, @goal, announced)
+  var guesses = guess_changes(@mirror, @goal.sketch, announced)
   for slip in Slip.all {
     if mend(announced, slip) is some(mended) { guesses.push_unique(mended) }
   }
@@ -116,7 +116,9 @@ fn Search.offer_swap(edit self, edit shortlist: Shortlist, step: Size) {
 
   first = @changes[step]
   second = @changes[step + 1]
-  if first == second or not @seek(step) or not reaches(edit @mirror, @goal, [second, first]) {
+  if first == second
+      or not @seek(step)
+      or not reaches(edit @mirror, @goal.sketch, [second, first]) {
     return
   }
 
@@ -145,7 +147,7 @@ fn Search.seek(edit self, step: Size) -> Bool {
 }
 
 fn Search.keep_fitting(edit self, guesses: [Change]) -> List<Change> {
-  guesses.filter(guess => reaches(edit @mirror, @goal, [guess]))
+  guesses.filter(guess => reaches(edit @mirror, @goal.sketch, [guess]))
 }
 
 // Tries the changes on the mirror, and then undoes them.

@@ -20,6 +20,9 @@ pub table Kind | is_structural: Bool {
   reset        | true
 }
 
+// A full completion gives the items or values that its change brought. A bare one leaves them out.
+pub type Completion = full(Change) | bare(Extent)
+
 pub type Announcement = will(Extent) | did(Change)
 
 pub data Notification {
@@ -35,6 +38,23 @@ pub fn extent_of(change: Change) -> Extent {
     :move(from, count, to) => :move(from, count, to)
     :update(at, values) => :update(at, values.size)
     :reset(parent, _) => :reset(parent)
+  }
+}
+
+pub fn Completion.extent(self) -> Extent {
+  match self {
+    :full(change) => extent_of(change)
+    :bare(extent) => extent
+  }
+}
+
+// Returns the extent of the change that undoes this one.
+pub fn inverse_of(extent: Extent) -> Extent {
+  match extent {
+    :insert(at, count) => :remove(at, count)
+    :remove(at, count) => :insert(at, count)
+    :move(from, count, to) => :move(to, count, from)
+    :update(_, _) | :reset(_) => extent
   }
 }
 

@@ -1,10 +1,8 @@
-// What a snapshot and the last changes before it say about an earlier state of the model.
+// A tree with blanks in it, for a state of the model that's only partly known.
 //
-// Undoing a removal brings back items of which nothing is known, and undoing an update forgets a
-// value. So a sketch is a tree with blanks in it. A blank matches any item that has the descendants
-// that the undone changes named, so a state that fits the sketch replays to the snapshot.
+// A bare completion brings items or values of which nothing is known, and so does undoing a removal
+// or an update. A blank matches any item that has the descendants that other changes named.
 
-import ./changes { Change }
 import ./items { Item, Position, is_within, parent_of, step_out }
 import ./levels { is_place }
 
@@ -21,68 +19,62 @@ pub fn Sketch.new(snapshot: [Item]) -> Sketch {
   Sketch { children: sketch_all(snapshot), is_open: false }
 }
 
-fn sketch_all(items: [Item]) -> List<Sketch> {
+pub fn sketch_all(items: [Item]) -> List<Sketch> {
   items.map(item => {
     Sketch { id: item.id, value: item.value, children: sketch_all(item.children), is_open: false }
   })
 }
 
-// Steps back to before the change. Returns false if the change can't have led to this state, and
-// then the sketch is of no further use. Each new blank uses up one of the `spare` items.
-pub fn Sketch.undo(edit self, change: Change, edit spare: Size) -> Bool {
-  match change {
-    :insert(at, added) => @cut(at, added.size, edit spare) is some(cut)
-      and Sketch { children: cut }.first_mismatch(added) is none
-    :remove(at, count) =>
-      blanks(count, edit spare) is some(removed) and @paste(at, removed, edit spare)
-    :move(from, count, to) =>
-      @cut(to, count, edit spare) is some(moved) and @paste(from, moved, edit spare)
-    :update(at, values) => @extend_to(at, values.size, edit spare)
-      and @edit_siblings(at, (edit siblings, index) => {
-        if not is_within(index, values.size, siblings.size) { return false }
-        for offset, value in values {
-          if siblings[index + offset].value.take() is some(known) and known != value {
-            return false
-          }
-        }
-
-        true
-      })
-    :reset(parent, added) => @extend_to(parent, 1, edit spare)
-      and @edit_item(parent, (edit item) => {
-        if item.first_mismatch(added) is not none { return false }
-        item.children.clear()
-        item.is_open = true
-        true
-      })
-  }
-}
-
-fn Sketch.cut(edit self, at: [Int], count: Int, edit spare: Size) -> List<Sketch>? {
-  if not @extend_to(at, count, edit spare) { return none }
-
-  var cut = List<Sketch>()
-  is_in_range = @edit_siblings(at, (edit siblings, index) => {
-    if not is_within(index, count, siblings.size) { return false }
+// Puts `added` in place of `count` sketches from `at` on, and returns those. This and the next two
+// change nothing and return none if they're out of range.
+pub fn Sketch.splice(edit self, at: [Int], count: Int, take added: List<Sketch>) -> List<Sketch>? {
+  index = try at.last()
+  @edit_item(parent_of(at), (edit parent) => {
+    edit siblings = parent.children
+    if not is_within(index, count, siblings.size) { return none }
     cut = List.filled_by(count, offset => replace(edit siblings[index + offset], Sketch {}))
-    siblings.remove_range(index, index + count)
-    true
+    siblings.replace_range(index, index + count, added.take())
+    cut
   })
-
-  if is_in_range { cut } else { none }
 }
 
-fn Sketch.paste(edit self, at: [Int], take pasted: List<Sketch>, edit spare: Size) -> Bool {
-  @extend_to(at, 0, edit spare) and @edit_siblings(at, (edit siblings, index) => {
-    if not is_within(index, 0, siblings.size) { return false }
-    siblings.replace_range(index, index, pasted.take())
-    true
+// The values that are known among some siblings, by their offsets from the first. Unknown ones are
+// left out, so that many bare updates of a long list take no memory.
+pub type KnownValues = Map<Int, Text>
+
+// Gives new values to `count` sketches from `at` on, and returns their old ones.
+pub fn Sketch.swap_values(edit self, at: [Int], count: Int, values: KnownValues) -> KnownValues? {
+  index = try at.last()
+  @edit_item(parent_of(at), (edit parent) => {
+    if not is_within(index, count, parent.children.size) { return none }
+    var previous = Map<Int, Text>()
+    for offset in 0..count {
+      if replace(edit parent.children[index + offset].value, values.get(offset)) is some(known) {
+        previous[offset] = known
+      }
+    }
+
+    previous
   })
+}
+
+// Gives the children of `level` to the item at `parent`, and returns a sketch of its old ones.
+pub fn Sketch.swap_children(edit self, parent: [Int], take level: Sketch) -> Sketch? {
+  @edit_item(parent, (edit item) => Sketch {
+    children: replace(edit item.children, level.children.take()),
+    is_open: replace(edit item.is_open, level.is_open),
+  })
+}
+
+fn Sketch.edit_item<T: Owned>(edit self, position: [Int], change: fn(edit Sketch) -> T?) -> T? {
+  [index, ..] = position else return change(edit self)
+  edit child = try @children.get(index)
+  child.edit_item(position[1..], change)
 }
 
 // Adds the blanks that it takes for there to be `count` items from `at` on, wherever other children
 // may follow. Returns false if it finds that those items can't be there.
-fn Sketch.extend_to(edit self, at: [Int], count: Int, edit spare: Size) -> Bool {
+pub fn Sketch.extend_to(edit self, at: [Int], count: Int, edit spare: Size) -> Bool {
   decreases at.size
 
   [index, ..] = at else return true
@@ -98,21 +90,20 @@ fn Sketch.extend_to(edit self, at: [Int], count: Int, edit spare: Size) -> Bool 
   child.extend_to(at[1..], count, edit spare)
 }
 
-// Calls `change` with the siblings at a position and its last index. Returns false if their parent
-// is out of range, or `change` returns false.
-fn Sketch.edit_siblings(edit self, at: [Int], change: fn(edit List<Sketch>, Int) -> Bool) -> Bool {
-  index = at.last() else return false
-  @edit_item(parent_of(at), (edit parent) => change(edit parent.children, index))
-}
+// Returns the first place on the way to `position` that's past the known items, or else the place
+// that's past its known siblings.
+pub fn Sketch.end_toward(self, position: [Int]) -> Position {
+  var level: [Sketch] = @children, end = List<Int>()
+  for index in parent_of(position) {
+    level = (level.get(index) else break).children
+    end.push(index)
+  }
 
-fn Sketch.edit_item(edit self, position: [Int], change: fn(edit Sketch) -> Bool) -> Bool {
-  [index, ..] = position else return change(edit self)
-  edit child = @children.get(index) else return false
-  child.edit_item(position[1..], change)
+  end + [level.size]
 }
 
 // A sketch only grows by these, so `spare` bounds its memory, however wild the counts are.
-fn blanks(count: Int, edit spare: Size) -> List<Sketch>? {
+pub fn blanks(count: Int, edit spare: Size) -> List<Sketch>? {
   claim (result?.size else 0) + spare == old spare
 
   if not (0 <= count <= spare) { return none }

@@ -1,16 +1,13 @@
-import ./changes { rebuilds }
+import ./changes { Change, rebuilds }
 import ./items { find_item }
+import ./sketchpads { Sketchpad }
 import ../tests/outline { Outline }
 import ../tests/trees { tree }
 
-fn Sketch.undoes(edit self, change: Change) -> Bool {
-  var spare: Size = 99
-  @undo(change, edit spare)
-}
-
 test "a removed item and an updated value become blanks" {
-  var sketch = Sketch.new(tree("a=2 c"))
-  expect sketch.undoes(:remove([1], 1)) and sketch.undoes(:update([0], ["2"]))
+  var pad = Sketchpad.new(tree("a=2 c"), 99)
+  expect pad.undo(:full(:remove([1], 1))) and pad.undo(:full(:update([0], ["2"])))
+  sketch = pad.sketch
   expect sketch.first_mismatch(tree("a=1 x ( y ) c")) is none
   expect sketch.first_mismatch(tree("a=1 x c ( y )")) == [2, 0]
   expect sketch.first_mismatch(tree("a=1 c")) == [2]
@@ -26,17 +23,17 @@ test "a change that can't have led to the snapshot isn't undone" {
     :remove([3], 1),
     :reset([], []),
   ]
-  var sketch = Sketch.new(tree("a b"))
-  expect not sketch.undoes(impossible[each(0..impossible.size)])
+  var pad = Sketchpad.new(tree("a b"), 99)
+  expect not pad.undo(:full(impossible[each(0..impossible.size)]))
 }
 
 test "undoing a correct stream gives a sketch of the state before it" {
   for seed in 0..500 {
     var model = Outline.new(seed, true)
     operation = model.operate(5)
-    var sketch = Sketch.new(operation.after)
-    for change in operation.changes().reversed() { expect sketch.undoes(change) }
-    expect sketch.first_mismatch(operation.before) is none
+    var pad = Sketchpad.new(operation.after, 99)
+    for change in operation.changes().reversed() { expect pad.undo(:full(change)) }
+    expect pad.sketch.first_mismatch(operation.before) is none
   }
 }
 
@@ -49,11 +46,11 @@ test "a sketch fits just the states that the undone changes turn into the snapsh
     changes = operation.changes()
     states = others + operation.stream.filter_map(sent => sent.seen)
 
-    var sketch = Sketch.new(operation.after)
+    var pad = Sketchpad.new(operation.after, 99)
     for step in reverse 0..changes.size {
-      expect sketch.undoes(changes[step])
+      expect pad.undo(:full(changes[step]))
       for state in states {
-        expect (sketch.first_mismatch(state) is none)
+        expect (pad.sketch.first_mismatch(state) is none)
           == rebuilds(state, changes[step..], operation.after)
       }
     }

@@ -1,0 +1,147 @@
+// Takes a sketch forward or backward through the completions of a stream.
+
+import ./changes { Change }
+import ./items { Item, Position }
+import ./notifications { Completion, Extent, inverse_of }
+import ./positions { follow }
+import ./sketches { KnownValues, Sketch, blanks, sketch_all }
+
+// A change whose contents may have blanks in them.
+pub type Draft =
+  | insert(at: Position, items: List<Sketch>)
+  | remove(at: Position, count: Int)
+  | move(from: Position, count: Int, to: Position)
+  | update(at: Position, count: Int, values: KnownValues)
+  | reset(parent: Position, level: Sketch)
+
+pub type Sketchpad {
+  pub readonly sketch: Sketch,
+  // How many more blanks it may make.
+  spare: Size,
+  undos: List<Draft> = [],
+}
+
+// A state that a sketchpad can go back to.
+pub type Mark { undos: Size, spare: Size }
+
+pub fn Sketchpad.new(snapshot: [Item], spare: Size) -> Sketchpad {
+  Sketchpad { sketch: Sketch.new(snapshot), spare }
+}
+
+// Makes the change, and supposes that any unknown items which it names are there. Returns false if
+// it's out of range whatever they are, or the blanks run out. It may have added some by then.
+pub fn Sketchpad.play(edit self, completion: Completion) -> Bool {
+  if not @make_room_for(completion.extent()) { return false }
+
+  @make(match completion {
+    :full(change) => draft_of(change)
+    :bare(extent) => blank_draft(extent, edit @spare) else return false
+  })
+}
+
+// Steps back to before a change, and returns it with the contents that the sketch had for it.
+pub fn Sketchpad.step_back(edit self, extent: Extent) -> Draft? {
+  if @play(:bare(inverse_of(extent))) { @undos.pop() } else { none }
+}
+
+// Steps back to before a completion, so that a state fits the sketch just if the completion could
+// turn it into one that fitted before. Returns false if there's no such state, and then the sketch
+// is of no further use.
+pub fn Sketchpad.undo(edit self, completion: Completion) -> Bool {
+  match (@step_back(completion.extent()) else return false, completion) {
+    (:insert(_, children), :full(:insert(_, added))) =>
+      Sketch { children }.first_mismatch(added) is none
+    (:reset(_, level), :full(:reset(_, added))) => level.first_mismatch(added) is none
+    (:update(_, _, known), :full(:update(_, values))) =>
+      known.all((offset, value) => values.get(offset) == value)
+    else => true
+  }
+}
+
+pub fn Sketchpad.mark(self) -> Mark { Mark { undos: @undos.size, spare: @spare } }
+
+// Takes back all that was played since the mark, and the blanks that it added. Returns false if
+// the sketch was changed in some other way, so that this can't be done.
+pub fn Sketchpad.revert(edit self, mark: Mark) -> Bool {
+  while @undos.size > mark.undos {
+    if apply(edit @sketch, @undos.remove(@undos.size - 1)) is none { return false }
+  }
+
+  @spare = mark.spare
+  true
+}
+
+// Makes a change among the items that the sketch already has. Returns false if it's out of range.
+pub fn Sketchpad.make(edit self, take draft: Draft) -> Bool {
+  @undos.push(apply(edit @sketch, draft) else return false)
+  true
+}
+
+fn Sketchpad.make_room_for(edit self, extent: Extent) -> Bool {
+  match extent {
+    :insert(at, _) => @make_room(at, 0)
+    :remove(at, count) | :update(at, count) => @make_room(at, count)
+    :move(from, count, to) => {
+      // A destination is counted without the moved items, which are still there.
+      var gap = copy to
+      @make_room(from, count) and follow(edit gap, :insert(from, count)) and @make_room(gap, 0)
+    }
+    :reset(parent) => @make_room(parent, 1)
+  }
+}
+
+fn Sketchpad.make_room(edit self, at: [Int], count: Int) -> Bool {
+  end = @sketch.end_toward(at)
+  has_room = @sketch.extend_to(at, count, edit @spare)
+  if @sketch.from_position(end) is some((added, _)) and not added.is_empty() {
+    @undos.push(:remove(end, added.size))
+  }
+
+  has_room
+}
+
+// Makes the change, and returns the one that undoes it. If it's out of range, this leaves the
+// sketch as it was and returns none.
+fn apply(edit sketch: Sketch, take draft: Draft) -> Draft? {
+  match take draft {
+    :insert(at, added) => {
+      count = added.size
+      _ = try sketch.splice(at, 0, added)
+      :remove(at, count)
+    }
+    :remove(at, count) => :insert(at, try sketch.splice(at, count, []))
+    :move(from, count, to) => {
+      moved = try sketch.splice(from, count, [])
+      is_in_range = sketch.from_position(to) is not none
+      _ = try sketch.splice(if is_in_range { to } else { from }, 0, moved)
+      if is_in_range { :move(to, count, from) } else { none }
+    }
+    :update(at, count, values) => :update(at, count, try sketch.swap_values(at, count, values))
+    :reset(parent, level) => :reset(parent, try sketch.swap_children(parent, level))
+  }
+}
+
+fn draft_of(change: Change) -> Draft {
+  match change {
+    :insert(at, added) => :insert(at, sketch_all(added))
+    :remove(at, count) => :remove(at, count)
+    :move(from, count, to) => :move(from, count, to)
+    :update(at, values) => {
+      var known = Map<Int, Text>()
+      for offset, value in values { known[offset] = value }
+
+      :update(at, values.size, known)
+    }
+    :reset(parent, added) => :reset(parent, Sketch.new(added))
+  }
+}
+
+fn blank_draft(extent: Extent, edit spare: Size) -> Draft? {
+  match extent {
+    :insert(at, count) => :insert(at, try blanks(count, edit spare))
+    :remove(at, count) => :remove(at, count)
+    :move(from, count, to) => :move(from, count, to)
+    :update(at, count) => :update(at, count, Map())
+    :reset(parent) => :reset(parent, Sketch {})
+  }
+}
