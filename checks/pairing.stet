@@ -1,6 +1,6 @@
 // Checks that advance warnings pair with completions.
 
-import ../stream/notifications { Extent, Kind, Notification, extent_of, kind_of }
+import ../stream/notifications { Extent, Kind, Notification, kind_of }
 import ./faults { Fault }
 import ./pairs { greedy_is_best, is_open, is_pairing, is_settled, is_valid, pairs_up, shifts_items }
 
@@ -30,12 +30,11 @@ pub fn find_faults(stream: [Notification], needs_warnings: Bool) -> List<Fault> 
       if shifts_items(stream[done]) { last_structural is some(other) and done <= other }
     }
 
-    :did(change) = sent.announcement else {
+    extent = sent.announcement.completed_extent() else {
       if partners[number] is none { found.push(:never_completed(number)) }
       continue
     }
 
-    extent = extent_of(change)
     if partners[number] is some(warning) {
       if stream[warning].announcement != :will(extent) {
         found.push(:wrong_warning(warning, number))
@@ -84,14 +83,13 @@ fn pair_by<K: Key + Owned + Copy>(
     }
 
     if partners[number] is not none { continue }
-    match sent.announcement {
-      :will(extent) => open.get_or_insert(key(extent), []).push(number)
-      :did(change) => {
-        edit warnings = open.get(key(extent_of(change))) else continue
-        warning = warnings.pop() else continue
-        partners[warning] = number
-        partners[number] = warning
-      }
+    if sent.announcement is :will(extent) {
+      open.get_or_insert(key(extent), []).push(number)
+    } else if sent.announcement.completed_extent() is some(extent) {
+      edit warnings = open.get(key(extent)) else continue
+      warning = warnings.pop() else continue
+      partners[warning] = number
+      partners[number] = warning
     }
   }
 }
@@ -108,23 +106,19 @@ fn part_chance_pairs(edit partners: [Size?], stream: [Notification]) {
     invariant is_pairing(partners, stream)
     invariant if last_structural is some(other) { other < number and shifts_items(stream[other]) }
 
-    match sent.announcement {
-      :will(extent) => warned.push_unique(kind_of(extent))
-      :did(change) => {
-        kind = kind_of(extent_of(change))
-        if not kind.is_structural { continue }
-        if warned.has(kind)
-            and partners[number] is some(warning)
-            and last_structural is some(other)
-            and warning < other {
-          partners[warning] = none
-          partners[number] = none
-        }
-
-        last_structural = number
-        warned.clear()
-      }
+    if sent.announcement is :will(extent) { warned.push_unique(kind_of(extent)) }
+    kind = kind_of(sent.announcement.completed_extent() else continue)
+    if not kind.is_structural { continue }
+    if warned.has(kind)
+        and partners[number] is some(warning)
+        and last_structural is some(other)
+        and warning < other {
+      partners[warning] = none
+      partners[number] = none
     }
+
+    last_structural = number
+    warned.clear()
   }
 }
 
@@ -134,8 +128,8 @@ spec fn have_same_key<K: Key + Owned + Copy>(
   key: fn(Extent) -> K,
 ) -> Bool {
   warning.announcement is :will(extent)
-    and completion.announcement is :did(change)
-    and key(extent) == key(extent_of(change))
+    and completion.announcement.completed_extent() is some(completed)
+    and key(extent) == key(completed)
 }
 
 // Among the first `count` notifications, earlier pairs are kept, new ones have the same key, and no

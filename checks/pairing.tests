@@ -60,3 +60,17 @@ test "every short stream passes just if it follows the plain rule" {
     expect faults_in(letters, needs_warnings).is_empty() == is_well_paired(letters, needs_warnings)
   }
 }
+
+test "warnings pair with bare completions as with full ones" {
+  needs_warnings = each(true, false)
+  alphabet = "AaBbRrUuv"
+  for code in 0..alphabet.size.pow(4) {
+    letters = List.filled_by(4, at => alphabet[code / alphabet.size.pow(at) % alphabet.size])
+    bare = letters.map(notification).map(sent => {
+      extent = sent.announcement.completed_extent() else return sent
+      Notification { announcement: :did_bare(extent) }
+    })
+
+    expect find_faults(bare, needs_warnings) == faults_in(letters, needs_warnings)
+  }
+}

@@ -1,8 +1,7 @@
 // What it means for warnings to pair with completions, and why a greedy search finds such a pairing
 // if there is one. None of this is ever run.
 
-import ../stream/changes { Change }
-import ../stream/notifications { Extent, Notification, extent_of }
+import ../stream/notifications { Announcement, Extent, Notification }
 
 // There's a way to give each warning a completion of its own, and each completion that needs one a
 // warning of its own, with nothing but updates completing in between.
@@ -38,7 +37,7 @@ pub spec fn is_settled(
   require 0 <= number < stream.size, partners.size == stream.size
 
   other = partners[number] else return not needs_partner(stream[number], needs_warnings)
-  if stream[number].announcement is :did(_) {
+  if stream[number].announcement is not :will(_) {
     completes(stream, other, number)
       and every between in other + 1..number { not shifts_items(stream[between]) }
   }
@@ -49,22 +48,22 @@ spec fn needs_partner(sent: Notification, needs_warnings: Bool) -> Bool {
 }
 
 pub spec fn shifts_items(sent: Notification) -> Bool {
-  sent.announcement is :did(change) and change is not :update(_, _)
+  sent.announcement is not :will(_) | :did(:update(_, _)) | :did_bare(:update(_, _))
 }
 
 // The two are a warning and a later completion, of the same kind and the same items.
 pub spec fn completes(stream: [Notification], warning: Int, completion: Int) -> Bool {
   0 <= warning < completion < stream.size
     and stream[warning].announcement is :will(extent)
-    and stream[completion].announcement is :did(change)
-    and warns_of(extent, change)
+    and warns_of(extent, stream[completion].announcement)
 }
 
-spec fn warns_of(extent: Extent, change: Change) -> Bool {
+spec fn warns_of(extent: Extent, announced: Announcement) -> Bool {
   opaque
 
-  claim result == (extent_of(change) == extent)
+  claim result == (announced.completed_extent() == extent)
 
+  :did(change) = announced else return announced == :did_bare(extent)
   match change {
     :insert(at, added) => extent is :insert(warned, count) and warned == at and count == added.size
     :remove(at, count) => extent == :remove(at, count)

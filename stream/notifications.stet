@@ -3,7 +3,8 @@
 import ./changes { Change, applied, replayed }
 import ./items { Item, Position }
 
-// The items that a change covers, without their contents. This is all that a warning says.
+// The items that a change covers, without their contents. This is all that a warning or a bare
+// completion says.
 pub type Extent =
   | insert(at: Position, count: Int)
   | remove(at: Position, count: Int)
@@ -23,7 +24,7 @@ pub table Kind | is_structural: Bool {
 // A full completion gives the items or values that its change brought. A bare one leaves them out.
 pub type Completion = full(Change) | bare(Extent)
 
-pub type Announcement = will(Extent) | did(Change)
+pub type Announcement = will(Extent) | did(Change) | did_bare(Extent)
 
 pub data Notification {
   announcement: Announcement,
@@ -48,6 +49,15 @@ pub fn Completion.extent(self) -> Extent {
   }
 }
 
+// Returns the extent of the change that this completes, without copying its contents.
+pub fn Announcement.completed_extent(self) -> Extent? {
+  match self {
+    :will(_) => none
+    :did(change) => extent_of(change)
+    :did_bare(extent) => extent
+  }
+}
+
 // Returns the extent of the change that undoes this one.
 pub fn inverse_of(extent: Extent) -> Extent {
   match extent {
@@ -68,7 +78,7 @@ pub fn kind_of(extent: Extent) -> Kind {
   }
 }
 
-// Returns the changes that were completed, in order.
+// Returns the changes of the full completions, in order.
 pub fn changes_of(notifications: [Notification]) -> List<Change> {
   claim result == completed(notifications)
 
@@ -93,6 +103,7 @@ Announcement is Shown {
     match self {
       :will(extent) => "will {extent}"
       :did(change) => "did {extent_of(change)}"
+      :did_bare(extent) => "did {extent}"
     }
   }
 }

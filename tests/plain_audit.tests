@@ -105,15 +105,19 @@ fn is_needless(items: [Item], change: Change, shown: [Text]) -> Bool {
 fn is_paired(stream: [Notification], needs_warnings: Bool) -> Bool {
   var awaited = List<Extent>()
   for sent in stream {
-    match sent.announcement {
-      :will(extent) => awaited.push(extent)
-      :did(change) => {
-        warning = awaited.find(warning_for(change))
-        if warning is some(at) { awaited.remove(at) }
-        if change is :update(_, _) { continue }
-        if not awaited.is_empty() or (needs_warnings and warning is none) { return false }
+    done = match sent.announcement {
+      :will(extent) => {
+        awaited.push(extent)
+        continue
       }
+      :did(change) => warning_for(change)
+      :did_bare(extent) => extent
     }
+
+    warning = awaited.find(done)
+    if warning is some(at) { awaited.remove(at) }
+    if done is :update(_, _) { continue }
+    if not awaited.is_empty() or (needs_warnings and warning is none) { return false }
   }
 
   awaited.is_empty()
