@@ -32,6 +32,8 @@ pub type Fault =
 pub type Difference =
   | lacks(id: Text)
   | extra(id: Text)
+  // The extra item has no known id, since a bare completion announced it.
+  | extra_unknown(completion: Size)
   | other_item(mirror: Text, snapshot: Text)
   | other_value(mirror: Text, snapshot: Text)
 
@@ -41,6 +43,7 @@ pub fn Fault.is_disagreement(self) -> Bool { self is :out_of_range(_) | :mismatc
 // The notifications that this names are among the first `size`.
 pub spec fn Fault.is_among(self, size: Int) -> Bool {
   match self {
+    :mismatch(_, :extra_unknown(number)) => number < size
     :mismatch(_, _) | :duplicate_id(_) => true
     :out_of_range(number) | :never_completed(number) | :unwarned(number) => number < size
     :early(number) | :late(number) | :out_of_step(number) => number < size
@@ -55,7 +58,7 @@ pub fn describe(fault: Fault, sent: [Announcement]) -> Text {
 
   match fault {
     :out_of_range(completion) => "{cite(sent, completion)} is out of range"
-    :mismatch(at, difference) => "at {at}, the mirror {describe_difference(difference)}"
+    :mismatch(at, difference) => "at {at}, the mirror {describe_difference(difference, sent)}"
     :duplicate_id(id) => "the snapshot has more than one item with the id {quote(id)}"
     :never_completed(warning) => "{cite(sent, warning)} was never completed"
     :unwarned(completion) => "{cite(sent, completion)} had no warning"
@@ -71,10 +74,12 @@ pub fn describe(fault: Fault, sent: [Announcement]) -> Text {
   }
 }
 
-fn describe_difference(difference: Difference) -> Text {
+fn describe_difference(difference: Difference, sent: [Announcement]) -> Text {
   match difference {
     :lacks(id) => "has nothing, but the model has {quote(id)}"
     :extra(id) => "has {quote(id)}, but the model has nothing"
+    :extra_unknown(completion) =>
+      "has an item that {cite(sent, completion)} announced, but the model has nothing"
     :other_item(mirrored, real) => "has {quote(mirrored)}, but the model has {quote(real)}"
     :other_value(mirrored, real) =>
       "has the value {quote(mirrored)}, but the model has {quote(real)}"

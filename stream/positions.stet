@@ -28,6 +28,15 @@ pub fn follow(edit position: Position, extent: Extent) -> Bool {
   }
 }
 
+// Whether the item that's at `position` after a change is among its contents, at any depth.
+pub fn brings(extent: Extent, position: [Int]) -> Bool {
+  match extent {
+    :insert(at, count) => distance_past(position, at) is some(distance) and distance < count
+    :reset(parent) => is_below(position, parent)
+    :remove(_, _) | :move(_, _, _) | :update(_, _) => false
+  }
+}
+
 fn follow_insertion(edit position: [Int], at: [Int], count: Int) -> Bool {
   if distance_past(position, at) is none { return true }
   position[at.size - 1] = position[at.size - 1].checked_add(count) else return false
