@@ -4,6 +4,7 @@
 // back from a snapshot, and whatever is still blank then can be anything at all.
 
 import ../stream/items { Item, Position, items_from }
+import ../stream/levels { most_items }
 import ../stream/notifications { Completion, Notification, inverse_of }
 import ../stream/positions { brings, follow }
 import ../stream/sketches { Sketch }
@@ -62,4 +63,97 @@ fn announcer(take position: Position, events: [Event]) -> Size? {
   }
 
   none
+}
+
+// Returns the change of each bare completion, by its number, with all that's settled of its
+// contents. The final snapshot comes first, and then each other one that still fits, in order.
+// There mustn't be a disagreement, so this only fails if a completion turns out to be out of range.
+pub fn settle(before: [Item], events: [Event], snapshot: [Item]) -> Map<Int, Draft> fails Fault {
+  var fitting = Set<Int>()
+  if events.any(event => event.seen is not none) {
+    walk(before, events, read_contents(events, snapshot, _ => false), (number, edit pad) => {
+      if events[number].seen is some(seen) and pad.sketch.first_mismatch(seen) is none {
+        pad.settle(seen)
+        fitting.add(number)
+      }
+    })
+  }
+
+  read_contents(events, snapshot, number => fitting.has(number), avoids_idle_resets: true)
+}
+
+// Returns each number of completions after which the model could have looked like `seen`, given
+// the final snapshot and those on the first `count` notifications, which have to fit.
+pub fn steps_that_fit(
+  seen: [Item],
+  before: [Item],
+  events: [Event],
+  snapshot: [Item],
+  count: Size,
+) -> List<Int> fails Fault {
+  var fits: List<Bool> = [before == seen]
+  drafts = read_contents(events, snapshot, number => number < count)
+  walk(before, events, drafts, (number, edit pad) => {
+    if events[number].completion is not none { fits.push(pad.sketch.first_mismatch(seen) is none) }
+  })
+
+  var steps = List<Int>()
+  for step, is_fit in fits {
+    if is_fit { steps.push(step) }
+  }
+
+  steps
+}
+
+// Steps back through the stream, taking in the snapshots that are trusted.
+fn read_contents(
+  events: [Event],
+  snapshot: [Item],
+  is_trusted: fn(Int) -> Bool,
+  avoids_idle_resets: Bool = false,
+) -> Map<Int, Draft> fails Fault {
+  // This needs no limit, since each blank is an item that was there on the way forward.
+  var pad = Sketchpad.new(snapshot, most_items), drafts = Map<Int, Draft>()
+  for number, event in reverse events {
+    if event.seen is some(seen) and is_trusted(number) { pad.settle(seen) }
+    completion = event.completion else continue
+    var draft = pad.step_back(completion.extent()) else fail Fault.out_of_range(number)
+
+    // A reset from no items to none would change nothing. So suppose that there was one after it,
+    // or else before it. That one is dropped again if the list turns out to be known.
+    if avoids_idle_resets and edit draft is :reset(parent, level) and level.children.is_empty() {
+      if level.is_open and completion is :bare(_) {
+        level.children.push(Sketch {})
+      } else if not pad.make(:insert(parent + [0], [Sketch {}])) {
+        fail Fault.out_of_range(number)
+      }
+    }
+
+    if completion is :bare(_) { drafts[number] = draft }
+  }
+
+  drafts
+}
+
+// Goes forward through the stream with these contents, and calls `visit` after each notification.
+fn walk(
+  before: [Item],
+  events: [Event],
+  take drafts: Map<Int, Draft>,
+  visit: fn(Int, edit Sketchpad),
+) fails Fault {
+  var pad = Sketchpad.new(before, 0)
+  for number, event in events {
+    if event.completion is some(completion) {
+      is_made = if drafts.swap_remove(number) is some(draft) {
+        pad.make(draft)
+      } else {
+        pad.play(completion)
+      }
+
+      if not is_made { fail Fault.out_of_range(number) }
+    }
+
+    visit(number, edit pad)
+  }
 }

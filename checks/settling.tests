@@ -1,4 +1,6 @@
+import ../stream/changes { Change }
 import ../stream/notifications { Extent }
+import ../stream/unknowns { StandIns }
 import ../tests/trees { tree }
 
 fn bare(extents: [Extent]) -> List<Event> {
@@ -25,4 +27,35 @@ test "an unknown item is traced to the completion that announced it" {
     == :mismatch([1, 2], :extra_unknown(0))
   expect disagreement("a", [:insert([1], 1), :reset([1]), :move([1, 0], 1, [2])], "a f")
     == :mismatch([2], :extra_unknown(1))
+}
+
+// Returns the changes that the events settle, with stand-ins for the rest.
+fn settled(before: Str, events: [Event], after: Str) -> List<Change> {
+  drafts = settle(tree(before), events, tree(after))
+  var stand_ins = StandIns.new("?", 99)
+  drafts.keys().sorted().filter_map(number => stand_ins.fill(drafts[number]))
+}
+
+test "the final snapshot settles what's left of each completion's contents" {
+  expect settled("a", bare([:insert([0], 2), :update([1], 2), :remove([0], 1)]), "y=1 ( z ) a=2")
+    == [:insert([0], tree("?1=?2 y=?3 ( z )")), :update([1], ["1", "2"]), :remove([0], 1)]
+}
+
+test "other snapshots settle the rest in order, and one that can't fit settles nothing" {
+  (unfit, first, second) = (tree("x=1 b"), tree("y=2 a"), tree("z=3 a"))
+  events = [
+    Event { completion: :bare(:insert([0], 1)), seen: unfit },
+    Event { completion: none, seen: first },
+    Event { completion: none, seen: second },
+    Event { completion: :bare(:remove([0], 1)), seen: none },
+  ]
+  expect settled("a", events, "a")[0] == :insert([0], tree("y=2"))
+  expect steps_that_fit(second, tree("a"), events, tree("a"), 0) == [1]
+  expect steps_that_fit(tree("a"), tree("a"), events, tree("a"), 0) == [0, 2]
+}
+
+test "a list that nothing settles isn't empty, if a reset would then change nothing" {
+  expect settled("a", bare([:reset([0]), :remove([0], 1)]), "")[0] == :reset([0], tree("?1=?2"))
+  expect settled("", bare([:insert([0], 1), :reset([0])]), "a")
+    == [:insert([0], tree("a ( ?1=?2 )")), :reset([0], [])]
 }

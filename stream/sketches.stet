@@ -25,6 +25,20 @@ pub fn sketch_all(items: [Item]) -> List<Sketch> {
   })
 }
 
+// Makes this sketch's children just these items. It keeps the texts that it already has, so those
+// have to fit.
+pub fn Sketch.settle(edit self, items: [Item]) {
+  @children.truncate(items.size)
+  @children.grow_to(items.size, Sketch {})
+  @is_open = false
+  for index, item in items {
+    edit child = @children[index]
+    if child.id is none { child.id = item.id }
+    if child.value is none { child.value = item.value }
+    child.settle(item.children)
+  }
+}
+
 // Puts `added` in place of `count` sketches from `at` on, and returns those. This and the next two
 // change nothing and return none if they're out of range.
 pub fn Sketch.splice(edit self, at: [Int], count: Int, take added: List<Sketch>) -> List<Sketch>? {

@@ -58,6 +58,9 @@ pub fn Sketchpad.undo(edit self, completion: Completion) -> Bool {
   }
 }
 
+// Takes a snapshot that fits the sketch as the whole truth. This can't be reverted.
+pub fn Sketchpad.settle(edit self, snapshot: [Item]) { @sketch.settle(snapshot) }
+
 pub fn Sketchpad.mark(self) -> Mark { Mark { undos: @undos.size, spare: @spare } }
 
 // Takes back all that was played since the mark, and the blanks that it added. Returns false if
