@@ -4,6 +4,7 @@
 pub module
 
 import ./checks/agreement
+import ./checks/bare
 import ./checks/breadth
 import ./checks/duplicates
 import ./checks/faults
@@ -36,6 +37,12 @@ pub fn will(take extent: Extent, take seen: List<Item>? = none) -> Notification 
 // Makes a completion. To have its timing checked, pass a snapshot taken as it was sent.
 pub fn did(take change: Change, take seen: List<Item>? = none) -> Notification {
   Notification { announcement: :did(change), seen }
+}
+
+// Makes a bare completion, which gives no items or values. The snapshots settle those. To have its
+// timing checked, pass a snapshot taken as it was sent.
+pub fn did_bare(take extent: Extent, take seen: List<Item>? = none) -> Notification {
+  Notification { announcement: :did_bare(extent), seen }
 }
 
 pub data Options {
@@ -119,7 +126,9 @@ fn Auditor.examine(self, stream: [Notification], snapshot: [Item]) -> Report {
   found = @find_faults(stream, snapshot)
 
   var shortlist = Shortlist.new(@mirror, stream, snapshot, @options.suggestions_per_cause)
-  if @options.suggestions_per_cause > 0 { search.offer_corrections(edit shortlist, found) }
+  if @options.suggestions_per_cause > 0 and not notifications.has_bare(stream) {
+    search.offer_corrections(edit shortlist, found)
+  }
 
   Report {
     faults: found,
@@ -141,14 +150,15 @@ fn Auditor.find_faults(self, stream: [Notification], snapshot: [Item]) -> List<F
   duplicate = duplicates.find_new(if @is_new { [] } else { @mirror }, snapshot)
   if duplicate is some(id) { found.push(:duplicate_id(id)) }
 
-  if agreement.find_disagreement(@mirror, stream, snapshot) is some(fault) {
+  judges_breadth = not @options.allows_broad and duplicate is none
+  if notifications.has_bare(stream) {
+    found.append(bare.find_faults(@mirror, stream, snapshot, judges_breadth))
+  } else if agreement.find_disagreement(@mirror, stream, snapshot) is some(fault) {
     found.push(fault)
   } else {
     proof notifications.agreement_is_in_range(@mirror, stream, snapshot)
     if timing.find_fault(@mirror, stream) is some(fault) { found.push(fault) }
-    if not @options.allows_broad and duplicate is none {
-      found.append(breadth.find_faults(@mirror, stream))
-    }
+    if judges_breadth { found.append(breadth.find_faults(@mirror, stream)) }
   }
 
   found

@@ -38,7 +38,7 @@ pub fn find_disagreement(before: [Item], stream: [Notification], snapshot: [Item
   :mismatch(position, difference)
 }
 
-fn first_difference(mirror: [Item], snapshot: [Item]) -> (Position, Difference)? {
+pub fn first_difference(mirror: [Item], snapshot: [Item]) -> (Position, Difference)? {
   claim (result is none) == (mirror == snapshot)
   claim if result is some((at, _)) { row_at(mirror, at) != row_at(snapshot, at) }
 

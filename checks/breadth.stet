@@ -23,22 +23,23 @@ pub fn find_faults(before: [Item], stream: [Notification]) -> List<Fault> {
     :did(change) = sent.announcement else continue
     prove state_after(before, stream, number + 1) == applied(mirror, change)
 
-    // A view would rebuild or redraw these items for nothing.
-    added = added_ids(change)
-    untouched = added.filter(id => known.has(id)) + ids_with_same_value(mirror, change)
-    prove is_needless(before, stream, number)
-      == (not untouched.is_empty() or is_idle(mirror, change))
-    if not untouched.is_empty() {
-      found.push(:too_broad(number, untouched))
-    } else if does_nothing(mirror, change) {
-      found.push(:no_effect(number))
-    }
+    fault = find_fault(mirror, known, change, number)
+    prove is_needless(before, stream, number) == (fault is not none)
+    if fault is some(needless) { found.push(needless) }
 
-    known.extend(added)
+    known.extend(added_ids(change))
     _ = apply_in_range(edit mirror, change)
   }
 
   found
+}
+
+// Judges the change that's next for the mirror. `known` has each id that has been there so far.
+pub fn find_fault(mirror: [Item], known: Set<Text>, change: Change, number: Size) -> Fault? {
+  // A view would rebuild or redraw these items for nothing.
+  untouched = added_ids(change).filter(id => known.has(id)) + ids_with_same_value(mirror, change)
+  if not untouched.is_empty() { return :too_broad(number, untouched) }
+  if does_nothing(mirror, change) { :no_effect(number) } else { none }
 }
 
 fn does_nothing(mirror: [Item], change: Change) -> Bool {
@@ -53,13 +54,14 @@ fn does_nothing(mirror: [Item], change: Change) -> Bool {
   }
 }
 
-// If the change is an update, returns the items that already have the values that it gives them.
+// If the change is an update that's in range, returns the items that already have its values.
 fn ids_with_same_value(mirror: [Item], change: Change) -> List<Text> {
-  proved require applied(mirror, change) is not none
   claim result.is_empty() == not repeats_a_value(mirror, change)
 
   :update(at, values) = change else return []
-  covered = items_from(mirror, at) else panic("the update is in range")
+  covered = items_from(mirror, at) else return []
+  if covered.size < values.size { return [] }
+
   var ids = List<Text>()
   for offset, value in values {
     if covered[offset].value == value { ids.push(covered[offset].id) }

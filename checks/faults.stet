@@ -25,6 +25,7 @@ pub type Fault =
   // When this was sent, the model was in a state that the notifications never pass through.
   | out_of_step(notification: Size)
   // These items were announced as updated with the same values, or as new though they weren't.
+  // An item whose id is unknown is left out, so the list may be empty.
   | too_broad(completion: Size, ids: List<Text>)
   | no_effect(completion: Size)
 
@@ -68,6 +69,8 @@ pub fn describe(fault: Fault, sent: [Announcement]) -> Text {
     :early(number) => "{cite(sent, number)} came too early: the model hadn't changed yet"
     :late(number) => "{cite(sent, number)} came too late: the model had already moved on"
     :out_of_step(number) => "{cite(sent, number)} came while the model was in an unannounced state"
+    :too_broad(completion, ids) if ids.is_empty() =>
+      "{cite(sent, completion)} needlessly covers an unknown item"
     :too_broad(completion, ids) =>
       "{cite(sent, completion)} needlessly covers {list_some(ids.map(id => quote(id)))}"
     :no_effect(completion) => "{cite(sent, completion)} changes nothing"

@@ -3,7 +3,7 @@
 // Positions and counts alone decide where each item goes. So the contents are found by stepping
 // back from a snapshot, and whatever is still blank then can be anything at all.
 
-import ../stream/items { Item, Position, items_from }
+import ../stream/items { Item, Position, count_items, items_from }
 import ../stream/levels { most_items }
 import ../stream/notifications { Completion, Notification, inverse_of }
 import ../stream/positions { brings, follow }
@@ -28,6 +28,12 @@ pub fn events_of(stream: [Notification]) -> List<Event> {
 
   events
 }
+
+// How many items an operation may need that none of its snapshots shows.
+pub const most_unseen = 1_000_000
+
+// Returns how many unknown items to allow, so that those past it are too many unseen ones.
+pub fn spare_for(snapshots: [[Item]]) -> Size { most_unseen + snapshots.sum(count_items) }
 
 // Returns the first way in which the completions go wrong, whatever their contents are. One that
 // takes them past `spare` unknown items is out of range.
@@ -82,17 +88,17 @@ pub fn settle(before: [Item], events: [Event], snapshot: [Item]) -> Map<Int, Dra
   read_contents(events, snapshot, number => fitting.has(number), avoids_idle_resets: true)
 }
 
-// Returns each number of completions after which the model could have looked like `seen`, given
-// the final snapshot and those on the first `count` notifications, which have to fit.
+// Returns each number of completions after which the model could have looked as this notification
+// saw it, given the final snapshot and the earlier ones, which have to fit.
 pub fn steps_that_fit(
-  seen: [Item],
   before: [Item],
   events: [Event],
   snapshot: [Item],
-  count: Size,
+  mistimed: Size,
 ) -> List<Int> fails Fault {
+  seen = events[mistimed].seen else return []
   var fits: List<Bool> = [before == seen]
-  drafts = read_contents(events, snapshot, number => number < count)
+  drafts = read_contents(events, snapshot, number => number < mistimed)
   walk(before, events, drafts, (number, edit pad) => {
     if events[number].completion is not none { fits.push(pad.sketch.first_mismatch(seen) is none) }
   })

@@ -50,8 +50,16 @@ test "other snapshots settle the rest in order, and one that can't fit settles n
     Event { completion: :bare(:remove([0], 1)), seen: none },
   ]
   expect settled("a", events, "a")[0] == :insert([0], tree("y=2"))
-  expect steps_that_fit(second, tree("a"), events, tree("a"), 0) == [1]
-  expect steps_that_fit(tree("a"), tree("a"), events, tree("a"), 0) == [0, 2]
+}
+
+test "a mistimed snapshot is matched with each state that it could be" {
+  (without, with_one) = (tree("a"), tree("x a"))
+  var events = bare([:insert([0], 1), :remove([0], 1)])
+  events[0].seen = without
+  expect steps_that_fit(without, events, without, 0) == [0, 2]
+
+  events = [Event { completion: none, seen: with_one }] + bare([:insert([0], 1), :remove([0], 1)])
+  expect steps_that_fit(without, events, without, 0) == [1]
 }
 
 test "a list that nothing settles isn't empty, if a reset would then change nothing" {

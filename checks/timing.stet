@@ -31,18 +31,23 @@ pub fn find_fault(before: [Item], stream: [Notification]) -> Fault? {
     seen = sent.seen else continue
     if seen == mirror { continue }
 
-    // A state can recur, so take the nearest. In a tie, assume the usual mistake, which is a late
-    // warning or an early completion.
     prove state_after(before, stream, stream.size) is not none
-    is_warning = sent.announcement is :will(_)
-    made = steps_that_reach(seen, before, changes_of(stream))
-        .min_by(steps => ((steps - announced).abs(), (steps > announced) != is_warning))
-      else return :out_of_step(number)
-
-    return if made > announced { :late(number) } else { :early(number) }
+    steps = steps_that_reach(seen, before, changes_of(stream))
+    return name_fault(number, sent.announcement is :will(_), announced, steps)
   }
 
   none
+}
+
+// Names the fault of a notification that should have shown the state after `announced` changes, but
+// shows the one after any of these numbers of `steps`.
+pub fn name_fault(number: Size, is_warning: Bool, announced: Size, steps: [Int]) -> Fault {
+  // A state can recur, so take the nearest. In a tie, assume the usual mistake, which is a late
+  // warning or an early completion.
+  made = steps.min_by(step => ((step - announced).abs(), (step > announced) != is_warning))
+    else return :out_of_step(number)
+
+  if made > announced { :late(number) } else { :early(number) }
 }
 
 // Returns each number of changes after which the mirror equals `state`.

@@ -112,6 +112,11 @@ pub fn all_ids(items: [Item]) -> List<Text> {
   ids
 }
 
+// Counts the items and all their descendants.
+pub fn count_items(items: [Item]) -> Size {
+  items.size + items.sum(item => count_items(item.children))
+}
+
 fn add_ids(edit ids: List<Text>, items: [Item]) {
   claim ids == old ids + ids_of(items)
 

@@ -78,6 +78,10 @@ pub fn kind_of(extent: Extent) -> Kind {
   }
 }
 
+pub fn has_bare(stream: [Notification]) -> Bool {
+  stream.any(sent => sent.announcement is :did_bare(_))
+}
+
 // Returns the changes of the full completions, in order.
 pub fn changes_of(notifications: [Notification]) -> List<Change> {
   claim result == completed(notifications)

@@ -3,7 +3,7 @@
 
 import ./changes { Change }
 import ./items { Item }
-import ./notifications { Notification }
+import ./notifications { Completion, Notification, extent_of }
 import ./sketches { Sketch }
 import ./sketchpads { Draft }
 
@@ -11,6 +11,17 @@ import ./sketchpads { Draft }
 pub type StandIns { prefix: Str, most: Size, pub readonly made: Size = 0 }
 
 pub fn StandIns.new(prefix: Str, most: Size) -> StandIns { StandIns { prefix, most } }
+
+// Returns the completion's change, which for a bare one is made from its draft.
+pub fn StandIns.complete(edit self, completion: Completion, draft: read Draft?) -> Change? {
+  match completion {
+    :full(change) => change
+    :bare(extent) => {
+      change = try @fill(try draft)
+      if extent_of(change) == extent { change } else { none }
+    }
+  }
+}
 
 // Puts a stand-in in each of the draft's blanks. Returns none if they run out.
 pub fn StandIns.fill(edit self, draft: Draft) -> Change? {
