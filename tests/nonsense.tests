@@ -15,7 +15,7 @@ fn position(edit rng: Rng) -> Position {
   List.filled_by(depths[rng.below(8)], _ => number(edit rng))
 }
 
-fn items(edit rng: Rng, depth: Int) -> List<Item> {
+pub fn items(edit rng: Rng, depth: Int) -> List<Item> {
   if depth <= 0 { return [] }
   List.filled_by(rng.below(2 * depth + 1), _ => {
     Item { id: "{rng.below(12)}", value: "{rng.below(2)}", children: items(edit rng, depth - 1) }
@@ -70,7 +70,7 @@ test "any honest change passes after nonsense, whatever state that left the mode
 }
 
 // Returns a stream and a snapshot that are right often enough to reach every check.
-fn half_sense(edit rng: Rng, before: [Item]) -> (List<Notification>, List<Item>) {
+pub fn half_sense(edit rng: Rng, before: [Item]) -> (List<Notification>, List<Item>) {
   var stream = List<Notification>(), states: List<List<Item>> = [before]
   for _ in 0..rng.below(5) {
     state = states[states.size - 1]
@@ -103,7 +103,7 @@ fn glimpse(edit rng: Rng, states: [List<Item>]) -> List<Item>? {
   }
 }
 
-fn verdict_of(faults: [Fault]) -> Verdict {
+pub fn verdict_of(faults: [Fault]) -> Verdict {
   var verdict = Verdict {}
   for fault in faults {
     match fault {

@@ -11,7 +11,7 @@ pub data Verdict {
   is_broad: Bool = false,
 }
 
-// Judges a model's first operation.
+// Judges a model's first operation, whose completions are all full.
 pub fn judge(before: [Item], stream: [Notification], after: [Item], options: Options) -> Verdict {
   has_duplicate = Set.of(ids_in(after)).size < ids_in(after).size
   is_unpaired = not is_paired(stream, options.needs_warnings)

@@ -1,0 +1,123 @@
+// Makes some completions of random streams bare, and compares the verdicts.
+
+import auditor { Auditor, Change, Fault, Item, Notification, Options, did, did_bare }
+import random { Rng }
+import ./nonsense { half_sense, items, verdict_of }
+import ./outline { Outline }
+import ./plain_audit { Verdict, changed, warning_for }
+import ./plain_contents { judge_list }
+
+// Makes about `percent` of the completions bare.
+pub fn made_bare(stream: [Notification], edit rng: Rng, percent: Int) -> List<Notification> {
+  stream.map(sent => {
+    if sent.announcement is :did(change) and rng.below(100) < percent {
+      did_bare(warning_for(change), sent.seen)
+    } else {
+      sent
+    }
+  })
+}
+
+fn faults(before: [Item], stream: [Notification], after: [Item], options: Options) -> List<Fault> {
+  var watcher = Auditor.new(before, options)
+  watcher.audit(stream, after).faults
+}
+
+test "a correct stream passes with any completions bare, and any snapshots left out" {
+  is_tree = each(true, false)
+  bare_percent = each(50, 100)
+  seen_percent = each(0, 30, 100)
+  for seed in 0..200 {
+    var model = Outline.new(seed, is_tree), watcher = Auditor.new(model.snapshot())
+    var rng = random.new(seed)
+    for steps in 0..8 {
+      operation = model.operate(steps)
+      var stream = made_bare(operation.stream, edit rng, bare_percent)
+      for edit sent in stream {
+        if rng.below(100) >= seen_percent { sent.seen = none }
+      }
+
+      expect watcher.check(stream, operation.after) succeeds
+    }
+  }
+}
+
+test "making nonsense bare adds no fault, and changes none if snapshots show it all" (seed: u32) {
+  var rng = random.new(seed)
+  options = Options { needs_warnings: rng.below(4) == 0, allows_broad: rng.below(2) == 0 }
+  for _ in 0..300 {
+    before = items(edit rng, 2)
+    (stream, after) = half_sense(edit rng, before)
+    full = faults(before, stream, after, options)
+    bare = faults(before, made_bare(stream, edit rng, 70), after, options)
+    (was, now) = (verdict_of(full), verdict_of(bare))
+    expect now.is_unpaired == was.is_unpaired and now.has_duplicate == was.has_duplicate
+    if was.disagrees { continue }
+
+    expect not now.disagrees
+    if was.is_mistimed { continue }
+
+    expect bare.size <= full.size and not now.is_mistimed
+    if stream.all(sent => sent.seen is not none) { expect bare == full }
+  }
+}
+
+fn rows(edit rng: Rng, count: Int) -> List<Item> {
+  List.filled_by(count, _ => Item { id: "{rng.below(20)}", value: "{rng.below(2)}" })
+}
+
+fn list_change(edit rng: Rng) -> Change {
+  at = [rng.below(3)]
+  count = [0, 1, 1, 1, 2, 2][rng.below(6)]
+  match rng.below(9) {
+    0 | 1 => :insert(at, rows(edit rng, count))
+    2 | 3 => :remove(at, count)
+    4 | 5 => :move(at, count, [rng.below(3)])
+    6 | 7 => :update(at, rows(edit rng, count).map(item => item.value))
+    else => :reset([], rows(edit rng, count))
+  }
+}
+
+// Returns a stream in which some changes aren't those that were made, and some snapshots are late
+// or early. It also returns the final snapshot.
+fn list_operation(edit rng: Rng, before: [Item]) -> (List<Notification>, List<Item>) {
+  var stream = List<Notification>(), states: List<List<Item>> = [before]
+  for step in 0..rng.below(5) {
+    made = list_change(edit rng)
+    states.push(changed(states[step], made) else states[step])
+    if states[step + 1] == states[step] and rng.below(8) > 0 { continue }
+    stream.push(did(if rng.below(8) == 0 { list_change(edit rng) } else { made }))
+    if rng.below(2) == 0 { stream[stream.size - 1].seen = states[step + 1] }
+  }
+
+  for edit sent in stream {
+    if rng.below(5) == 0 { sent.seen = states[rng.below(states.size)] }
+  }
+
+  (stream, states[states.size - 1])
+}
+
+test "a list gets the same verdict as from trying all contents" {
+  options = Options { needs_warnings: false }
+  var rng = random.new(each(0..4)), verdicts = Set<Verdict>()
+  for _ in 0..2000 {
+    before = rows(edit rng, rng.below(4))
+    (full, after) = list_operation(edit rng, before)
+    stream = made_bare(full, edit rng, 75)
+    found = faults(before, stream, after, options)
+
+    // No reset needs more items than the 11 of the longest list, and the 2 that each later change
+    // takes.
+    (verdict, mistimed) = judge_list(before, stream, after, options, 17)
+    expect verdict_of(found) == verdict
+    expect found.filter_map(mistimed_number).first() == mistimed
+    verdicts.add(verdict)
+  }
+
+  // Each combination of faults that's possible came up.
+  expect verdicts.size == 8
+}
+
+fn mistimed_number(fault: Fault) -> Int? {
+  if fault is :early(number) | :late(number) | :out_of_step(number) { number } else { none }
+}
