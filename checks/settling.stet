@@ -5,7 +5,7 @@
 
 import ../stream/items { Item, Position, count_items, items_from }
 import ../stream/levels { most_items }
-import ../stream/notifications { Completion, Notification, inverse_of }
+import ../stream/notifications { Completion, Notification, completion_of, inverse_of }
 import ../stream/positions { brings, follow }
 import ../stream/sketches { Sketch }
 import ../stream/sketchpads { Draft, Sketchpad }
@@ -15,18 +15,7 @@ import ./faults { Difference, Fault }
 pub data Event { completion: Completion?, seen: [Item]? }
 
 pub fn events_of(stream: [Notification]) -> List<Event> {
-  var events = List<Event>()
-  for sent in stream {
-    completion: Completion? = match sent.announcement {
-      :will(_) => none
-      :did(change) => :full(change)
-      :did_bare(extent) => :bare(extent)
-    }
-
-    events.push(Event { completion, seen: sent.seen })
-  }
-
-  events
+  stream.map(sent => Event { completion: completion_of(sent.announcement), seen: sent.seen })
 }
 
 // How many items an operation may need that none of its snapshots shows.

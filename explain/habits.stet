@@ -2,8 +2,9 @@
 
 import ../stream/changes { Change }
 import ../stream/notifications { Extent, Kind, changes_of, completed, extent_of, kind_of }
+import ./revisions { Revision, are_in_turn }
 import ./slips { Slip, mend, mend_stale }
-import ./suggestions { Cause, Edit, Shortlist, are_in_order }
+import ./suggestions { Cause, Shortlist }
 
 pub fn offer_all(edit shortlist: Shortlist) {
   // A model often has separate code for each kind of change, so a habit may affect just one kind.
@@ -26,10 +27,10 @@ inline fn offer_habit(
   kinds: [Kind],
   correct: fn(Change, [Extent]) -> Change?,
 ) {
-  var edits = List<Edit>(), earlier = List<Extent>()
+  var revisions = List<Revision>(), earlier = List<Extent>()
   for number, sent in shortlist.stream {
     invariant earlier.size == completed(shortlist.stream[..number]).size
-    invariant are_in_order(edits, number)
+    invariant are_in_turn(revisions, number)
 
     :did(change) = sent.announcement else continue
     if not kinds.has(kind_of(extent_of(change))) {
@@ -39,8 +40,10 @@ inline fn offer_habit(
 
     mended = correct(change, earlier) else change
     earlier.push(extent_of(mended))
-    if mended != change { edits.push(Edit { at: number, count: 1, changes: [mended] }) }
+    if mended != change {
+      revisions.push(Revision { at: number, count: 1, completions: [:full(mended)] })
+    }
   }
 
-  if not edits.is_empty() { shortlist.offer(cause, edits) }
+  if not revisions.is_empty() { shortlist.offer(cause, revisions) }
 }

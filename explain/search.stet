@@ -1,12 +1,13 @@
 // Looks for the corrections to offer.
 
 import ../checks/faults { Fault }
-import ../stream/changes { replay }
-import ../stream/notifications { changes_of }
+import ../stream/changes { Change, replay }
+import ../stream/notifications { Completion, changes_of }
 import ./differ { changes_between }
 import ./habits
+import ./revisions { Revision }
 import ./single_mistakes
-import ./suggestions { Cause, Edit, Shortlist }
+import ./suggestions { Cause, Shortlist }
 
 pub fn offer_corrections(edit shortlist: Shortlist, found: [Fault]) {
   if found.any(fault => fault.is_disagreement()) {
@@ -27,7 +28,9 @@ fn explain_disagreement(edit shortlist: Shortlist) {
 // Offers to replace the whole stream with the changes between the two snapshots.
 fn offer_rewrite(edit shortlist: Shortlist, cause: Cause) {
   changes = changes_between(shortlist.before, shortlist.snapshot) else return
-  shortlist.offer(cause, [Edit { at: 0, count: shortlist.stream.size, changes }])
+  shortlist.offer(cause, [
+    Revision { at: 0, count: shortlist.stream.size, completions: in_full(changes) },
+  ])
 }
 
 // Supposes that all that was announced is right, and that more should have followed.
@@ -39,6 +42,10 @@ fn offer_missing_end(edit shortlist: Shortlist) {
 
   // More changes can mend any mirror. They only explain it if they needn't undo what was announced.
   if announced.size + rest.size <= whole.size {
-    shortlist.offer(:missing, [Edit { at: shortlist.stream.size, count: 0, changes: rest }])
+    shortlist.offer(:missing, [
+      Revision { at: shortlist.stream.size, count: 0, completions: in_full(rest) },
+    ])
   }
 }
+
+fn in_full(changes: [Change]) -> List<Completion> { changes.map(change => :full(change)) }

@@ -12,8 +12,9 @@ import ../stream/positions { follow }
 import ../stream/sketches { Sketch }
 import ../stream/sketchpads { Sketchpad }
 import ./guesses { guess_changes }
+import ./revisions { Revision }
 import ./slips { Slip, mend }
-import ./suggestions { Cause, Edit, Shortlist }
+import ./suggestions { Cause, Shortlist }
 
 pub fn offer_all(edit shortlist: Shortlist) {
   var search = Search.new(shortlist)
@@ -82,7 +83,7 @@ fn Search.offer_missing(edit self, edit shortlist: Shortlist, step: Size) {
   fitting = @keep_fitting(guess_changes(@mirror, @goal.sketch, none))
   change = fitting.min_by(count_moved) else return
   at = if step == 0 { 0 } else { @numbers[step - 1] + 1 }
-  shortlist.offer(:missing, [Edit { at, count: 0, changes: [change] }])
+  shortlist.offer(:missing, [Revision { at, count: 0, completions: [:full(change)] }])
 }
 
 // Tries leaving this step out, and putting other changes in its place.
@@ -95,7 +96,7 @@ fn Search.offer_replacements(edit self, edit shortlist: Shortlist, step: Size) {
   at = @numbers[step]
   if @changes.get(step + 1) != announced and reaches(edit @mirror, @goal.sketch, []) {
     cause: Cause = if @changes.get(step - 1) == announced { :repeated } else { :spurious }
-    shortlist.offer(cause, [Edit { at, count: 1, changes: [] }])
+    shortlist.offer(cause, [Revision { at, count: 1, completions: [] }])
   }
 
   var guesses = guess_changes(@mirror, @goal.sketch, announced)
@@ -105,7 +106,7 @@ fn Search.offer_replacements(edit self, edit shortlist: Shortlist, step: Size) {
 
   for right in @keep_fitting(guesses.filter(guess => guess != announced)).sorted_by(count_moved) {
     for cause in name_causes(announced, right, @undos) {
-      shortlist.offer(cause, [Edit { at, count: 1, changes: [right] }])
+      shortlist.offer(cause, [Revision { at, count: 1, completions: [:full(right)] }])
     }
   }
 }
@@ -123,8 +124,8 @@ fn Search.offer_swap(edit self, edit shortlist: Shortlist, step: Size) {
   }
 
   shortlist.offer(:wrong_order, [
-    Edit { at: @numbers[step], count: 1, changes: [second] },
-    Edit { at: @numbers[step + 1], count: 1, changes: [first] },
+    Revision { at: @numbers[step], count: 1, completions: [:full(second)] },
+    Revision { at: @numbers[step + 1], count: 1, completions: [:full(first)] },
   ])
 }
 

@@ -1,5 +1,6 @@
 import ../tests/agreement { audited }
 import ../tests/trees { tree }
+import ./suggestions { Edit }
 
 const before = "a b c d e f g ( h i ) j"
 const after = "c x e f=1 g ( j h i )"

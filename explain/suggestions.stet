@@ -2,9 +2,14 @@
 
 import json { quote }
 import ../checks/faults { cite, list_some }
+import ../checks/settling { most_unseen }
 import ../stream/changes { Change, rebuilds, replayed }
 import ../stream/items { Item }
-import ../stream/notifications { Announcement, Notification, changes_of, completed, extent_of }
+import ../stream/notifications {
+  Announcement, Completion, Notification, completion_of, completions_of, extent_of, fills, has_bare,
+}
+import ../stream/unknowns { StandIns, unused_prefix }
+import ./revisions { Revision, are_in_turn, revise }
 
 // Suggestions are listed in this order, which puts the more specific causes first.
 pub table Cause     | summary: Str {
@@ -34,25 +39,37 @@ pub data Suggestion {
   cause: Cause,
   // These are in order, and don't overlap. They leave it to the reader to mend the warnings too.
   edits: List<Edit>,
-  // All of the operation's changes, once the edits are made.
+  // All of the operation's changes, once the edits are made. Here and in the edits, a bare
+  // completion has the contents that the snapshots settle, and stand-ins for the rest.
   corrected: List<Change>,
+  // If there are stand-ins, they all start with this, and none of the operation's own texts does.
+  unknown_prefix: Text? = none,
 }
 
-pub fn apply_edits(stream: [Notification], edits: [Edit]) -> List<Change> {
+// Whether an id or a value in this suggestion only stands in for one that nothing settles.
+pub fn Suggestion.is_unknown(self, text: Str) -> Bool {
+  @unknown_prefix is some(prefix) and text.starts_with(prefix)
+}
+
+pub fn apply_edits(stream: [Notification], edits: [Edit]) -> List<Completion> {
   claim are_in_order(edits, stream.size) and result == edited(stream, edits, stream.size)
 
-  var corrected = List<Change>(), next = 0
+  var corrected = List<Completion>(), next = 0
   for done, step in edits {
     invariant next == end_of(edits[..done]) and are_in_order(edits[..done], next)
     invariant corrected == edited(stream, edits[..done], next)
 
-    corrected.append(changes_of(stream[next..step.at]))
-    corrected.extend(step.changes)
+    corrected.append(completions_of(stream[next..step.at]))
+    corrected.append(step.changes.map(change => Completion.full(change)))
     next = step.at + step.count
   }
 
-  corrected + changes_of(stream[next..])
+  corrected + completions_of(stream[next..])
 }
+
+// A report's suggestions have no more stand-ins than this between them, so that large counts can't
+// fill memory. An unknown item takes two, so it's enough for twice the most that can be unseen.
+const most_stand_ins = 4 * most_unseen
 
 // Collects the suggestions for one operation. A search may offer it any guess.
 pub type Shortlist {
@@ -60,11 +77,15 @@ pub type Shortlist {
   pub readonly stream: [Notification],
   pub readonly snapshot: [Item],
   most_per_cause: Size,
+  spare_stand_ins: Size = most_stand_ins,
+  // This is only worked out if a stream with bare completions gets as far as a guess.
+  prefix: Text? = none,
   pub readonly accepted: List<Suggestion> = [],
 }
   claim every kept in @accepted { is_sound(kept, @before, @stream, @snapshot) }
 
-// Making the suggestion's edits gives its corrected changes, and those rebuild the snapshot.
+// Making the suggestion's edits gives its corrected changes, apart from the contents of the bare
+// completions that are left, and those changes rebuild the snapshot.
 pub spec fn is_sound(
   offered: Suggestion,
   before: [Item],
@@ -72,8 +93,13 @@ pub spec fn is_sound(
   snapshot: [Item],
 ) -> Bool {
   are_in_order(offered.edits, stream.size)
-    and offered.corrected == edited(stream, offered.edits, stream.size)
+    and fill_all(offered.corrected, edited(stream, offered.edits, stream.size))
     and replayed(before, offered.corrected) == snapshot
+}
+
+spec fn fill_all(changes: [Change], completions: [Completion]) -> Bool {
+  changes.size == completions.size
+    and every step in 0..changes.size { fills(changes[step], completions[step]) }
 }
 
 // The edits are in order, don't overlap, and are among the first `size` notifications.
@@ -88,16 +114,18 @@ spec fn end_of(edits: [Edit]) -> Int {
   if edits.last() is some(last) { last.at + last.count } else { 0 }
 }
 
-// The changes that the notifications before `end` complete, once the edits are made.
-spec fn edited(stream: [Notification], edits: [Edit], end: Int) -> [Change] {
+// The completions among the notifications before `end`, once the edits are made.
+spec fn edited(stream: [Notification], edits: [Edit], end: Int) -> [Completion] {
   kept = if end_of(edits) <= end <= stream.size {
-    completed(stream[end_of(edits)..end])
+    stream[end_of(edits)..end].filter_map(sent => completion_of(sent.announcement))
   } else {
     []
   }
 
   last = edits.last() else return kept
-  edited(stream, edits[..edits.size - 1], last.at) + last.changes + kept
+  edited(stream, edits[..edits.size - 1], last.at)
+    + last.changes.map(change => Completion.full(change))
+    + kept
 }
 
 pub fn Shortlist.new(
@@ -110,16 +138,40 @@ pub fn Shortlist.new(
 }
 
 // Keeps a guess if it's new, and the edited stream rebuilds the snapshot.
-pub fn Shortlist.offer(edit self, cause: Cause, take edits: List<Edit>) {
-  proved require are_in_order(edits, @stream.size)
+pub fn Shortlist.offer(edit self, cause: Cause, revisions: [Revision]) {
+  proved require are_in_turn(revisions, @stream.size)
 
   if @accepted.count(kept => kept.cause == cause) >= @most_per_cause { return }
-  if @accepted.any(kept => kept.cause == cause and kept.edits == edits) { return }
+  if @prefix is none and has_bare(@stream) { @prefix = unused_prefix(@before, @stream, @snapshot) }
 
-  corrected = apply_edits(@stream, edits)
-  if rebuilds(@before, corrected, @snapshot) {
-    @accepted.push(Suggestion { cause, edits, corrected })
+  prefix = @prefix else ""
+  revised = revise(@stream, revisions)
+  var stand_ins = StandIns.new(prefix, @spare_stand_ins)
+  corrected = revised.changes(@before, @snapshot, edit stand_ins) else return
+  edits = List.filled_by(revisions.size, index => Edit {
+    at: revisions[index].at,
+    count: revisions[index].count,
+    changes: corrected[revised.starts[index]..].first_items(revisions[index].completions.size),
+  })
+
+  if @accepted.any(kept => kept.cause == cause and kept.edits == edits) { return }
+  if not rebuilds(@before, corrected, @snapshot) { return }
+  if not are_filled_in(corrected, apply_edits(@stream, edits)) { return }
+
+  @spare_stand_ins -= stand_ins.made
+  unknown_prefix = if stand_ins.made > 0 { @prefix } else { none }
+  @accepted.push(Suggestion { cause, edits, corrected, unknown_prefix })
+}
+
+fn are_filled_in(changes: [Change], completions: [Completion]) -> Bool {
+  claim result == fill_all(changes, completions)
+
+  if changes.size != completions.size { return false }
+  for step, change in changes {
+    if not fills(change, completions[step]) { return false }
   }
+
+  true
 }
 
 pub fn Shortlist.has(self, cause: Cause) -> Bool { @accepted.any(kept => kept.cause == cause) }
@@ -131,7 +183,7 @@ pub fn describe(suggestion: Suggestion, sent: [Announcement]) -> Text {
   var text = "{suggestion.cause.summary}"
   for step in suggestion.edits {
     text.add("\n  {describe_edit(step, sent)}")
-    for change in step.changes { text.add("\n    {describe_change(change)}") }
+    for change in step.changes { text.add("\n    {describe_change(change, suggestion)}") }
   }
 
   text
@@ -155,10 +207,10 @@ fn describe_edit(step: Edit, sent: [Announcement]) -> Text {
   if step.changes.is_empty() { "leave out {replaced}" } else { "in place of {replaced}, announce:" }
 }
 
-fn describe_change(change: Change) -> Text {
+fn describe_change(change: Change, suggestion: Suggestion) -> Text {
   contents: List<Text> = match change {
-    :insert(_, added) | :reset(_, added) => added.map(describe_item)
-    :update(_, values) => values.map(value => quote(value))
+    :insert(_, added) | :reset(_, added) => added.map(item => describe_item(item, suggestion))
+    :update(_, values) => values.map(value => describe_value(value, suggestion))
     :remove(_, _) | :move(_, _, _) => []
   }
 
@@ -166,12 +218,18 @@ fn describe_change(change: Change) -> Text {
   if contents.is_empty() { "{extent}" } else { "{extent}: {list_some(contents)}" }
 }
 
-fn describe_item(item: Item) -> Text {
+fn describe_item(item: Item, suggestion: Suggestion) -> Text {
+  if suggestion.is_unknown(item.id) { return "an unknown item" }
+
   var text = quote(item.id)
-  if not item.value.is_empty() { text.add(" = {quote(item.value)}") }
+  if not item.value.is_empty() { text.add(" = {describe_value(item.value, suggestion)}") }
   if not item.children.is_empty() {
     text.add(" with {item.children.size.with_noun("child", "children")}")
   }
 
   text
+}
+
+fn describe_value(value: Str, suggestion: Suggestion) -> Text {
+  if suggestion.is_unknown(value) { "an unknown value" } else { quote(value) }
 }

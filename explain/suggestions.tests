@@ -1,4 +1,4 @@
-import ../auditor { did, will }
+import ../auditor { did, did_bare, will }
 import ../tests/trees { tree }
 
 test "only a guess that rebuilds the snapshot is kept, and only once" {
@@ -7,7 +7,9 @@ test "only a guess that rebuilds the snapshot is kept, and only once" {
   stream = [will(:remove([2], 1)), did(:remove([2], 1))]
   var shortlist = Shortlist.new(before, stream, after, 9)
   for index in [0, 1, 1, 2, 3] {
-    shortlist.offer(:unexplained, [Edit { at: 1, count: 1, changes: [:remove([index], 1)] }])
+    shortlist.offer(:unexplained, [
+      Revision { at: 1, count: 1, completions: [:full(:remove([index], 1))] },
+    ])
   }
 
   expect shortlist.accepted.map(kept => kept.corrected) == [[:remove([1], 1)]]
@@ -27,7 +29,26 @@ test "changes that differ in an id, a value or a number of children print as dif
     }
   }
 
-  printed = changes.map(describe_change)
+  suggestion = Suggestion { cause: :unexplained, edits: [], corrected: changes }
+  printed = changes.map(change => describe_change(change, suggestion))
   expect Set.of(printed).size == changes.size
   expect printed.all(line => not line.has('\n') and not line.has('\r'))
+}
+
+test "a bare guess gets the contents that are settled, and the rest are marked as unknown" {
+  (before, after) = (tree("?0:1"), tree("x=1 y=2 ?0:1"))
+  stream = [did_bare(:insert([1], 3)), did_bare(:remove([0], 1)), did_bare(:update([1], 1))]
+  var shortlist = Shortlist.new(before, stream, after, 9)
+  for count in 0..5 {
+    shortlist.offer(:wrong_index, [
+      Revision { at: 0, count: 1, completions: [:bare(:insert([0], count))] },
+    ])
+  }
+
+  [only] = shortlist.accepted else panic("only a count of 3 fits")
+  [:insert(_, [gone, x, y]), :remove(_, _), :update(_, ["2"])] = only.corrected else panic("{only}")
+  expect [gone.id, gone.value, y.value].all(text => only.is_unknown(text))
+  expect not [x.id, x.value, y.id, "?0:1", ""].any(text => only.is_unknown(text))
+  expect describe(only, stream.map(sent => sent.announcement)).lines()[2].trim()
+    == `insert 3 at [0]: an unknown item, "x" = "1", "y" = an unknown value`
 }

@@ -82,6 +82,27 @@ pub fn has_bare(stream: [Notification]) -> Bool {
   stream.any(sent => sent.announcement is :did_bare(_))
 }
 
+// Returns the completions, in order.
+pub fn completions_of(stream: [Notification]) -> List<Completion> {
+  stream.filter_map(sent => completion_of(sent.announcement))
+}
+
+pub fn completion_of(announcement: Announcement) -> Completion? {
+  match announcement {
+    :will(_) => none
+    :did(change) => :full(change)
+    :did_bare(extent) => :bare(extent)
+  }
+}
+
+// Whether the change is what the completion says, with any contents if that's bare.
+pub fn fills(change: Change, completion: Completion) -> Bool {
+  match completion {
+    :full(said) => change == said
+    :bare(extent) => extent_of(change) == extent
+  }
+}
+
 // Returns the changes of the full completions, in order.
 pub fn changes_of(notifications: [Notification]) -> List<Change> {
   claim result == completed(notifications)

@@ -1,0 +1,76 @@
+// Turns a guess, whose completions may be bare, into changes that have contents.
+
+import ../checks/settling { Event, events_of, find_disagreement, settle, spare_for }
+import ../stream/changes { Change }
+import ../stream/items { Item }
+import ../stream/notifications { Completion, Notification }
+import ../stream/sketchpads { Draft }
+import ../stream/unknowns { StandIns }
+
+// Guesses that the `count` notifications from index `at` on should have been these completions.
+pub data Revision { at: Size, count: Size, completions: List<Completion> }
+
+// A stream once some revisions are made.
+pub data Revised {
+  events: List<Event> = [],
+  // How many completions come before those of each revision.
+  starts: List<Size> = [],
+}
+
+// The revisions are in order, don't overlap, and are among the first `size` notifications.
+pub spec fn are_in_turn(revisions: [Revision], size: Int) -> Bool {
+  every i in 0..revisions.size {
+    revisions[i].at + revisions[i].count <= size
+      and (i == 0 or revisions[i - 1].at + revisions[i - 1].count <= revisions[i].at)
+  }
+}
+
+pub fn revise(stream: [Notification], revisions: [Revision]) -> Revised {
+  proved require are_in_turn(revisions, stream.size)
+
+  var revised = Revised {}, next = 0, completed = 0
+  for revision in revisions {
+    kept = events_of(stream[next..revision.at])
+    completed += kept.count(event => event.completion is not none)
+    revised.events.append(kept)
+    revised.starts.push(completed)
+
+    completed += revision.completions.size
+    for completion in revision.completions { revised.events.push(Event { completion, seen: none }) }
+
+    // The model looked as it did, whatever it should have announced.
+    next = revision.at + revision.count
+    if revision.count > 0 {
+      revised.events.push(Event { completion: none, seen: stream[next - 1].seen })
+    }
+  }
+
+  revised.events.append(events_of(stream[next..]))
+  revised
+}
+
+// Returns the stream's changes, with contents for the bare ones. Returns none if it finds that no
+// contents would rebuild the snapshot, or the stand-ins run out.
+pub fn Revised.changes(
+  self,
+  before: [Item],
+  snapshot: [Item],
+  edit stand_ins: StandIns,
+) -> List<Change>? {
+  var drafts = Map<Int, Draft>()
+  if @events.any(event => event.completion is some(:bare(_))) {
+    // A tester who makes the edits may drop the other snapshots, so those allow no more items.
+    if find_disagreement(before, @events, snapshot, spare_for([snapshot])) is not none {
+      return none
+    }
+
+    drafts = settle(before, @events, snapshot) catch _ { return none }
+  }
+
+  var changes = List<Change>()
+  for number, event in @events {
+    changes.push(try stand_ins.complete(event.completion else continue, drafts.get(number)))
+  }
+
+  changes
+}
