@@ -126,9 +126,7 @@ fn Auditor.examine(self, stream: [Notification], snapshot: [Item]) -> Report {
   found = @find_faults(stream, snapshot)
 
   var shortlist = Shortlist.new(@mirror, stream, snapshot, @options.suggestions_per_cause)
-  if @options.suggestions_per_cause > 0 and not notifications.has_bare(stream) {
-    search.offer_corrections(edit shortlist, found)
-  }
+  if @options.suggestions_per_cause > 0 { search.offer_corrections(edit shortlist, found) }
 
   Report {
     faults: found,

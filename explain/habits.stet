@@ -1,7 +1,6 @@
 // Tries mistakes that run through a whole operation, as a bug in a loop does.
 
-import ../stream/changes { Change }
-import ../stream/notifications { Extent, Kind, changes_of, completed, extent_of, kind_of }
+import ../stream/notifications { Completion, Extent, Kind, completion_of, completions_of, kind_of }
 import ./revisions { Revision, are_in_turn }
 import ./slips { Slip, mend, mend_stale }
 import ./suggestions { Cause, Shortlist }
@@ -11,11 +10,11 @@ pub fn offer_all(edit shortlist: Shortlist) {
   for kinds in [copy Kind.all[..]] + Kind.all.map(kind => List.filled(1, kind)) {
     offer_habit(edit shortlist, :stale_index, kinds, mend_stale)
     for slip in Slip.all {
-      offer_habit(edit shortlist, slip.cause, kinds, (change, _) => mend(change, slip))
+      offer_habit(edit shortlist, slip.cause, kinds, (completion, _) => mend(completion, slip))
     }
   }
 
-  backward = changes_of(shortlist.stream).reversed()
+  backward = completions_of(shortlist.stream).reversed()
   offer_habit(edit shortlist, :wrong_order, Kind.all, (_, earlier) => backward[earlier.size])
 }
 
@@ -25,23 +24,23 @@ inline fn offer_habit(
   edit shortlist: Shortlist,
   cause: Cause,
   kinds: [Kind],
-  correct: fn(Change, [Extent]) -> Change?,
+  correct: fn(Completion, [Extent]) -> Completion?,
 ) {
   var revisions = List<Revision>(), earlier = List<Extent>()
   for number, sent in shortlist.stream {
-    invariant earlier.size == completed(shortlist.stream[..number]).size
+    invariant earlier.size == completions_of(shortlist.stream[..number]).size
     invariant are_in_turn(revisions, number)
 
-    :did(change) = sent.announcement else continue
-    if not kinds.has(kind_of(extent_of(change))) {
-      earlier.push(extent_of(change))
+    said = completion_of(sent.announcement) else continue
+    if not kinds.has(kind_of(said.extent())) {
+      earlier.push(said.extent())
       continue
     }
 
-    mended = correct(change, earlier) else change
-    earlier.push(extent_of(mended))
-    if mended != change {
-      revisions.push(Revision { at: number, count: 1, completions: [:full(mended)] })
+    mended = correct(said, earlier) else said
+    earlier.push(mended.extent())
+    if mended != said {
+      revisions.push(Revision { at: number, count: 1, completions: [mended] })
     }
   }
 

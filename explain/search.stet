@@ -2,7 +2,7 @@
 
 import ../checks/faults { Fault }
 import ../stream/changes { Change, replay }
-import ../stream/notifications { Completion, changes_of }
+import ../stream/notifications { Completion, changes_of, has_bare }
 import ./differ { changes_between }
 import ./habits
 import ./revisions { Revision }
@@ -20,8 +20,11 @@ pub fn offer_corrections(edit shortlist: Shortlist, found: [Fault]) {
 // Tries the common explanations for a stream that doesn't rebuild its snapshot.
 fn explain_disagreement(edit shortlist: Shortlist) {
   habits.offer_all(edit shortlist)
-  single_mistakes.offer_all(edit shortlist)
-  if not shortlist.has(:missing) { offer_missing_end(edit shortlist) }
+  if not has_bare(shortlist.stream) {
+    single_mistakes.offer_all(edit shortlist)
+    if not shortlist.has(:missing) { offer_missing_end(edit shortlist) }
+  }
+
   if shortlist.accepted.is_empty() { offer_rewrite(edit shortlist, :unexplained) }
 }
 

@@ -101,7 +101,7 @@ fn Search.offer_replacements(edit self, edit shortlist: Shortlist, step: Size) {
 
   var guesses = guess_changes(@mirror, @goal.sketch, announced)
   for slip in Slip.all {
-    if mend(announced, slip) is some(mended) { guesses.push_unique(mended) }
+    if mend(:full(announced), slip) is some(:full(mended)) { guesses.push_unique(mended) }
   }
 
   for right in @keep_fitting(guesses.filter(guess => guess != announced)).sorted_by(count_moved) {
@@ -172,7 +172,7 @@ fn name_causes(announced: Change, right: Change, undos: [Change]) -> List<Cause>
   var causes = List<Cause>()
   if has_stale_position(said, meant, undos) { causes.push(:stale_index) }
   for slip in Slip.all {
-    if mend(announced, slip) is some(mended) and extent_of(mended) == meant {
+    if mend(:full(announced), slip) is some(mended) and mended.extent() == meant {
       causes.push(slip.cause)
     }
   }

@@ -1,8 +1,7 @@
 // Common slips in the numbers of a change, and how to mend each.
 
-import ../stream/changes { Change }
 import ../stream/items { Position }
-import ../stream/notifications { Extent }
+import ../stream/notifications { Completion, Extent }
 import ../stream/positions { follow, shifted }
 import ./suggestions { Cause }
 
@@ -17,35 +16,58 @@ pub table Slip      | cause: Cause {
   reversed_move     | :reversed_move
 }
 
-// Returns what the change should have been if it has this slip, or none if it can't have it.
-pub fn mend(change: Change, slip: Slip) -> Change? {
-  match slip {
-    :index_too_high => with_positions(change, at => shifted(at, -1))
-    :index_too_low => with_positions(change, at => shifted(at, 1))
-    :count_too_high => with_count(change, (_, count) => count.checked_sub(1))
-    :count_too_low => with_count(change, (_, count) => count.checked_add(1))
-    :end_as_count => with_count(change, (index, end) => end.checked_sub(index))
+// Returns what the completion should have been if it has this slip, or none if it can't have it.
+pub fn mend(completion: Completion, slip: Slip) -> Completion? {
+  said = completion.extent()
+
+  // These are counted by their contents.
+  if slip.cause is :count_off_by_one | :end_as_count
+      and completion is :full(:insert(_, _) | :update(_, _)) {
+    return none
+  }
+
+  with_extent(completion, try match slip {
+    :index_too_high => with_positions(said, at => shifted(at, -1))
+    :index_too_low => with_positions(said, at => shifted(at, 1))
+    :count_too_high => with_count(said, (_, count) => count.checked_sub(1))
+    :count_too_low => with_count(said, (_, count) => count.checked_add(1))
+    :end_as_count => with_count(said, (index, end) => end.checked_sub(index))
     :last_as_count =>
-      with_count(change, (index, last) => (try last.checked_sub(index)).checked_add(1))
+      with_count(said, (index, last) => (try last.checked_sub(index)).checked_add(1))
     :stale_destination => {
-      :move(from, count, to) = change else return none
+      :move(from, count, to) = said else return none
       :move(from, count, try followed(to, [:remove(from, count)]))
     }
     :reversed_move => {
-      :move(from, count, to) = change else return none
+      :move(from, count, to) = said else return none
       :move(to, count, from)
     }
-  }
+  })
 }
 
-// Returns what the change should have been if its positions were taken before the `earlier` ones.
-pub fn mend_stale(change: Change, earlier: [Extent]) -> Change? {
-  :move(from, count, to) = change else return with_positions(change, at => followed(at, earlier))
+// Returns what the completion should have been if its positions predate the `earlier` changes.
+pub fn mend_stale(completion: Completion, earlier: [Extent]) -> Completion? {
+  said = completion.extent()
+  :move(from, count, to) =
+    said else return with_extent(completion, try with_positions(said, at => followed(at, earlier)))
 
   // A destination is counted without the moved items, so put them back while it's followed.
   source = try followed(from, earlier)
   gap = try followed(try followed(to, [:insert(from, count)]), earlier)
-  :move(source, count, try followed(gap, [:remove(source, count)]))
+  with_extent(completion, :move(source, count, try followed(gap, [:remove(source, count)])))
+}
+
+// Returns the completion with other numbers, or none if it has contents that don't suit them.
+pub fn with_extent(completion: Completion, take extent: Extent) -> Completion? {
+  :full(change) = completion else return :bare(extent)
+  :full(match (change, extent) {
+    (:insert(_, added), :insert(at, count)) if count == added.size => :insert(at, added)
+    (:remove(_, _), :remove(at, count)) => :remove(at, count)
+    (:move(_, _, _), :move(from, count, to)) => :move(from, count, to)
+    (:update(_, values), :update(at, count)) if count == values.size => :update(at, values)
+    (:reset(_, added), :reset(parent)) => :reset(parent, added)
+    else => return none
+  })
 }
 
 fn followed(take position: Position, extents: [Extent]) -> Position? {
@@ -56,23 +78,25 @@ fn followed(take position: Position, extents: [Extent]) -> Position? {
   position
 }
 
-fn with_positions(change: Change, adjust: fn([Int]) -> Position?) -> Change? {
-  match change {
-    :insert(at, added) => :insert(try adjust(at), added)
+fn with_positions(extent: Extent, adjust: fn([Int]) -> Position?) -> Extent? {
+  match extent {
+    :insert(at, count) => :insert(try adjust(at), count)
     :remove(at, count) => :remove(try adjust(at), count)
     :move(from, count, to) => :move(try adjust(from), count, try adjust(to))
-    :update(at, values) => :update(try adjust(at), values)
-    :reset(parent, added) => :reset(try adjust(parent), added)
+    :update(at, count) => :update(try adjust(at), count)
+    :reset(parent) => :reset(try adjust(parent))
   }
 }
 
-// `adjust` gets the first index and the count. Other kinds of change are counted by their contents.
-fn with_count(change: Change, adjust: fn(Int, Int) -> Int?) -> Change? {
-  match change {
-    :remove(at, count) => :remove(at, try Count.of(try adjust(try at.last(), count)))
-    :move(from, count, to) => :move(from, try Count.of(try adjust(try from.last(), count)), to)
-    :insert(_, _) | :update(_, _) | :reset(_, _) => none
+// `adjust` gets the first index and the count.
+fn with_count(take extent: Extent, adjust: fn(Int, Int) -> Int?) -> Extent? {
+  match edit extent {
+    :insert(at, count) | :remove(at, count) | :move(at, count, _) | :update(at, count) =>
+      count = try Count.of(try adjust(try at.last(), count))
+    :reset(_) => return none
   }
+
+  extent
 }
 
 // A change of no items would only be another fault.

@@ -1,0 +1,43 @@
+// The suggestions for streams whose completions give only positions and counts.
+
+import auditor { Cause, Change, Extent }
+import ./bare { audited, bare }
+import ./plain_audit { warning_for }
+import ./trees { tree }
+
+// Returns the first suggestion's cause, and the stream that it corrects this one to.
+fn best(before: Str, extents: [Extent], after: Str) -> (Cause, List<Extent>) {
+  suggestion = audited(before, bare(extents), after).suggestions[0]
+  (suggestion.cause, suggestion.corrected.map(warning_for))
+}
+
+test "stale indexes are put right, and the corrected changes have the model's items" {
+  stream = bare([:remove([0], 2), :insert([3], 1), :insert([4], 1)])
+  report = audited("a b c d e", stream, "c x d y e")
+  expect report.suggestions[0].corrected
+    == [:remove([0], 2), :insert([1], tree("x")), :insert([3], tree("y"))]
+  expect "{report}".lines()[..6].join("\n") == """
+    fault: at [1], the mirror has "d", but the model has "x"
+    suggestion: an index was taken before an earlier removal, insertion or move
+      in place of #1 (did insert 1 at [3]), announce:
+        insert 1 at [1]: "x"
+      in place of #2 (did insert 1 at [4]), announce:
+        insert 1 at [3]: "y"
+    """
+}
+
+test "a bare insertion's count may be off by one, and its contents aren't blamed" {
+  offered = audited("a b", bare([:insert([2], 2)]), "a b x").suggestions
+  expect offered[0].cause == :count_off_by_one
+  expect offered[0].corrected == [:insert([2], tree("x"))]
+  expect offered.all(offer => offer.cause != :wrong_contents)
+}
+
+test "insertions and updates may give their ends as their counts" {
+  expect best("a b c", [:insert([2], 4), :update([4], 5)], "a b x y c=1")
+    == (:end_as_count, [:insert([2], 2), :update([4], 1)])
+}
+
+test "a broad bare stream is narrowed" {
+  expect best("a b", [:reset([])], "b c") == (:too_broad, [:remove([0], 1), :insert([1], 1)])
+}
