@@ -5,174 +5,124 @@
 // shows what it should have been, and rules out wrong guesses without replaying the whole stream.
 
 import ../stream/arrivals { added_ids }
-import ../stream/changes { Change, applied, apply, apply_in_range }
-import ../stream/items { Item, Position, all_ids, parent_of }
-import ../stream/notifications { Extent, changes_of, completed, extent_of, kind_of }
+import ../stream/items { Position, count_items, parent_of }
+import ../stream/notifications {
+  Completion, Extent, changes_of, completion_of, inverse_of, kind_of,
+}
 import ../stream/positions { follow }
-import ../stream/sketches { Sketch }
 import ../stream/sketchpads { Sketchpad }
-import ./guesses { guess_changes }
+import ./mirrors { ExactMirror, Mirror }
 import ./revisions { Revision }
 import ./slips { Slip, mend }
 import ./suggestions { Cause, Shortlist }
 
 pub fn offer_all(edit shortlist: Shortlist) {
-  var search = Search.new(shortlist)
-  search.offer_missing(edit shortlist, search.changes.size)
-  for step in reverse 0..search.changes.size {
+  // Each blank stands for a different item that's gone, so there are no more than ever existed.
+  known = count_items(shortlist.before) + changes_of(shortlist.stream).flat_map(added_ids).size
+  offer_with(edit shortlist, ExactMirror.new(shortlist.before), known)
+}
+
+// The goal may have `spare` blanks.
+fn offer_with<M: Mirror + Owned>(edit shortlist: Shortlist, take mirror: M, spare: Size) {
+  var search = Search.new(shortlist, mirror, spare)
+  search.offer_missing(edit shortlist, search.steps.size)
+  for step in reverse 0..search.steps.size {
     search.offer_replacements(edit shortlist, step)
     if step > 0 { search.offer_swap(edit shortlist, step - 1) }
 
-    if not search.goal.undo(:full(search.changes[step])) { return }
+    if not search.goal.undo(search.steps[step]) { return }
     search.offer_missing(edit shortlist, step)
   }
 }
 
-// A step is an index into `changes`.
-type Search {
-  changes: List<Change>,
-  // Each change's index among the notifications.
+// A step is an index into `steps`.
+type Search<M: Mirror + Owned> {
+  steps: List<Completion>,
+  // Each completion's index among the notifications.
   numbers: List<Size>,
-  // The state after the first few changes, and what undoes each of those.
-  mirror: List<Item>,
-  undos: List<Change> = [],
+  // The state after the first few steps.
+  mirror: M,
   // The state that the step being tried has to reach.
   goal: Sketchpad,
 }
-  claim @numbers.size == @changes.size and can_undo(@mirror, @undos)
+  claim @numbers.size == @steps.size
   claim every step in 1..@numbers.size { @numbers[step - 1] < @numbers[step] }
-
-// Each of the undos is in range when its turn comes, starting from the last.
-spec fn can_undo(mirror: [Item], undos: [Change]) -> Bool {
-  last = undos.last() else return true
-  applied(mirror, last) is some(earlier) and can_undo(earlier, undos[..undos.size - 1])
-}
 
 spec fn Search.is_for(self, shortlist: Shortlist) -> Bool {
   every number in @numbers { number < shortlist.stream.size }
 }
 
-fn Search.new(shortlist: Shortlist) -> Search {
+fn Search.new(shortlist: Shortlist, take mirror: M, spare: Size) -> Search<M> {
   claim result.is_for(shortlist)
 
-  var numbers = List<Size>()
+  var numbers = List<Size>(), steps = List<Completion>()
   for number, sent in shortlist.stream {
-    invariant numbers.size == completed(shortlist.stream[..number]).size
-
-    if sent.announcement is :did(_) { numbers.push(number) }
+    steps.push(completion_of(sent.announcement) else continue)
+    numbers.push(number)
   }
 
-  // Each blank stands for a different item that's gone, so there are no more than ever existed.
-  changes = changes_of(shortlist.stream)
-  spare = (all_ids(shortlist.before) + changes.flat_map(added_ids)).size
-  Search {
-    changes,
-    numbers,
-    mirror: copy shortlist.before,
-    goal: Sketchpad.new(shortlist.snapshot, spare),
-  }
+  Search { steps, numbers, mirror, goal: Sketchpad.new(shortlist.snapshot, spare) }
 }
 
 // Tries a change that wasn't announced before this step. It often fits at many steps, so only the
 // last of them is offered.
 fn Search.offer_missing(edit self, edit shortlist: Shortlist, step: Size) {
-  proved require @is_for(shortlist) and step <= @changes.size
+  proved require @is_for(shortlist) and step <= @steps.size
 
-  if shortlist.has(:missing) or not @seek(step) { return }
+  if shortlist.has(:missing) or not @mirror.seek(@steps[..step]) { return }
 
-  fitting = @keep_fitting(guess_changes(@mirror, @goal.sketch, none))
-  change = fitting.min_by(count_moved) else return
+  fitting = @mirror.find_fitting(edit @goal, none)
+  missing = fitting.min_by(count_moved) else return
   at = if step == 0 { 0 } else { @numbers[step - 1] + 1 }
-  shortlist.offer(:missing, [Revision { at, count: 0, completions: [:full(change)] }])
+  shortlist.offer(:missing, [Revision { at, count: 0, completions: [missing] }])
 }
 
 // Tries leaving this step out, and putting other changes in its place.
 fn Search.offer_replacements(edit self, edit shortlist: Shortlist, step: Size) {
-  proved require @is_for(shortlist) and step < @changes.size
+  proved require @is_for(shortlist) and step < @steps.size
 
-  if not @seek(step) { return }
+  if not @mirror.seek(@steps[..step]) { return }
 
-  announced = @changes[step]
+  announced = @steps[step]
   at = @numbers[step]
-  if @changes.get(step + 1) != announced and reaches(edit @mirror, @goal.sketch, []) {
-    cause: Cause = if @changes.get(step - 1) == announced { :repeated } else { :spurious }
+  if @steps.get(step + 1) != announced and @mirror.reaches(@goal.sketch, []) {
+    cause: Cause = if @steps.get(step - 1) == announced { :repeated } else { :spurious }
     shortlist.offer(cause, [Revision { at, count: 1, completions: [] }])
   }
 
-  var guesses = guess_changes(@mirror, @goal.sketch, announced)
-  for slip in Slip.all {
-    if mend(:full(announced), slip) is some(:full(mended)) { guesses.push_unique(mended) }
-  }
-
-  for right in @keep_fitting(guesses.filter(guess => guess != announced)).sorted_by(count_moved) {
-    for cause in name_causes(announced, right, @undos) {
-      shortlist.offer(cause, [Revision { at, count: 1, completions: [:full(right)] }])
+  for right in @mirror.find_fitting(edit @goal, announced).sorted_by(count_moved) {
+    for cause in name_causes(announced, right, @steps[..step]) {
+      shortlist.offer(cause, [Revision { at, count: 1, completions: [right] }])
     }
   }
 }
 
 // Tries this step and the next in the opposite order.
 fn Search.offer_swap(edit self, edit shortlist: Shortlist, step: Size) {
-  proved require @is_for(shortlist) and step + 1 < @changes.size
+  proved require @is_for(shortlist) and step + 1 < @steps.size
 
-  first = @changes[step]
-  second = @changes[step + 1]
-  if first == second
-      or not @seek(step)
-      or not reaches(edit @mirror, @goal.sketch, [second, first]) {
-    return
-  }
+  first = @steps[step]
+  second = @steps[step + 1]
+  if first == second or not @mirror.seek(@steps[..step]) { return }
+  if not @mirror.reaches(@goal.sketch, [second, first]) { return }
 
   shortlist.offer(:wrong_order, [
-    Revision { at: @numbers[step], count: 1, completions: [:full(second)] },
-    Revision { at: @numbers[step + 1], count: 1, completions: [:full(first)] },
+    Revision { at: @numbers[step], count: 1, completions: [second] },
+    Revision { at: @numbers[step + 1], count: 1, completions: [first] },
   ])
 }
 
-// Brings the mirror to just before this step. Returns false if an earlier change is out of range.
-fn Search.seek(edit self, step: Size) -> Bool {
-  proved require step <= @changes.size
-
-  while @undos.size > step {
-    _ = apply_in_range(edit @mirror, @undos.remove(@undos.size - 1))
-  }
-
-  while @undos.size < step {
-    invariant can_undo(@mirror, @undos)
-
-    undo = apply(edit @mirror, @changes[@undos.size]) else return false
-    @undos.push(undo)
-  }
-
-  true
-}
-
-fn Search.keep_fitting(edit self, guesses: [Change]) -> List<Change> {
-  guesses.filter(guess => reaches(edit @mirror, @goal.sketch, [guess]))
-}
-
-// Tries the changes on the mirror, and then undoes them.
-fn reaches(edit mirror: List<Item>, goal: Sketch, trial: [Change]) -> Bool {
-  claim mirror == old mirror
-
-  [change, ..] = trial else return goal.first_mismatch(mirror) is none
-  undo = apply(edit mirror, change) else return false
-  is_reached = reaches(edit mirror, goal, trial[1..])
-  _ = apply_in_range(edit mirror, undo)
-  is_reached
-}
-
 // Returns each common mistake that turns the right change into the announced one, or else just
-// says how the two differ. `undos` undo the operation's earlier changes.
-fn name_causes(announced: Change, right: Change, undos: [Change]) -> List<Cause> {
+// says how the two differ.
+fn name_causes(announced: Completion, right: Completion, earlier: [Completion]) -> List<Cause> {
   // Contents are ignored, since a listener that reads them at a wrong index gets wrong ones too.
-  said = extent_of(announced)
-  meant = extent_of(right)
+  said = announced.extent()
+  meant = right.extent()
 
   var causes = List<Cause>()
-  if has_stale_position(said, meant, undos) { causes.push(:stale_index) }
+  if has_stale_position(said, meant, earlier) { causes.push(:stale_index) }
   for slip in Slip.all {
-    if mend(:full(announced), slip) is some(mended) and mended.extent() == meant {
+    if mend(announced, slip) is some(mended) and mended.extent() == meant {
       causes.push(slip.cause)
     }
   }
@@ -181,24 +131,24 @@ fn name_causes(announced: Change, right: Change, undos: [Change]) -> List<Cause>
 }
 
 // Whether the two differ only in their positions, and one of those is stale.
-fn has_stale_position(said: Extent, meant: Extent, undos: [Change]) -> Bool {
+fn has_stale_position(said: Extent, meant: Extent, earlier: [Completion]) -> Bool {
   if kind_of(said) != kind_of(meant) or count_of(said) != count_of(meant) { return false }
 
   meant_at = positions_of(meant)
   for index, position in positions_of(said) {
-    if is_stale(position, meant_at[index], undos) { return true }
+    if is_stale(position, meant_at[index], earlier) { return true }
   }
 
   false
 }
 
 // Whether `said` is where the place that's now at `meant` was earlier in the operation.
-fn is_stale(said: [Int], meant: [Int], undos: [Change]) -> Bool {
+fn is_stale(said: [Int], meant: [Int], earlier: [Completion]) -> Bool {
   if said == meant { return false }
 
   var position = copy meant
-  for _, undo in reverse undos {
-    if not follow(edit position, extent_of(undo)) { return false }
+  for _, completion in reverse earlier {
+    if not follow(edit position, inverse_of(completion.extent())) { return false }
     if position == said { return true }
   }
 
@@ -234,6 +184,6 @@ fn count_of(extent: Extent) -> Int? {
 }
 
 // Moving one item past many looks the same as moving those past it, but is the likelier change.
-fn count_moved(change: Change) -> Int {
-  if change is :move(_, count, _) { count } else { 0 }
+fn count_moved(completion: Completion) -> Int {
+  if completion.extent() is :move(_, count, _) { count } else { 0 }
 }

@@ -1,3 +1,4 @@
+import ../stream/changes { Change }
 import ../tests/agreement { audited }
 import ../tests/trees { tree }
 import ./suggestions { Edit }
