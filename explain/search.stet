@@ -20,9 +20,9 @@ pub fn offer_corrections(edit shortlist: Shortlist, found: [Fault]) {
 // Tries the common explanations for a stream that doesn't rebuild its snapshot.
 fn explain_disagreement(edit shortlist: Shortlist) {
   habits.offer_all(edit shortlist)
-  if not has_bare(shortlist.stream) {
-    single_mistakes.offer_all(edit shortlist)
-    if not shortlist.has(:missing) { offer_missing_end(edit shortlist) }
+  single_mistakes.offer_all(edit shortlist)
+  if not shortlist.has(:missing) and not has_bare(shortlist.stream) {
+    offer_missing_end(edit shortlist)
   }
 
   if shortlist.accepted.is_empty() { offer_rewrite(edit shortlist, :unexplained) }

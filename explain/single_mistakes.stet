@@ -4,22 +4,30 @@
 // and undoing those after it gives a sketch of the state that it had to reach. Comparing the two
 // shows what it should have been, and rules out wrong guesses without replaying the whole stream.
 
+import ../checks/settling { spare_for }
 import ../stream/arrivals { added_ids }
-import ../stream/items { Position, count_items, parent_of }
+import ../stream/items { count_items, parent_of }
 import ../stream/notifications {
-  Completion, Extent, changes_of, completion_of, inverse_of, kind_of,
+  Completion, Extent, changes_of, completion_of, count_of, has_bare, inverse_of, kind_of,
+  positions_of,
 }
 import ../stream/positions { follow }
 import ../stream/sketchpads { Sketchpad }
 import ./mirrors { ExactMirror, Mirror }
 import ./revisions { Revision }
+import ./sketched_mirrors { SketchedMirror }
 import ./slips { Slip, mend }
 import ./suggestions { Cause, Shortlist }
 
 pub fn offer_all(edit shortlist: Shortlist) {
   // Each blank stands for a different item that's gone, so there are no more than ever existed.
   known = count_items(shortlist.before) + changes_of(shortlist.stream).flat_map(added_ids).size
-  offer_with(edit shortlist, ExactMirror.new(shortlist.before), known)
+  if has_bare(shortlist.stream) {
+    unknown = spare_for([shortlist.snapshot])
+    offer_with(edit shortlist, SketchedMirror.new(shortlist.before, unknown), known + unknown)
+  } else {
+    offer_with(edit shortlist, ExactMirror.new(shortlist.before), known)
+  }
 }
 
 // The goal may have `spare` blanks.
@@ -167,20 +175,6 @@ fn plain_difference(said: Extent, meant: Extent) -> Cause {
   }
 
   :wrong_index
-}
-
-fn positions_of(extent: Extent) -> List<Position> {
-  match extent {
-    :insert(at, _) | :remove(at, _) | :update(at, _) | :reset(at) => [at]
-    :move(from, _, to) => [from, to]
-  }
-}
-
-fn count_of(extent: Extent) -> Int? {
-  match extent {
-    :insert(_, count) | :remove(_, count) | :move(_, count, _) | :update(_, count) => count
-    :reset(_) => none
-  }
 }
 
 // Moving one item past many looks the same as moving those past it, but is the likelier change.

@@ -89,7 +89,7 @@ fn with_positions(extent: Extent, adjust: fn([Int]) -> Position?) -> Extent? {
 }
 
 // `adjust` gets the first index and the count.
-fn with_count(take extent: Extent, adjust: fn(Int, Int) -> Int?) -> Extent? {
+pub fn with_count(take extent: Extent, adjust: fn(Int, Int) -> Int?) -> Extent? {
   match edit extent {
     :insert(at, count) | :remove(at, count) | :move(at, count, _) | :update(at, count) =>
       count = try Count.of(try adjust(try at.last(), count))

@@ -82,6 +82,20 @@ pub fn has_bare(stream: [Notification]) -> Bool {
   stream.any(sent => sent.announcement is :did_bare(_))
 }
 
+pub fn positions_of(extent: Extent) -> List<Position> {
+  match extent {
+    :insert(at, _) | :remove(at, _) | :update(at, _) | :reset(at) => [at]
+    :move(from, _, to) => [from, to]
+  }
+}
+
+pub fn count_of(extent: Extent) -> Int? {
+  match extent {
+    :insert(_, count) | :remove(_, count) | :move(_, count, _) | :update(_, count) => count
+    :reset(_) => none
+  }
+}
+
 // Returns the completions, in order.
 pub fn completions_of(stream: [Notification]) -> List<Completion> {
   stream.filter_map(sent => completion_of(sent.announcement))

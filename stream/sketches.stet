@@ -145,6 +145,26 @@ fn Sketch.mismatch_reversed(self, items: [Item]) -> List<Int>? {
   if items.size > @children.size and not @is_open { [@children.size] } else { none }
 }
 
+// Returns the first position at which no tree could fit both sketches.
+pub fn Sketch.first_conflict(self, other: Sketch) -> Position? {
+  (try @conflict_reversed(other)).reversed()
+}
+
+fn Sketch.conflict_reversed(self, other: Sketch) -> List<Int>? {
+  for index, ours in @children {
+    theirs = other.children.get(index) else return if other.is_open { none } else { [index] }
+    if differ(ours.id, theirs.id) or differ(ours.value, theirs.value) { return [index] }
+    if ours.conflict_reversed(theirs) is some(below) { return step_out(below, index) }
+  }
+
+  if other.children.size > @children.size and not @is_open { [@children.size] } else { none }
+}
+
+// Whether both are known, and they aren't the same.
+pub fn differ(ours: Text?, theirs: Text?) -> Bool {
+  ours is some(left) and theirs is some(right) and left != right
+}
+
 // Returns the sketch at `position` and its later siblings, and whether others may follow them.
 pub fn Sketch.from_position(self, position: [Int]) -> ([Sketch], Bool)? {
   claim (result is not none) == @knows(position)

@@ -74,6 +74,13 @@ pub fn Sketchpad.revert(edit self, mark: Mark) -> Bool {
   true
 }
 
+// Whether some tree would fit both sketches after these completions. It leaves this one as it was.
+pub fn Sketchpad.reaches(edit self, goal: Sketch, trial: [Completion]) -> Bool {
+  mark = @mark()
+  is_reached = trial.all(step => @play(step)) and @sketch.first_conflict(goal) is none
+  @revert(mark) and is_reached
+}
+
 // Makes a change among the items that the sketch already has. Returns false if it's out of range.
 pub fn Sketchpad.make(edit self, take draft: Draft) -> Bool {
   @undos.push(apply(edit @sketch, draft) else return false)

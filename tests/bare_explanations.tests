@@ -1,6 +1,6 @@
 // The suggestions for streams whose completions give only positions and counts.
 
-import auditor { Cause, Change, Extent }
+import auditor { Cause, Change, Extent, did, did_bare }
 import ./bare { audited, bare }
 import ./plain_audit { warning_for }
 import ./trees { tree }
@@ -40,4 +40,44 @@ test "insertions and updates may give their ends as their counts" {
 
 test "a broad bare stream is narrowed" {
   expect best("a b", [:reset([])], "b c") == (:too_broad, [:remove([0], 1), :insert([1], 1)])
+}
+
+test "a count that's wildly wrong is put right" {
+  count = each(-1, 9999, 4_611_686_018_427_387_904)
+  expect best("a b", [:insert([2], count)], "a b x") == (:wrong_count, [:insert([2], 1)])
+}
+
+test "a change is found above a blank that hides it" {
+  offered = audited("a", bare([:insert([1], 1), :move([0], 1, [0, 0])]), "x f ( a )").suggestions
+  expect offered.first_where(offer => offer.cause == :missing)?.edits[0].changes
+    == [:insert([0], tree("x"))]
+}
+
+test "an item that went beneath an unknown one is suggested as moved, and not as removed" {
+  expect best("a b", [:insert([2], 1)], "b f ( a )")
+    == (:missing, [:insert([2], 1), :move([0], 1, [1, 0])])
+}
+
+test "a reset may be of the wrong parent, be missing, or be announced as an update" {
+  expect best("f ( a ) g ( b ) h", [:reset([2])], "f ( x ) g ( b ) h")
+    == (:wrong_index, [:reset([0])])
+  expect best("f ( a ) g", [:reset([0, 0])], "f ( x ) g") == (:wrong_parent, [:reset([0])])
+  expect best("a b", [:insert([3], 1)], "x y z w") == (:missing, [:reset([]), :insert([3], 1)])
+  expect audited("a b", bare([:update([0], 2)]), "x y").suggestions.any(offer => {
+    offer.cause == :wrong_kind and offer.corrected == [:reset([], tree("x y"))]
+  })
+}
+
+test "a full completion among bare ones may be blamed for its contents" {
+  offered =
+    audited("a", [did(:insert([1], tree("z"))), did_bare(:insert([1], 1))], "a x y").suggestions
+  expect offered.first_where(offer => offer.cause == :wrong_contents)?.corrected
+    == [:insert([1], tree("y")), :insert([1], tree("x"))]
+}
+
+test "a missing move is found though it's of an unknown item, which hides where it was" {
+  offered = audited("f ( a ) g ( b )", bare([:insert([0, 0], 1)]), "f ( a ) g ( x b )").suggestions
+  expect offered.any(
+    offer => offer.corrected == [:insert([0, 0], tree("x")), :move([0, 0], 1, [1, 0])]
+  )
 }
