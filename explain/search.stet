@@ -1,10 +1,13 @@
 // Looks for the corrections to offer.
 
 import ../checks/faults { Fault }
-import ../stream/changes { Change, replay }
-import ../stream/notifications { Completion, changes_of, has_bare }
+import ../checks/settling { spare_for }
+import ../stream/changes { Change }
+import ../stream/notifications { Completion, completions_of }
+import ../stream/sketchpads { Sketchpad }
 import ./differ { changes_between }
 import ./habits
+import ./likenesses { likeness }
 import ./revisions { Revision }
 import ./single_mistakes
 import ./suggestions { Cause, Shortlist }
@@ -21,10 +24,7 @@ pub fn offer_corrections(edit shortlist: Shortlist, found: [Fault]) {
 fn explain_disagreement(edit shortlist: Shortlist) {
   habits.offer_all(edit shortlist)
   single_mistakes.offer_all(edit shortlist)
-  if not shortlist.has(:missing) and not has_bare(shortlist.stream) {
-    offer_missing_end(edit shortlist)
-  }
-
+  if not shortlist.has(:missing) { offer_missing_end(edit shortlist) }
   if shortlist.accepted.is_empty() { offer_rewrite(edit shortlist, :unexplained) }
 }
 
@@ -38,8 +38,11 @@ fn offer_rewrite(edit shortlist: Shortlist, cause: Cause) {
 
 // Supposes that all that was announced is right, and that more should have followed.
 fn offer_missing_end(edit shortlist: Shortlist) {
-  announced = changes_of(shortlist.stream)
-  mirror = replay(shortlist.before, announced) else return
+  announced = completions_of(shortlist.stream)
+  var pad = Sketchpad.new(shortlist.before, spare_for([shortlist.snapshot]))
+  if not announced.all(completion => pad.play(completion)) { return }
+
+  mirror = likeness(pad.sketch, shortlist.snapshot) else return
   rest = changes_between(mirror, shortlist.snapshot) else return
   whole = changes_between(shortlist.before, shortlist.snapshot) else return
 

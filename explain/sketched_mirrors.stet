@@ -97,6 +97,14 @@ fn SketchedMirror.guess_resets(edit self, goal: Sketch, said: Extent) -> List<Ex
   :reset(parent) = said else return []
   conflict = @pad.sketch.first_conflict(goal) else return []
   var guesses: List<Extent> = [:reset(conflict.first_items(parent.size))]
+
+  // A wider reset would mend any other mistake too, so one that's needed where it is isn't widened.
+  if @pad.sketch.from_position(parent)?.0.first() is some(ours)
+      and goal.from_position(parent)?.0.first() is some(theirs)
+      and ours.first_conflict(theirs) is not none {
+    return guesses
+  }
+
   for depth in reverse 0..conflict.size {
     if @pad.reaches(goal, [:bare(:reset(conflict[..depth]))]) {
       guesses.push(:reset(conflict[..depth]))

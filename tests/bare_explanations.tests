@@ -81,3 +81,20 @@ test "a missing move is found though it's of an unknown item, which hides where 
     offer => offer.corrected == [:insert([0, 0], tree("x")), :move([0, 0], 1, [1, 0])]
   )
 }
+
+test "several changes that weren't announced are supplied, after the bare ones that were" {
+  report = audited("a b c d", bare([:insert([4], 1), :update([1], 1)]), "w b=1 d x ( y )")
+  expect report.suggestions.map(offer => offer.cause) == [:missing]
+  expect report.suggestions[0].corrected == [
+    :insert([4], tree("x ( y )")),
+    :update([1], ["1"]),
+    :remove([0], 1),
+    :remove([1], 1),
+    :insert([0], tree("w")),
+  ]
+}
+
+test "a model that never announces its updates is told so" {
+  expect best("a b ( c ) d", [:insert([1], 1), :reset([2])], "a=1 x b ( y z ) d=1")
+    == (:missing, [:insert([1], 1), :reset([2]), :update([0], 1), :update([3], 1)])
+}

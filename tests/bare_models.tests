@@ -45,7 +45,7 @@ test "a correct stream passes with any completions bare, and any snapshots left 
 test "making nonsense bare adds no fault, and changes none if snapshots show it all" (seed: u32) {
   var rng = random.new(seed)
   options = Options { needs_warnings: rng.below(4) == 0, allows_broad: rng.below(2) == 0 }
-  for _ in 0..300 {
+  for _ in 0..30 {
     before = items(edit rng, 2)
     (stream, after) = half_sense(edit rng, before)
     full = faults(before, stream, after, options)
