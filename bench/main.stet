@@ -1,13 +1,16 @@
 // Times audits of large models and long operations.
 
-import auditor { Auditor, Change, Item, Options, did }
+import auditor { Auditor, Change, Item, Notification, Options, did, did_bare }
 import random
 
 fn rows(count: Size) -> List<Item> { List.filled_by(count, index => Item { id: "row {index}" }) }
 
 fn time(title: Str, before: [Item], changes: [Change], after: [Item]) {
+  time_stream(title, before, changes.map(change => did(change)), after)
+}
+
+fn time_stream(title: Str, before: [Item], stream: [Notification], after: [Item]) {
   var watcher = Auditor.new(before, Options { needs_warnings: false })
-  stream = changes.map(change => did(change))
   start = Clock.monotonic()
   report = watcher.audit(stream, after)
   cause = report.suggestions.first()?.cause.name else "nothing"
@@ -50,10 +53,41 @@ fn time_chain(depth: Size) {
   time("{depth} levels deep, reset", before, [:reset([], after)], after)
 }
 
+// Inserts 1,000 evenly spaced rows into 10,000.
+fn time_bare_insertions() {
+  before = rows(10_000)
+  var after = copy before, with_snapshots = List<Notification>()
+  for step in 0..1000 {
+    after.insert(step * 11, Item { id: "new {step}" })
+    with_snapshots.push(did_bare(:insert([step * 11], 1), after))
+  }
+
+  correct = List.filled_by(1000, step => did_bare(:insert([step * 11], 1)))
+  stale = List.filled_by(1000, step => did_bare(:insert([step * 10], 1)))
+  title = "1000 bare insertions into 10000"
+  time_stream("{title}, correct", before, correct, after)
+  time_stream("{title}, each with a snapshot", before, with_snapshots, after)
+  time_stream("{title}, stale indexes", before, stale, after)
+  time_stream("{title}, the first missing", before, correct[1..], after)
+}
+
+fn time_unseen(count: Size) {
+  insertion = did_bare(:insert([0], count))
+  time_stream("{count} unseen items", [], [insertion, did_bare(:remove([0], count))], [])
+  time_stream(
+    "{count} unseen items, one left",
+    [],
+    [insertion, did_bare(:remove([1], count - 1))],
+    [],
+  )
+}
+
 fn main() {
   time_removals(10)
   time_removals(100)
   time_clearing(10_000)
   time_shuffle(10_000)
   time_chain(10_000)
+  time_bare_insertions()
+  time_unseen(1_000_000)
 }

@@ -38,7 +38,10 @@ fn judge(
   judges_breadth: Bool,
 ) -> List<Fault> fails Fault {
   drafts = settle(before, events, snapshot)
-  prefix = unused_prefix(before, stream, snapshot)
+
+  // Finding a prefix means reading every snapshot, and most streams need none.
+  needs_prefix = drafts.any((_, draft) => draft.has_blanks())
+  prefix = if needs_prefix { unused_prefix(before, stream, snapshot) } else { "" }
   var stand_ins = StandIns.new(prefix, most_items)
   var mirror = copy before, known = Set.of(all_ids(before))
   var mistimed: Size? = none, needless = List<Fault>()
@@ -48,7 +51,7 @@ fn judge(
         stand_ins.complete(completion, drafts.get(number)) else fail Fault.out_of_range(number)
       if judges_breadth {
         if breadth.find_fault(mirror, known, change, number) is some(fault) {
-          needless.push(without_stand_ins(fault, prefix))
+          needless.push(if needs_prefix { without_stand_ins(fault, prefix) } else { fault })
         }
 
         known.extend(added_ids(change))

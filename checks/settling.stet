@@ -64,15 +64,16 @@ fn announcer(take position: Position, events: [Event]) -> Size? {
 // contents. The final snapshot comes first, and then each other one that still fits, in order.
 // There mustn't be a disagreement, so this only fails if a completion turns out to be out of range.
 pub fn settle(before: [Item], events: [Event], snapshot: [Item]) -> Map<Int, Draft> fails Fault {
+  drafts = read_contents(events, snapshot, _ => false)
+  if not drafts.any((_, draft) => draft.has_blanks()) { return drafts }
+
   var fitting = Set<Int>()
-  if events.any(event => event.seen is not none) {
-    walk(before, events, read_contents(events, snapshot, _ => false), (number, edit pad) => {
-      if events[number].seen is some(seen) and pad.sketch.first_mismatch(seen) is none {
-        pad.settle(seen)
-        fitting.add(number)
-      }
-    })
-  }
+  walk(before, events, drafts, (number, edit pad) => {
+    if events[number].seen is some(seen) and pad.sketch.first_mismatch(seen) is none {
+      pad.settle(seen)
+      fitting.add(number)
+    }
+  })
 
   read_contents(events, snapshot, number => fitting.has(number), avoids_idle_resets: true)
 }

@@ -79,11 +79,11 @@ fn guess_in_range(sketch: Sketch, said: Extent) -> List<Extent> {
   var guesses = List<Extent>()
   for end, at in positions_of(said) {
     if sketch.from_position(at) is some((rest, _)) and rest.size < count {
-      if with_count(said, (_, _) => rest.size) is some(shorter) { guesses.push(shorter) }
+      if with_count(copy said, (_, _) => rest.size) is some(shorter) { guesses.push(shorter) }
     }
 
     for parent in [parent_of(at), parent_of(parent_of(at)), at[..0]] {
-      guesses.push(with_position(said, end, parent + [0]))
+      guesses.push(with_position(copy said, end, parent + [0]))
       if sketch.from_position(parent + [0]) is some((siblings, _)) and 0 < count < siblings.size {
         guesses.push(with_position(said, end, parent + [siblings.size - count]))
       }
@@ -126,12 +126,10 @@ fn sites(ours: Sketch, theirs: Sketch, conflict: [Int]) -> List<Position> {
 fn counts_at(mirror: Sketch, goal: Sketch, at: [Int]) -> List<Int> {
   (present, is_present_open) = mirror.from_position(at) else return []
   (wanted, is_wanted_open) = goal.from_position(at) else return []
-  var counts: List<Int> = [
-    (present.size - wanted.size).abs(),
-    shift(present, wanted),
-    shift(wanted, present),
-    1,
-  ]
+  surplus = (present.size - wanted.size).abs()
+  if surplus > 0 and not is_present_open and not is_wanted_open { return [surplus] }
+
+  var counts: List<Int> = [surplus, shift(present, wanted), shift(wanted, present), 1]
   counts += run_sizes(present, goal) + run_sizes(wanted, mirror)
 
   // Items that are yet unknown can take the place of all that are known.

@@ -38,6 +38,8 @@ fn Painter.fill_children(edit self, parent: Sketch, siblings: [Item]) -> List<It
     later = siblings.last_items(max(siblings.size - next, 0))
     id = try (sketch.id else @first_unused(later) else @first_unused(siblings))
     if places.get(id) is some(index) { next = index + 1 }
+
+    // allow(may-not-terminate): each call goes down the sketch, or uses up an id of the snapshot.
     items.push(try @fill(sketch, id))
   }
 

@@ -106,10 +106,8 @@ fn SketchedMirror.guess_resets(edit self, goal: Sketch, said: Extent) -> List<Ex
   }
 
   for depth in reverse 0..conflict.size {
-    if @pad.reaches(goal, [:bare(:reset(conflict[..depth]))]) {
-      guesses.push(:reset(conflict[..depth]))
-      break
-    }
+    wider = Extent.reset(copy conflict[..depth])
+    if @pad.reaches(goal, [:bare(wider)]) { return guesses + [wider] }
   }
 
   guesses

@@ -1,10 +1,10 @@
 // Takes a sketch forward or backward through the completions of a stream.
 
 import ./changes { Change }
-import ./items { Item, Position }
+import ./items { Item, Position, parent_of }
 import ./notifications { Completion, Extent, inverse_of }
 import ./positions { follow }
-import ./sketches { KnownValues, Sketch, blanks, sketch_all }
+import ./sketches { KnownValues, Sketch, blanks, sketch_all, to_items }
 
 // A change whose contents may have blanks in them.
 pub type Draft =
@@ -13,6 +13,15 @@ pub type Draft =
   | move(from: Position, count: Int, to: Position)
   | update(at: Position, count: Int, values: KnownValues)
   | reset(parent: Position, level: Sketch)
+
+pub fn Draft.has_blanks(self) -> Bool {
+  match self {
+    :insert(_, added) => to_items(added) is none
+    :remove(_, _) | :move(_, _, _) => false
+    :update(_, count, known) => known.size < count
+    :reset(_, level) => level.is_open or to_items(level.children) is none
+  }
+}
 
 pub type Sketchpad {
   pub readonly sketch: Sketch,
@@ -76,6 +85,8 @@ pub fn Sketchpad.revert(edit self, mark: Mark) -> Bool {
 
 // Whether some tree would fit both sketches after these completions. It leaves this one as it was.
 pub fn Sketchpad.reaches(edit self, goal: Sketch, trial: [Completion]) -> Bool {
+  if trial is [only] and leaves_wrong_size(@sketch, goal, only.extent()) { return false }
+
   mark = @mark()
   is_reached = trial.all(step => @play(step)) and @sketch.first_conflict(goal) is none
   @revert(mark) and is_reached
@@ -108,6 +119,26 @@ fn Sketchpad.make_room(edit self, at: [Int], count: Int) -> Bool {
   }
 
   has_room
+}
+
+// Whether a change within one list would leave it with a size that the goal rules out. Most guesses
+// do, and this is far quicker than shifting a long list there and back.
+fn leaves_wrong_size(sketch: Sketch, goal: Sketch, extent: Extent) -> Bool {
+  (at, added, removed) = match extent {
+    :insert(place, count) => (place[..], count, 0)
+    :remove(place, count) => (place[..], 0, count)
+    :move(from, _, to) if parent_of(from) == parent_of(to) => (from[..], 0, 0)
+    else => return false
+  }
+
+  first = parent_of(at) + [0]
+  sketch.from_position(first) is some((ours, false))
+    and goal.from_position(first) is some((theirs, false))
+    and (if removed == 0 {
+      theirs.size - ours.size != added
+    } else {
+      ours.size - theirs.size != removed
+    })
 }
 
 // Makes the change, and returns the one that undoes it. If it's out of range, this leaves the
