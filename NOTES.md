@@ -58,4 +58,8 @@
 - A snapshot that can't fit settles nothing. It's early or late if it fits another point of the
   stream, given what the final snapshot and the earlier ones settled.
 - A bare reset changes nothing only if the list is known to be empty both before and after it.
+- A report's suggestions hold at most four million unknown ids and values between them. One that
+  would pass that is left out, so the cause may be `unexplained`.
+- If a long bare stream can be explained with few unseen items, explanations that need very many
+  aren't offered too.
 - A bare completion is never blamed for its contents, though a full one beside it may be.

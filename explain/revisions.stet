@@ -1,6 +1,6 @@
 // Turns a guess, whose completions may be bare, into changes that have contents.
 
-import ../checks/settling { Event, events_of, find_disagreement, settle, spare_for }
+import ../checks/settling { Event, events_of, find_disagreement, settle }
 import ../stream/changes { Change }
 import ../stream/items { Item }
 import ../stream/notifications { Completion, Notification }
@@ -55,15 +55,12 @@ pub fn Revised.changes(
   self,
   before: [Item],
   snapshot: [Item],
+  most_unknown: Size,
   edit stand_ins: StandIns,
 ) -> List<Change>? {
   var drafts = Map<Int, Draft>()
   if @events.any(event => event.completion is some(:bare(_))) {
-    // A tester who makes the edits may drop the other snapshots, so those allow no more items.
-    if find_disagreement(before, @events, snapshot, spare_for([snapshot])) is not none {
-      return none
-    }
-
+    if find_disagreement(before, @events, snapshot, most_unknown) is not none { return none }
     drafts = settle(before, @events, snapshot) catch _ { return none }
   }
 

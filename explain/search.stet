@@ -3,7 +3,8 @@
 import ../checks/faults { Fault }
 import ../checks/settling { spare_for }
 import ../stream/changes { Change }
-import ../stream/notifications { Completion, completions_of }
+import ../stream/items { count_items }
+import ../stream/notifications { Completion, completions_of, has_bare }
 import ../stream/sketchpads { Sketchpad }
 import ./differ { changes_between }
 import ./habits
@@ -20,12 +21,32 @@ pub fn offer_corrections(edit shortlist: Shortlist, found: [Fault]) {
   }
 }
 
-// Tries the common explanations for a stream that doesn't rebuild its snapshot.
+// A number of unseen items times a number of notifications that takes a few seconds to search.
+const quick_search_size = 4_000_000
+
 fn explain_disagreement(edit shortlist: Shortlist) {
+  if has_bare(shortlist.stream) {
+    // A tester who makes the edits may drop the other snapshots, so those allow no more items.
+    most = spare_for([shortlist.snapshot])
+
+    // Each step takes time for each unknown item, and a count that makes very many is most likely
+    // the mistake. So a long stream is first searched as though that count were out of range.
+    few = count_items(shortlist.snapshot) + quick_search_size / shortlist.stream.size
+    if few < most { offer_common_causes(edit shortlist, few) }
+    if shortlist.accepted.is_empty() { offer_common_causes(edit shortlist, most) }
+  } else {
+    offer_common_causes(edit shortlist, 0)
+  }
+
+  if shortlist.accepted.is_empty() { offer_rewrite(edit shortlist, :unexplained) }
+}
+
+// Tries the common explanations for a stream that doesn't rebuild its snapshot.
+fn offer_common_causes(edit shortlist: Shortlist, most_unknown: Size) {
+  shortlist.most_unknown = most_unknown
   habits.offer_all(edit shortlist)
   single_mistakes.offer_all(edit shortlist)
   if not shortlist.has(:missing) { offer_missing_end(edit shortlist) }
-  if shortlist.accepted.is_empty() { offer_rewrite(edit shortlist, :unexplained) }
 }
 
 // Offers to replace the whole stream with the changes between the two snapshots.
@@ -39,7 +60,7 @@ fn offer_rewrite(edit shortlist: Shortlist, cause: Cause) {
 // Supposes that all that was announced is right, and that more should have followed.
 fn offer_missing_end(edit shortlist: Shortlist) {
   announced = completions_of(shortlist.stream)
-  var pad = Sketchpad.new(shortlist.before, spare_for([shortlist.snapshot]))
+  var pad = Sketchpad.new(shortlist.before, shortlist.most_unknown)
   if not announced.all(completion => pad.play(completion)) { return }
 
   mirror = likeness(pad.sketch, shortlist.snapshot) else return

@@ -4,7 +4,6 @@
 // and undoing those after it gives a sketch of the state that it had to reach. Comparing the two
 // shows what it should have been, and rules out wrong guesses without replaying the whole stream.
 
-import ../checks/settling { spare_for }
 import ../stream/arrivals { added_ids }
 import ../stream/items { count_items, parent_of }
 import ../stream/notifications {
@@ -23,7 +22,7 @@ pub fn offer_all(edit shortlist: Shortlist) {
   // Each blank stands for a different item that's gone, so there are no more than ever existed.
   known = count_items(shortlist.before) + changes_of(shortlist.stream).flat_map(added_ids).size
   if has_bare(shortlist.stream) {
-    unknown = spare_for([shortlist.snapshot])
+    unknown = shortlist.most_unknown
     offer_with(edit shortlist, SketchedMirror.new(shortlist.before, unknown), known + unknown)
   } else {
     offer_with(edit shortlist, ExactMirror.new(shortlist.before), known)

@@ -77,7 +77,11 @@ pub type Shortlist {
   pub readonly stream: [Notification],
   pub readonly snapshot: [Item],
   most_per_cause: Size,
+  // How many unknown items a guess may need.
+  pub most_unknown: Size = most_unseen,
   spare_stand_ins: Size = most_stand_ins,
+  // The cause of each guess that needed more than that. These are slow, so few are tried.
+  too_large: List<Cause> = [],
   // This is only worked out if a stream with bare completions gets as far as a guess.
   prefix: Text? = none,
   pub readonly accepted: List<Suggestion> = [],
@@ -142,12 +146,17 @@ pub fn Shortlist.offer(edit self, cause: Cause, revisions: [Revision]) {
   proved require are_in_turn(revisions, @stream.size)
 
   if @accepted.count(kept => kept.cause == cause) >= @most_per_cause { return }
+  if @too_large.count(other => other == cause) >= @most_per_cause { return }
   if @prefix is none and has_bare(@stream) { @prefix = unused_prefix(@before, @stream, @snapshot) }
 
   prefix = @prefix else ""
   revised = revise(@stream, revisions)
   var stand_ins = StandIns.new(prefix, @spare_stand_ins)
-  corrected = revised.changes(@before, @snapshot, edit stand_ins) else return
+  corrected = revised.changes(@before, @snapshot, @most_unknown, edit stand_ins) else {
+    if stand_ins.has_run_out { @too_large.push(cause) }
+    return
+  }
+
   edits = List.filled_by(revisions.size, index => Edit {
     at: revisions[index].at,
     count: revisions[index].count,

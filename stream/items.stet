@@ -71,6 +71,9 @@ pub fn splice(
   }
 
   items.replace_range(index, index + count, added)
+
+  // Otherwise a long run would leave its room behind in each list that it passed through.
+  if count > items.size { items.shrink_to_fit() }
   removed
 }
 

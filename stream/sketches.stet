@@ -48,6 +48,9 @@ pub fn Sketch.splice(edit self, at: [Int], count: Int, take added: List<Sketch>)
     if not is_within(index, count, siblings.size) { return none }
     cut = List.filled_by(count, offset => replace(edit siblings[index + offset], Sketch {}))
     siblings.replace_range(index, index + count, added.take())
+
+    // Otherwise a long run would leave its room behind in each list that it passed through.
+    if count > siblings.size { siblings.shrink_to_fit() }
     cut
   })
 }

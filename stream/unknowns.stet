@@ -8,7 +8,12 @@ import ./sketches { Sketch }
 import ./sketchpads { Draft }
 
 // Makes up to `most` stand-ins, which all start with the prefix.
-pub type StandIns { prefix: Str, most: Size, pub readonly made: Size = 0 }
+pub type StandIns {
+  prefix: Str,
+  most: Size,
+  pub readonly made: Size = 0,
+  pub readonly has_run_out: Bool = false,
+}
 
 pub fn StandIns.new(prefix: Str, most: Size) -> StandIns { StandIns { prefix, most } }
 
@@ -54,7 +59,11 @@ fn StandIns.fill_items(edit self, sketches: [Sketch]) -> List<Item>? {
 
 fn StandIns.fill_text(edit self, take known: Text?) -> Text? {
   if known is not none { return known }
-  if @made >= @most { return none }
+  if @made >= @most {
+    @has_run_out = true
+    return none
+  }
+
   @made += 1
   "{@prefix}{@made}"
 }

@@ -5,12 +5,12 @@ import auditor { Auditor, Change, Fault, Item, Notification, Options, Position, 
 import random { Rng }
 import ./plain_audit { Verdict, changed, judge, warning_for }
 
-fn number(edit rng: Rng) -> Int {
+pub fn number(edit rng: Rng) -> Int {
   wild = [-1, Int.min_value(), Int.max_value(), Int.max_value() - 1]
   if rng.below(12) == 0 { wild[rng.below(4)] } else { rng.below(3) }
 }
 
-fn position(edit rng: Rng) -> Position {
+pub fn position(edit rng: Rng) -> Position {
   depths = [0, 1, 1, 1, 1, 2, 2, 3]
   List.filled_by(depths[rng.below(8)], _ => number(edit rng))
 }
@@ -22,7 +22,7 @@ pub fn items(edit rng: Rng, depth: Int) -> List<Item> {
   })
 }
 
-fn change(edit rng: Rng) -> Change {
+pub fn change(edit rng: Rng) -> Change {
   at = position(edit rng)
   match rng.below(5) {
     0 => :insert(at, items(edit rng, 1))

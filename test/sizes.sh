@@ -1,0 +1,9 @@
+#!/bin/sh
+# Runs the largest bare streams through a built program, which checks their verdicts and times.
+set -eu
+
+work=$(mktemp -d)
+trap 'rm -rf "$work"' EXIT
+
+stet build test/sizes/main.stet -o "$work/sizes" >/dev/null
+"$work/sizes"
