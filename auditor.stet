@@ -8,6 +8,7 @@ import ./checks/bare
 import ./checks/breadth
 import ./checks/duplicates
 import ./checks/faults
+import ./checks/fillings { is_filled_in }
 import ./checks/pairing
 import ./checks/pairs
 import ./checks/timing
@@ -15,7 +16,7 @@ import ./explain/search
 import ./explain/suggestions { Shortlist }
 import ./stream/changes
 import ./stream/items
-import ./stream/notifications
+import ./stream/notifications { is_full }
 
 pub type Item = items.Item
 pub type Position = items.Position
@@ -54,14 +55,15 @@ pub data Options {
   suggestions_per_cause: Size = 3,
 }
 
-// What it means for an operation's notifications to be right.
+// What it means for an operation's notifications to be right, if they give all their contents.
 pub spec fn is_correct(
   before: [Item],
   stream: [Notification],
   snapshot: [Item],
   options: Options,
 ) -> Bool {
-  notifications.agrees(before, stream, snapshot)
+  is_full(stream)
+    and notifications.agrees(before, stream, snapshot)
     and duplicates.has_no_new(before, snapshot)
     and pairs.pairs_up(stream, options.needs_warnings)
     and timing.is_timely(before, stream)
@@ -82,14 +84,36 @@ pub spec fn Auditor.accepts(self, stream: [Notification], snapshot: [Item]) -> B
     and if @is_new { duplicates.has_no_new([], snapshot) }
 }
 
+// Some contents for the bare completions would be accepted.
+pub spec fn Auditor.could_accept(self, stream: [Notification], snapshot: [Item]) -> Bool {
+  any filled: List<Notification> { is_filled_in(filled, stream) and @accepts(filled, snapshot) }
+}
+
+// Some contents for the bare completions would rebuild the snapshot.
+pub spec fn could_agree(before: [Item], stream: [Notification], snapshot: [Item]) -> Bool {
+  any filled: List<Notification> {
+    is_filled_in(filled, stream) and notifications.agrees(before, filled, snapshot)
+  }
+}
+
 // Audits one operation, given all that it sent and a snapshot from after it. Whatever is found, the
 // next operation starts from that snapshot.
 pub fn Auditor.audit(edit self, stream: [Notification], take snapshot: List<Item>) -> Report {
-  claim result.is_clean() == (old self).accepts(stream, old snapshot)
+  claim if is_full(stream) {
+    result.is_clean() == (old self).accepts(stream, old snapshot)
+  }
 
-  // A disagreement is reported just if there is one.
+  claim if result.is_clean() { (old self).could_accept(stream, old snapshot) }
+
+  // With full completions, a disagreement is reported just if there is one. With bare ones, it's
+  // reported at least when no contents would do.
+  claim if is_full(stream) {
+    result.faults.any(fault => fault.is_disagreement())
+      == not notifications.agrees(old @mirror, stream, old snapshot)
+  }
+
   claim result.faults.any(fault => fault.is_disagreement())
-    == not notifications.agrees(old @mirror, stream, old snapshot)
+    or could_agree(old @mirror, stream, old snapshot)
 
   claim every offered in result.suggestions {
     suggestions.is_sound(offered, old @mirror, stream, old snapshot)
@@ -108,7 +132,8 @@ pub fn Auditor.audit(edit self, stream: [Notification], take snapshot: List<Item
 
 // Audits one operation, and fails with the report if it has any fault.
 pub fn Auditor.check(edit self, stream: [Notification], take snapshot: List<Item>) fails Report {
-  claim fails == not (old self).accepts(stream, old snapshot)
+  claim if is_full(stream) { fails == not (old self).accepts(stream, old snapshot) }
+  claim if succeeds { (old self).could_accept(stream, old snapshot) }
   claim if fails Report(report) {
     not report.is_clean() and every offered in report.suggestions {
       suggestions.is_sound(offered, old @mirror, stream, old snapshot)
@@ -136,9 +161,14 @@ fn Auditor.examine(self, stream: [Notification], snapshot: [Item]) -> Report {
 }
 
 fn Auditor.find_faults(self, stream: [Notification], snapshot: [Item]) -> List<Fault> {
-  claim result.any(fault => fault.is_disagreement())
-    == not notifications.agrees(@mirror, stream, snapshot)
-  claim result.is_empty() == @accepts(stream, snapshot)
+  claim if is_full(stream) {
+    result.any(fault => fault.is_disagreement())
+        == not notifications.agrees(@mirror, stream, snapshot)
+      and result.is_empty() == @accepts(stream, snapshot)
+  }
+
+  claim result.any(fault => fault.is_disagreement()) or could_agree(@mirror, stream, snapshot)
+  claim if result.is_empty() { @could_accept(stream, snapshot) }
   claim every fault in result { fault.is_among(stream.size) }
   claim never panics except ["deep recursion", "deep values"]
 
@@ -151,9 +181,17 @@ fn Auditor.find_faults(self, stream: [Notification], snapshot: [Item]) -> List<F
   judges_breadth = not @options.allows_broad and duplicate is none
   if notifications.has_bare(stream) {
     found.append(bare.find_faults(@mirror, stream, snapshot, judges_breadth))
+    prove every filled: List<Notification> {
+      if found.is_empty() and is_filled_in(filled, stream) {
+        is_full(filled) and pairs.pairs_up(filled, @options.needs_warnings)
+      }
+    } by {
+      fillings.pairs_are_kept(filled, stream, @options.needs_warnings)
+    }
   } else if agreement.find_disagreement(@mirror, stream, snapshot) is some(fault) {
     found.push(fault)
   } else {
+    prove is_filled_in(stream, stream)
     proof notifications.agreement_is_in_range(@mirror, stream, snapshot)
     if timing.find_fault(@mirror, stream) is some(fault) { found.push(fault) }
     if judges_breadth { found.append(breadth.find_faults(@mirror, stream)) }

@@ -1,14 +1,14 @@
 // What a tester can count on, put more plainly than the rules that `is_correct` is made of. This
 // file is only here for its proofs.
 
-import ./auditor { Auditor, Notification, Options, did, is_correct, will }
+import ./auditor { Auditor, Notification, Options, did, did_bare, is_correct, will }
 import ./checks/breadth { is_needless }
 import ./checks/duplicates { copies, removal_adds_no_copy }
 import ./checks/pairs { is_valid }
 import ./stream/arrivals { state_has_arrived }
 import ./stream/changes { Change, applied, apply }
 import ./stream/items { Item, Position, ids_of }
-import ./stream/notifications { agreement_is_in_range, extent_of, state_after }
+import ./stream/notifications { agreement_is_in_range, extent_of, is_full, state_after }
 
 // A duplicate id fails one of the first two operations, even if the model started with it.
 pub fn both_pass(
@@ -19,12 +19,14 @@ pub fn both_pass(
   snapshot: [Item],
   options: Options,
 ) -> Bool {
-  claim result
-    == (is_correct(first, earlier, before, options)
-      and is_correct(before, stream, snapshot, options)
-      and every id: Text {
-        copies(ids_of(before), id) <= 1 and copies(ids_of(snapshot), id) <= 1
-      })
+  claim if is_full(earlier) and is_full(stream) {
+    result
+      == (is_correct(first, earlier, before, options)
+        and is_correct(before, stream, snapshot, options)
+        and every id: Text {
+          copies(ids_of(before), id) <= 1 and copies(ids_of(snapshot), id) <= 1
+        })
+  }
 
   var watcher = Auditor.new(first, options)
   watcher.audit(earlier, before).is_clean() and watcher.audit(stream, snapshot).is_clean()
@@ -87,6 +89,47 @@ pub fn passes_seeing(
   var watcher = Auditor.new(before, options)
   stream = [will(extent_of(change), at_warning), did(change, at_completion)]
   watcher.audit(stream, after).is_clean()
+}
+
+// A bare insertion that passes hides nothing else: the old rows are all there, just as they were,
+// around that many new ones.
+pub fn bare_insertion_passes(
+  before: [Item],
+  at: Int,
+  count: Int,
+  after: [Item],
+  options: Options,
+) -> Bool {
+  claim if result {
+    0 <= at <= before.size
+      and 0 <= count
+      and after.size == before.size + count
+      and after[..at] == before[..at]
+      and after[at + count..] == before[at..]
+  }
+
+  var watcher = Auditor.new(before, options)
+  watcher.audit([did_bare(:insert([at], count))], after).is_clean()
+}
+
+// Nor can a bare update hide a row that was replaced, or a change to any other value.
+pub fn bare_update_passes(
+  before: [Item],
+  at: Int,
+  count: Int,
+  after: [Item],
+  options: Options,
+) -> Bool {
+  claim if result {
+    after.size == before.size and every index, item in after {
+      item.id == before[index].id
+        and item.children == before[index].children
+        and (at <= index < at + count or item.value == before[index].value)
+    }
+  }
+
+  var watcher = Auditor.new(before, options)
+  watcher.audit([did_bare(:update([at], count))], after).is_clean()
 }
 
 // A view is never left showing old items by a model that completed nothing.

@@ -40,6 +40,7 @@ pub fn find_disagreement(before: [Item], stream: [Notification], snapshot: [Item
 
 pub fn first_difference(mirror: [Item], snapshot: [Item]) -> (Position, Difference)? {
   claim (result is none) == (mirror == snapshot)
+  claim result is not some((_, :extra_unknown(_)))
   claim if result is some((at, _)) { row_at(mirror, at) != row_at(snapshot, at) }
 
   for index, real in snapshot {

@@ -36,6 +36,14 @@ pub fn find_faults(before: [Item], stream: [Notification]) -> List<Fault> {
 
 // Judges the change that's next for the mirror. `known` has each id that has been there so far.
 pub fn find_fault(mirror: [Item], known: Set<Text>, change: Change, number: Size) -> Fault? {
+  claim (result is not none)
+    == (is_idle(mirror, change)
+      or repeats_a_value(mirror, change)
+      or any id in arriving(change) { known.has(id) })
+  claim if result is some(fault) {
+    fault is :too_broad(named, _) | :no_effect(named) and named == number
+  }
+
   // A view would rebuild or redraw these items for nothing.
   untouched = added_ids(change).filter(id => known.has(id)) + ids_with_same_value(mirror, change)
   if not untouched.is_empty() { return :too_broad(number, untouched) }
@@ -92,6 +100,19 @@ pub spec fn is_needless(before: [Item], stream: [Notification], number: Int) -> 
     and (is_idle(state, change)
       or repeats_a_value(state, change)
       or any id in arriving(change) { has_arrived(before, stream, number, id) })
+}
+
+// The same, for a notification that would come after the stream, which has led to this state.
+pub spec fn is_needless_next(
+  before: [Item],
+  stream: [Notification],
+  state: [Item],
+  next: Notification,
+) -> Bool {
+  next.announcement is :did(change)
+    and (is_idle(state, change)
+      or repeats_a_value(state, change)
+      or any id in arriving(change) { has_arrived(before, stream, stream.size, id) })
 }
 
 // The change is of no items, or leaves its items where and as they were.

@@ -3,7 +3,7 @@
 // Positions and counts alone decide where each item goes. So the contents are found by stepping
 // back from a snapshot, and whatever is still blank then can be anything at all.
 
-import ../stream/items { Item, Position, count_items, items_from }
+import ../stream/items { Item, Position, add_counts, count_items, items_from }
 import ../stream/levels { most_items }
 import ../stream/notifications { Completion, Notification, completion_of, inverse_of }
 import ../stream/positions { brings, follow }
@@ -22,11 +22,20 @@ pub fn events_of(stream: [Notification]) -> List<Event> {
 pub const most_unseen = 1_000_000
 
 // Returns how many unknown items to allow, so that those past it are too many unseen ones.
-pub fn spare_for(snapshots: [[Item]]) -> Size { most_unseen + snapshots.sum(count_items) }
+pub fn spare_for(snapshots: [[Item]]) -> Size {
+  claim result <= most_items
+
+  var spare = most_unseen
+  for snapshot in snapshots { spare = add_counts(spare, count_items(snapshot)) }
+
+  spare
+}
 
 // Returns the first way in which the completions go wrong, whatever their contents are. One that
 // takes them past `spare` unknown items is out of range.
 pub fn find_disagreement(before: [Item], events: [Event], snapshot: [Item], spare: Size) -> Fault? {
+  claim if result is some(fault) { fault.is_disagreement() and fault.is_among(events.size) }
+
   var pad = Sketchpad.new(before, spare)
   for number, event in events {
     if event.completion is some(completion) and not pad.play(completion) {
@@ -64,6 +73,8 @@ fn announcer(take position: Position, events: [Event]) -> Size? {
 // contents. The final snapshot comes first, and then each other one that still fits, in order.
 // There mustn't be a disagreement, so this only fails if a completion turns out to be out of range.
 pub fn settle(before: [Item], events: [Event], snapshot: [Item]) -> Map<Int, Draft> fails Fault {
+  claim if fails Fault(fault) { fault is :out_of_range(number) and number < events.size }
+
   drafts = read_contents(events, snapshot, _ => false)
   if not drafts.any((_, draft) => draft.has_blanks()) { return drafts }
 
@@ -86,6 +97,13 @@ pub fn steps_that_fit(
   snapshot: [Item],
   mistimed: Size,
 ) -> List<Int> fails Fault {
+  proved require mistimed < events.size
+  claim if succeeds {
+    every step in result { 0 <= step <= most_items }
+  }
+
+  claim if fails Fault(fault) { fault is :out_of_range(number) and number < events.size }
+
   seen = events[mistimed].seen else return []
   var fits: List<Bool> = [before == seen]
   drafts = read_contents(events, snapshot, number => number < mistimed)
@@ -108,6 +126,8 @@ fn read_contents(
   is_trusted: fn(Int) -> Bool,
   avoids_idle_resets: Bool = false,
 ) -> Map<Int, Draft> fails Fault {
+  claim if fails Fault(fault) { fault is :out_of_range(number) and number < events.size }
+
   // This needs no limit, since each blank is an item that was there on the way forward.
   var pad = Sketchpad.new(snapshot, most_items), drafts = Map<Int, Draft>()
   for number, event in reverse events {
@@ -138,6 +158,8 @@ fn walk(
   take drafts: Map<Int, Draft>,
   visit: fn(Int, edit Sketchpad),
 ) fails Fault {
+  claim if fails Fault(fault) { fault is :out_of_range(number) and number < events.size }
+
   var pad = Sketchpad.new(before, 0)
   for number, event in events {
     if event.completion is some(completion) {

@@ -1,6 +1,8 @@
 // Tries mistakes that run through a whole operation, as a bug in a loop does.
 
-import ../stream/notifications { Completion, Extent, Kind, completion_of, completions_of, kind_of }
+import ../stream/notifications {
+  Completion, Extent, Kind, completion_of, completions_of, kind_of, said_in,
+}
 import ./revisions { Revision, are_in_turn }
 import ./slips { Slip, mend, mend_stale }
 import ./suggestions { Cause, Shortlist }
@@ -28,7 +30,7 @@ inline fn offer_habit(
 ) {
   var revisions = List<Revision>(), earlier = List<Extent>()
   for number, sent in shortlist.stream {
-    invariant earlier.size == completions_of(shortlist.stream[..number]).size
+    invariant earlier.size == said_in(shortlist.stream[..number]).size
     invariant are_in_turn(revisions, number)
 
     said = completion_of(sent.announcement) else continue

@@ -13,7 +13,7 @@ pub data Revision { at: Size, count: Size, completions: List<Completion> }
 // A stream once some revisions are made.
 pub data Revised {
   events: List<Event> = [],
-  // How many completions come before those of each revision.
+  // The index of each revision's first event.
   starts: List<Size> = [],
 }
 
@@ -27,15 +27,15 @@ pub spec fn are_in_turn(revisions: [Revision], size: Int) -> Bool {
 
 pub fn revise(stream: [Notification], revisions: [Revision]) -> Revised {
   proved require are_in_turn(revisions, stream.size)
+  claim result.starts.size == revisions.size
+  claim every index, start in result.starts {
+    start + revisions[index].completions.size <= result.events.size
+  }
 
-  var revised = Revised {}, next = 0, completed = 0
+  var revised = Revised {}, next = 0
   for revision in revisions {
-    kept = events_of(stream[next..revision.at])
-    completed += kept.count(event => event.completion is not none)
-    revised.events.append(kept)
-    revised.starts.push(completed)
-
-    completed += revision.completions.size
+    revised.events.append(events_of(stream[next..revision.at]))
+    revised.starts.push(revised.events.size)
     for completion in revision.completions { revised.events.push(Event { completion, seen: none }) }
 
     // The model looked as it did, whatever it should have announced.
@@ -49,24 +49,26 @@ pub fn revise(stream: [Notification], revisions: [Revision]) -> Revised {
   revised
 }
 
-// Returns the stream's changes, with contents for the bare ones. Returns none if it finds that no
-// contents would rebuild the snapshot, or the stand-ins run out.
+// Returns each event's change, if it has one, with contents for those that are bare. Returns none
+// if it finds that no contents would rebuild the snapshot, or the stand-ins run out.
 pub fn Revised.changes(
   self,
   before: [Item],
   snapshot: [Item],
   most_unknown: Size,
   edit stand_ins: StandIns,
-) -> List<Change>? {
+) -> List<Change?>? {
+  claim if result is some(changes) { changes.size == @events.size }
+
   var drafts = Map<Int, Draft>()
   if @events.any(event => event.completion is some(:bare(_))) {
     if find_disagreement(before, @events, snapshot, most_unknown) is not none { return none }
     drafts = settle(before, @events, snapshot) catch _ { return none }
   }
 
-  var changes = List<Change>()
+  var changes = List<Change?>.filled(@events.size, none)
   for number, event in @events {
-    changes.push(try stand_ins.complete(event.completion else continue, drafts.get(number)))
+    changes[number] = try stand_ins.complete(event.completion else continue, drafts.get(number))
   }
 
   changes

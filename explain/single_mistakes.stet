@@ -5,7 +5,7 @@
 // shows what it should have been, and rules out wrong guesses without replaying the whole stream.
 
 import ../stream/arrivals { added_ids }
-import ../stream/items { count_items, parent_of }
+import ../stream/items { add_counts, count_items, parent_of }
 import ../stream/notifications {
   Completion, Extent, changes_of, completion_of, count_of, has_bare, inverse_of, kind_of,
   positions_of,
@@ -23,7 +23,11 @@ pub fn offer_all(edit shortlist: Shortlist) {
   known = count_items(shortlist.before) + changes_of(shortlist.stream).flat_map(added_ids).size
   if has_bare(shortlist.stream) {
     unknown = shortlist.most_unknown
-    offer_with(edit shortlist, SketchedMirror.new(shortlist.before, unknown), known + unknown)
+    offer_with(
+      edit shortlist,
+      SketchedMirror.new(shortlist.before, unknown),
+      add_counts(known, unknown),
+    )
   } else {
     offer_with(edit shortlist, ExactMirror.new(shortlist.before), known)
   }

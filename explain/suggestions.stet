@@ -6,7 +6,7 @@ import ../checks/settling { most_unseen }
 import ../stream/changes { Change, rebuilds, replayed }
 import ../stream/items { Item }
 import ../stream/notifications {
-  Announcement, Completion, Notification, completion_of, completions_of, extent_of, fills, has_bare,
+  Announcement, Completion, Notification, said_in, completions_of, extent_of, fills, has_bare,
 }
 import ../stream/unknowns { StandIns, unused_prefix }
 import ./revisions { Revision, are_in_turn, revise }
@@ -102,8 +102,13 @@ pub spec fn is_sound(
 }
 
 spec fn fill_all(changes: [Change], completions: [Completion]) -> Bool {
-  changes.size == completions.size
-    and every step in 0..changes.size { fills(changes[step], completions[step]) }
+  changes.size == completions.size and every step in 0..changes.size {
+    if completions[step] is :full(said) {
+      changes[step] == said
+    } else {
+      completions[step] == :bare(extent_of(changes[step]))
+    }
+  }
 }
 
 // The edits are in order, don't overlap, and are among the first `size` notifications.
@@ -120,11 +125,7 @@ spec fn end_of(edits: [Edit]) -> Int {
 
 // The completions among the notifications before `end`, once the edits are made.
 spec fn edited(stream: [Notification], edits: [Edit], end: Int) -> [Completion] {
-  kept = if end_of(edits) <= end <= stream.size {
-    stream[end_of(edits)..end].filter_map(sent => completion_of(sent.announcement))
-  } else {
-    []
-  }
+  kept = if end_of(edits) <= end <= stream.size { said_in(stream[end_of(edits)..end]) } else { [] }
 
   last = edits.last() else return kept
   edited(stream, edits[..edits.size - 1], last.at)
@@ -152,24 +153,38 @@ pub fn Shortlist.offer(edit self, cause: Cause, revisions: [Revision]) {
   prefix = @prefix else ""
   revised = revise(@stream, revisions)
   var stand_ins = StandIns.new(prefix, @spare_stand_ins)
-  corrected = revised.changes(@before, @snapshot, @most_unknown, edit stand_ins) else {
+  filled = revised.changes(@before, @snapshot, @most_unknown, edit stand_ins) else {
     if stand_ins.has_run_out { @too_large.push(cause) }
     return
   }
 
-  edits = List.filled_by(revisions.size, index => Edit {
-    at: revisions[index].at,
-    count: revisions[index].count,
-    changes: corrected[revised.starts[index]..].first_items(revisions[index].completions.size),
-  })
-
+  corrected = filled.filter_map(change => change)
+  edits = edits_for(revisions, revised.starts, filled, @stream.size)
   if @accepted.any(kept => kept.cause == cause and kept.edits == edits) { return }
   if not rebuilds(@before, corrected, @snapshot) { return }
   if not are_filled_in(corrected, apply_edits(@stream, edits)) { return }
 
-  @spare_stand_ins -= stand_ins.made
+  @spare_stand_ins = stand_ins.spare()
   unknown_prefix = if stand_ins.made > 0 { @prefix } else { none }
   @accepted.push(Suggestion { cause, edits, corrected, unknown_prefix })
+}
+
+// Gives each revision the changes that its completions became, which begin at its start.
+fn edits_for(revisions: [Revision], starts: [Size], filled: [Change?], size: Size) -> List<Edit> {
+  proved require are_in_turn(revisions, size) and starts.size == revisions.size
+  proved require every index, start in starts {
+    start + revisions[index].completions.size <= filled.size
+  }
+
+  claim are_in_order(result, size)
+
+  var edits = List<Edit>()
+  for index, revision in revisions {
+    changes = filled[starts[index]..][..revision.completions.size].filter_map(change => change)
+    edits.push(Edit { at: revision.at, count: revision.count, changes })
+  }
+
+  edits
 }
 
 fn are_filled_in(changes: [Change], completions: [Completion]) -> Bool {

@@ -1,6 +1,6 @@
 // The items of a list or a tree, and the positions that address them.
 
-import ./levels { is_place, level_at, run_at, with_run, with_values }
+import ./levels { is_place, level_at, most_items, run_at, with_run, with_values }
 
 // One row of a model. A snapshot is the list of a model's top-level items.
 pub data Item {
@@ -117,8 +117,16 @@ pub fn all_ids(items: [Item]) -> List<Text> {
 
 // Counts the items and all their descendants.
 pub fn count_items(items: [Item]) -> Size {
-  items.size + items.sum(item => count_items(item.children))
+  claim result <= most_items
+
+  var count = 0
+  for item in items { count = add_counts(count + 1, count_items(item.children)) }
+
+  count
 }
+
+// No memory holds more than `most_items`, so this only stops there for the sake of the proofs.
+pub fn add_counts(first: Size, second: Size) -> Size { min(first + second, most_items) }
 
 fn add_ids(edit ids: List<Text>, items: [Item]) {
   claim ids == old ids + ids_of(items)

@@ -79,6 +79,8 @@ pub fn kind_of(extent: Extent) -> Kind {
 }
 
 pub fn has_bare(stream: [Notification]) -> Bool {
+  claim result == not is_full(stream)
+
   stream.any(sent => sent.announcement is :did_bare(_))
 }
 
@@ -98,6 +100,8 @@ pub fn count_of(extent: Extent) -> Int? {
 
 // Returns the completions, in order.
 pub fn completions_of(stream: [Notification]) -> List<Completion> {
+  claim result == said_in(stream)
+
   stream.filter_map(sent => completion_of(sent.announcement))
 }
 
@@ -145,6 +149,20 @@ Announcement is Shown {
       :did_bare(extent) => "did {extent}"
     }
   }
+}
+
+// None of the stream's completions is bare. The definitions below are only meant for such streams.
+pub spec fn is_full(stream: [Notification]) -> Bool {
+  every sent in stream { sent.announcement is not :did_bare(_) }
+}
+
+// The stream's completions, whether they're full or bare.
+pub spec fn said_in(stream: [Notification]) -> [Completion] {
+  stream.filter_map(sent => match sent.announcement {
+    :will(_) => none
+    :did(change) => Completion.full(change)
+    :did_bare(extent) => Completion.bare(extent)
+  })
 }
 
 // The changes that a stream completes, in order.

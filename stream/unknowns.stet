@@ -3,7 +3,7 @@
 
 import ./changes { Change }
 import ./items { Item }
-import ./notifications { Completion, Notification, extent_of }
+import ./notifications { Completion, Notification, extent_of, fills }
 import ./sketches { Sketch }
 import ./sketchpads { Draft }
 
@@ -13,12 +13,16 @@ pub type StandIns {
   most: Size,
   pub readonly made: Size = 0,
   pub readonly has_run_out: Bool = false,
-}
+} where made <= most
 
 pub fn StandIns.new(prefix: Str, most: Size) -> StandIns { StandIns { prefix, most } }
 
+pub fn StandIns.spare(self) -> Size { @most - @made }
+
 // Returns the completion's change, which for a bare one is made from its draft.
 pub fn StandIns.complete(edit self, completion: Completion, draft: read Draft?) -> Change? {
+  claim if result is some(change) { fills(change, completion) }
+
   match completion {
     :full(change) => change
     :bare(extent) => {

@@ -2,7 +2,7 @@
 
 import auditor { Auditor, Extent, Fault, Item, Notification, Options, did_bare }
 
-type Wrong { title: Text, faults: List<Fault>, took: Duration }
+data Wrong { title: Text, faults: Text, took_ms: Int }
 
 fn rows(count: Size) -> List<Item> { List.filled_by(count, index => Item { id: "row {index}" }) }
 
@@ -20,7 +20,9 @@ fn audit(
   start = Clock.monotonic()
   faults = watcher.audit(stream, after).faults
   took = Clock.monotonic() - start
-  if faults != expected or took > limit { fail Wrong { title, faults, took } }
+  if faults != expected or took > limit {
+    fail Wrong { title, faults: "{faults}", took_ms: took.ms() }
+  }
 }
 
 fn main() {

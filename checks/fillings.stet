@@ -1,0 +1,69 @@
+// What it means to give bare completions some contents, and why those can be judged one
+// notification at a time. None of this is ever run.
+
+import ../stream/arrivals { arriving, has_arrived }
+import ../stream/changes { applied }
+import ../stream/items { Item }
+import ../stream/notifications { Notification, extent_of, state_after }
+import ./breadth { is_narrow, is_needless, is_needless_next }
+import ./pairs { is_valid, pairs_up }
+import ./timing { is_timely }
+
+// `filled` is the stream with a full completion of the same extent in place of each bare one.
+pub spec fn is_filled_in(filled: [Notification], stream: [Notification]) -> Bool {
+  filled.size == stream.size and every number, sent in stream {
+    filled[number].seen == sent.seen
+      and if sent.announcement is :did_bare(extent) {
+        filled[number].announcement is :did(change) and extent_of(change) == extent
+      } else {
+        filled[number].announcement == sent.announcement
+      }
+  }
+}
+
+pub proof fn pairs_are_kept(filled: [Notification], stream: [Notification], needs_warnings: Bool) {
+  require is_filled_in(filled, stream), pairs_up(stream, needs_warnings)
+  claim pairs_up(filled, needs_warnings)
+
+  prove every partners: List<Size?> {
+    if is_valid(partners, stream, needs_warnings) { is_valid(partners, filled, needs_warnings) }
+  }
+}
+
+// One more notification changes nothing about those before it.
+pub proof fn one_more(before: [Item], earlier: [Notification], next: Notification, state: [Item]) {
+  spec longer = earlier + [next]
+  spec after = state_after(before, longer, longer.size)
+
+  require state_after(before, earlier, earlier.size) == state
+
+  claim after == if next.announcement is :did(change) { applied(state, change) } else { state }
+  claim every id: Text {
+    has_arrived(before, longer, longer.size, id)
+      == (has_arrived(before, earlier, earlier.size, id)
+        or (next.announcement is :did(change) and arriving(change).has(id)))
+  }
+
+  claim if is_timely(before, earlier) and (if next.seen is some(seen) { after == seen }) {
+    is_timely(before, longer)
+  }
+
+  claim if is_narrow(before, earlier) and not is_needless_next(before, earlier, state, next) {
+    is_narrow(before, longer)
+  }
+
+  prove every count in 0..=earlier.size {
+    state_after(before, longer, count) == state_after(before, earlier, count)
+  } by {
+    prove longer[..count] == earlier[..count]
+  }
+
+  prove every number in 0..earlier.size {
+    is_needless(before, longer, number) == is_needless(before, earlier, number)
+  } by {
+    unfold is_needless(before, longer, number)
+    unfold is_needless(before, earlier, number)
+  }
+
+  unfold is_needless(before, longer, earlier.size)
+}
