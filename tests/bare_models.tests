@@ -121,3 +121,18 @@ test "a list gets the same verdict as from trying all contents" {
 fn mistimed_number(fault: Fault) -> Int? {
   if fault is :early(number) | :late(number) | :out_of_step(number) { number } else { none }
 }
+
+test "a bare insertion or removal that's sent before its change is early, and nothing else" {
+  is_tree = each(true, false)
+  for seed in 0..200 {
+    var model = Outline.new(seed, is_tree), rng = random.new(seed)
+    operation = model.operate(1 + seed % 5)
+    right = made_bare(operation.stream, edit rng, 100)
+    for number, sent in right {
+      if sent.announcement is not :did_bare(:insert(_, _) | :remove(_, _)) { continue }
+      var stream = copy right
+      stream[number].seen = right[number - 1].seen
+      expect faults(operation.before, stream, operation.after, Options {}) == [:early(number)]
+    }
+  }
+}
