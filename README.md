@@ -59,9 +59,9 @@ change's positions take all earlier changes into account, even within one operat
 | `:update(at, count)` | `:update(at, values)` | The warning is optional. |
 | `:reset(parent)` | `:reset(parent, items)` | Replaces the parent's children, or everything for `[]`. |
 
-If your model's notifications carry only indexes, have your listener read the items or values at
-those indexes, as a view would. **Timing is checked only where you pass a snapshot from the moment
-of the notification,** as in `did(change, model.snapshot())`.
+These completions are *full*. If your model's notifications carry only positions and counts, record
+them as [bare ones](#a-model-that-gives-only-positions-and-counts). **Timing is checked only where
+you pass a snapshot from the moment of the notification,** as in `did(change, model.snapshot())`.
 
 `Auditor.new(snapshot, Options { … })` takes these:
 
@@ -70,6 +70,60 @@ of the notification,** as in `did(change, model.snapshot())`.
 | `needs_warnings` | true | Set it to false if your model has no advance warnings. |
 | `allows_broad` | false | Set it to true to accept notifications that cover unchanged items. |
 | `suggestions_per_cause` | 3 | How many corrections to offer for each cause. 0 skips the search. |
+
+## A model that gives only positions and counts
+Most models say "2 inserted at row 3", and no more. Don't have your listener read the items there,
+since it gets the wrong ones just when the model is at fault. Record a *bare* completion with
+`did_bare`, which takes the same arguments as `will`.
+
+```stet
+import local/auditor { Auditor, Item, Options, did_bare }
+
+fn rows(ids: [Str]) -> List<Item> { ids.map(id => Item { id }) }
+
+fn main() {
+  var watcher = Auditor.new(rows(["a", "b", "c"]), Options { needs_warnings: false })
+
+  // The model replaced its whole list, and then sent a correct diff.
+  diff = [did_bare(:insert([2], 1)), did_bare(:insert([0], 1))]
+  Console.print("{watcher.audit(diff, rows(["x", "a", "b", "y", "c"]))}")
+
+  // It added one row, but announced two.
+  too_many = [did_bare(:insert([5], 2))]
+  Console.print("{watcher.audit(too_many, rows(["x", "a", "b", "y", "c", "z"]))}")
+}
+```
+```
+no faults
+fault: at [6], the mirror has an item that #0 (did insert 2 at [5]) announced, but the model has nothing
+suggestion: a count is off by one
+  in place of #0 (did insert 2 at [5]), announce:
+    insert 1 at [5]: "z"
+suggestion: a change wasn't announced
+  after #0 (did insert 2 at [5]), announce:
+    remove 1 at [6]
+```
+
+Bare and full completions mix freely. An operation passes just when some contents for its bare ones
+would make it pass: any ids, values and children, and for a reset any number of items. The final
+snapshot settles those contents first, and then the notifications' snapshots settle what's left, in
+order. The first that can't fit is mistimed. Breadth is judged on what's settled.
+
+A suggestion's `edits` and `corrected` changes are full, and hold the settled contents. An id or a
+value that nothing settles has a stand-in there, for which `suggestion.is_unknown(text)` is true. It
+prints as "an unknown item" or "an unknown value".
+
+Bare completions have these limits:
+- **Without snapshots on the notifications, a wrong index among items that the same operation
+  inserted can't be seen.** Nor can a missing or surplus update of such an item, or most mistakes
+  beneath it or after a bare reset.
+- An update or a reset that's sent early may still fit, if a later one overwrites it. It then
+  looks too broad, and not early.
+- More suggestions fit than with full completions, and one may be a guess among several that unknown
+  items make look alike.
+- An operation that needs over a million items that no snapshot shows may be `out_of_range`.
+- A report's suggestions hold at most four million stand-ins. One that would pass that is left out,
+  so a faulty stream with hundreds of updates of a whole long list may be `unexplained`.
 
 ## What it reports
 Notifications are numbered from 0 in each operation.
@@ -91,15 +145,16 @@ earlier change, an index or count that's off by one, swapped ends of a move, a w
 change that's missing, repeated or never made ([all of them](explain/suggestions.stet)). The search
 looks for one mistake, or one habit that runs through the operation. If there are several, or a
 later change removed the evidence, the cause may be `unexplained`, with a fresh stream that works.
-So may a habit of wrong indexes, if your listener read the wrong items there. A printed suggestion
-shows the first five items of each change, and only counts their children, but `edits` has them all.
+So may a habit of wrong indexes, if your listener read the wrong items there, which bare completions
+avoid. A printed suggestion shows the first five items of each change, and only counts their
+children, but `edits` has them all.
 
 ## What's proved
 The claims rest on definitions that never run, starting from `is_correct` in
 [auditor.stet](auditor.stet). They hold for lists and for trees.
 
-- **An operation passes just when it's correct.** `audit` gives a clean report, and `check`
-  succeeds, if all of these hold, and not otherwise:
+- **An operation of full completions passes just when it's correct.** `audit` gives a clean report,
+  and `check` succeeds, if all of these hold, and not otherwise:
   - The completions, applied in turn, are in range and give the snapshot.
   - The snapshot has no id twice, apart from the copies that the last audited snapshot had.
   - Each warning has a later completion of its own that matches it, and each completion that needs a
@@ -108,17 +163,25 @@ The claims rest on definitions that never run, starting from `is_correct` in
   - Unless `allows_broad` is set, no change is empty, moves items to where they are, or gives an
     item the value that it has. No insertion or reset announces an id that was there before the
     operation, or that an earlier change in it announced.
-- The mirror is reported to disagree just when the first of those fails.
+- With full completions, the mirror is reported to disagree just when the first of those fails.
+- **An operation with bare completions passes only if some contents for them make it correct,** and
+  it's reported to disagree if none rebuild the snapshot. The contents that were found are checked
+  on every call, and the proof is that the check is the one above. Finding them is only tested.
 - Each change does what it says at any depth, and can be undone. It's refused just when it's out of
   range, and then it leaves the mirror as it was.
-- Making a suggestion's edits gives changes that replay to the snapshot. This is checked on every
-  call, and the proof is that no suggestion skips the check.
-- Afterward the auditor keeps nothing of the operation but its snapshot, so a correct operation
-  passes whatever came before it.
+- A suggestion's corrected changes replay to the snapshot. They're what its edits make of the stream,
+  with some contents for the bare completions that are left. This is checked on every call, and the
+  proof is that no suggestion skips the check.
+- Afterward the auditor keeps nothing of the operation but its snapshot, so a correct operation of
+  full completions passes whatever came before it.
 - No input makes `audit`, `check` or printing a report panic, unless it runs out of memory or a tree
   is too deep for the stack. That holds for a tree that the notifications build, too.
 
 The proofs stop there, and these are only tested:
+- That an operation with bare completions passes if some contents would, and isn't reported to
+  disagree if some rebuild the snapshot. So that a passing operation still passes when it's made
+  bare, and that a suggestion's edits end the disagreement with the rest left bare, are tested too.
+- That no stand-in is printed, or is the same as one of your ids or values.
 - Which faults a failing report lists, apart from a disagreement, and their details and wording.
   That includes whether a mistimed notification is called early or late.
 - That a suggestion is found at all, that its cause is the right one, and that a fresh stream isn't
@@ -129,16 +192,23 @@ The proofs stop there, and these are only tested:
 The tests have a separately written model that edits itself at random, with mistakes of index,
 order, timing and breadth planted in its streams. They also compare the verdicts on nonsense streams
 with those of a plain audit, and try the fresh stream between pairs of small trees of every shape.
-[test/import.sh](test/import.sh) runs and proves the example above in a project of its own.
+Those streams are made bare too, and in flat lists the verdicts are compared with those from trying
+all contents. [test/import.sh](test/import.sh) runs the examples above in a project of its own and
+proves the first, and [test/sizes.sh](test/sizes.sh) runs the largest bare streams.
 
 ## Speed
 Finding the faults takes time that grows with the number of items times the number of changes. In
 [bench/main.stet](bench/main.stet), 1,000 removals from 10,000 items take about 50 ms if they're
 correct, and 0.7 s to explain if one is missing. From 100,000 items, they take 0.7 s and 13 s.
 
+1,000 correct bare insertions into 10,000 items take about 50 ms, or 0.4 s if each has a snapshot,
+and 3 s to explain if they're faulty. The items that bare completions announce count as items here,
+even if no snapshot shows them. A million of those take about 1 s and 400 MB, and up to a second
+more for each change that covers them all.
+
 Suggestions can also grow with the square of the changes, of the items that were reordered, or of a
 tree's depth. They take 6 s for a faulty stream of 40,000 changes, 15 s for a reset that shuffles
 40,000 items, and 20 s for a tree of 30,000 levels. Set `suggestions_per_cause` to 0 to skip them.
 
 Trees are walked by recursion, so one of 100,000 levels can be checked, but one of a million runs
-out of stack.
+out of stack. That includes a tree that a long path implies beneath an unknown item.

@@ -1,6 +1,6 @@
 #!/bin/sh
 # A project that imports the package proves some of its claims again, and can fail where the
-# package's own proof passes. This runs and proves the README's example in such a project.
+# package's own proof passes. This runs the README's examples in such a project, and proves one.
 set -eu
 
 package=$PWD
@@ -12,11 +12,14 @@ cd "$work/user"
 stet add "$package" local/auditor >/dev/null
 rm -f src/main.tests
 
-# The README's first fenced block is the program, and its second is what that prints.
+# The README's fenced blocks come in pairs: a program, and then what it prints.
 block() { awk -v wanted="$1" '/^```/ { fences++; next } fences == 2 * wanted - 1' "$package/README.md"; }
-block 1 >src/main.stet
-block 2 >"$work/expected"
+for program in 3 1; do
+  block $program >src/main.stet
+  block $((program + 1)) >"$work/expected"
 
-stet run src/main.stet >"$work/printed"
-diff "$work/expected" "$work/printed"
+  stet run src/main.stet >"$work/printed"
+  diff "$work/expected" "$work/printed"
+done
+
 stet prove

@@ -5,5 +5,5 @@ set -eu
 work=$(mktemp -d)
 trap 'rm -rf "$work"' EXIT
 
-stet build test/sizes/main.stet -o "$work/sizes" >/dev/null
+stet build bench/sizes.stet -o "$work/sizes" >/dev/null
 "$work/sizes"

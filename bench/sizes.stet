@@ -1,4 +1,4 @@
-// Audits bare streams at the limits that README.md gives.
+// Audits bare streams at the limits that README.md gives. test/sizes.sh runs this.
 
 import auditor { Auditor, Extent, Fault, Item, Notification, Options, did_bare }
 
