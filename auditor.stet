@@ -191,7 +191,6 @@ fn Auditor.find_faults(self, stream: [Notification], snapshot: [Item]) -> List<F
   } else if agreement.find_disagreement(@mirror, stream, snapshot) is some(fault) {
     found.push(fault)
   } else {
-    prove is_filled_in(stream, stream)
     proof notifications.agreement_is_in_range(@mirror, stream, snapshot)
     if timing.find_fault(@mirror, stream) is some(fault) { found.push(fault) }
     if judges_breadth { found.append(breadth.find_faults(@mirror, stream)) }

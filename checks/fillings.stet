@@ -25,6 +25,7 @@ pub proof fn pairs_are_kept(filled: [Notification], stream: [Notification], need
   require is_filled_in(filled, stream), pairs_up(stream, needs_warnings)
   claim pairs_up(filled, needs_warnings)
 
+  // Pairing looks only at extents, so the same partners will do.
   prove every partners: List<Size?> {
     if is_valid(partners, stream, needs_warnings) { is_valid(partners, filled, needs_warnings) }
   }
@@ -52,18 +53,9 @@ pub proof fn one_more(before: [Item], earlier: [Notification], next: Notificatio
     is_narrow(before, longer)
   }
 
-  prove every count in 0..=earlier.size {
-    state_after(before, longer, count) == state_after(before, earlier, count)
-  } by {
-    prove longer[..count] == earlier[..count]
-  }
-
   prove every number in 0..earlier.size {
     is_needless(before, longer, number) == is_needless(before, earlier, number)
   } by {
     unfold is_needless(before, longer, number)
-    unfold is_needless(before, earlier, number)
   }
-
-  unfold is_needless(before, longer, earlier.size)
 }
