@@ -53,7 +53,7 @@
   were needed, since snapshots can't show what the model really did.
 - A missing change that fits at several points of a stream is suggested at the last one.
 - A suggested stream may have more moves than are needed.
-- A bare completion with a negative count is out of range, and one with a count of 0 changes nothing.
+- A bare completion with a negative count is out of range, and a count of 0 changes nothing.
 - An unknown item beneath a bare insertion or reset counts as announced by that completion.
 - A snapshot that can't fit settles nothing. It's early or late if it fits another point of the
   stream, given what the final snapshot and the earlier ones settled.

@@ -169,9 +169,9 @@ The claims rest on definitions that never run, starting from `is_correct` in
   on every call, and the proof is that the check is the one above. Finding them is only tested.
 - Each change does what it says at any depth, and can be undone. It's refused just when it's out of
   range, and then it leaves the mirror as it was.
-- A suggestion's corrected changes replay to the snapshot. They're what its edits make of the stream,
-  with some contents for the bare completions that are left. This is checked on every call, and the
-  proof is that no suggestion skips the check.
+- A suggestion's corrected changes replay to the snapshot. They're what its edits make of the
+  stream, with some contents for the bare completions that are left. This is checked on every call,
+  and the proof is that no suggestion skips the check.
 - Afterward the auditor keeps nothing of the operation but its snapshot, so a correct operation of
   full completions passes whatever came before it.
 - No input makes `audit`, `check` or printing a report panic, unless it runs out of memory or a tree
