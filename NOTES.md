@@ -1,19 +1,14 @@
 # Notes
 
 ## Open questions
-- Do the snapshots after a mistimed one still settle contents? Yes, each one that fits does, so a
-  broad change is reported beside the mistiming, as with full completions. One that's also mistimed
-  but happens to fit can then make a change look too broad.
-- Is a full update too broad if it repeats an earlier full update's value, on an item that no
-  snapshot settles? Yes, since no contents would make it pass. The fault leaves out that item's id.
-- A stream may be reported as out of range for needing over a million unseen items, and yet one
-  that passes has to pass when it's made bare. Where the two clash, the limit wins.
+None.
 
 ## Rules that must always hold
 1. A correct stream of notifications leaves the mirror exactly equal to my snapshot, and passes.
 2. A stream that doesn't rebuild my snapshot never passes.
 3. I'm offered a correction only if applying it removes the disagreement. That holds with the other
-   completions left bare, and its corrected changes replay to the snapshot.
+   completions left bare, and its corrected changes replay to the snapshot. Its destinations are
+   counted the way that my model counts them.
 4. One mistake never makes my later correct operations fail.
 5. A warning that nothing completes, or a change that lacks its warning, never passes.
 6. A notification that's sent at the wrong moment, or that covers items that didn't change, is
@@ -21,10 +16,13 @@
 7. No notification crashes the auditor or fills memory, however wild its numbers are, unless the
    tree is too deep for the stack.
 8. If an operation passes, it still passes with any of its completions made bare, unless it then
-   needs over a million items that no snapshot shows.
+   needs over a million items that no snapshot shows. There the limit wins.
 9. A stream that no contents could make correct never passes.
 10. A fault or a printed suggestion never shows an id or value that I didn't supply, and none of
     mine is mistaken for an unknown.
+11. An operation that passes with `counts_before_move` off still passes with it on, once its
+    destinations are counted that way.
+12. A fault quotes a notification with the numbers that I sent.
 
 ## Other rules
 - Removing an item and inserting it again in one operation is too broad, and so is a reset in which
@@ -57,9 +55,24 @@
 - An unknown item beneath a bare insertion or reset counts as announced by that completion.
 - A snapshot that can't fit settles nothing. It's early or late if it fits another point of the
   stream, given what the final snapshot and the earlier ones settled.
+- The snapshots after a mistimed one still settle contents if they fit, so a broad change is
+  reported beside the mistiming. One that's also mistimed but happens to fit can then make a change
+  look too broad.
+- A full update is too broad if it repeats an earlier full update's value, even on an item that no
+  snapshot settles. The fault leaves out that item's id.
 - A bare reset changes nothing only if the list is known to be empty both before and after it.
 - A report's suggestions hold at most four million unknown ids and values between them. One that
   would pass that is left out, so the cause may be `unexplained`.
 - If a long bare stream can be explained with few unseen items, explanations that need very many
   aren't offered too.
 - A bare completion is never blamed for its contents, though a full one beside it may be.
+
+## With `counts_before_move` on
+- Every index of a move's destination is counted in the model as it is just before that move, in
+  warnings and in full and bare completions. The items go in front of the item there, or last.
+- A destination at the first moved item, or just past the last, changes nothing. One that's between
+  two of them, is beneath one or doesn't exist is out of range.
+- A warning matches a completion only if both give the same numbers, even if neither goes anywhere.
+- A move of no items changes nothing, so long as its source and its destination exist.
+- A cause describes the numbers that I sent. So a destination is never blamed for being counted
+  before the move, and may be blamed for being counted after it.
