@@ -15,6 +15,7 @@ import ./checks/timing
 import ./explain/search
 import ./explain/suggestions { Shortlist }
 import ./stream/changes
+import ./stream/destinations { Counting }
 import ./stream/items
 import ./stream/notifications { is_full }
 
@@ -53,6 +54,13 @@ pub data Options {
   allows_broad: Bool = false,
   // How many corrections to offer for each cause. In a long stream, hundreds may fit equally well.
   suggestions_per_cause: Size = 3,
+  // Whether a move's destination is counted with the items still in place, as Qt does. Otherwise
+  // it's where the first item ends up. Suggestions count it the same way.
+  counts_before_move: Bool = false,
+}
+
+fn Options.counting(self) -> Counting {
+  if @counts_before_move { :before_move } else { :after_move }
 }
 
 // What it means for an operation's notifications to be right, if they give all their contents.
@@ -62,12 +70,23 @@ pub spec fn is_correct(
   snapshot: [Item],
   options: Options,
 ) -> Bool {
+  mirrored = options.counting().mirrored(stream)
   is_full(stream)
-    and notifications.agrees(before, stream, snapshot)
+    and rebuilds(before, stream, snapshot, options)
     and duplicates.has_no_new(before, snapshot)
     and pairs.pairs_up(stream, options.needs_warnings)
-    and timing.is_timely(before, stream)
-    and (options.allows_broad or breadth.is_narrow(before, stream))
+    and timing.is_timely(before, mirrored)
+    and (options.allows_broad or breadth.is_narrow(before, mirrored))
+}
+
+// The stream's completions turn `before` into the snapshot, if they give all their contents.
+pub spec fn rebuilds(
+  before: [Item],
+  stream: [Notification],
+  snapshot: [Item],
+  options: Options,
+) -> Bool {
+  notifications.agrees(before, options.counting().mirrored(stream), snapshot)
 }
 
 // Follows one model through its operations.
@@ -90,9 +109,14 @@ pub spec fn Auditor.could_accept(self, stream: [Notification], snapshot: [Item])
 }
 
 // Some contents for the bare completions would rebuild the snapshot.
-pub spec fn could_agree(before: [Item], stream: [Notification], snapshot: [Item]) -> Bool {
+pub spec fn could_agree(
+  before: [Item],
+  stream: [Notification],
+  snapshot: [Item],
+  options: Options,
+) -> Bool {
   any filled: List<Notification> {
-    is_filled_in(filled, stream) and notifications.agrees(before, filled, snapshot)
+    is_filled_in(filled, stream) and rebuilds(before, filled, snapshot, options)
   }
 }
 
@@ -109,14 +133,14 @@ pub fn Auditor.audit(edit self, stream: [Notification], take snapshot: List<Item
   // reported at least when no contents would do.
   claim if is_full(stream) {
     result.faults.any(fault => fault.is_disagreement())
-      == not notifications.agrees(old @mirror, stream, old snapshot)
+      == not rebuilds(old @mirror, stream, old snapshot, old @options)
   }
 
   claim result.faults.any(fault => fault.is_disagreement())
-    or could_agree(old @mirror, stream, old snapshot)
+    or could_agree(old @mirror, stream, old snapshot, old @options)
 
   claim every offered in result.suggestions {
-    suggestions.is_sound(offered, old @mirror, stream, old snapshot)
+    suggestions.is_sound(offered, old @mirror, stream, old snapshot, (old @options).counting())
   }
 
   // Nothing of this operation is left to affect the next.
@@ -136,7 +160,7 @@ pub fn Auditor.check(edit self, stream: [Notification], take snapshot: List<Item
   claim if succeeds { (old self).could_accept(stream, old snapshot) }
   claim if fails Report(report) {
     not report.is_clean() and every offered in report.suggestions {
-      suggestions.is_sound(offered, old @mirror, stream, old snapshot)
+      suggestions.is_sound(offered, old @mirror, stream, old snapshot, (old @options).counting())
     }
   }
 
@@ -150,7 +174,8 @@ pub fn Auditor.check(edit self, stream: [Notification], take snapshot: List<Item
 fn Auditor.examine(self, stream: [Notification], snapshot: [Item]) -> Report {
   found = @find_faults(stream, snapshot)
 
-  var shortlist = Shortlist.new(@mirror, stream, snapshot, @options.suggestions_per_cause)
+  var shortlist =
+    Shortlist.new(@mirror, stream, snapshot, @options.counting(), @options.suggestions_per_cause)
   if @options.suggestions_per_cause > 0 { search.offer_corrections(edit shortlist, found) }
 
   Report {
@@ -163,11 +188,12 @@ fn Auditor.examine(self, stream: [Notification], snapshot: [Item]) -> Report {
 fn Auditor.find_faults(self, stream: [Notification], snapshot: [Item]) -> List<Fault> {
   claim if is_full(stream) {
     result.any(fault => fault.is_disagreement())
-        == not notifications.agrees(@mirror, stream, snapshot)
+        == not rebuilds(@mirror, stream, snapshot, @options)
       and result.is_empty() == @accepts(stream, snapshot)
   }
 
-  claim result.any(fault => fault.is_disagreement()) or could_agree(@mirror, stream, snapshot)
+  claim result.any(fault => fault.is_disagreement())
+    or could_agree(@mirror, stream, snapshot, @options)
   claim if result.is_empty() { @could_accept(stream, snapshot) }
   claim every fault in result { fault.is_among(stream.size) }
   claim never panics except ["deep recursion", "deep values"]
@@ -179,23 +205,39 @@ fn Auditor.find_faults(self, stream: [Notification], snapshot: [Item]) -> List<F
   if duplicate is some(id) { found.push(:duplicate_id(id)) }
 
   judges_breadth = not @options.allows_broad and duplicate is none
-  if notifications.has_bare(stream) {
-    found.append(bare.find_faults(@mirror, stream, snapshot, judges_breadth))
-    prove every filled: List<Notification> {
-      if found.is_empty() and is_filled_in(filled, stream) {
-        is_full(filled) and pairs.pairs_up(filled, @options.needs_warnings)
-      }
-    } by {
-      fillings.pairs_are_kept(filled, stream, @options.needs_warnings)
+
+  // Only a stream that has to be converted is copied, since its snapshots may be large.
+  found
+    + if @options.counts_before_move {
+      replay_faults(
+        @mirror,
+        @options.counting().stream_for_mirror(stream),
+        snapshot,
+        judges_breadth,
+      )
+    } else {
+      replay_faults(@mirror, stream, snapshot, judges_breadth)
     }
-  } else if agreement.find_disagreement(@mirror, stream, snapshot) is some(fault) {
-    found.push(fault)
-  } else {
-    proof notifications.agreement_is_in_range(@mirror, stream, snapshot)
-    if timing.find_fault(@mirror, stream) is some(fault) { found.push(fault) }
-    if judges_breadth { found.append(breadth.find_faults(@mirror, stream)) }
+}
+
+// Returns the first disagreement, or else the faults of timing and breadth. The completions have to
+// count their destinations as the mirror does.
+fn replay_faults(
+  before: [Item],
+  stream: [Notification],
+  snapshot: [Item],
+  judges_breadth: Bool,
+) -> List<Fault> {
+  if notifications.has_bare(stream) {
+    return bare.find_faults(before, stream, snapshot, judges_breadth)
   }
 
+  if agreement.find_disagreement(before, stream, snapshot) is some(fault) { return [fault] }
+
+  proof notifications.agreement_is_in_range(before, stream, snapshot)
+  var found = List<Fault>()
+  if timing.find_fault(before, stream) is some(fault) { found.push(fault) }
+  if judges_breadth { found.append(breadth.find_faults(before, stream)) }
   found
 }
 

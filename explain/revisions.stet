@@ -2,6 +2,7 @@
 
 import ../checks/settling { Event, events_of, find_disagreement, settle }
 import ../stream/changes { Change }
+import ../stream/destinations { Counting }
 import ../stream/items { Item }
 import ../stream/notifications { Completion, Notification }
 import ../stream/sketchpads { Draft }
@@ -55,6 +56,7 @@ pub fn Revised.changes(
   self,
   before: [Item],
   snapshot: [Item],
+  counting: Counting,
   most_unknown: Size,
   edit stand_ins: StandIns,
 ) -> List<Change?>? {
@@ -62,8 +64,12 @@ pub fn Revised.changes(
 
   var drafts = Map<Int, Draft>()
   if @events.any(event => event.completion is some(:bare(_))) {
-    if find_disagreement(before, @events, snapshot, most_unknown) is not none { return none }
-    drafts = settle(before, @events, snapshot) catch _ { return none }
+    mirrored = @events.map(event => {
+      Event { ..event, completion: event.completion.map(said => counting.for_mirror(said)) }
+    })
+
+    if find_disagreement(before, mirrored, snapshot, most_unknown) is not none { return none }
+    drafts = settle(before, mirrored, snapshot) catch _ { return none }
   }
 
   var changes = List<Change?>.filled(@events.size, none)

@@ -3,6 +3,7 @@
 import ../checks/faults { Fault }
 import ../checks/settling { spare_for }
 import ../stream/changes { Change }
+import ../stream/destinations { Counting }
 import ../stream/items { count_items }
 import ../stream/notifications { Completion, completions_of, has_bare }
 import ../stream/sketchpads { Sketchpad }
@@ -53,7 +54,11 @@ fn offer_common_causes(edit shortlist: Shortlist, most_unknown: Size) {
 fn offer_rewrite(edit shortlist: Shortlist, cause: Cause) {
   changes = changes_between(shortlist.before, shortlist.snapshot) else return
   shortlist.offer(cause, [
-    Revision { at: 0, count: shortlist.stream.size, completions: in_full(changes) },
+    Revision {
+      at: 0,
+      count: shortlist.stream.size,
+      completions: in_full(changes, shortlist.counting),
+    },
   ])
 }
 
@@ -61,7 +66,7 @@ fn offer_rewrite(edit shortlist: Shortlist, cause: Cause) {
 fn offer_missing_end(edit shortlist: Shortlist) {
   announced = completions_of(shortlist.stream)
   var pad = Sketchpad.new(shortlist.before, shortlist.most_unknown)
-  if not announced.all(completion => pad.play(completion)) { return }
+  if not announced.all(completion => pad.play(shortlist.counting.for_mirror(completion))) { return }
 
   mirror = likeness(pad.sketch, shortlist.snapshot) else return
   rest = changes_between(mirror, shortlist.snapshot) else return
@@ -70,9 +75,16 @@ fn offer_missing_end(edit shortlist: Shortlist) {
   // More changes can mend any mirror. They only explain it if they needn't undo what was announced.
   if announced.size + rest.size <= whole.size {
     shortlist.offer(:missing, [
-      Revision { at: shortlist.stream.size, count: 0, completions: in_full(rest) },
+      Revision {
+        at: shortlist.stream.size,
+        count: 0,
+        completions: in_full(rest, shortlist.counting),
+      },
     ])
   }
 }
 
-fn in_full(changes: [Change]) -> List<Completion> { changes.map(change => :full(change)) }
+// Returns the completions that the model should send for these changes to the mirror.
+fn in_full(changes: [Change], counting: Counting) -> List<Completion> {
+  changes.map(change => :full(counting.change_for_model(change)))
+}

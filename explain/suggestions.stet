@@ -3,7 +3,8 @@
 import json { quote }
 import ../checks/faults { cite, list_some }
 import ../checks/settling { most_unseen }
-import ../stream/changes { Change, rebuilds, replayed }
+import ../stream/changes { Change }
+import ../stream/destinations { Counting }
 import ../stream/items { Item }
 import ../stream/notifications {
   Announcement, Completion, Notification, said_in, completions_of, extent_of, fills, has_bare,
@@ -76,6 +77,9 @@ pub type Shortlist {
   pub readonly before: [Item],
   pub readonly stream: [Notification],
   pub readonly snapshot: [Item],
+  // How the stream counts its destinations. The guesses and the suggestions count them that way
+  // too.
+  pub readonly counting: Counting,
   most_per_cause: Size,
   // How many unknown items a guess may need.
   pub most_unknown: Size = most_unseen,
@@ -86,7 +90,7 @@ pub type Shortlist {
   prefix: Text? = none,
   pub readonly accepted: List<Suggestion> = [],
 }
-  claim every kept in @accepted { is_sound(kept, @before, @stream, @snapshot) }
+  claim every kept in @accepted { is_sound(kept, @before, @stream, @snapshot, @counting) }
 
 // Making the suggestion's edits gives its corrected changes, apart from the contents of the bare
 // completions that are left, and those changes rebuild the snapshot.
@@ -95,10 +99,11 @@ pub spec fn is_sound(
   before: [Item],
   stream: [Notification],
   snapshot: [Item],
+  counting: Counting,
 ) -> Bool {
   are_in_order(offered.edits, stream.size)
     and fill_all(offered.corrected, edited(stream, offered.edits, stream.size))
-    and replayed(before, offered.corrected) == snapshot
+    and counting.replayed(before, offered.corrected) == snapshot
 }
 
 spec fn fill_all(changes: [Change], completions: [Completion]) -> Bool {
@@ -137,9 +142,10 @@ pub fn Shortlist.new(
   before: [Item],
   stream: [Notification],
   snapshot: [Item],
+  counting: Counting,
   most_per_cause: Size,
 ) -> Shortlist {
-  Shortlist { before, stream, snapshot, most_per_cause }
+  Shortlist { before, stream, snapshot, counting, most_per_cause }
 }
 
 // Keeps a guess if it's new, and the edited stream rebuilds the snapshot.
@@ -153,7 +159,7 @@ pub fn Shortlist.offer(edit self, cause: Cause, revisions: [Revision]) {
   prefix = @prefix else ""
   revised = revise(@stream, revisions)
   var stand_ins = StandIns.new(prefix, @spare_stand_ins)
-  filled = revised.changes(@before, @snapshot, @most_unknown, edit stand_ins) else {
+  filled = revised.changes(@before, @snapshot, @counting, @most_unknown, edit stand_ins) else {
     if stand_ins.has_run_out { @too_large.push(cause) }
     return
   }
@@ -161,7 +167,7 @@ pub fn Shortlist.offer(edit self, cause: Cause, revisions: [Revision]) {
   corrected = filled.filter_map(change => change)
   edits = edits_for(revisions, revised.starts, filled, @stream.size)
   if @accepted.any(kept => kept.cause == cause and kept.edits == edits) { return }
-  if not rebuilds(@before, corrected, @snapshot) { return }
+  if not @counting.rebuilds(@before, corrected, @snapshot) { return }
   if not are_filled_in(corrected, apply_edits(@stream, edits)) { return }
 
   @spare_stand_ins = stand_ins.spare()

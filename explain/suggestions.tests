@@ -5,7 +5,7 @@ test "only a guess that rebuilds the snapshot is kept, and only once" {
   before = tree("a b c")
   after = tree("a c")
   stream = [will(:remove([2], 1)), did(:remove([2], 1))]
-  var shortlist = Shortlist.new(before, stream, after, 9)
+  var shortlist = Shortlist.new(before, stream, after, :after_move, 9)
   for index in [0, 1, 1, 2, 3] {
     shortlist.offer(:unexplained, [
       Revision { at: 1, count: 1, completions: [:full(:remove([index], 1))] },
@@ -38,7 +38,7 @@ test "changes that differ in an id, a value or a number of children print as dif
 test "a bare guess gets the contents that are settled, and the rest are marked as unknown" {
   (before, after) = (tree("?0:1"), tree("x=1 y=2 ?0:1"))
   stream = [did_bare(:insert([1], 3)), did_bare(:remove([0], 1)), did_bare(:update([1], 1))]
-  var shortlist = Shortlist.new(before, stream, after, 9)
+  var shortlist = Shortlist.new(before, stream, after, :after_move, 9)
   for count in 0..5 {
     shortlist.offer(:wrong_index, [
       Revision { at: 0, count: 1, completions: [:bare(:insert([0], count))] },

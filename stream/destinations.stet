@@ -2,9 +2,9 @@
 //
 // The numbers alone decide this, so it needs no snapshot, and works among unknown items too.
 
-import ./changes { Change }
-import ./items { Position }
-import ./notifications { Completion, Extent }
+import ./changes { Change, rebuilds, replayed }
+import ./items { Item, Position }
+import ./notifications { Announcement, Completion, Extent, Notification }
 
 // When a model counts a destination. The mirror always counts it after the move.
 pub type Counting = after_move | before_move
@@ -64,6 +64,32 @@ pub fn Counting.for_mirror(self, take completion: Completion) -> Completion {
   }
 }
 
+// Warnings don't change the mirror, so they keep their numbers.
+pub fn Counting.announcement_for_mirror(self, announcement: Announcement) -> Announcement {
+  match announcement {
+    :will(extent) => :will(extent)
+    :did(change) => :did(@change_for_mirror(change))
+    :did_bare(extent) => :did_bare(@extent_for_mirror(extent))
+  }
+}
+
+pub fn Counting.stream_for_mirror(self, stream: [Notification]) -> List<Notification> {
+  claim result == @mirrored(stream)
+
+  stream.map(sent => {
+    Notification { announcement: @announcement_for_mirror(sent.announcement), seen: sent.seen }
+  })
+}
+
+pub fn Counting.rebuilds(self, before: [Item], said: [Change], snapshot: [Item]) -> Bool {
+  claim result == (@replayed(before, said) == snapshot)
+
+  // This saves a copy of the changes' contents.
+  if self is :after_move { return rebuilds(before, said, snapshot) }
+
+  rebuilds(before, said.map(change => @change_for_mirror(change)), snapshot)
+}
+
 // These take a change to the mirror, and return how the model would say it.
 
 pub fn Counting.change_for_model(self, take change: Change) -> Change {
@@ -80,4 +106,20 @@ pub fn Counting.extent_for_model(self, take extent: Extent) -> Extent {
   }
 
   extent
+}
+
+// The stream, with its completions' destinations counted as the mirror counts them.
+pub spec fn Counting.mirrored(self, stream: [Notification]) -> [Notification] {
+  if self is :after_move { return stream }
+
+  stream.map(sent => {
+    Notification { announcement: @announcement_for_mirror(sent.announcement), seen: sent.seen }
+  })
+}
+
+// What the model's changes make of a tree in turn, or none if one of them is out of range.
+pub spec fn Counting.replayed(self, before: [Item], said: [Change]) -> [Item]? {
+  if self is :after_move { return replayed(before, said) }
+
+  replayed(before, said.map(change => @change_for_mirror(change)))
 }

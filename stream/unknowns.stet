@@ -25,6 +25,9 @@ pub fn StandIns.complete(edit self, completion: Completion, draft: read Draft?) 
 
   match completion {
     :full(change) => change
+
+    // A move has no contents, and its draft may count the destination another way.
+    :bare(:move(from, count, to)) => :move(from, count, to)
     :bare(extent) => {
       change = try @fill(try draft)
       if extent_of(change) == extent { change } else { none }

@@ -1,0 +1,99 @@
+// The reports on a model that counts a move's destination with the items still in place.
+
+import auditor { Auditor, Extent, Notification, Options, Position, Report, did, did_bare, will }
+import ./trees { tree }
+
+const options = Options { needs_warnings: false, counts_before_move: true }
+
+fn audited(before: Str, stream: [Notification], after: Str) -> Report {
+  var watcher = Auditor.new(tree(before), options)
+  watcher.audit(stream, tree(after))
+}
+
+// A test that calls this runs with the completion full, and with it bare.
+fn did_move(from: Position, count: Int, to: Position) -> Notification {
+  each(did(:move(from, count, to)), did_bare(:move(from, count, to)))
+}
+
+test "items go in front of the one at the destination, unless the option is off" {
+  stream = [did_move([0], 1, [3])]
+  expect audited("a b c d e", stream, "b c a d e").is_clean()
+
+  var watcher = Auditor.new(tree("a b c d e"), Options { needs_warnings: false })
+  expect watcher.audit(stream, tree("b c a d e")).faults == [:mismatch([2], :other_item("d", "a"))]
+}
+
+test "items go last at the list's length, and a move up the list isn't shifted" {
+  var watcher = Auditor.new(tree("a b c d e"), options)
+  watcher.check([did_move([0], 2, [5])], tree("c d e a b"))
+  watcher.check([did_move([4], 1, [0])], tree("b c d e a"))
+}
+
+test "every index of the path is counted before the move" {
+  expect audited("a f ( x ) g ( y )", [did_move([0], 1, [1, 1])], "f ( x a ) g ( y )").is_clean()
+  expect audited("f ( x y ) g", [did_move([0, 0], 1, [1])], "f ( y ) x g").is_clean()
+}
+
+test "a destination at either edge of the moved items changes nothing" {
+  to = each(1, 2)
+  stream = [did_move([1], 1, [to])]
+  expect "{audited("a b c", stream, "a b c")}"
+    == "fault: #0 (did move 1 from [1] to [{to}]) changes nothing"
+
+  var watcher = Auditor.new(tree("a b c"), Options { ..options, allows_broad: true })
+  watcher.check(stream, tree("a b c"))
+}
+
+test "a destination between the moved items, beneath one or past the end is out of range" {
+  expect audited("a b c", [did_move([0], 2, [1])], "a b c").faults == [:out_of_range(0)]
+
+  model = "f ( x ) g ( y )"
+  to: Position = each([0, 0], [3], [2, 0], [1, 2], [-1], [])
+  report = audited(model, [did_move([0], 1, to)], model)
+  expect report.faults == [:out_of_range(0)]
+  expect "{report}".lines()[0] == "fault: #0 (did move 1 from [0] to {to}) is out of range"
+}
+
+fn insert_and_move(warned: Position) -> Report {
+  var watcher = Auditor.new(tree("a b c"), Options { counts_before_move: true })
+  stream = [
+    will(:insert([0], 1)),
+    did_bare(:insert([0], 1)),
+    will(:move([1], 1, warned), tree("x a b c")),
+    did_bare(:move([1], 1, [4]), tree("x b c a")),
+  ]
+  watcher.audit(stream, tree("x b c a"))
+}
+
+test "a warning counts its destination the same way" {
+  expect insert_and_move([4]).is_clean()
+  expect "{insert_and_move([3])}"
+    == "fault: #2 (will move 1 from [1] to [3]) doesn't match #3 (did move 1 from [1] to [4])"
+}
+
+test "a warning needs the same numbers, even if both go nowhere or are out of range" {
+  idle = [will(:move([1], 1, [1])), did_move([1], 1, [2])]
+  expect audited("a b c", idle, "a b c").faults == [:wrong_warning(0, 1), :no_effect(1)]
+
+  inside = [will(:move([0], 3, [1])), did_move([0], 3, [2])]
+  expect audited("a b c", inside, "a b c").faults == [:wrong_warning(0, 1), :out_of_range(1)]
+}
+
+test "a destination may be in an unknown item" {
+  stream = [did_bare(:insert([2], 1)), did_move([0], 1, [2, 1])]
+  expect audited("a b", stream, "b f ( c a )").is_clean()
+}
+
+test "a fresh stream counts its destinations the same way" {
+  report = audited("a b c", [did(:reset([], tree("b c a")))], "b c a")
+  expect report.suggestions.map(offer => offer.corrected) == [[:move([0], 1, [3])]]
+}
+
+test "so do missing changes, and the moves that a suggestion leaves alone keep their numbers" {
+  stream = [did_move([0], 1, [3])]
+  report = audited("a b c d e f", stream, "b c a e f d=1")
+  expect report.suggestions.any(offer => {
+    offer.cause == :missing
+      and offer.corrected == [:move([0], 1, [3]), :move([3], 1, [6]), :update([5], ["1"])]
+  })
+}
