@@ -27,9 +27,10 @@ test "a correct stream passes with any completions bare, and any snapshots left 
   is_tree = each(true, false)
   bare_percent = each(50, 100)
   seen_percent = each(0, 30, 100)
+  counts_before_move = each(false, true)
   for seed in 0..200 {
-    var model = Outline.new(seed, is_tree), watcher = Auditor.new(model.snapshot())
-    var rng = random.new(seed)
+    var model = Outline.new(seed, is_tree, counts_before_move), rng = random.new(seed)
+    var watcher = Auditor.new(model.snapshot(), Options { counts_before_move })
     for steps in 0..8 {
       operation = model.operate(steps)
       var stream = made_bare(operation.stream, edit rng, bare_percent)
@@ -44,10 +45,15 @@ test "a correct stream passes with any completions bare, and any snapshots left 
 
 test "making nonsense bare adds no fault, and changes none if snapshots show it all" (seed: u32) {
   var rng = random.new(seed)
-  options = Options { needs_warnings: rng.below(4) == 0, allows_broad: rng.below(2) == 0 }
+  options = Options {
+    needs_warnings: rng.below(4) == 0,
+    allows_broad: rng.below(2) == 0,
+    counts_before_move: each(false, true),
+  }
+
   for _ in 0..30 {
     before = items(edit rng, 2)
-    (stream, after) = half_sense(edit rng, before)
+    (stream, after) = half_sense(edit rng, before, options)
     full = faults(before, stream, after, options)
     bare = faults(before, made_bare(stream, edit rng, 70), after, options)
     (was, now) = (verdict_of(full), verdict_of(bare))
@@ -80,11 +86,15 @@ fn list_change(edit rng: Rng) -> Change {
 
 // Returns a stream in which some changes aren't those that were made, and some snapshots are late
 // or early. It also returns the final snapshot.
-fn list_operation(edit rng: Rng, before: [Item]) -> (List<Notification>, List<Item>) {
+fn list_operation(
+  edit rng: Rng,
+  before: [Item],
+  options: Options,
+) -> (List<Notification>, List<Item>) {
   var stream = List<Notification>(), states: List<List<Item>> = [before]
   for step in 0..rng.below(5) {
     made = list_change(edit rng)
-    states.push(changed(states[step], made) else states[step])
+    states.push(changed(states[step], made, options) else states[step])
     if states[step + 1] == states[step] and rng.below(8) > 0 { continue }
     stream.push(did(if rng.below(8) == 0 { list_change(edit rng) } else { made }))
     if rng.below(2) == 0 { stream[stream.size - 1].seen = states[step + 1] }
@@ -98,11 +108,11 @@ fn list_operation(edit rng: Rng, before: [Item]) -> (List<Notification>, List<It
 }
 
 test "a list gets the same verdict as from trying all contents" {
-  options = Options { needs_warnings: false }
+  options = Options { needs_warnings: false, counts_before_move: each(false, true) }
   var rng = random.new(each(0..4)), verdicts = Set<Verdict>()
   for _ in 0..2000 {
     before = rows(edit rng, rng.below(4))
-    (full, after) = list_operation(edit rng, before)
+    (full, after) = list_operation(edit rng, before, options)
     stream = made_bare(full, edit rng, 75)
     found = faults(before, stream, after, options)
 

@@ -1,6 +1,8 @@
 // The reports on a model that counts a move's destination with the items still in place.
 
-import auditor { Auditor, Extent, Notification, Options, Position, Report, did, did_bare, will }
+import auditor { Auditor, Change, Notification, Options, Position, Report, did, did_bare, will }
+import ./nonsense { verdict_of }
+import ./plain_audit { changed, judge }
 import ./trees { tree }
 
 const options = Options { needs_warnings: false, counts_before_move: true }
@@ -82,6 +84,26 @@ test "a warning needs the same numbers, even if both go nowhere or are out of ra
 test "a destination may be in an unknown item" {
   stream = [did_bare(:insert([2], 1)), did_move([0], 1, [2, 1])]
   expect audited("a b", stream, "b f ( c a )").is_clean()
+}
+
+// Returns each path of up to `depth` indexes that are below 5.
+fn paths(depth: Int) -> List<Position> {
+  if depth <= 0 { return [[]] }
+  paths(depth - 1).flat_map(rest => List.filled_by(5, index => [index] + rest)) + [[]]
+}
+
+test "every move in a small tree gets the same verdict as from a plain audit" {
+  before = tree("a ( b c ( d ) e ) f g ( h ( i j ) )")
+  count = each(0..4)
+  for from in paths(3).filter(path => changed(before, :remove(path, 0)) is not none) {
+    for to in paths(4) {
+      move = Change.move(from, count, to)
+      after = changed(before, move, options) else before
+      var watcher = Auditor.new(before, Options { ..options, suggestions_per_cause: 0 })
+      expect verdict_of(watcher.audit([did(move)], after).faults)
+        == judge(before, [did(move)], after, options)
+    }
+  }
 }
 
 test "a fresh stream counts its destinations the same way" {

@@ -34,7 +34,8 @@ pub fn change(edit rng: Rng) -> Change {
 }
 
 test "nonsense never crashes the auditor, or spoils its mirror" {
-  var rng = random.new(each(0..10)), watcher = Auditor.new([])
+  options = Options { counts_before_move: each(false, true) }
+  var rng = random.new(each(0..10)), watcher = Auditor.new([], options)
   for _ in 0..2000 {
     stream = List.filled_by(rng.below(5), _ => did(change(edit rng)))
     snapshot = items(edit rng, 2)
@@ -70,19 +71,23 @@ test "any honest change passes after nonsense, whatever state that left the mode
 }
 
 // Returns a stream and a snapshot that are right often enough to reach every check.
-pub fn half_sense(edit rng: Rng, before: [Item]) -> (List<Notification>, List<Item>) {
+pub fn half_sense(
+  edit rng: Rng,
+  before: [Item],
+  options: Options = Options {},
+) -> (List<Notification>, List<Item>) {
   var stream = List<Notification>(), states: List<List<Item>> = [before]
   for _ in 0..rng.below(5) {
     state = states[states.size - 1]
     var made = change(edit rng)
-    while changed(state, made) is none and rng.below(20) > 0 { made = change(edit rng) }
+    while changed(state, made, options) is none and rng.below(20) > 0 { made = change(edit rng) }
 
     for _ in 0..[0, 1, 1, 1, 1, 1, 1, 2][rng.below(8)] {
       warned = if rng.below(10) == 0 { change(edit rng) } else { made }
       stream.push(will(warning_for(warned), glimpse(edit rng, states)))
     }
 
-    states.push(changed(state, made) else state)
+    states.push(changed(state, made, options) else state)
     stream.push(did(made, glimpse(edit rng, states)))
   }
 
@@ -120,11 +125,16 @@ pub fn verdict_of(faults: [Fault]) -> Verdict {
 }
 
 test "nonsense with warnings and snapshots gets the same verdict as from a plain audit" {
-  options = Options { needs_warnings: each(true, false), allows_broad: each(true, false) }
+  options = Options {
+    needs_warnings: each(true, false),
+    allows_broad: each(true, false),
+    counts_before_move: each(false, true),
+  }
+
   var rng = random.new(each(0..3)), verdicts = Set<Verdict>()
   for _ in 0..2000 {
     before = items(edit rng, 2)
-    (stream, snapshot) = half_sense(edit rng, before)
+    (stream, snapshot) = half_sense(edit rng, before, options)
     var watcher = Auditor.new(before, options), checker = Auditor.new(before, options)
     report = watcher.audit(stream, snapshot)
     verdict = judge(before, stream, snapshot, options)

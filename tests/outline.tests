@@ -15,6 +15,7 @@ data Run { start: Int, end: Int, position: Position, count: Int }
 pub type Outline {
   rng: random.Rng,
   is_tree: Bool,
+  counts_before_move: Bool,
   lines: List<Line> = [],
   serial: Int = 0,
   steps_left: Int = 0,
@@ -27,8 +28,9 @@ pub fn Operation.changes(self) -> List<Change> {
   @stream.filter_map(sent => if sent.announcement is :did(change) { change } else { none })
 }
 
-pub fn Outline.new(seed: Int, is_tree: Bool) -> Outline {
-  var outline = Outline { rng: random.new(seed), is_tree }
+// A seed makes the same changes, however their destinations are counted.
+pub fn Outline.new(seed: Int, is_tree: Bool, counts_before_move: Bool = false) -> Outline {
+  var outline = Outline { rng: random.new(seed), is_tree, counts_before_move }
   for _ in 0..outline.rng.below(7) { outline.insert() }
   outline
 }
@@ -83,11 +85,17 @@ fn Outline.move(edit self) {
   gap = pick_gap(edit @rng, @lines[..run.start] + @lines[run.end..], @is_tree)
   if gap.position == run.position { return }
 
-  @warn(:move(run.position, run.count, gap.position))
+  var to = copy gap.position
+  if @counts_before_move {
+    line = if gap.line <= run.start { gap.line } else { gap.line + run.end - run.start }
+    to = position_after(@lines[..line], gap.position.size - 1)
+  }
+
+  @warn(:move(run.position, run.count, to))
   moved = copy @lines[run.start..run.end]
   @lines.remove_range(run.start, run.end)
   @paste(gap, moved)
-  @sent.push(did(:move(run.position, run.count, gap.position), @snapshot()))
+  @sent.push(did(:move(run.position, run.count, to), @snapshot()))
 }
 
 fn Outline.update(edit self) {

@@ -20,8 +20,8 @@ pub fn judge(before: [Item], stream: [Notification], after: [Item], options: Opt
   var state = copy before, shown = ids_in(before), is_mistimed = false, is_broad = false
   for sent in stream {
     if sent.announcement is :did(change) {
-      next = changed(state, change) else return disagreement
-      if is_needless(state, change, shown) { is_broad = true }
+      next = changed(state, change, options) else return disagreement
+      if is_needless(state, change, shown, options) { is_broad = true }
       shown += ids_in(next)
       state = next
     }
@@ -38,7 +38,7 @@ pub fn judge(before: [Item], stream: [Notification], after: [Item], options: Opt
   }
 }
 
-pub fn changed(items: [Item], change: Change) -> List<Item>? {
+pub fn changed(items: [Item], change: Change, options: Options = Options {}) -> List<Item>? {
   match change {
     :insert(at, added) => {
       (left, _, right) = try split(items, at, 0)
@@ -48,6 +48,7 @@ pub fn changed(items: [Item], change: Change) -> List<Item>? {
       (left, _, right) = try split(items, at, count)
       with_level(items, at[..at.size - 1], left + right)
     }
+    :move(from, count, to) if options.counts_before_move => moved_in_place(items, from, count, to)
     :move(from, count, to) => {
       (_, moved, _) = try split(items, from, count)
       changed(try changed(items, :remove(from, count)), :insert(to, moved))
@@ -64,6 +65,24 @@ pub fn changed(items: [Item], change: Change) -> List<Item>? {
       with_level(items, parent, added)
     }
   }
+}
+
+const hole = Item { id: "$hole" }
+
+// Leaves holes in place of the moved items until they're at the destination, so no index shifts.
+fn moved_in_place(items: [Item], from: [Int], count: Int, to: [Int]) -> List<Item>? {
+  (left, moved, right) = try split(items, from, count)
+  holed = with_level(items, from[..from.size - 1], left + moved.map(_ => hole) + right)
+  (above, _, below) = try split(holed, to, 0)
+  if above.last() == hole and below.first() == hole { return none }
+  if split(holed, to[..to.size - 1], 1) is some((_, parent, _)) and parent == [hole] { return none }
+
+  without_holes(try changed(holed, :insert(to, moved)))
+}
+
+fn without_holes(items: [Item]) -> List<Item> {
+  kept = items.filter(item => item != hole)
+  kept.map(item => Item { ..item, children: without_holes(item.children) })
 }
 
 fn level(items: [Item], parent: [Int]) -> List<Item>? {
@@ -86,11 +105,14 @@ fn split(items: [Item], at: [Int], count: Int) -> (List<Item>, List<Item>, List<
 }
 
 // `shown` has the ids of every state so far.
-fn is_needless(items: [Item], change: Change, shown: [Text]) -> Bool {
+fn is_needless(items: [Item], change: Change, shown: [Text], options: Options) -> Bool {
   match change {
     :insert(_, added) => added.is_empty() or ids_in(added).any(id => shown.has(id))
     :remove(_, count) => count == 0
-    :move(from, count, to) => count == 0 or from == to
+    :move(from, count, to) => {
+      past_last = from[..from.size - 1] + [from[from.size - 1] + count]
+      count == 0 or to == from or (options.counts_before_move and to == past_last)
+    }
     :update(at, values) => {
       (_, covered, _) = split(items, at, values.size) else panic("the update is in range")
       values.is_empty() or List.filled_by(values.size, i => covered[i].value == values[i]).has(true)

@@ -15,7 +15,7 @@ pub fn judge_list(
   largest_reset: Int,
 ) -> (Verdict, Int?) {
   tries = with_variables(stream, largest_reset).map(open => {
-    (settled, misfits) = settle(before, open, after)
+    (settled, misfits) = settle(before, open, after, options)
     (judge(before, settled, after, options), misfits)
   })
 
@@ -60,10 +60,14 @@ fn settle(
   before: [Item],
   stream: [Notification],
   after: [Item],
+  options: Options,
 ) -> (List<Notification>, List<Bool>) {
   var state = copy before, states = List<List<Item>>()
   for sent in stream {
-    if sent.announcement is :did(change) { state = changed(state, change) else return (stream, []) }
+    if sent.announcement is :did(change) {
+      state = changed(state, change, options) else return (stream, [])
+    }
+
     states.push(state)
   }
 

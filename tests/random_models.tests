@@ -16,6 +16,18 @@ test "a correct stream rebuilds the snapshot, and passes" {
   }
 }
 
+test "the same operations pass with their destinations counted before each move" {
+  is_tree = each(true, false)
+  for seed in 0..300 {
+    var model = Outline.new(seed, is_tree, counts_before_move: true)
+    var watcher = Auditor.new(model.snapshot(), Options { counts_before_move: true })
+    for steps in 0..6 {
+      operation = model.operate(steps)
+      expect watcher.check(operation.stream, operation.after) succeeds
+    }
+  }
+}
+
 test "losing any notification but an update's warning is a fault, and the next operation passes" {
   is_tree = each(true, false)
   for seed in 0..300 {
