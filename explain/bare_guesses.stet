@@ -3,6 +3,7 @@
 // A blank fits any item, so the first conflict may come after the place where the change belongs,
 // or beneath it. These guesses are only positions and counts, and most of them won't fit.
 
+import ../stream/destinations { Counting }
 import ../stream/items { Position, parent_of }
 import ../stream/notifications { Extent, count_of, positions_of }
 import ../stream/positions { shifted }
@@ -10,13 +11,19 @@ import ../stream/sketches { Sketch, differ }
 import ../stream/sketchpads { Sketchpad }
 import ./slips { with_count }
 
-// `said` is what the model sent at this step, if anything. Both sketches are left as they were.
-pub fn guess_extents(edit mirror: Sketchpad, edit goal: Sketchpad, said: Extent?) -> List<Extent> {
+// `said` is what the model sent at this step, if anything. It and the guesses count destinations as
+// the model does. Both sketches are left as they were.
+pub fn guess_extents(
+  edit mirror: Sketchpad,
+  edit goal: Sketchpad,
+  said: Extent?,
+  counting: Counting,
+) -> List<Extent> {
   conflict = mirror.sketch.first_conflict(goal.sketch)
   var guesses = List<Extent>()
   if conflict is some(at) {
     guesses += guess_updates(mirror.sketch, goal.sketch, at, said)
-    guesses += guess_runs(edit mirror, edit goal, at, said)
+    guesses += guess_runs(edit mirror, edit goal, at, said, counting)
     if is_replaced(mirror.sketch, goal.sketch, parent_of(at)) {
       guesses.push(:reset(parent_of(at)))
     }
@@ -24,10 +31,13 @@ pub fn guess_extents(edit mirror: Sketchpad, edit goal: Sketchpad, said: Extent?
 
   // A change among blanks leaves no conflict, and nor does one end of a move.
   if said is some(extent) and (conflict is none or extent is :move(_, _, _)) {
-    guesses += guess_in_range(mirror.sketch, extent) + guess_in_range(goal.sketch, extent)
+    guesses += guess_in_range(mirror.sketch, extent, counting)
+      + guess_in_range(goal.sketch, extent, counting)
   }
 
-  Set.of(guesses).keys().filter(guess => not (guess is :move(from, _, to) and from == to))
+  Set.of(guesses).keys().filter(guess => {
+    not (counting.extent_for_mirror(guess) is :move(from, _, to) and from == to)
+  })
 }
 
 // Guesses that some items came, went or moved, near the conflict or where the model said.
@@ -36,6 +46,7 @@ fn guess_runs(
   edit goal: Sketchpad,
   conflict: [Int],
   said: Extent?,
+  counting: Counting,
 ) -> List<Extent> {
   said_at = said.map(positions_of) else []
   var guesses = List<Extent>()
@@ -49,11 +60,11 @@ fn guess_runs(
     for count in counts {
       guesses.extend([:remove(at, count), :insert(at, count)])
       for (from, to) in find_ends(edit mirror, goal.sketch, at, count) {
-        guesses.push(:move(from, count, to))
+        guesses.push(counting.extent_for_model(:move(from, count, to)))
       }
 
       for (to, from) in find_ends(edit goal, mirror.sketch, at, count) {
-        guesses.push(:move(from, count, to))
+        guesses.push(counting.extent_for_model(:move(from, count, to)))
       }
     }
   }
@@ -74,7 +85,7 @@ fn is_replaced(mirror: Sketch, goal: Sketch, parent: [Int]) -> Bool {
 
 // Changes one of the numbers that were said, so as to stay among the sketch's items. A position
 // goes to either end of its own list, of its parent's or of the top one.
-fn guess_in_range(sketch: Sketch, said: Extent) -> List<Extent> {
+fn guess_in_range(sketch: Sketch, said: Extent, counting: Counting) -> List<Extent> {
   count = count_of(said) else 1
   var guesses = List<Extent>()
   for end, at in positions_of(said) {
@@ -84,7 +95,10 @@ fn guess_in_range(sketch: Sketch, said: Extent) -> List<Extent> {
 
     for parent in [parent_of(at), parent_of(parent_of(at)), at[..0]] {
       guesses.push(with_position(copy said, end, parent + [0]))
-      if sketch.from_position(parent + [0]) is some((siblings, _)) and 0 < count < siblings.size {
+      (siblings, _) = sketch.from_position(parent + [0]) else continue
+      if end == 1 and counting is :before_move {
+        guesses.push(with_position(said, end, parent + [siblings.size]))
+      } else if 0 < count < siblings.size {
         guesses.push(with_position(said, end, parent + [siblings.size - count]))
       }
     }

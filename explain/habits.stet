@@ -8,11 +8,18 @@ import ./slips { Slip, mend, mend_stale }
 import ./suggestions { Cause, Shortlist }
 
 pub fn offer_all(edit shortlist: Shortlist) {
+  counting = shortlist.counting
+
   // A model often has separate code for each kind of change, so a habit may affect just one kind.
   for kinds in [copy Kind.all[..]] + Kind.all.map(kind => List.filled(1, kind)) {
-    offer_habit(edit shortlist, :stale_index, kinds, mend_stale)
+    offer_habit(
+      edit shortlist,
+      :stale_index,
+      kinds,
+      (said, earlier) => mend_stale(said, earlier, counting),
+    )
     for slip in Slip.all {
-      offer_habit(edit shortlist, slip.cause, kinds, (completion, _) => mend(completion, slip))
+      offer_habit(edit shortlist, slip.cause, kinds, (said, _) => mend(said, slip, counting))
     }
   }
 
@@ -20,8 +27,8 @@ pub fn offer_all(edit shortlist: Shortlist) {
   offer_habit(edit shortlist, :wrong_order, Kind.all, (_, earlier) => backward[earlier.size])
 }
 
-// Corrects every change of the given kinds. `correct` also gets the earlier ones, as corrected,
-// and returns none for a change that can't have the habit.
+// Corrects every change of the given kinds. `correct` also gets the earlier ones, as corrected
+// and as the mirror counts them, and returns none for a change that can't have the habit.
 inline fn offer_habit(
   edit shortlist: Shortlist,
   cause: Cause,
@@ -35,12 +42,12 @@ inline fn offer_habit(
 
     said = completion_of(sent.announcement) else continue
     if not kinds.has(kind_of(said.extent())) {
-      earlier.push(said.extent())
+      earlier.push(shortlist.counting.extent_for_mirror(said.extent()))
       continue
     }
 
     mended = correct(said, earlier) else said
-    earlier.push(mended.extent())
+    earlier.push(shortlist.counting.extent_for_mirror(mended.extent()))
     if mended != said {
       revisions.push(Revision { at: number, count: 1, completions: [mended] })
     }

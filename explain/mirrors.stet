@@ -1,6 +1,7 @@
 // The state that a stream has reached at one of its steps, on which the search tries its guesses.
 
 import ../stream/changes { Change, applied, apply, apply_in_range }
+import ../stream/destinations { Counting }
 import ../stream/items { Item }
 import ../stream/notifications { Completion }
 import ../stream/sketches { Sketch }
@@ -16,8 +17,14 @@ pub trait Mirror {
   reaches(edit self, goal: Sketch, trial: [Completion]) -> Bool
 
   // Returns guesses that reach the goal in one step. `said` is what the model sent at this step, if
-  // it sent anything. This leaves the goal as it was.
-  find_fitting(edit self, edit goal: Sketchpad, said: Completion?) -> List<Completion>
+  // it sent anything. It and the guesses count destinations as the model does, unlike the
+  // completions above. This leaves the goal as it was.
+  find_fitting(
+    edit self,
+    edit goal: Sketchpad,
+    said: Completion?,
+    counting: Counting,
+  ) -> List<Completion>
 }
 
 // The mirror for a stream of full completions, which knows every item.
@@ -53,14 +60,24 @@ pub ExactMirror is Mirror {
     reaches_from(edit @items, goal, trial)
   }
 
-  fn find_fitting(edit self, edit goal: Sketchpad, said: Completion?) -> List<Completion> {
+  fn find_fitting(
+    edit self,
+    edit goal: Sketchpad,
+    said: Completion?,
+    counting: Counting,
+  ) -> List<Completion> {
     announced: Change? = if said is some(:full(change)) { change } else { none }
-    var guesses = guess_changes(@items, goal.sketch, announced).map(guess => Completion.full(guess))
+    var guesses = guess_changes(@items, goal.sketch, announced)
+      .map(guess => Completion.full(counting.change_for_model(guess)))
     if said is some(completion) {
-      for slip in Slip.all { guesses.push_unique(mend(completion, slip) else continue) }
+      for slip in Slip.all {
+        guesses.push_unique(mend(completion, slip, counting) else continue)
+      }
     }
 
-    guesses.filter(guess => guess != said and reaches_from(edit @items, goal.sketch, [guess]))
+    guesses.filter(guess => {
+      guess != said and reaches_from(edit @items, goal.sketch, [counting.for_mirror(guess)])
+    })
   }
 }
 

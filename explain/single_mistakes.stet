@@ -5,6 +5,7 @@
 // shows what it should have been, and rules out wrong guesses without replaying the whole stream.
 
 import ../stream/arrivals { added_ids }
+import ../stream/destinations { Counting }
 import ../stream/items { add_counts, count_items, parent_of }
 import ../stream/notifications {
   Completion, Extent, changes_of, completion_of, count_of, has_bare, inverse_of, kind_of,
@@ -48,7 +49,10 @@ fn offer_with<M: Mirror + Owned>(edit shortlist: Shortlist, take mirror: M, spar
 
 // A step is an index into `steps`.
 type Search<M: Mirror + Owned> {
+  // The completions, with their destinations counted as the mirror counts them.
   steps: List<Completion>,
+  // The same ones as the model sent them. A mistake is in these numbers.
+  said: List<Completion>,
   // Each completion's index among the notifications.
   numbers: List<Size>,
   // The state after the first few steps.
@@ -56,7 +60,7 @@ type Search<M: Mirror + Owned> {
   // The state that the step being tried has to reach.
   goal: Sketchpad,
 }
-  claim @numbers.size == @steps.size
+  claim @numbers.size == @steps.size == @said.size
   claim every step in 1..@numbers.size { @numbers[step - 1] < @numbers[step] }
 
 spec fn Search.is_for(self, shortlist: Shortlist) -> Bool {
@@ -66,13 +70,14 @@ spec fn Search.is_for(self, shortlist: Shortlist) -> Bool {
 fn Search.new(shortlist: Shortlist, take mirror: M, spare: Size) -> Search<M> {
   claim result.is_for(shortlist)
 
-  var numbers = List<Size>(), steps = List<Completion>()
+  var numbers = List<Size>(), said = List<Completion>()
   for number, sent in shortlist.stream {
-    steps.push(completion_of(sent.announcement) else continue)
+    said.push(completion_of(sent.announcement) else continue)
     numbers.push(number)
   }
 
-  Search { steps, numbers, mirror, goal: Sketchpad.new(shortlist.snapshot, spare) }
+  steps = said.map(completion => shortlist.counting.for_mirror(completion))
+  Search { steps, said, numbers, mirror, goal: Sketchpad.new(shortlist.snapshot, spare) }
 }
 
 // Tries a change that wasn't announced before this step. It often fits at many steps, so only the
@@ -82,7 +87,7 @@ fn Search.offer_missing(edit self, edit shortlist: Shortlist, step: Size) {
 
   if shortlist.has(:missing) or not @mirror.seek(@steps[..step]) { return }
 
-  fitting = @mirror.find_fitting(edit @goal, none)
+  fitting = @mirror.find_fitting(edit @goal, none, shortlist.counting)
   missing = fitting.min_by(count_moved) else return
   at = if step == 0 { 0 } else { @numbers[step - 1] + 1 }
   shortlist.offer(:missing, [Revision { at, count: 0, completions: [missing] }])
@@ -94,15 +99,16 @@ fn Search.offer_replacements(edit self, edit shortlist: Shortlist, step: Size) {
 
   if not @mirror.seek(@steps[..step]) { return }
 
-  announced = @steps[step]
+  announced = @said[step]
   at = @numbers[step]
-  if @steps.get(step + 1) != announced and @mirror.reaches(@goal.sketch, []) {
-    cause: Cause = if @steps.get(step - 1) == announced { :repeated } else { :spurious }
+  if @said.get(step + 1) != announced and @mirror.reaches(@goal.sketch, []) {
+    cause: Cause = if @said.get(step - 1) == announced { :repeated } else { :spurious }
     shortlist.offer(cause, [Revision { at, count: 1, completions: [] }])
   }
 
-  for right in @mirror.find_fitting(edit @goal, announced).sorted_by(count_moved) {
-    for cause in name_causes(announced, right, @steps[..step]) {
+  for right in @mirror.find_fitting(edit @goal, announced, shortlist.counting)
+      .sorted_by(count_moved) {
+    for cause in name_causes(announced, right, @steps[..step], shortlist.counting) {
       shortlist.offer(cause, [Revision { at, count: 1, completions: [right] }])
     }
   }
@@ -118,14 +124,19 @@ fn Search.offer_swap(edit self, edit shortlist: Shortlist, step: Size) {
   if not @mirror.reaches(@goal.sketch, [second, first]) { return }
 
   shortlist.offer(:wrong_order, [
-    Revision { at: @numbers[step], count: 1, completions: [second] },
-    Revision { at: @numbers[step + 1], count: 1, completions: [first] },
+    Revision { at: @numbers[step], count: 1, completions: [@said[step + 1]] },
+    Revision { at: @numbers[step + 1], count: 1, completions: [@said[step]] },
   ])
 }
 
 // Returns each common mistake that turns the right change into the announced one, or else just
 // says how the two differ.
-fn name_causes(announced: Completion, right: Completion, earlier: [Completion]) -> List<Cause> {
+fn name_causes(
+  announced: Completion,
+  right: Completion,
+  earlier: [Completion],
+  counting: Counting,
+) -> List<Cause> {
   // Contents are ignored, since a listener that reads them at a wrong index gets wrong ones too.
   said = announced.extent()
   meant = right.extent()
@@ -133,7 +144,7 @@ fn name_causes(announced: Completion, right: Completion, earlier: [Completion]) 
   var causes = List<Cause>()
   if has_stale_position(said, meant, earlier) { causes.push(:stale_index) }
   for slip in Slip.all {
-    if mend(announced, slip) is some(mended) and mended.extent() == meant {
+    if mend(announced, slip, counting) is some(mended) and mended.extent() == meant {
       causes.push(slip.cause)
     }
   }

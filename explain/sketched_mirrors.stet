@@ -1,5 +1,6 @@
 // The mirror for a stream that has bare completions, whose items may be blank.
 
+import ../stream/destinations { Counting }
 import ../stream/items { Item }
 import ../stream/notifications { Completion, Extent, count_of, kind_of, positions_of }
 import ../stream/sketches { Sketch }
@@ -41,19 +42,25 @@ pub SketchedMirror is Mirror {
 
   fn reaches(edit self, goal: Sketch, trial: [Completion]) -> Bool { @pad.reaches(goal, trial) }
 
-  fn find_fitting(edit self, edit goal: Sketchpad, said: Completion?) -> List<Completion> {
-    guesses = guess_extents(edit @pad, edit goal, said?.extent())
+  fn find_fitting(
+    edit self,
+    edit goal: Sketchpad,
+    said: Completion?,
+    counting: Counting,
+  ) -> List<Completion> {
+    guesses = guess_extents(edit @pad, edit goal, said?.extent(), counting)
     announced = said else {
-      fitting = guesses.filter_map(guess => @fit(goal.sketch, guess, none))
+      fitting = guesses.filter_map(guess => @fit(goal.sketch, guess, none, counting))
 
       // A blank can swallow an item that was moved, which then looks removed or inserted.
       moves = fitting.filter(guess => guess is :bare(:move(_, _, _)))
       return if moves.is_empty() { fitting } else { moves }
     }
 
-    var fitting = @mendings(announced).filter_map(guess => @fit(goal.sketch, guess, announced))
+    var fitting = @mendings(announced, counting)
+      .filter_map(guess => @fit(goal.sketch, guess, announced, counting))
     others = (guesses + @guess_resets(goal.sketch, announced.extent())).filter_map(
-      guess => @fit(goal.sketch, guess, announced)
+      guess => @fit(goal.sketch, guess, announced, counting)
     )
     for guess in nearest(others, announced.extent()) { fitting.push_unique(guess) }
 
@@ -63,11 +70,20 @@ pub SketchedMirror is Mirror {
 
 // Returns a completion of this extent that fits in place of what was said. It keeps the contents
 // that were said if it can.
-fn SketchedMirror.fit(edit self, goal: Sketch, extent: Extent, said: Completion?) -> Completion? {
-  if said == :bare(extent) or not @pad.reaches(goal, [:bare(extent)]) { return none }
+fn SketchedMirror.fit(
+  edit self,
+  goal: Sketch,
+  extent: Extent,
+  said: Completion?,
+  counting: Counting,
+) -> Completion? {
+  if said == :bare(extent) or not @pad.reaches(goal, [counting.for_mirror(:bare(extent))]) {
+    return none
+  }
+
   if said is some(:full(change))
       and with_extent(:full(change), extent) is some(kept)
-      and @pad.reaches(goal, [kept]) {
+      and @pad.reaches(goal, [counting.for_mirror(kept)]) {
     return if kept == said { none } else { kept }
   }
 
@@ -79,14 +95,14 @@ fn SketchedMirror.fit(edit self, goal: Sketch, extent: Extent, said: Completion?
 const most_recent = 8
 
 // Returns what the completion should have covered, for each common mistake that it may have.
-fn SketchedMirror.mendings(self, said: Completion) -> List<Extent> {
+fn SketchedMirror.mendings(self, said: Completion, counting: Counting) -> List<Extent> {
   var extents: List<Extent> = [said.extent()]
   for slip in Slip.all {
-    extents.push_unique(mend(said, slip)?.extent() else continue)
+    extents.push_unique(mend(said, slip, counting)?.extent() else continue)
   }
 
   for age in List.filled_by(most_recent, steps => steps + 1) + [@made.size] {
-    extents.push_unique(mend_stale(said, @made.last_items(age))?.extent() else continue)
+    extents.push_unique(mend_stale(said, @made.last_items(age), counting)?.extent() else continue)
   }
 
   extents

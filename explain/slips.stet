@@ -1,5 +1,6 @@
 // Common slips in the numbers of a change, and how to mend each.
 
+import ../stream/destinations { Counting }
 import ../stream/items { Position }
 import ../stream/notifications { Completion, Extent }
 import ../stream/positions { follow, shifted }
@@ -17,7 +18,7 @@ pub table Slip      | cause: Cause {
 }
 
 // Returns what the completion should have been if it has this slip, or none if it can't have it.
-pub fn mend(completion: Completion, slip: Slip) -> Completion? {
+pub fn mend(completion: Completion, slip: Slip, counting: Counting) -> Completion? {
   said = completion.extent()
 
   // These are counted by their contents.
@@ -35,6 +36,7 @@ pub fn mend(completion: Completion, slip: Slip) -> Completion? {
     :last_as_count =>
       with_count(said, (index, last) => (try last.checked_sub(index)).checked_add(1))
     :stale_destination => {
+      if counting is :before_move { return none }
       :move(from, count, to) = said else return none
       :move(from, count, try followed(to, [:remove(from, count)]))
     }
@@ -45,16 +47,21 @@ pub fn mend(completion: Completion, slip: Slip) -> Completion? {
   })
 }
 
-// Returns what the completion should have been if its positions predate the `earlier` changes.
-pub fn mend_stale(completion: Completion, earlier: [Extent]) -> Completion? {
+// Returns what the completion should have been if its positions predate the `earlier` changes to
+// the mirror.
+pub fn mend_stale(completion: Completion, earlier: [Extent], counting: Counting) -> Completion? {
   said = completion.extent()
-  :move(from, count, to) =
-    said else return with_extent(completion, try with_positions(said, at => followed(at, earlier)))
 
-  // A destination is counted without the moved items, so put them back while it's followed.
-  source = try followed(from, earlier)
-  gap = try followed(try followed(to, [:insert(from, count)]), earlier)
-  with_extent(completion, :move(source, count, try followed(gap, [:remove(source, count)])))
+  // This destination is counted without the moved items, so put them back while it's followed.
+  if counting is :after_move and said is :move(from, count, to) {
+    source = try followed(from, earlier)
+    gap = try followed(try followed(to, [:insert(from, count)]), earlier)
+    return with_extent(completion, :move(source, count, try followed(gap, [
+      :remove(source, count),
+    ])))
+  }
+
+  with_extent(completion, try with_positions(said, at => followed(at, earlier)))
 }
 
 // Returns the completion with other numbers, or none if it has contents that don't suit them.

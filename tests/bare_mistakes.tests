@@ -5,6 +5,7 @@ import auditor {
   Auditor, Cause, Change, Extent, Notification, Options, Position, Report, did, did_bare,
 }
 import random { Rng }
+import ../stream/destinations { Counting }
 import ../stream/notifications { has_bare, inverse_of }
 import ../stream/positions { follow }
 import ./bare_models { made_bare }
@@ -29,15 +30,21 @@ const planted_causes: List<Cause> = [
 ]
 
 // Returns none if the step that's drawn can't have this mistake.
-fn plant(take stream: List<Notification>, cause: Cause, edit rng: Rng) -> List<Notification>? {
+fn plant(
+  take stream: List<Notification>,
+  cause: Cause,
+  counting: Counting,
+  edit rng: Rng,
+) -> List<Notification>? {
   extents = stream.filter_map(sent => sent.announcement.completed_extent())
   step = rng.below(stream.size)
+  earlier = extents[..step].map(extent => counting.extent_for_mirror(extent))
   match cause {
     :missing => _ = stream.remove(step)
     :repeated => stream.insert(step, stream[step])
     :spurious => stream.insert(step, did_bare(any_kind([rng.below(3)], 2, edit rng)))
     :wrong_order => stream.swap(step, max(step - 1, 0))
-    else => stream[step] = did_bare(try spoil(extents[step], cause, extents[..step], edit rng))
+    else => stream[step] = did_bare(try spoil(extents[step], cause, earlier, edit rng))
   }
 
   stream
@@ -117,11 +124,20 @@ fn any_kind(at: Position, count: Int, edit rng: Rng) -> Extent {
   kinds[rng.below(4)]
 }
 
-const options = Options { needs_warnings: false, allows_broad: true, suggestions_per_cause: 99 }
+const lenient = Options { needs_warnings: false, allows_broad: true, suggestions_per_cause: 99 }
+
+fn options_for(operation: Operation) -> Options {
+  Options { ..lenient, counts_before_move: operation.counts_before_move }
+}
 
 fn audited(operation: Operation, stream: [Notification]) -> Report {
-  var watcher = Auditor.new(operation.before, options)
+  var watcher = Auditor.new(operation.before, options_for(operation))
   watcher.audit(stream, operation.after)
+}
+
+// Runs the test with each way of counting in which a model can make this mistake.
+fn counting_for(cause: Cause) -> Counting {
+  if cause is :stale_destination { :after_move } else { each(Counting.all) }
 }
 
 data Trial { operation: Operation, stream: List<Notification>, report: Report }
@@ -129,15 +145,16 @@ data Trial { operation: Operation, stream: List<Notification>, report: Report }
 // Returns the audits of operations of up to `most_steps` changes that have a bare completion, and
 // that the mistake made disagree.
 fn trials(cause: Cause, is_tree: Bool, most_steps: Int) -> List<Trial> {
+  counting = counting_for(cause)
   var found = List<Trial>()
   for seed in 0..200 {
-    var model = Outline.new(seed, is_tree), rng = random.new(seed)
+    var model = Outline.new(seed, is_tree, counting is :before_move), rng = random.new(seed)
     operation = model.operate(1 + seed % most_steps)
     full = operation.changes().map(change => did(change))
     if full.is_empty() { continue }
 
     percent = if seed % 5 < 3 { 100 } else { 60 }
-    stream = plant(made_bare(full, edit rng, percent), cause, edit rng) else continue
+    stream = plant(made_bare(full, edit rng, percent), cause, counting, edit rng) else continue
     if not has_bare(stream) { continue }
 
     report = audited(operation, stream)
@@ -181,6 +198,7 @@ test "a suggestion's edits remove the disagreement, with the other completions l
   cause = planted_causes[each(0..planted_causes.size)]
   for trial in trials(cause, each(true, false), 6) {
     (before, after) = (trial.operation.before, trial.operation.after)
+    options = options_for(trial.operation)
     for offer in trial.report.suggestions {
       var edited = copy trial.stream
       for _, step in reverse offer.edits {
@@ -224,8 +242,9 @@ test "a habit is always put right, whatever mix of bare changes it runs through"
     Cause.index_off_by_one, :count_off_by_one, :end_as_count, :reversed_move, :stale_destination,
   )
   is_tree = each(true, false)
+  counts_before_move = counting_for(cause) is :before_move
   for seed in 0..200 {
-    var model = Outline.new(seed, is_tree)
+    var model = Outline.new(seed, is_tree, counts_before_move)
     operation = model.operate(1 + seed % 6)
     stream = operation.changes().map(warning_for).map(right => {
       // The same numbers are drawn for each change.

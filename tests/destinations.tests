@@ -1,6 +1,8 @@
 // The reports on a model that counts a move's destination with the items still in place.
 
-import auditor { Auditor, Change, Notification, Options, Position, Report, did, did_bare, will }
+import auditor {
+  Auditor, Cause, Change, Notification, Options, Position, Report, did, did_bare, will,
+}
 import ./nonsense { verdict_of }
 import ./plain_audit { changed, judge }
 import ./trees { tree }
@@ -118,4 +120,37 @@ test "so do missing changes, and the moves that a suggestion leaves alone keep t
     offer.cause == :missing
       and offer.corrected == [:move([0], 1, [3]), :move([3], 1, [6]), :update([5], ["1"])]
   })
+}
+
+// Returns the first suggestion's cause, and the stream that it corrects this one to.
+fn best(before: Str, stream: [Notification], after: Str) -> (Cause, List<Change>) {
+  suggestion = audited(before, stream, after).suggestions[0]
+  (suggestion.cause, suggestion.corrected)
+}
+
+test "a mistake is looked for in the numbers that were sent" {
+  (before, after) = ("a b c d e f", "b c a d e f")
+  right: List<Change> = [:move([0], 1, [3])]
+  expect best(before, [did_move([3], 1, [0])], after) == (:reversed_move, right)
+  expect best(before, [did_move([1], 1, [4])], after) == (:index_off_by_one, right)
+  expect best(before, [did_move([0], 2, [3])], after) == (:count_off_by_one, right)
+}
+
+test "a count is put right though it put the destination among the moved items" {
+  expect audited("a b c d e f", [did_move([0], 5, [3])], "b c a d e f").suggestions.any(offer => {
+    offer.cause == :wrong_count and offer.corrected == [:move([0], 1, [3])]
+  })
+}
+
+test "a stale index is followed through a move" {
+  stream = [did_move([0], 1, [3]), did_move([0], 1, [5])]
+  expect best("a b c d e f", stream, "b c d e a f")
+    == (:stale_index, [:move([0], 1, [3]), :move([2], 1, [5])])
+}
+
+test "a move that goes nowhere keeps its numbers beside a correction" {
+  to = each(1, 2)
+  stream = [did_move([1], 1, [to]), did(:remove([3], 1))]
+  expect audited("a b c", stream, "a b").suggestions
+    .any(offer => { offer.corrected == [:move([1], 1, [to]), :remove([2], 1)] })
 }

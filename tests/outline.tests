@@ -22,7 +22,12 @@ pub type Outline {
   sent: List<Notification> = [],
 }
 
-pub data Operation { before: List<Item>, stream: List<Notification>, after: List<Item> }
+pub data Operation {
+  before: List<Item>,
+  stream: List<Notification>,
+  after: List<Item>,
+  counts_before_move: Bool = false,
+}
 
 pub fn Operation.changes(self) -> List<Change> {
   @stream.filter_map(sent => if sent.announcement is :did(change) { change } else { none })
@@ -53,7 +58,12 @@ pub fn Outline.operate(edit self, steps: Int) -> Operation {
     }
   }
 
-  Operation { before, stream: @sent.take(), after: @snapshot() }
+  Operation {
+    before,
+    stream: @sent.take(),
+    after: @snapshot(),
+    counts_before_move: @counts_before_move,
+  }
 }
 
 // Sends a warning. Sometimes the model then updates some items before it makes the change.

@@ -55,15 +55,18 @@ fn with_index(take change: Change, index: Int) -> Change {
 }
 
 fn audited(operation: Operation, changes: [Change]) -> Report {
-  var watcher = Auditor.new(operation.before, Options { needs_warnings: false, allows_broad: true })
+  counts_before_move = operation.counts_before_move
+  options = Options { needs_warnings: false, allows_broad: true, counts_before_move }
+  var watcher = Auditor.new(operation.before, options)
   watcher.audit(changes.map(change => did(change)), operation.after)
 }
 
 test "making a suggestion's edits removes the disagreement" {
   mistake = each(Mistake.all)
   is_tree = each(true, false)
+  counts_before_move = each(false, true)
   for seed in 0..200 {
-    var model = Outline.new(seed, is_tree)
+    var model = Outline.new(seed, is_tree, counts_before_move)
     operation = model.operate(1 + seed % 6)
     if operation.changes().is_empty() { continue }
 
@@ -86,8 +89,9 @@ test "making a suggestion's edits removes the disagreement" {
 test "a repeat, a swap, or any mistake in an operation of one change is explained" {
   mistake = each(Mistake.all)
   is_tree = each(true, false)
+  counts_before_move = each(false, true)
   for seed in 0..200 {
-    var model = Outline.new(seed, is_tree)
+    var model = Outline.new(seed, is_tree, counts_before_move)
     operation = model.operate(if mistake is :repeat | :swap { 5 } else { 1 })
     if operation.changes().is_empty() { continue }
 
@@ -106,9 +110,16 @@ fn keep_first_item(edit operation: Operation) {
 test "an index that's off by one is always put right, whatever comes before and after it" {
   offset = each(-1, 1)
   is_tree = each(true, false)
-  options = Options { needs_warnings: false, allows_broad: true, suggestions_per_cause: 99 }
+  counts_before_move = each(false, true)
+  options = Options {
+    needs_warnings: false,
+    allows_broad: true,
+    suggestions_per_cause: 99,
+    counts_before_move,
+  }
+
   for seed in 0..150 {
-    var model = Outline.new(seed, is_tree)
+    var model = Outline.new(seed, is_tree, counts_before_move)
     var operation = model.operate(8)
     if seed % 2 == 0 { keep_first_item(edit operation) }
     for step, change in operation.changes() {
@@ -152,8 +163,9 @@ fn with_more(take change: Change, extra: fn(Int) -> Int) -> Change {
 test "a habit is always put right, whatever mix of changes it runs through" {
   habit = each(Habit.all)
   is_tree = each(true, false)
+  counts_before_move = each(false, true)
   for seed in 0..200 {
-    var model = Outline.new(seed, is_tree)
+    var model = Outline.new(seed, is_tree, counts_before_move)
     operation = model.operate(1 + seed % 6)
     report = audited(operation, operation.changes().map(change => with_habit(change, habit)))
     expect report.is_clean() or report.suggestions.any(offer => {
@@ -174,8 +186,9 @@ fn without_positions(change: Change) -> Extent {
 
 test "a stale index or one that's off by one is only blamed if the kind and count are right" {
   is_tree = each(true, false)
+  counts_before_move = each(false, true)
   for seed in 0..500 {
-    var model = Outline.new(seed, is_tree)
+    var model = Outline.new(seed, is_tree, counts_before_move)
     operation = model.operate(4)
     var spoiled = operation.changes()
     _ = spoiled.pop()
