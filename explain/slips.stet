@@ -14,6 +14,7 @@ pub table Slip      | cause: Cause {
   end_as_count      | :end_as_count
   last_as_count     | :end_as_count
   stale_destination | :stale_destination
+  final_destination | :final_destination
   reversed_move     | :reversed_move
 }
 
@@ -39,6 +40,11 @@ pub fn mend(completion: Completion, slip: Slip, counting: Counting) -> Completio
       if counting is :before_move { return none }
       :move(from, count, to) = said else return none
       :move(from, count, try followed(to, [:remove(from, count)]))
+    }
+    :final_destination => {
+      if counting is :after_move { return none }
+      :move(from, count, to) = said else return none
+      :move(from, count, try followed(to, [:insert(from, count)]))
     }
     :reversed_move => {
       :move(from, count, to) = said else return none

@@ -16,6 +16,7 @@ import ./revisions { Revision, are_in_turn, revise }
 pub table Cause     | summary: Str {
   stale_index       | "an index was taken before an earlier removal, insertion or move"
   stale_destination | "a move's destination was counted before its items were taken out"
+  final_destination | "a move's destination was counted after its items were taken out"
   reversed_move     | "a move's source and destination are swapped"
   index_off_by_one  | "an index is off by one"
   count_off_by_one  | "a count is off by one"

@@ -15,6 +15,7 @@ import ./plain_audit { judge, warning_for }
 const planted_causes: List<Cause> = [
   :stale_index,
   :stale_destination,
+  :final_destination,
   :reversed_move,
   :index_off_by_one,
   :count_off_by_one,
@@ -62,6 +63,10 @@ fn spoil(take extent: Extent, cause: Cause, earlier: [Extent], edit rng: Rng) ->
     :stale_destination => {
       :move(from, count, to) = edit extent else return none
       _ = follow(edit to, :insert(from, count))
+    }
+    :final_destination => {
+      :move(from, count, to) = edit extent else return none
+      _ = follow(edit to, :remove(from, count))
     }
     :reversed_move => extent = if extent is :move(_, _, _) {
       inverse_of(extent)
@@ -137,7 +142,11 @@ fn audited(operation: Operation, stream: [Notification]) -> Report {
 
 // Runs the test with each way of counting in which a model can make this mistake.
 fn counting_for(cause: Cause) -> Counting {
-  if cause is :stale_destination { :after_move } else { each(Counting.all) }
+  match cause {
+    :stale_destination => :after_move
+    :final_destination => :before_move
+    else => each(Counting.all)
+  }
 }
 
 data Trial { operation: Operation, stream: List<Notification>, report: Report }
@@ -174,7 +183,7 @@ fn Trial.is_put_right(self) -> Bool {
 test "a slip, a swap or a surplus change is always put right" {
   cause = each(
     Cause.stale_destination, :reversed_move, :index_off_by_one, :count_off_by_one, :end_as_count,
-    :wrong_order, :repeated, :spurious,
+    :wrong_order, :repeated, :spurious, :final_destination,
   )
   for trial in trials(cause, each(true, false), 6) { expect trial.is_put_right() }
 }
@@ -240,6 +249,7 @@ fn texts_of(change: Change) -> List<Text> {
 test "a habit is always put right, whatever mix of bare changes it runs through" {
   cause = each(
     Cause.index_off_by_one, :count_off_by_one, :end_as_count, :reversed_move, :stale_destination,
+    :final_destination,
   )
   is_tree = each(true, false)
   counts_before_move = counting_for(cause) is :before_move

@@ -154,3 +154,24 @@ test "a move that goes nowhere keeps its numbers beside a correction" {
   expect audited("a b c", stream, "a b").suggestions
     .any(offer => { offer.corrected == [:move([1], 1, [to]), :remove([2], 1)] })
 }
+
+test "a listener that still converts its destinations is told so" {
+  report = audited("a b c d e", [did_move([0], 1, [2]), did_move([0], 2, [3])], "a d e b c")
+  expect "{report}".lines()[..6] == [
+    `fault: at [0], the mirror has "c", but the model has "a"`,
+    "suggestion: a move's destination was counted after its items were taken out",
+    "  in place of #0 (did move 1 from [0] to [2]), announce:",
+    "    move 1 from [0] to [3]",
+    "  in place of #1 (did move 2 from [0] to [3]), announce:",
+    "    move 2 from [0] to [5]",
+  ]
+}
+
+test "a destination isn't blamed for being counted the way that the option says" {
+  report = audited("a b c d e", [did_move([0], 1, [4])], "b c a d e")
+  expect report.suggestions[0].cause == :wrong_index
+
+  var watcher = Auditor.new(tree("a b c d e"), Options { needs_warnings: false })
+  expect watcher.audit([did_move([0], 1, [2])], tree("b c d a e")).suggestions[0].cause
+    == :wrong_index
+}
