@@ -207,8 +207,8 @@ fn Auditor.find_faults(self, stream: [Notification], snapshot: [Item]) -> List<F
   judges_breadth = not @options.allows_broad and duplicate is none
 
   // Only a stream that has to be converted is copied, since its snapshots may be large.
-  found
-    + if @options.counts_before_move {
+  found.append(
+    if @options.counts_before_move {
       replay_faults(
         @mirror,
         @options.counting().stream_for_mirror(stream),
@@ -218,6 +218,27 @@ fn Auditor.find_faults(self, stream: [Notification], snapshot: [Item]) -> List<F
     } else {
       replay_faults(@mirror, stream, snapshot, judges_breadth)
     }
+  )
+
+  prove every filled: List<Notification> {
+    if is_filled_in(filled, @options.counting().mirrored(stream)) {
+      any said: List<Notification> {
+        is_filled_in(said, stream) and @options.counting().mirrored(said) == filled
+      }
+    }
+  } by {
+    fillings.contents_carry_over(filled, stream, @options.counting())
+  }
+
+  prove every filled: List<Notification> {
+    if found.is_empty() and is_filled_in(filled, stream) {
+      is_full(filled) and pairs.pairs_up(filled, @options.needs_warnings)
+    }
+  } by {
+    fillings.pairs_are_kept(filled, stream, @options.needs_warnings)
+  }
+
+  found
 }
 
 // Returns the first disagreement, or else the faults of timing and breadth. The completions have to

@@ -3,6 +3,7 @@
 
 import ../stream/arrivals { arriving, has_arrived }
 import ../stream/changes { applied }
+import ../stream/destinations { Counting }
 import ../stream/items { Item }
 import ../stream/notifications { Notification, extent_of, state_after }
 import ./breadth { is_narrow, is_needless, is_needless_next }
@@ -28,6 +29,29 @@ pub proof fn pairs_are_kept(filled: [Notification], stream: [Notification], need
   // Pairing looks only at extents, so the same partners will do.
   prove every partners: List<Size?> {
     if is_valid(partners, stream, needs_warnings) { is_valid(partners, filled, needs_warnings) }
+  }
+}
+
+// A move has no contents, so contents that suit the mirror's numbers suit the model's too.
+pub proof fn contents_carry_over(
+  filled: [Notification],
+  stream: [Notification],
+  counting: Counting,
+) {
+  require is_filled_in(filled, counting.mirrored(stream))
+  claim any said: List<Notification> {
+    is_filled_in(said, stream) and counting.mirrored(said) == filled
+  }
+
+  said = range_list(0, stream.size).map(number => with_move_of(stream[number], filled[number]))
+  prove is_filled_in(said, stream) and counting.mirrored(said) == filled
+}
+
+spec fn with_move_of(sent: Notification, filled: Notification) -> Notification {
+  if sent.announcement is :did(:move(from, count, to)) | :did_bare(:move(from, count, to)) {
+    Notification { announcement: :did(:move(from, count, to)), seen: sent.seen }
+  } else {
+    filled
   }
 }
 
