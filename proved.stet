@@ -6,8 +6,11 @@ import ./checks/breadth { is_needless }
 import ./checks/duplicates { copies, removal_adds_no_copy }
 import ./checks/pairs { is_valid }
 import ./stream/arrivals { state_has_arrived }
-import ./stream/changes { Change, applied, apply }
+import ./stream/changes { Change, applied, apply, fits }
+import ./stream/destinations { Counting, landing_of }
 import ./stream/items { Item, Position, ids_of }
+import ./stream/landings { is_among, lands_right }
+import ./stream/levels { is_place, row_at, run_at, with_run }
 import ./stream/notifications { agreement_is_in_range, extent_of, is_full, state_after }
 
 // A duplicate id fails one of the first two operations, even if the model started with it.
@@ -132,6 +135,48 @@ pub fn bare_update_passes(
   watcher.audit([did_bare(:update([at], count))], after).is_clean()
 }
 
+// With `counts_before_move`, a move passes only if it's the change that's described next, whether
+// it's full or bare.
+pub fn move_in_place_passes(
+  before: [Item],
+  from: Position,
+  count: Int,
+  to: Position,
+  is_bare: Bool,
+  after: [Item],
+) -> Bool {
+  claim if result {
+    applied(before, Counting.before_move.change_for_mirror(:move(from, count, to))) == after
+  }
+
+  var watcher = Auditor.new(before, Options { needs_warnings: false, counts_before_move: true })
+  sent = if is_bare { did_bare(:move(from, count, to)) } else { did(:move(from, count, to)) }
+  watcher.audit([sent], after).is_clean()
+}
+
+// Such a move is in range just when its source and its destination are there, and the
+// destination isn't between the moved items or beneath one. Once they're taken out, they go to a
+// place that has the same item and the same parent as the destination had.
+pub proof fn destination_is_kept(items: [Item], from: Position, count: Int, to: Position) {
+  spec move = Counting.before_move.change_for_mirror(:move(from, count, to))
+
+  claim fits(items, move)
+    == (run_at(items, from, count) is not none
+      and is_place(items, to)
+      and (to == from or not is_among(to, from, count)))
+  claim move is :move(source, moved, landing)
+    and source == from
+    and moved == count
+    and if fits(items, move) and with_run(items, from, count, []) is some(rest) {
+      (if to == from { landing == from } else { row_at(rest, landing) == row_at(items, to) })
+        and row_at(rest, landing[..landing.size - 1]) == row_at(items, to[..to.size - 1])
+    }
+
+  if with_run(items, from, count, []) is some(rest) {
+    lands_right(items, from, count, to, rest, landing_of(from, count, to))
+  }
+}
+
 // A view is never left showing old items by a model that completed nothing.
 pub proof fn silence_never_passes(
   before: [Item],
@@ -218,6 +263,22 @@ pub fn move(edit list: List<Item>, from: Int, count: Int, to: Int) -> Bool {
   }
 
   apply(edit list, :move([from], count, [to])) is not none
+}
+
+pub fn move_in_place(edit list: List<Item>, from: Int, count: Int, to: Int) -> Bool {
+  spec was = old list
+  spec end = from + count
+
+  claim result == (0 <= from <= end <= was.size and (0 <= to <= from or end <= to <= was.size))
+  claim if result and to <= from {
+    list == was[..to] + was[from..end] + was[to..from] + was[end..]
+  }
+
+  claim if result and to >= end {
+    list == was[..from] + was[end..to] + was[from..end] + was[to..]
+  }
+
+  apply(edit list, Counting.before_move.change_for_mirror(:move([from], count, [to]))) is not none
 }
 
 pub fn update(edit list: List<Item>, at: Int, values: [Text]) -> Bool {

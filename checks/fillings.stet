@@ -43,13 +43,15 @@ pub proof fn contents_carry_over(
     is_filled_in(said, stream) and counting.mirrored(said) == filled
   }
 
-  said = range_list(0, stream.size).map(number => with_move_of(stream[number], filled[number]))
+  said = range_list(0, stream.size).map(number => as_said(stream[number], filled[number]))
   prove is_filled_in(said, stream) and counting.mirrored(said) == filled
 }
 
-spec fn with_move_of(sent: Notification, filled: Notification) -> Notification {
+spec fn as_said(sent: Notification, filled: Notification) -> Notification {
   if sent.announcement is :did(:move(from, count, to)) | :did_bare(:move(from, count, to)) {
     Notification { announcement: :did(:move(from, count, to)), seen: sent.seen }
+  } else if sent.announcement is :will(_) {
+    sent
   } else {
     filled
   }

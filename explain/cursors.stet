@@ -3,7 +3,8 @@
 import ../stream/changes { Change, applied }
 import ../stream/items { Item, has_id, has_unique_ids, ids_of, has_id_in_ids }
 import ../stream/levels {
-  is_place, level_at, level_reads_back, most_items, run_at, with_level, with_run, with_values,
+  is_past, is_place, level_at, level_reads_back, most_items, run_at, with_level, with_run,
+  with_values,
 }
 
 // The ids of the items that `parent` leads through, down to the parent itself.
@@ -143,12 +144,6 @@ pub proof fn run_moves_on(items: [Item], at: [Int], count: Int, passed: Int) {
   if with_run(items, at, count, []) is some(rest) and run_at(items, at, count) is some(run) {
     run_is_replaced(rest, to, 0, run)
   }
-}
-
-// Whether the cursor is at or in the item at `from`, or a later sibling.
-pub spec fn is_past(cursor: [Int], from: [Int]) -> Bool {
-  depth = from.size - 1
-  0 <= depth < cursor.size and cursor[..depth] == from[..depth] and cursor[depth] >= from[depth]
 }
 
 pub spec fn after_removal(cursor: [Int], from: [Int], count: Int) -> [Int] {

@@ -64,10 +64,9 @@ pub fn Counting.for_mirror(self, take completion: Completion) -> Completion {
   }
 }
 
-// Warnings don't change the mirror, so they keep their numbers.
 pub fn Counting.announcement_for_mirror(self, announcement: Announcement) -> Announcement {
   match announcement {
-    :will(extent) => :will(extent)
+    :will(extent) => :will(@extent_for_mirror(extent))
     :did(change) => :did(@change_for_mirror(change))
     :did_bare(extent) => :did_bare(@extent_for_mirror(extent))
   }
@@ -108,7 +107,7 @@ pub fn Counting.extent_for_model(self, take extent: Extent) -> Extent {
   extent
 }
 
-// The stream, with its completions' destinations counted as the mirror counts them.
+// The stream, with its destinations counted as the mirror counts them.
 pub spec fn Counting.mirrored(self, stream: [Notification]) -> [Notification] {
   if self is :after_move { return stream }
 

@@ -37,7 +37,15 @@ pub spec fn run_at(items: [Item], at: [Int], count: Int) -> [Item]? {
 // The position is that of an item, or is just past the last of some siblings.
 pub spec fn is_place(items: [Item], at: [Int]) -> Bool { run_at(items, at, 0) is not none }
 
-// The tree with `added` in place of that run.
+// Whether the position is at or in the item at `from`, or a later sibling.
+pub spec fn is_past(position: [Int], from: [Int]) -> Bool {
+  depth = from.size - 1
+  0 <= depth < position.size
+    and position[..depth] == from[..depth]
+    and position[depth] >= from[depth]
+}
+
+// The tree with `added` in place of the `count` siblings from `at` on.
 pub spec fn with_run(items: [Item], at: [Int], count: Int, added: [Item]) -> [Item]? {
   index = try at.last()
   level = try level_at(items, at[..at.size - 1])
