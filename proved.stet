@@ -5,6 +5,7 @@ import ./auditor { Auditor, Notification, Options, did, did_bare, is_correct, wi
 import ./checks/breadth { is_needless }
 import ./checks/duplicates { copies, removal_adds_no_copy }
 import ./checks/pairs { is_valid }
+import ./checks/recounting { recounted, stream_comes_back }
 import ./stream/arrivals { state_has_arrived }
 import ./stream/changes { Change, applied, apply, fits }
 import ./stream/destinations { Counting, landing_of }
@@ -174,6 +175,31 @@ pub proof fn destination_is_kept(items: [Item], from: Position, count: Int, to: 
 
   if with_run(items, from, count, []) is some(rest) {
     lands_right(items, from, count, to, rest, landing_of(from, count, to))
+  }
+}
+
+// A correct operation is still correct with `counts_before_move` on, once its destinations are
+// counted that way.
+pub proof fn recounting_keeps_it_correct(
+  before: [Item],
+  stream: [Notification],
+  after: [Item],
+  options: Options,
+) {
+  require not options.counts_before_move, is_correct(before, stream, after, options)
+  claim is_correct(before, recounted(stream), after, Options {
+    ..options,
+    counts_before_move: true,
+  })
+
+  agreement_is_in_range(before, stream, after)
+  prove every partners: List<Size?> {
+    if is_valid(partners, stream, options.needs_warnings) {
+      is_valid(partners, recounted(stream), options.needs_warnings)
+        and Counting.before_move.mirrored(recounted(stream)) == stream
+    }
+  } by {
+    stream_comes_back(before, stream, partners, options.needs_warnings)
   }
 }
 
