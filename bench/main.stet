@@ -9,8 +9,14 @@ fn time(title: Str, before: [Item], changes: [Change], after: [Item]) {
   time_stream(title, before, changes.map(change => did(change)), after)
 }
 
-fn time_stream(title: Str, before: [Item], stream: [Notification], after: [Item]) {
-  var watcher = Auditor.new(before, Options { needs_warnings: false })
+fn time_stream(
+  title: Str,
+  before: [Item],
+  stream: [Notification],
+  after: [Item],
+  counts_before_move: Bool = false,
+) {
+  var watcher = Auditor.new(before, Options { needs_warnings: false, counts_before_move })
   start = Clock.monotonic()
   report = watcher.audit(stream, after)
   cause = report.suggestions.first()?.cause.name else "nothing"
@@ -71,6 +77,25 @@ fn time_bare_insertions() {
   time_stream("{title}, the first missing", before, correct[1..], after)
 }
 
+// Moves each of 1,000 evenly spaced rows of 10,000 past the next five.
+fn time_moves(counts_before_move: Bool) {
+  before = rows(10_000)
+  distance = if counts_before_move { 6 } else { 5 }
+  var after = copy before, stream = List<Notification>()
+  for step in 0..1000 {
+    moved = after.remove(step * 10)
+    after.insert(step * 10 + 5, moved)
+    stream.push(did_bare(:move([step * 10], 1, [step * 10 + distance]), after))
+  }
+
+  title = "1000 bare moves in 10000, counted {if counts_before_move { "before" } else { "after" }}"
+  time_stream("{title}, each with a snapshot", before, stream, after, counts_before_move)
+  for edit sent in stream { sent.seen = none }
+
+  time_stream("{title}, correct", before, stream, after, counts_before_move)
+  time_stream("{title}, the first missing", before, stream[1..], after, counts_before_move)
+}
+
 fn time_unseen(count: Size) {
   insertion = did_bare(:insert([0], count))
   time_stream("{count} unseen items", [], [insertion, did_bare(:remove([0], count))], [])
@@ -89,5 +114,7 @@ fn main() {
   time_shuffle(10_000)
   time_chain(10_000)
   time_bare_insertions()
+  time_moves(counts_before_move: false)
+  time_moves(counts_before_move: true)
   time_unseen(1_000_000)
 }

@@ -15,8 +15,9 @@ fn audit(
   after: [Item],
   expected: [Fault],
   limit: Duration = 30s,
+  counts_before_move: Bool = false,
 ) {
-  var watcher = Auditor.new(before, Options { needs_warnings: false })
+  var watcher = Auditor.new(before, Options { needs_warnings: false, counts_before_move })
   start = Clock.monotonic()
   faults = watcher.audit(stream, after).faults
   took = Clock.monotonic() - start
@@ -34,6 +35,9 @@ fn main() {
 
   million = 1_000_000
   audit("a million unseen", [], bare([:insert([0], million), :remove([0], million)]), [], [])
+
+  moved = bare([:insert([0], million), :move([0], million - 1, [million]), :remove([0], million)])
+  audit("a million unseen, moved to the end", [], moved, [], [], counts_before_move: true)
 
   too_many = bare([:insert([0], million + 1), :remove([0], million + 1)])
   audit("one more", [], too_many, [], [:out_of_range(0)])
