@@ -1,7 +1,7 @@
 // What a tester can count on, put more plainly than the rules that `is_correct` is made of. This
 // file is only here for its proofs.
 
-import ./auditor { Auditor, Notification, Options, did, did_bare, is_correct, will }
+import ./auditor { Announcement, Auditor, Notification, Options, did, did_bare, is_correct, will }
 import ./checks/breadth { is_needless }
 import ./checks/duplicates { copies, removal_adds_no_copy }
 import ./checks/pairs { is_valid }
@@ -176,6 +176,14 @@ pub proof fn destination_is_kept(items: [Item], from: Position, count: Int, to: 
   if with_run(items, from, count, []) is some(rest) {
     lands_right(items, from, count, to, rest, landing_of(from, count, to))
   }
+}
+
+// The option changes the meaning of no other notification.
+pub proof fn only_moves_are_converted(announcement: Announcement, counting: Counting) {
+  require announcement is not :will(:move(_, _, _))
+    | :did(:move(_, _, _))
+    | :did_bare(:move(_, _, _))
+  claim counting.announcement_for_mirror(announcement) == announcement
 }
 
 // A correct operation is still correct with `counts_before_move` on, once its destinations are
