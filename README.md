@@ -55,7 +55,7 @@ change's positions take all earlier changes into account, even within one operat
 |-|-|-|
 | `:insert(at, count)` | `:insert(at, items)` | |
 | `:remove(at, count)` | `:remove(at, count)` | |
-| `:move(from, count, to)` | `:move(from, count, to)` | `to` is where the first item ends up. If your framework counts it before the items are taken out, as Qt does, convert it. |
+| `:move(from, count, to)` | `:move(from, count, to)` | `to` is where the first item ends up. If your framework counts it before the items are taken out, as Qt does, set [`counts_before_move`](#a-model-that-counts-a-destination-before-the-move). |
 | `:update(at, count)` | `:update(at, values)` | The warning is optional. |
 | `:reset(parent)` | `:reset(parent, items)` | Replaces the parent's children, or everything for `[]`. |
 
@@ -70,6 +70,7 @@ you pass a snapshot from the moment of the notification,** as in `did(change, mo
 | `needs_warnings` | true | Set it to false if your model has no advance warnings. |
 | `allows_broad` | false | Set it to true to accept notifications that cover unchanged items. |
 | `suggestions_per_cause` | 3 | How many corrections to offer for each cause. 0 skips the search. |
+| `counts_before_move` | false | Set it to true if your model counts a move's destination with the items still in place. |
 
 ## A model that gives only positions and counts
 Most models say "2 inserted at row 3", and no more. Don't have your listener read the items there,
@@ -125,6 +126,47 @@ Bare completions have these limits:
 - A report's suggestions hold at most four million stand-ins. One that would pass that is left out,
   so a faulty stream with hundreds of updates of a whole long list may be `unexplained`.
 
+## A model that counts a destination before the move
+Set `counts_before_move`, and have your listener pass on the numbers that it gets.
+
+```stet
+import local/auditor { Auditor, Item, Options, did }
+
+fn rows(ids: [Str]) -> List<Item> { ids.map(id => Item { id }) }
+
+fn main() {
+  options = Options { needs_warnings: false, counts_before_move: true }
+  var watcher = Auditor.new(rows(["a", "b", "c", "d"]), options)
+
+  // The model moved a to in front of d, which was at index 3.
+  Console.print("{watcher.audit([did(:move([0], 1, [3]))], rows(["b", "c", "a", "d"]))}")
+
+  // It moved b to the end, but announced the index that b has now.
+  Console.print("{watcher.audit([did(:move([0], 1, [3]))], rows(["c", "a", "d", "b"]))}")
+}
+```
+```
+no faults
+fault: at [2], the mirror has "b", but the model has "d"
+suggestion: a move's destination was counted after its items were taken out
+  in place of #0 (did move 1 from [0] to [3]), announce:
+    move 1 from [0] to [4]
+suggestion: an index is wrong
+  in place of #0 (did move 1 from [0] to [3]), announce:
+    move 3 from [1] to [0]
+suggestion: a change wasn't announced
+  after #0 (did move 1 from [0] to [3]), announce:
+    move 1 from [3] to [2]
+```
+
+Every index of `to` is then counted in the model as it is just before that move, in warnings and in
+full and bare completions. The items go in front of the item that's there, or last if the index is
+the list's length. A destination at the first moved item, or just past the last, changes nothing.
+One that's between two of them, or beneath one, is out of range.
+
+A warning has to give the same numbers as its completion. Faults quote the numbers that you sent,
+and a suggestion's `edits` and `corrected` changes count their destinations your way.
+
 ## What it reports
 Notifications are numbered from 0 in each operation.
 
@@ -151,7 +193,8 @@ children, but `edits` has them all.
 
 ## What's proved
 The claims rest on definitions that never run, starting from `is_correct` in
-[auditor.stet](auditor.stet). They hold for lists and for trees.
+[auditor.stet](auditor.stet), and on the code that converts a destination, which has claims of its
+own in [proved.stet](proved.stet). They hold for lists and for trees, with any options.
 
 - **An operation of full completions passes just when it's correct.** `audit` gives a clean report,
   and `check` succeeds, if all of these hold, and not otherwise:
@@ -169,6 +212,11 @@ The claims rest on definitions that never run, starting from `is_correct` in
   on every call, and the proof is that the check is the one above. Finding them is only tested.
 - Each change does what it says at any depth, and can be undone. It's refused just when it's out of
   range, and then it leaves the mirror as it was.
+- With `counts_before_move`, a move is in range just when its source and its destination exist, and
+  the destination isn't between the moved items or beneath one. Unless it goes nowhere, the items go
+  to a place with the same next item and the same parent as the destination had.
+- A correct operation of full completions is still correct with `counts_before_move` on, once its
+  destinations are counted that way.
 - A suggestion's corrected changes replay to the snapshot. They're what its edits make of the
   stream, with some contents for the bare completions that are left. This is checked on every call,
   and the proof is that no suggestion skips the check.
@@ -180,7 +228,8 @@ The claims rest on definitions that never run, starting from `is_correct` in
 The proofs stop there, and these are only tested:
 - That an operation with bare completions passes if some contents would, and isn't reported to
   disagree if some rebuild the snapshot. So that a passing operation still passes when it's made
-  bare, and that a suggestion's edits end the disagreement with the rest left bare, are tested too.
+  bare, with destinations counted either way, and that a suggestion's edits end the disagreement
+  with the rest left bare, are tested too.
 - That no stand-in is printed, or is the same as one of your ids or values.
 - Which faults a failing report lists, apart from a disagreement, and their details and wording.
   That includes whether a mistimed notification is called early or late.
@@ -193,8 +242,9 @@ The tests have a separately written model that edits itself at random, with mist
 order, timing and breadth planted in its streams. They also compare the verdicts on nonsense streams
 with those of a plain audit, and try the fresh stream between pairs of small trees of every shape.
 Those streams are made bare too, and in flat lists the verdicts are compared with those from trying
-all contents. [test/import.sh](test/import.sh) runs the examples above in a project of its own and
-proves the first, and [test/sizes.sh](test/sizes.sh) runs the largest bare streams.
+all contents. The model and the plain audits count destinations both ways.
+[test/import.sh](test/import.sh) runs the examples above in a project of its own and proves the
+first, and [test/sizes.sh](test/sizes.sh) runs the largest bare streams.
 
 ## Speed
 Finding the faults takes time that grows with the number of items times the number of changes. In
@@ -205,6 +255,9 @@ correct, and 0.7 s to explain if one is missing. From 100,000 items, they take 0
 and 3 s to explain if they're faulty. The items that bare completions announce count as items here,
 even if no snapshot shows them. A million of those take about 1 s and 400 MB, and up to a second
 more for each change that covers them all.
+
+With `counts_before_move`, an audit makes one copy of the stream, snapshots included. So 1,000 moves
+in 10,000 items that each have a snapshot take 0.7 s and not 0.3 s, and twice the memory.
 
 Suggestions can also grow with the square of the changes, of the items that were reordered, or of a
 tree's depth. They take 6 s for a faulty stream of 40,000 changes, 15 s for a reset that shuffles

@@ -14,7 +14,7 @@ rm -f src/main.tests
 
 # The README's fenced blocks come in pairs: a program, and then what it prints.
 block() { awk -v wanted="$1" '/^```/ { fences++; next } fences == 2 * wanted - 1' "$package/README.md"; }
-for program in 3 1; do
+for program in 5 3 1; do
   block $program >src/main.stet
   block $((program + 1)) >"$work/expected"
 
