@@ -4,7 +4,7 @@
 import ../stream/changes { applied }
 import ../stream/destinations { Counting, destination_of, landing_of }
 import ../stream/items { Item, Position }
-import ../stream/levels { is_place, most_items, with_run }
+import ../stream/levels { most_items }
 import ../stream/notifications { Announcement, Notification, is_full, is_in_range, state_after }
 import ./pairs { is_valid }
 
@@ -37,18 +37,10 @@ pub proof fn stream_comes_back(
       landing_of(from, count, destination_of(from, count, to)) == to
     }
   } by {
-    prove state_after(before, stream, number + 1) is not none
     if state_after(before, stream, number) is some(state)
         and sent.announcement is :did(:move(from, count, to)) {
-      prove state_after(before, stream, number + 1) == applied(state, :move(from, count, to))
       state_is_small(before, stream, number)
       move_comes_back(state, from, count, to)
-    }
-  }
-
-  prove every number, sent in stream {
-    if sent.announcement is :will(:move(from, count, to)) {
-      partners[number] is some(other) and stream[other].announcement == :did(:move(from, count, to))
     }
   }
 }
@@ -56,10 +48,6 @@ pub proof fn stream_comes_back(
 proof fn move_comes_back(items: [Item], from: Position, count: Int, to: Position) {
   require applied(items, :move(from, count, to)) is not none
   claim landing_of(from, count, destination_of(from, count, to)) == to
-
-  if with_run(items, from, count, []) is some(rest) and 0 < from.size <= to.size {
-    index_is_small(rest, to, from.size - 1)
-  }
 }
 
 proof fn state_is_small(before: [Item], stream: [Notification], count: Int) {
@@ -67,11 +55,4 @@ proof fn state_is_small(before: [Item], stream: [Notification], count: Int) {
   claim if state_after(before, stream, count) is some(state) { state.size <= most_items }
 
   if count > 0 { state_is_small(before, stream, count - 1) }
-}
-
-proof fn index_is_small(items: [Item], at: [Int], depth: Int) {
-  require is_place(items, at), items.size <= most_items, 0 <= depth < at.size
-  claim at[depth] <= most_items
-
-  if depth > 0 { index_is_small(items[at[0]].children, at[1..], depth - 1) }
 }

@@ -38,24 +38,14 @@ pub proof fn lands_right(
         or row_at(rest, landing[..to.size - 1]) == row_at(items, to[..to.size - 1]))
   }
 
-  if is_clear and to.size > 1 {
-    prove to[..to.size - 1][1..] == to[1..][..to.size - 2]
-    prove landing[..to.size - 1][1..] == landing[1..][..to.size - 2]
-  }
-
-  if is_clear and from.size > 1 {
-    prove from[..depth][1..] == from[1..][..depth - 1]
-    if to.size > 1 and to[0] == from[0] {
-      prove is_past(to, from) == is_past(to[1..], from[1..])
-      prove (to == from) == (to[1..] == from[1..])
-      lands_right(
-        items[from[0]].children,
-        from[1..],
-        count,
-        to[1..],
-        rest[from[0]].children,
-        landing[1..],
-      )
-    }
+  if is_clear and from.size > 1 and to.size > 1 and to[0] == from[0] {
+    lands_right(
+      items[from[0]].children,
+      from[1..],
+      count,
+      to[1..],
+      rest[from[0]].children,
+      landing[1..],
+    )
   }
 }
