@@ -199,17 +199,20 @@ own in [proved.stet](proved.stet). They hold for lists and for trees, with any o
 - **An operation of full completions passes just when it's correct.** `audit` gives a clean report,
   and `check` succeeds, if all of these hold, and not otherwise:
   - The completions, applied in turn, are in range and give the snapshot.
-  - The snapshot has no id twice, apart from the copies that the last audited snapshot had.
+  - The final snapshot has no id twice, apart from the copies that the last audited snapshot had.
+    The snapshots on notifications aren't checked for this.
   - Each warning has a later completion of its own that matches it, and each completion that needs a
     warning has one of its own. Only updates complete between the two.
   - Each snapshot on a notification shows just what had been completed by then.
-  - Unless `allows_broad` is set, no change is empty, moves items to where they are, or gives an
-    item the value that it has. No insertion or reset announces an id that was there before the
-    operation, or that an earlier change in it announced.
-- With full completions, the mirror is reported to disagree just when the first of those fails.
+  - No change is too broad, unless `allows_broad` is set. A change is too broad if it's empty, moves
+    items to where they are, or gives an item the value that it has. So is an insertion or reset
+    with an id that was there before the operation, or that an earlier change in it announced.
+- With full completions, the mirror is reported to disagree just when they're out of range or don't
+  give the snapshot.
 - **An operation with bare completions passes only if some contents for them make it correct,** and
-  it's reported to disagree if none rebuild the snapshot. The contents that were found are checked
-  on every call, and the proof is that the check is the one above. Finding them is only tested.
+  it's reported to disagree if none rebuild the snapshot. The auditor looks for such contents, and
+  checks them by the rules above on every call. They needn't be what your model really had. Finding
+  them is only tested, so it isn't proved that a correct operation with bare completions passes.
 - Each change does what it says at any depth, and can be undone. It's refused just when it's out of
   range, and then it leaves the mirror as it was.
 - With `counts_before_move`, a move is in range just when its source and its destination exist, and
@@ -223,13 +226,14 @@ own in [proved.stet](proved.stet). They hold for lists and for trees, with any o
 - Afterward the auditor keeps nothing of the operation but its snapshot, so a correct operation of
   full completions passes whatever came before it.
 - No input makes `audit`, `check` or printing a report panic, unless it runs out of memory or a tree
-  is too deep for the stack. That holds for a tree that the notifications build, too.
+  is too deep for the stack. Notifications can build such a tree even if your snapshots are shallow.
 
 The proofs stop there, and these are only tested:
-- That an operation with bare completions passes if some contents would, and isn't reported to
-  disagree if some rebuild the snapshot. So that a passing operation still passes when it's made
-  bare, with destinations counted either way, and that a suggestion's edits end the disagreement
-  with the rest left bare, are tested too.
+- That an operation with bare completions passes if some contents would, and so that a passing one
+  still passes when it's made bare, with destinations counted either way. [REVIEWS.md](REVIEWS.md)
+  has a case where it doesn't: a full reset to no items is wrongly said to change nothing.
+- That an operation with bare completions isn't reported to disagree if some contents rebuild the
+  snapshot, and so that a suggestion's edits end the disagreement with the rest left bare.
 - That no stand-in is printed, or is the same as one of your ids or values.
 - Which faults a failing report lists, apart from a disagreement, and their details and wording.
   That includes whether a mistimed notification is called early or late.
