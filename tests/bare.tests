@@ -75,6 +75,27 @@ test "a reset changes something if its list may have had items, before or after 
     == [:no_effect(1)]
 }
 
+test "a full reset to nothing may have emptied an unknown list, whatever resets follow it" {
+  resets = ["", "y", "z"].map(items => did(:reset([], tree(items))))
+  stream = [did_bare(:reset([])), did(:remove([0], 1))] + resets
+  expect audited("a", stream, "z").is_clean()
+
+  var watcher = Auditor.new(tree("a"))
+  warned = stream.flat_map(sent => {
+    [will(sent.announcement.completed_extent() else panic("it's a completion")), sent]
+  })
+
+  expect watcher.audit(warned, tree("z")).is_clean()
+
+  below = ["", "y", "z"].map(items => did(:reset([0], tree(items))))
+  expect audited("a", [did_bare(:insert([0], 1))] + below, "f ( z ) a").is_clean()
+}
+
+test "a full reset to nothing still changes nothing if its list is known to be empty" {
+  stream = [did(:remove([0], 1)), did(:reset([], [])), did_bare(:insert([0], 1))]
+  expect audited("a", stream, "z").faults == [:no_effect(1)]
+}
+
 test "a later change may work beneath an unknown item" {
   expect faults("a b", [:insert([2], 1), :move([0], 1, [1, 1])], "b f ( c a )").is_empty()
   expect faults("a b", [:insert([2], 1), :move([0], 1, [1, 0])], "b f ( c a )")
