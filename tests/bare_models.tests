@@ -3,9 +3,10 @@
 import auditor { Auditor, Change, Fault, Item, Notification, Options, did, did_bare }
 import random { Rng }
 import ./nonsense { half_sense, items, verdict_of }
-import ./outline { Outline }
-import ./plain_audit { Verdict, changed, warning_for }
+import ./outline { Operation, Outline }
+import ./plain_audit { Verdict, changed, judge, warning_for }
 import ./plain_contents { judge_list }
+import ./trees { tree }
 
 // Makes about `percent` of the completions bare.
 pub fn made_bare(stream: [Notification], edit rng: Rng, percent: Int) -> List<Notification> {
@@ -39,6 +40,53 @@ test "a correct stream passes with any completions bare, and any snapshots left 
       }
 
       expect watcher.check(stream, operation.after) succeeds
+    }
+  }
+}
+
+// Returns a change that keeps its lists short, so that they're often emptied. Its items are new.
+fn small_change(edit rng: Rng, step: Int) -> Change {
+  parent = List.filled(rng.below(2), 0)
+  child = Item { id: "child {step}" }
+  item = Item { id: "item {step}", children: List.filled(rng.below(2), child) }
+  match rng.below(8) {
+    0 | 1 => :reset(parent, [])
+    2 | 3 => :reset(parent, [item])
+    4 => :insert(parent + [rng.below(2)], [item])
+    5 => :remove(parent + [0], 1)
+    6 => :move(parent + [0], 1, List.filled(1 + rng.below(2), 0))
+    else => :update(parent + [0], ["{step}"])
+  }
+}
+
+// Returns six changes that a plain audit passes, a few of them with snapshots.
+fn small_operation(edit rng: Rng, options: Options) -> Operation {
+  before = tree("a")
+  var stream = List<Notification>(), after = copy before
+  while stream.size < 6 {
+    made = small_change(edit rng, stream.size)
+    next = changed(after, made) else continue
+    sent = if rng.below(8) == 0 { did(made, next) } else { did(made) }
+    if judge(before, stream + [sent], next, options) != Verdict {} { continue }
+    stream.push(sent)
+    after = next
+  }
+
+  Operation { before, stream, after }
+}
+
+test "a correct operation on short lists passes with each choice of its completions bare" {
+  options = Options { needs_warnings: false }
+  var rng = random.new(each(0..4))
+  for _ in 0..200 {
+    operation = small_operation(edit rng, options)
+    for choice in 0..1 << operation.stream.size {
+      var stream = copy operation.stream
+      for step, made in operation.changes() {
+        if (choice >> step) & 1 == 1 { stream[step].announcement = :did_bare(warning_for(made)) }
+      }
+
+      expect faults(operation.before, stream, operation.after, options) == []
     }
   }
 }
