@@ -60,7 +60,8 @@ None.
   look too broad.
 - A full update is too broad if it repeats an earlier full update's value, even on an item that no
   snapshot settles. The fault leaves out that item's id.
-- A bare reset changes nothing only if the list is known to be empty both before and after it.
+- Among bare completions, a reset changes nothing only if the list is known to be empty both before
+  and after it. That goes for a full reset too.
 - A report's suggestions hold at most four million unknown ids and values between them. One that
   would pass that is left out, so the cause may be `unexplained`.
 - If a long bare stream can be explained with few unseen items, explanations that need very many

@@ -230,8 +230,7 @@ own in [proved.stet](proved.stet). They hold for lists and for trees, with any o
 
 The proofs stop there, and these are only tested:
 - That an operation with bare completions passes if some contents would, and so that a passing one
-  still passes when it's made bare, with destinations counted either way. [REVIEWS.md](REVIEWS.md)
-  has a case where it doesn't: a full reset to no items is wrongly said to change nothing.
+  still passes when it's made bare, with destinations counted either way.
 - That an operation with bare completions isn't reported to disagree if some contents rebuild the
   snapshot, and so that a suggestion's edits end the disagreement with the rest left bare.
 - That no stand-in is printed, or is the same as one of your ids or values.

@@ -137,7 +137,7 @@ fn read_contents(
 
     // A reset from no items to none would change nothing. So suppose that there was one after it,
     // or else before it. That one is dropped again if the list turns out to be known.
-    if avoids_idle_resets and edit draft is :reset(parent, level) and level.children.is_empty() {
+    if avoids_idle_resets and edit draft is :reset(parent, level) and empties(completion, level) {
       if level.is_open and completion is :bare(_) {
         level.children.push(Sketch {})
       } else if not pad.make(:insert(parent + [0], [Sketch {}])) {
@@ -149,6 +149,12 @@ fn read_contents(
   }
 
   drafts
+}
+
+// Whether a reset leaves no items. A full one says so itself, since the sketch of its `level` may
+// lack its items, or have one that was only supposed for a later reset.
+fn empties(reset: Completion, level: Sketch) -> Bool {
+  if reset is :full(:reset(_, added)) { added.is_empty() } else { level.children.is_empty() }
 }
 
 // Goes forward through the stream with these contents, and calls `visit` after each notification.
