@@ -50,6 +50,8 @@ None.
 - Otherwise a change that a later one undoes isn't too broad, and nor is a move of more items than
   were needed, since snapshots can't show what the model really did.
 - A missing change that fits at several points of a stream is suggested at the last one.
+- A habit in one end of every move is suggested whenever it removes the disagreement. It counts
+  toward `suggestions_per_cause`, ahead of the other corrections with its cause.
 - A suggested stream may have more moves than are needed.
 - A bare completion with a negative count is out of range, and a count of 0 changes nothing.
 - An unknown item beneath a bare insertion or reset counts as announced by that completion.

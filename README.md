@@ -151,6 +151,9 @@ fault: at [2], the mirror has "b", but the model has "d"
 suggestion: a move's destination was counted after its items were taken out
   in place of #0 (did move 1 from [0] to [3]), announce:
     move 1 from [0] to [4]
+suggestion: an index is off by one
+  in place of #0 (did move 1 from [0] to [3]), announce:
+    move 1 from [0] to [4]
 suggestion: an index is wrong
   in place of #0 (did move 1 from [0] to [3]), announce:
     move 3 from [1] to [0]
@@ -190,6 +193,10 @@ later change removed the evidence, the cause may be `unexplained`, with a fresh 
 So may a habit of wrong indexes, if your listener read the wrong items there, which bare completions
 avoid. A printed suggestion shows the first five items of each change, and only counts their
 children, but `edits` has them all.
+
+A habit may be in just one end of every move. The sources may all have been taken before the
+operation, as in a sort that announces each row's old index and its new one. Or the last index of
+every source, or of every destination, may be one too high, or one too low.
 
 ## What's proved
 The claims rest on definitions that never run, starting from `is_correct` in

@@ -4,11 +4,21 @@ import ../stream/notifications {
   Completion, Extent, Kind, completion_of, completions_of, kind_of, said_in,
 }
 import ./revisions { Revision, are_in_turn }
-import ./slips { Slip, mend, mend_stale }
+import ./slips { EndSlip, Slip, mend, mend_end, mend_stale }
 import ./suggestions { Cause, Shortlist }
 
 pub fn offer_all(edit shortlist: Shortlist) {
   counting = shortlist.counting
+
+  // These come first, so that other guesses with the same cause don't use up its places.
+  for slip in EndSlip.all {
+    offer_habit(
+      edit shortlist,
+      slip.cause,
+      [:move],
+      (said, earlier) => mend_end(said, slip, earlier),
+    )
+  }
 
   // A model often has separate code for each kind of change, so a habit may affect just one kind.
   for kinds in [copy Kind.all[..]] + Kind.all.map(kind => List.filled(1, kind)) {

@@ -70,6 +70,28 @@ pub fn mend_stale(completion: Completion, earlier: [Extent], counting: Counting)
   with_extent(completion, try with_positions(said, at => followed(at, earlier)))
 }
 
+// A slip in one end of a move, whose other end is right.
+pub table EndSlip      | cause: Cause {
+  stale_source         | :stale_index
+  source_too_high      | :index_off_by_one
+  source_too_low       | :index_off_by_one
+  destination_too_high | :index_off_by_one
+  destination_too_low  | :index_off_by_one
+}
+
+// Returns what a move should have been if it has this slip. A stale source predates the `earlier`
+// changes to the mirror.
+pub fn mend_end(completion: Completion, slip: EndSlip, earlier: [Extent]) -> Completion? {
+  :move(from, count, to) = completion.extent() else return none
+  with_extent(completion, match slip {
+    :stale_source => :move(try followed(from, earlier), count, to)
+    :source_too_high => :move(try shifted(from, -1), count, to)
+    :source_too_low => :move(try shifted(from, 1), count, to)
+    :destination_too_high => :move(from, count, try shifted(to, -1))
+    :destination_too_low => :move(from, count, try shifted(to, 1))
+  })
+}
+
 // Returns the completion with other numbers, or none if it has contents that don't suit them.
 pub fn with_extent(completion: Completion, take extent: Extent) -> Completion? {
   :full(change) = completion else return :bare(extent)

@@ -169,9 +169,9 @@ test "a listener that still converts its destinations is told so" {
 
 test "a destination isn't blamed for being counted the way that the option says" {
   report = audited("a b c d e", [did_move([0], 1, [4])], "b c a d e")
-  expect report.suggestions[0].cause == :wrong_index
+  expect report.suggestions[0].cause == :index_off_by_one
 
   var watcher = Auditor.new(tree("a b c d e"), Options { needs_warnings: false })
   expect watcher.audit([did_move([0], 1, [2])], tree("b c d a e")).suggestions[0].cause
-    == :wrong_index
+    == :index_off_by_one
 }
