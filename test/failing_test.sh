@@ -23,13 +23,33 @@ expect_report() {
   sed -n '/^  fault: /,/^  again: /s/^  //p' "$work/printed" | sed '$d' | diff "$work/expected" -
 }
 
-block 1 | sed \
-  -e 's/^fn main()/test "the example"/' \
-  -e 's/Console.print("{watcher.audit(\(.*\))}")/watcher.check(\1)/' >"$work/example"
+# Turns a program that prints a report into a test, written as the README recommends.
+as_test() {
+  sed -e 's/^fn main()/test "the example"/' \
+    -e 's/Console.print("{watcher.audit(\(.*\))}")/watcher.check(\1)/'
+}
 
+block 1 | as_test >"$work/example"
 cp "$work/example" src/main.tests
 block 2 >"$work/expected"
 expect_report
 
 sed 's/:remove(\[3\], 1)/:remove([1], 1)/' "$work/example" >src/main.tests
 stet test
+
+# Any report shows just as a program prints it, however long it is and whatever its ids hold.
+cat >src/main.stet <<'END'
+import local/auditor { Auditor, Item, did, will }
+
+fn main() {
+  rows = List.filled_by(500, index => Item { id: "\"é\n\{{index}} {"long ".repeat(200)}" })
+  var watcher = Auditor.new(rows)
+  stream = [will(:reset([]))] + List.filled_by(500, index => did(:remove([index], 1)))
+  Console.print("{watcher.audit(stream, rows.last_items(1))}")
+}
+END
+stet run src/main.stet >"$work/expected"
+as_test <src/main.stet >"$work/long"
+echo 'fn main() {}' >src/main.stet
+cp "$work/long" src/main.tests
+expect_report
