@@ -40,9 +40,17 @@ suggestion: changes were announced in the wrong order
 
 Keep one `Auditor` for a model, and give it each operation's notifications with a snapshot from
 after that operation. `audit` returns a `Report`, which prints as above and has `faults`,
-`suggestions` and `is_clean()`. In a test, call `check`, which fails with the report unless it's
-clean. Either way, the next operation starts from your snapshot. [demo/main.stet](demo/main.stet)
-wires up a whole model.
+`suggestions` and `is_clean()`. Whatever it finds, the next operation starts from your snapshot.
+[demo/main.stet](demo/main.stet) wires up a whole model.
+
+**In a test, write `expect_clean(watcher.audit(stream, snapshot))`.** Unless the report is clean,
+that fails the test and shows the whole report, line by line. The test has to be in a `.tests` file,
+which imports it like the other names: `import local/auditor { Auditor, expect_clean }`. A plain
+`stet test` stops its own output at about 30 lines, and then `stet test src` prints the rest.
+
+`watcher.check(stream, snapshot)` audits too, and fails with the `Report` unless it's clean. Use it
+where you catch the failure, since `stet test` shows an uncaught one only as a value that's cut
+short.
 
 ## Describing your model
 A snapshot is a list of `Item { id, value, children }`. An id is stable, and unique in the whole
@@ -245,7 +253,7 @@ The proofs stop there, and these are only tested:
   That includes whether a mistimed notification is called early or late.
 - That a suggestion is found at all, that its cause is the right one, and that a fresh stream isn't
   itself too broad. A suggestion doesn't mend warnings or timing.
-- How a suggestion is printed.
+- How a suggestion is printed, and that `expect_clean` fails a test and shows the report.
 - That an audit ends, and that a huge count in a notification takes no memory.
 
 The tests have a separately written model that edits itself at random, with mistakes of index,
@@ -254,7 +262,8 @@ with those of a plain audit, and try the fresh stream between pairs of small tre
 Those streams are made bare too, and in flat lists the verdicts are compared with those from trying
 all contents. The model and the plain audits count destinations both ways.
 [test/import.sh](test/import.sh) runs the examples above in a project of its own and proves the
-first, and [test/sizes.sh](test/sizes.sh) runs the largest bare streams.
+first, [test/failing_test.sh](test/failing_test.sh) reads what a failing test prints there, and
+[test/sizes.sh](test/sizes.sh) runs the largest bare streams.
 
 ## Speed
 Finding the faults takes time that grows with the number of items times the number of changes. In

@@ -15,7 +15,7 @@ block() { awk -v wanted="$1" '/^```/ { fences++; next } fences == 2 * wanted - 1
 
 # The test has to fail, and show each line of $work/expected in turn, indented by two more spaces.
 expect_report() {
-  if stet test >"$work/printed" 2>&1; then
+  if stet test "$@" >"$work/printed" 2>&1; then
     echo "the test passed"
     exit 1
   fi
@@ -26,7 +26,8 @@ expect_report() {
 # Turns a program that prints a report into a test, written as the README recommends.
 as_test() {
   sed -e 's/^fn main()/test "the example"/' \
-    -e 's/Console.print("{watcher.audit(\(.*\))}")/watcher.check(\1)/'
+    -e 's/did, will }/did, expect_clean, will }/' \
+    -e 's/Console.print("{\(.*\)}")/expect_clean(\1)/'
 }
 
 block 1 | as_test >"$work/example"
@@ -35,7 +36,8 @@ block 2 >"$work/expected"
 expect_report
 
 sed 's/:remove(\[3\], 1)/:remove([1], 1)/' "$work/example" >src/main.tests
-stet test
+stet test >"$work/printed" 2>&1
+if grep "reached no expect" "$work/printed"; then exit 1; fi
 
 # Any report shows just as a program prints it, however long it is and whatever its ids hold.
 cat >src/main.stet <<'END'
@@ -52,4 +54,6 @@ stet run src/main.stet >"$work/expected"
 as_test <src/main.stet >"$work/long"
 echo 'fn main() {}' >src/main.stet
 cp "$work/long" src/main.tests
-expect_report
+
+# Without a folder, `stet test` stops at about 30 lines, and says to give it one.
+expect_report src
