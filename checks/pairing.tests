@@ -1,4 +1,5 @@
-import ../auditor { did, will }
+import ../auditor { Auditor, did, will }
+import ../tests/trees { tree }
 
 // The capitals are warnings, and the small letters are their completions.
 fn notification(letter: u8) -> Notification {
@@ -32,6 +33,22 @@ expect faults_in("ABab") == [:interrupted(1, 2)]
 expect faults_in("Aba") == [:unwarned(1), :interrupted(0, 1)]
 expect faults_in("AbBa") == [:wrong_warning(0, 1), :wrong_warning(2, 3)]
 expect faults_in("aB", needs_warnings: false) == [:never_completed(1)]
+
+test "an update's wrong warning isn't blamed on a later insertion" {
+  var watcher = Auditor.new(tree("a b"))
+  stream = [
+    will(:update([1], 1)),
+    did(:update([0], ["1"])),
+    will(:insert([2], 1)),
+    did(:insert([2], tree("x"))),
+    will(:update([2], 1)),
+    did(:update([1], ["1"])),
+  ]
+  expect "{watcher.audit(stream, tree("a=1 b=1 x"))}" == """
+    fault: #0 (will update 1 at [1]) doesn't match #1 (did update 1 at [0])
+    fault: #4 (will update 1 at [2]) doesn't match #5 (did update 1 at [1])
+    """
+}
 
 // The rule, put plainly: each warning is completed before any other structural change.
 fn is_well_paired(letters: [u8], needs_warnings: Bool) -> Bool {
