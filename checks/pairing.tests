@@ -12,6 +12,9 @@ fn notification(letter: u8) -> Notification {
     'r' => did(:reset([], []))
     'U' => will(:update([0], 1))
     'u' => did(:update([0], ["1"]))
+    'V' => will(:update([1], 1))
+    'W' => will(:update([2], 1))
+    'w' => did(:update([2], ["1"]))
     else => did(:update([1], ["1"]))
   }
 }
@@ -48,6 +51,21 @@ test "an update's wrong warning isn't blamed on a later insertion" {
     fault: #0 (will update 1 at [1]) doesn't match #1 (did update 1 at [0])
     fault: #4 (will update 1 at [2]) doesn't match #5 (did update 1 at [1])
     """
+}
+
+test "if each change comes straight after a warning of its kind, just the wrong ones are named" {
+  couples = ["Aa", "Ab", "Ba", "Uu", "Uv", "Uw", "Vu", "Vv", "Vw", "Wu", "Wv", "Ww"]
+  needs_warnings = each(true, false)
+  for code in 0..couples.size.pow(4) {
+    var letters = "", wrong = List<Fault>()
+    for step in 0..4 {
+      couple = couples[code / couples.size.pow(step) % couples.size]
+      if couple[0].lower_ascii() != couple[1] { wrong.push(:wrong_warning(2 * step, 2 * step + 1)) }
+      letters.add(couple)
+    }
+
+    expect (letters, faults_in(letters, needs_warnings)) == (letters, wrong)
+  }
 }
 
 // The rule, put plainly: each warning is completed before any other structural change.

@@ -55,13 +55,14 @@ test "a notification that's sent one change too early or too late is named" {
 // Each warning is that of some change of the same kind, so it may match another completion.
 test "warnings with wrong numbers are each named, with their own completions" {
   is_tree = each(true, false)
+  warns_of_updates = each(false, true)
   for seed in 0..200 {
     var model = Outline.new(seed, is_tree), rng = random.new(seed)
     operation = model.operate(8)
     var stream = List<Notification>(), planted = List<Fault>()
     for change in operation.changes() {
       right = warning_for(change)
-      if kind_of(right).is_structural {
+      if kind_of(right).is_structural or warns_of_updates {
         alike =
           operation.changes().map(warning_for).filter(other => kind_of(other) == kind_of(right))
         warned = alike[rng.below(alike.size)]
