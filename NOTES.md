@@ -38,7 +38,10 @@ None.
 - Warnings are paired even when the mirror disagrees. One that's sent has to be completed even if
   `needs_warnings` is false.
 - A completion that has just had a warning of its kind is reported with that one, even if a warning
-  from before an earlier structural change matches it better.
+  from before an earlier structural change matches it better. That goes for updates too.
+- In a run of updates that each come straight after a warning, each wrong warning is reported with
+  its own update, even if it matches a later one. But if each warning matches a later update of the
+  run, the run passes, since an update needs no warning.
 - An operation reports only its first disagreement, its first mistimed notification and its first
   duplicate id.
 - A completion that's out of range is a fault even if the others rebuild the snapshot.

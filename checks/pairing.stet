@@ -12,12 +12,13 @@ pub fn find_faults(stream: [Notification], needs_warnings: Bool) -> List<Fault> 
   var partners = List<Size?>.filled(stream.size, none)
   pair_by(edit partners, stream, extent => copy extent)
 
-  // If the stream pairs up at all, this pass has found how, and the next two change nothing.
+  // If the stream pairs up at all, this pass has found how, and the others change nothing.
   spec exact = partners
   proof greedy_is_best(exact, stream, needs_warnings)
 
   // A warning with a wrong number is one mistake, so it's paired too, and reported only once.
   part_chance_pairs(edit partners, stream)
+  part_shifted_updates(edit partners, stream)
   pair_by(edit partners, stream, kind_of)
   prove if is_valid(exact, stream, needs_warnings) { partners == exact }
 
@@ -95,31 +96,73 @@ fn pair_by<K: Key + Owned + Copy>(
 }
 
 // A warning with a wrong number may happen to match a later change. This parts such a pair, if the
-// completion has had a warning of its own kind since the last structural change.
+// completion has had a warning of its own kind since the last structural change, and no update has
+// used that up.
 fn part_chance_pairs(edit partners: [Size?], stream: [Notification]) {
   proved require is_pairing(partners, stream)
   claim is_pairing(partners, stream)
   claim if is_valid(old partners, stream, false) { partners == old partners }
 
-  var last_structural: Size? = none, warned = List<Kind>()
+  var last_structural: Size? = none, unused = Map<Kind, Int>()
   for number, sent in stream {
     invariant is_pairing(partners, stream)
     invariant if last_structural is some(other) { other < number and shifts_items(stream[other]) }
 
-    if sent.announcement is :will(extent) { warned.push_unique(kind_of(extent)) }
+    if sent.announcement is :will(extent) { unused.increment(kind_of(extent)) }
     kind = kind_of(sent.announcement.completed_extent() else continue)
-    if not kind.is_structural { continue }
-    if warned.has(kind)
-        and partners[number] is some(warning)
-        and last_structural is some(other)
-        and warning < other {
-      partners[warning] = none
-      partners[number] = none
+    if edit unused.get(kind) is some(count) and count > 0 {
+      count -= 1
+      if partners[number] is some(warning) and last_structural is some(other) and warning < other {
+        partners[warning] = none
+        partners[number] = none
+      }
     }
 
-    last_structural = number
-    warned.clear()
+    if kind.is_structural {
+      last_structural = number
+      unused.clear()
+    }
   }
+}
+
+// An update needs no warning, so in a run of them each wrong warning may match a later one, which
+// leaves only the last warning over. This parts those pairs.
+fn part_shifted_updates(edit partners: [Size?], stream: [Notification]) {
+  proved require is_pairing(partners, stream)
+  claim is_pairing(partners, stream)
+  claim if is_valid(old partners, stream, false) { partners == old partners }
+
+  for last in 0..stream.size {
+    invariant is_pairing(partners, stream)
+
+    if partners[last] is not none or stream[last].announcement is not :will(_) { continue }
+    for warning in shifted_warnings(partners, stream, last) {
+      invariant is_pairing(partners, stream)
+
+      update = partners[warning] else continue
+      partners[warning] = none
+      partners[update] = none
+    }
+  }
+}
+
+// Goes from a warning to the update straight after it, then to that one's partner, and so on. If it
+// ends at an update that has none, returns the warnings on the way, since each has one of its own.
+fn shifted_warnings(partners: [Size?], stream: [Notification], last: Size) -> List<Size> {
+  proved require is_pairing(partners, stream) and last < stream.size
+  claim every warning in result { warning < stream.size }
+
+  var warnings = List<Size>(), warning = last
+  while stream[warning].announcement is :will(:update(_, _))
+      and stream.get(warning + 1)?.announcement.completed_extent() is some(:update(_, _)) {
+    decreases warning
+
+    earlier = partners[warning + 1] else return warnings
+    warnings.push(earlier)
+    warning = earlier
+  }
+
+  []
 }
 
 spec fn have_same_key<K: Key + Owned + Copy>(

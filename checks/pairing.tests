@@ -36,6 +36,13 @@ expect faults_in("ABab") == [:interrupted(1, 2)]
 expect faults_in("Aba") == [:unwarned(1), :interrupted(0, 1)]
 expect faults_in("AbBa") == [:wrong_warning(0, 1), :wrong_warning(2, 3)]
 expect faults_in("aB", needs_warnings: false) == [:never_completed(1)]
+expect faults_in("VAaUv") == [:never_completed(0), :wrong_warning(3, 4)]
+
+// An update that has no warning of its own keeps the earlier one that it matches.
+expect faults_in("VuWvw").is_empty()
+expect faults_in("VuWvwU") == [:never_completed(5)]
+expect faults_in("UVuWv") == [:never_completed(3)]
+expect faults_in("VuAaWwv") == [:interrupted(0, 3)]
 
 test "an update's wrong warning isn't blamed on a later insertion" {
   var watcher = Auditor.new(tree("a b"))
