@@ -254,7 +254,8 @@ The proofs stop there, and these are only tested:
 - That a suggestion is found at all, that its cause is the right one, and that a fresh stream isn't
   itself too broad. A suggestion doesn't mend warnings or timing.
 - How a suggestion is printed, and that `expect_clean` fails a test and shows the report.
-- That an audit ends, and that a huge count in a notification takes no memory.
+- That an audit ends, that a huge count in a notification takes no memory, and that moved items
+  leave little behind.
 
 The tests have a separately written model that edits itself at random, with mistakes of index,
 order, timing and breadth planted in its streams. They also compare the verdicts on nonsense streams
@@ -273,7 +274,8 @@ correct, and 0.7 s to explain if one is missing. From 100,000 items, they take 0
 1,000 correct bare insertions into 10,000 items take about 50 ms, or 0.4 s if each has a snapshot,
 and 3 s to explain if they're faulty. The items that bare completions announce count as items here,
 even if no snapshot shows them. A million of those take about 1 s and 400 MB, and up to a second
-more for each change that covers them all.
+more for each change that covers them all. Moving them takes little more memory, however many lists
+they pass through.
 
 With `counts_before_move`, an audit makes one copy of the stream, snapshots included. So 1,000 moves
 in 10,000 items that each have a snapshot take 0.7 s and not 0.3 s, and twice the memory.

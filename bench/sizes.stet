@@ -26,6 +26,20 @@ fn audit(
   }
 }
 
+// Passes unseen items from each row to the next in halves, until it has one left.
+fn passing_on(count: Size, row_count: Size) -> List<Extent> {
+  var extents: List<Extent> = [:insert([0, 0], count)]
+  for row in 0..row_count - 1 {
+    var left = count - row
+    while left > 1 {
+      extents.push(:move([row, left - left / 2], left / 2, [row + 1, 0]))
+      left -= left / 2
+    }
+  }
+
+  extents + [:remove([0], row_count)]
+}
+
 fn main() {
   var after = rows(10_000)
   for step in 0..1000 { after.insert(step * 11, Item { id: "new {step}" }) }
@@ -38,6 +52,8 @@ fn main() {
 
   moved = bare([:insert([0], million), :move([0], million - 1, [million]), :remove([0], million)])
   audit("a million unseen, moved to the end", [], moved, [], [], counts_before_move: true)
+
+  audit("a million unseen, passed down 6 rows", rows(6), bare(passing_on(million, 6)), [], [], 2m)
 
   too_many = bare([:insert([0], million + 1), :remove([0], million + 1)])
   audit("one more", [], too_many, [], [:out_of_range(0)])

@@ -70,11 +70,19 @@ pub fn splice(
     removed.push(replace(edit items[index + offset], Item { id: "" }))
   }
 
+  was = items.size
   items.replace_range(index, index + count, added)
-
-  // Otherwise a long run would leave its room behind in each list that it passed through.
-  if count > items.size { items.shrink_to_fit() }
+  if has_dwindled(was, items.size) { items.shrink_to_fit() }
   removed
+}
+
+// Whether a list should give up its spare room, now that it has `size` items. Otherwise a long run
+// would leave its room behind in each list that it passed through, at once or bit by bit.
+//
+// A list can't say how much room it has, so this is true when it drops below 11, 22, 44 and so on.
+// Those are rare sizes, unlike powers of two, since each move in such a list has to reallocate it.
+pub fn has_dwindled(was: Size, size: Size) -> Bool {
+  (size / 11).bit_width() < (was / 11).bit_width()
 }
 
 // Gives new values to the items from `position` on, and returns their old ones. If they aren't all

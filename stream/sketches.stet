@@ -3,7 +3,7 @@
 // A bare completion brings items or values of which nothing is known, and so does undoing a removal
 // or an update. A blank matches any item that has the descendants that other changes named.
 
-import ./items { Item, Position, is_within, parent_of, step_out }
+import ./items { Item, Position, has_dwindled, is_within, parent_of, step_out }
 import ./levels { is_place }
 
 // An item, or at the root the whole model. A field is none if it's unknown.
@@ -47,10 +47,9 @@ pub fn Sketch.splice(edit self, at: [Int], count: Int, take added: List<Sketch>)
     edit siblings = parent.children
     if not is_within(index, count, siblings.size) { return none }
     cut = List.filled_by(count, offset => replace(edit siblings[index + offset], Sketch {}))
+    was = siblings.size
     siblings.replace_range(index, index + count, added.take())
-
-    // Otherwise a long run would leave its room behind in each list that it passed through.
-    if count > siblings.size { siblings.shrink_to_fit() }
+    if has_dwindled(was, siblings.size) { siblings.shrink_to_fit() }
     cut
   })
 }
