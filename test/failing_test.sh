@@ -44,13 +44,14 @@ cat >src/main.stet <<'END'
 import local/auditor { Auditor, Item, did, will }
 
 fn main() {
-  rows = List.filled_by(500, index => Item { id: "\"é\n\{{index}} {"long ".repeat(200)}" })
-  var watcher = Auditor.new(rows)
+  odd = Item { id: "\"é\n\{} {"long ".repeat(200)}" }
+  var watcher = Auditor.new(List.filled_by(500, index => Item { id: "{index}" }))
   stream = [will(:reset([]))] + List.filled_by(500, index => did(:remove([index], 1)))
-  Console.print("{watcher.audit(stream, rows.last_items(1))}")
+  Console.print("{watcher.audit(stream, [odd])}")
 }
 END
 stet run src/main.stet >"$work/expected"
+grep -q "long long" "$work/expected"
 as_test <src/main.stet >"$work/long"
 echo 'fn main() {}' >src/main.stet
 cp "$work/long" src/main.tests
