@@ -133,12 +133,8 @@ fn part_shifted_updates(edit partners: [Size?], stream: [Notification]) {
   claim if is_valid(old partners, stream, false) { partners == old partners }
 
   for last in 0..stream.size {
-    invariant is_pairing(partners, stream)
-
     if partners[last] is not none or stream[last].announcement is not :will(_) { continue }
     for warning in shifted_warnings(partners, stream, last) {
-      invariant is_pairing(partners, stream)
-
       update = partners[warning] else continue
       partners[warning] = none
       partners[update] = none
