@@ -116,3 +116,12 @@ test "warnings pair with bare completions as with full ones" {
     expect find_faults(bare, needs_warnings) == faults_in(letters, needs_warnings)
   }
 }
+
+test "a warning doesn't carry over to the next operation" {
+  var watcher = Auditor.new(tree("a b"))
+  (warning, removal) = (will(:remove([0], 1)), did(:remove([0], 1)))
+  expect "{watcher.audit([warning], tree("a b"))}"
+    == "fault: #0 (will remove 1 at [0]) was never completed"
+  expect "{watcher.audit([removal], tree("b"))}" == "fault: #0 (did remove 1 at [0]) had no warning"
+  expect watcher.audit([warning, removal], []).is_clean()
+}

@@ -55,3 +55,20 @@ test "a duplicate id in the first snapshot is reported once" {
   expect watcher.audit([], tree("a a")).faults == [:duplicate_id("a")]
   watcher.check([], tree("a a"))
 }
+
+test "a duplicate id is reported before a disagreement, and then no fresh stream is suggested" {
+  expect "{audited("a b", [], "b b")}" == """
+    fault: the snapshot has more than one item with the id "b"
+    fault: at [0], the mirror has "a", but the model has "b"
+    """
+}
+
+test "an id that's duplicated only during an operation passes" {
+  var watcher = Auditor.new(tree("a b"), Options { needs_warnings: false })
+  stream = [did(:insert([2], tree("x x")), tree("a b x x")), did(:remove([3], 1), tree("a b x"))]
+  expect watcher.audit(stream, tree("a b x")).is_clean()
+}
+
+test "moves that undo each other pass" {
+  expect audited("a b", [:move([0], 1, [1]), :move([0], 1, [1])], "a b").is_clean()
+}

@@ -151,3 +151,13 @@ test "an id or value that looks like a stand-in is still mine" {
     expect faults(model, [:reset([])], model) == [:too_broad(0, [text])]
   }
 }
+
+test "a needless bare update is too broad, but passes if it's sent twice" {
+  update = did_bare(:update([0], 2))
+  expect "{audited("a b", [update], "a b")}" == """
+    fault: #0 (did update 2 at [0]) needlessly covers "a", "b"
+    suggestion: narrower notifications would do
+      leave out #0 (did update 2 at [0])
+    """
+  expect audited("a b", [update, update], "a b").is_clean()
+}

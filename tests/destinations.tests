@@ -175,3 +175,11 @@ test "a destination isn't blamed for being counted the way that the option says"
   expect watcher.audit([did_move([0], 1, [2])], tree("b c d a e")).suggestions[0].cause
     == :index_off_by_one
 }
+
+test "a move of no items changes nothing, unless its destination doesn't exist" {
+  for (to, fault) in [(3, "changes nothing"), (4, "is out of range")] {
+    report = audited("a b c", [did_move([0], 0, [to])], "a b c")
+    expect report.faults.size == 1
+    expect "{report}".lines()[0] == "fault: #0 (did move 0 from [0] to [{to}]) {fault}"
+  }
+}

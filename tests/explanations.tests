@@ -132,3 +132,15 @@ test "no time is spent on suggestions if none are wanted" {
   report = watcher.audit([did(:reset([], rows.reversed()))], rows.reversed())
   expect report.faults is [:too_broad(0, _)]
 }
+
+test "a report lists the first five items of a change, and its edit has them all" {
+  report = audited("a", [], "a p q r s t u v")
+  expect "{report}" == """
+    fault: at [1], the mirror has nothing, but the model has "p"
+    suggestion: a change wasn't announced
+      start by announcing:
+        insert 7 at [1]: "p", "q", "r", "s", "t" and 2 more
+    """
+  expect report.suggestions[0].edits.map(step => step.changes)
+    == [[:insert([1], tree("p q r s t u v"))]]
+}
