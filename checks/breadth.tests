@@ -1,5 +1,5 @@
 import ../auditor { Auditor, Options, did }
-import ../tests/trees { tree }
+import ../tests/helpers/trees { tree }
 
 fn faults_in(changes: [Change], after: Str, allows_broad: Bool = false) -> List<Fault> {
   var watcher = Auditor.new(tree("a=1 b=1 ( c )"), Options { needs_warnings: false, allows_broad })

@@ -1,5 +1,5 @@
 import ../auditor { Auditor, did, will }
-import ../tests/trees { tree }
+import ../tests/helpers/trees { tree }
 
 // The capitals are warnings, and the small letters are their completions.
 fn notification(letter: u8) -> Notification {

@@ -1,7 +1,7 @@
 import ../stream/changes { Change }
 import ../stream/notifications { Extent }
 import ../stream/unknowns { StandIns }
-import ../tests/trees { tree }
+import ../tests/helpers/trees { tree }
 
 fn bare(extents: [Extent]) -> List<Event> {
   extents.map(extent => Event { completion: :bare(extent), seen: none })

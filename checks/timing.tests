@@ -1,5 +1,5 @@
 import ../auditor { Auditor, did, will }
-import ../tests/trees { tree }
+import ../tests/helpers/trees { tree }
 
 // Removes a and then b from "a b c", with these four snapshots on the notifications.
 fn faults_seeing(seen: [Str]) -> List<Fault> {

@@ -1,6 +1,6 @@
 import ../auditor { Options, did }
-import ../tests/plain_audit { Verdict, ids_in, judge }
-import ../tests/trees { tree }
+import ../tests/helpers/plain_audit { Verdict, ids_in, judge }
+import ../tests/helpers/trees { tree }
 
 fn between(before: Str, after: Str) -> List<Change> {
   changes_between(tree(before), tree(after)) else panic("the ids are unique")

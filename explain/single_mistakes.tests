@@ -1,6 +1,6 @@
 import ../stream/changes { Change }
 import ../tests/agreement { audited }
-import ../tests/trees { tree }
+import ../tests/helpers/trees { tree }
 import ./suggestions { Edit }
 
 const before = "a b c d e f g ( h i ) j"

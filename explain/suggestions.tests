@@ -1,5 +1,5 @@
 import ../auditor { did, did_bare, will }
-import ../tests/trees { tree }
+import ../tests/helpers/trees { tree }
 
 test "only a guess that rebuilds the snapshot is kept, and only once" {
   before = tree("a b c")

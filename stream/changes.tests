@@ -1,4 +1,4 @@
-import ../tests/trees { tree }
+import ../tests/helpers/trees { tree }
 
 fn changed(change: Change) -> List<Item>? { replay(tree("a b ( c d ) e"), [change]) }
 

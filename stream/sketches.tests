@@ -1,8 +1,8 @@
 import ./changes { Change, rebuilds }
 import ./items { find_item }
 import ./sketchpads { Sketchpad }
-import ../tests/outline { Outline }
-import ../tests/trees { tree }
+import ../tests/helpers/outline { Outline }
+import ../tests/helpers/trees { tree }
 
 test "a removed item and an updated value become blanks" {
   var pad = Sketchpad.new(tree("a=2 c"), 99)

@@ -1,5 +1,5 @@
-import ../tests/outline { Outline }
-import ../tests/trees { tree }
+import ../tests/helpers/outline { Outline }
+import ../tests/helpers/trees { tree }
 import ./notifications { extent_of }
 
 test "a bare insertion makes blanks, and later changes may work beneath them" {

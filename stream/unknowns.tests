@@ -1,5 +1,5 @@
 import ../auditor { did }
-import ../tests/trees { tree }
+import ../tests/helpers/trees { tree }
 
 test "each blank gets a stand-in of its own, until they run out" {
   var stand_ins = StandIns.new("?0:", 4)

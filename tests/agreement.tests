@@ -1,5 +1,5 @@
 import auditor { Auditor, Change, Options, Report, did }
-import ./trees { tree }
+import ./helpers/trees { tree }
 
 pub fn audited(before: Str, changes: [Change], after: Str) -> Report {
   var watcher = Auditor.new(tree(before), Options { needs_warnings: false })

@@ -1,16 +1,8 @@
 // The verdicts on streams whose completions give only positions and counts.
 
-import auditor {
-  Auditor, Change, Extent, Fault, Notification, Options, Report, did, did_bare, will,
-}
-import ./trees { tree }
-
-pub fn audited(before: Str, stream: [Notification], after: Str) -> Report {
-  var watcher = Auditor.new(tree(before), Options { needs_warnings: false })
-  watcher.audit(stream, tree(after))
-}
-
-pub fn bare(extents: [Extent]) -> List<Notification> { extents.map(extent => did_bare(extent)) }
+import auditor { Auditor, Extent, Fault, Options, did, did_bare, will }
+import ./helpers/audits { audited, bare }
+import ./helpers/trees { tree }
 
 fn faults(before: Str, extents: [Extent], after: Str) -> List<Fault> {
   audited(before, bare(extents), after).faults

@@ -1,9 +1,9 @@
 // The suggestions for streams whose completions give only positions and counts.
 
-import auditor { Cause, Change, Extent, did, did_bare }
-import ./bare { audited, bare }
-import ./plain_audit { warning_for }
-import ./trees { tree }
+import auditor { Cause, Extent, did, did_bare }
+import ./helpers/audits { audited, bare }
+import ./helpers/plain_audit { warning_for }
+import ./helpers/trees { tree }
 
 // Returns the first suggestion's cause, and the stream that it corrects this one to.
 fn best(before: Str, extents: [Extent], after: Str) -> (Cause, List<Extent>) {

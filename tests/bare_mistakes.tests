@@ -8,9 +8,9 @@ import random { Rng }
 import ../stream/destinations { Counting }
 import ../stream/notifications { has_bare, inverse_of }
 import ../stream/positions { follow }
-import ./bare_models { made_bare }
-import ./outline { Operation, Outline }
-import ./plain_audit { judge, warning_for }
+import ./helpers/audits { made_bare }
+import ./helpers/outline { Operation, Outline }
+import ./helpers/plain_audit { judge, warning_for }
 
 const planted_causes: List<Cause> = [
   :stale_index,

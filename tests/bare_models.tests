@@ -1,23 +1,13 @@
 // Makes some completions of random streams bare, and compares the verdicts.
 
-import auditor { Auditor, Change, Fault, Item, Notification, Options, did, did_bare }
+import auditor { Auditor, Change, Fault, Item, Notification, Options, did }
 import random { Rng }
-import ./nonsense { half_sense, items, verdict_of }
-import ./outline { Operation, Outline }
-import ./plain_audit { Verdict, changed, judge, warning_for }
-import ./plain_contents { judge_list }
-import ./trees { tree }
-
-// Makes about `percent` of the completions bare.
-pub fn made_bare(stream: [Notification], edit rng: Rng, percent: Int) -> List<Notification> {
-  stream.map(sent => {
-    if sent.announcement is :did(change) and rng.below(100) < percent {
-      did_bare(warning_for(change), sent.seen)
-    } else {
-      sent
-    }
-  })
-}
+import ./helpers/audits { made_bare, verdict_of }
+import ./helpers/outline { Operation, Outline }
+import ./helpers/plain_audit { Verdict, changed, judge, warning_for }
+import ./helpers/plain_contents { judge_list }
+import ./helpers/trees { tree }
+import ./helpers/wild_streams { half_sense, items }
 
 fn faults(before: [Item], stream: [Notification], after: [Item], options: Options) -> List<Fault> {
   var watcher = Auditor.new(before, options)

@@ -2,9 +2,9 @@
 
 import auditor { Auditor, Extent, Item, Options, did, did_bare }
 import random
-import ./bare { audited, bare }
-import ./nonsense { change, items, number, position }
-import ./plain_audit { judge, warning_for }
+import ./helpers/audits { audited, bare }
+import ./helpers/plain_audit { judge, warning_for }
+import ./helpers/wild_streams { change, items, number, position }
 
 test "bare nonsense never crashes the auditor, and any suggestion for it works" {
   options = Options { needs_warnings: false }

@@ -3,9 +3,9 @@
 import auditor {
   Auditor, Cause, Change, Notification, Options, Position, Report, did, did_bare, will,
 }
-import ./nonsense { verdict_of }
-import ./plain_audit { changed, judge }
-import ./trees { tree }
+import ./helpers/audits { verdict_of }
+import ./helpers/plain_audit { changed, judge }
+import ./helpers/trees { tree }
 
 const options = Options { needs_warnings: false, counts_before_move: true }
 

@@ -1,6 +1,6 @@
 import auditor { Auditor, Cause, Change, Item, Options, did }
 import ./agreement { audited }
-import ./trees { tree }
+import ./helpers/trees { tree }
 
 // Returns the first suggestion's cause, and the stream that it corrects this one to.
 fn best(before: Str, changes: [Change], after: Str) -> (Cause, List<Change>) {

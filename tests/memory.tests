@@ -2,8 +2,8 @@
 
 import auditor { Auditor, Change, Item, Notification, Options, did }
 import tasks
-import ./bare { bare }
-import ./plain_audit { warning_for }
+import ./helpers/audits { bare }
+import ./helpers/plain_audit { warning_for }
 
 const unseen = 20_000
 

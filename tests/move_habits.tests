@@ -3,10 +3,10 @@
 import auditor { Auditor, Cause, Change, Item, Options, Position, Report, did, did_bare }
 import random
 import ../stream/items { find_item, items_from }
-import ./bare_models { made_bare }
-import ./outline { Operation, Outline }
-import ./plain_audit { changed, warning_for }
-import ./trees { tree }
+import ./helpers/audits { made_bare }
+import ./helpers/outline { Operation, Outline }
+import ./helpers/plain_audit { changed, warning_for }
+import ./helpers/trees { tree }
 
 // Returns moves of one row, each from its first index to its second.
 fn moves(ends: [(Int, Int)]) -> List<Change> { ends.map(((from, to)) => :move([from], 1, [to])) }

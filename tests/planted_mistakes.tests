@@ -3,8 +3,8 @@
 import auditor { Auditor, Change, Extent, Options, Position, Report, did }
 import random
 import ../stream/changes { replay }
-import ./outline { Operation, Outline }
-import ./trees { tree }
+import ./helpers/outline { Operation, Outline }
+import ./helpers/trees { tree }
 
 type Mistake = lose | repeat | swap | misindex | wild_index
 

@@ -2,7 +2,7 @@ import auditor { Auditor, Notification, Options, did }
 import ../explain/differ { changes_between }
 import ../stream/changes { replay }
 import ../stream/items { children_at }
-import ./outline { Outline }
+import ./helpers/outline { Outline }
 
 test "a correct stream rebuilds the snapshot, and passes" {
   is_tree = each(true, false)

@@ -4,8 +4,8 @@
 import auditor { Auditor, Change, Fault, Item, Notification, Options, did, will }
 import random
 import ../stream/notifications { kind_of }
-import ./outline { Operation, Outline }
-import ./plain_audit { ids_in, warning_for }
+import ./helpers/outline { Operation, Outline }
+import ./helpers/plain_audit { ids_in, warning_for }
 
 fn operations(is_tree: Bool) -> List<Operation> {
   List.filled_by(200, seed => {

@@ -1,6 +1,6 @@
 // A short way to write snapshots in tests.
 
-import ../stream/items { Item }
+import ../../stream/items { Item }
 
 // Reads items such as "a b=2 ( c d ) e", where b has the value 2 and the children c and d.
 pub fn tree(text: Str) -> List<Item> {

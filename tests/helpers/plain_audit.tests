@@ -1,4 +1,4 @@
-// A slow audit that's written from NOTES.md, and shares no logic with the package.
+// A slow audit that's written from README.md and NOTES.md, and shares no logic with the package.
 
 import auditor { Change, Extent, Item, Notification, Options }
 
