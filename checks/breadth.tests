@@ -1,9 +1,10 @@
-import ../auditor { Auditor, Options, did }
+import ../auditor { Options }
+import ../tests/helpers/audits { audited, full }
 import ../tests/helpers/trees { tree }
 
 fn faults_in(changes: [Change], after: Str, allows_broad: Bool = false) -> List<Fault> {
-  var watcher = Auditor.new(tree("a=1 b=1 ( c )"), Options { needs_warnings: false, allows_broad })
-  watcher.audit(changes.map(change => did(change)), tree(after)).faults
+  options = Options { needs_warnings: false, allows_broad }
+  audited("a=1 b=1 ( c )", full(changes), after, options).faults
 }
 
 test "an update may only cover items whose values changed" {

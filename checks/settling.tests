@@ -3,12 +3,12 @@ import ../stream/notifications { Extent }
 import ../stream/unknowns { StandIns }
 import ../tests/helpers/trees { tree }
 
-fn bare(extents: [Extent]) -> List<Event> {
+fn bare_events(extents: [Extent]) -> List<Event> {
   extents.map(extent => Event { completion: :bare(extent), seen: none })
 }
 
 fn disagreement(before: Str, extents: [Extent], after: Str) -> Fault? {
-  find_disagreement(tree(before), bare(extents), tree(after), 9)
+  find_disagreement(tree(before), bare_events(extents), tree(after), 9)
 }
 
 expect disagreement("a b", [:insert([1], 2), :update([0], 1)], "a=1 x ( y ) z b") is none
@@ -37,8 +37,11 @@ fn settled(before: Str, events: [Event], after: Str) -> List<Change> {
 }
 
 test "the final snapshot settles what's left of each completion's contents" {
-  expect settled("a", bare([:insert([0], 2), :update([1], 2), :remove([0], 1)]), "y=1 ( z ) a=2")
-    == [:insert([0], tree("?1=?2 y=?3 ( z )")), :update([1], ["1", "2"]), :remove([0], 1)]
+  expect settled(
+    "a",
+    bare_events([:insert([0], 2), :update([1], 2), :remove([0], 1)]),
+    "y=1 ( z ) a=2",
+  ) == [:insert([0], tree("?1=?2 y=?3 ( z )")), :update([1], ["1", "2"]), :remove([0], 1)]
 }
 
 test "other snapshots settle the rest in order, and one that can't fit settles nothing" {
@@ -54,16 +57,18 @@ test "other snapshots settle the rest in order, and one that can't fit settles n
 
 test "a mistimed snapshot is matched with each state that it could be" {
   (without, with_one) = (tree("a"), tree("x a"))
-  var events = bare([:insert([0], 1), :remove([0], 1)])
+  var events = bare_events([:insert([0], 1), :remove([0], 1)])
   events[0].seen = without
   expect steps_that_fit(without, events, without, 0) == [0, 2]
 
-  events = [Event { completion: none, seen: with_one }] + bare([:insert([0], 1), :remove([0], 1)])
+  events =
+    [Event { completion: none, seen: with_one }] + bare_events([:insert([0], 1), :remove([0], 1)])
   expect steps_that_fit(without, events, without, 0) == [1]
 }
 
 test "a list that nothing settles isn't empty, if a reset would then change nothing" {
-  expect settled("a", bare([:reset([0]), :remove([0], 1)]), "")[0] == :reset([0], tree("?1=?2"))
-  expect settled("", bare([:insert([0], 1), :reset([0])]), "a")
+  expect settled("a", bare_events([:reset([0]), :remove([0], 1)]), "")[0]
+    == :reset([0], tree("?1=?2"))
+  expect settled("", bare_events([:insert([0], 1), :reset([0])]), "a")
     == [:insert([0], tree("a ( ?1=?2 )")), :reset([0], [])]
 }

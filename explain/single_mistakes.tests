@@ -1,5 +1,5 @@
 import ../stream/changes { Change }
-import ../tests/agreement { audited }
+import ../tests/helpers/audits { audited, full }
 import ../tests/helpers/trees { tree }
 import ./suggestions { Edit }
 
@@ -20,11 +20,11 @@ fn correct_stream() -> List<Change> {
 fn causes_found(start: Size, end: Size, take planted: List<Change>) -> List<Cause> {
   var spoiled = correct_stream()
   spoiled.replace_range(start, end, planted)
-  offered = audited(before, spoiled, after).suggestions
+  offered = audited(before, full(spoiled), after).suggestions
   offered.filter(offer => offer.corrected == correct_stream()).map(offer => offer.cause)
 }
 
-expect audited(before, correct_stream(), after).is_clean()
+expect audited(before, full(correct_stream()), after).is_clean()
 expect causes_found(3, 4, [:update([5], ["1"])]) == [:stale_index]
 expect causes_found(3, 4, [:update([2], ["1"])]) == [:stale_index, :index_off_by_one]
 expect causes_found(1, 2, [:remove([0], 1)]) == [:index_off_by_one]
@@ -47,7 +47,8 @@ test "a change that's missing from the middle of a stream" {
 test "a missing change that fits at several steps is offered at the last" {
   var spoiled = correct_stream()
   spoiled.remove(1)
-  offered = audited(before, spoiled, after).suggestions.filter(offer => offer.cause == :missing)
+  offered =
+    audited(before, full(spoiled), after).suggestions.filter(offer => offer.cause == :missing)
   expect offered.flat_map(offer => offer.edits)
     == [Edit { at: 2, count: 0, changes: [:remove([2], 1)] }]
 }
@@ -57,23 +58,23 @@ test "an insertion whose contents were read at its wrong index" {
 }
 
 test "a reset whose contents were read before the model changed" {
-  suggestion = audited("a ( b )", [:reset([0], tree("b"))], "a ( c d )").suggestions[0]
+  suggestion = audited("a ( b )", full([:reset([0], tree("b"))]), "a ( c d )").suggestions[0]
   expect suggestion.cause == :wrong_contents and suggestion.corrected == [:reset([0], tree("c d"))]
 }
 
 test "a reset of the wrong item's children" {
-  suggestion = audited("a ( b ) c d", [:reset([2], tree("x"))], "a ( x ) c d").suggestions[0]
+  suggestion = audited("a ( b ) c d", full([:reset([2], tree("x"))]), "a ( x ) c d").suggestions[0]
   expect suggestion.cause == :wrong_index and suggestion.corrected == [:reset([0], tree("x"))]
 }
 
 test "a mistake is found though it's followed by a move of items that are then removed" {
   changes: List<Change> = [:insert([0], tree("x")), :move([0], 3, [1]), :remove([0], 4)]
-  suggestion = audited("a b c d e", changes, "e x").suggestions[0]
+  suggestion = audited("a b c d e", full(changes), "e x").suggestions[0]
   expect suggestion.cause == :wrong_index and suggestion.corrected[0] == :insert([5], tree("x"))
 }
 
 test "a missing insertion is found though its items are then moved" {
-  offered = audited("a", [:move([1], 3, [0])], "x y z a").suggestions
+  offered = audited("a", full([:move([1], 3, [0])]), "x y z a").suggestions
   expect offered.any(offer => offer.corrected == [:insert([1], tree("x y z")), :move([1], 3, [0])])
 }
 
@@ -83,6 +84,7 @@ test "a wrong kind or count isn't called a stale index" {
 }
 
 test "a move whose destination alone was taken before a removal" {
-  offered = audited("a b c d e f g", [:remove([0], 2), :move([4], 1, [3])], "c g d e f").suggestions
+  offered =
+    audited("a b c d e f g", full([:remove([0], 2), :move([4], 1, [3])]), "c g d e f").suggestions
   expect offered[0].cause == :stale_index and offered[0].corrected[1] == :move([4], 1, [1])
 }

@@ -1,28 +1,26 @@
-import auditor { Auditor, Change, Options, Report, did }
+// The verdicts on whether full completions rebuild the snapshot, and on duplicate ids.
+
+import auditor { Auditor, Options, Report, did }
+import ./helpers/audits { audited, full }
 import ./helpers/trees { tree }
 
-pub fn audited(before: Str, changes: [Change], after: Str) -> Report {
-  var watcher = Auditor.new(tree(before), Options { needs_warnings: false })
-  watcher.audit(changes.map(change => did(change)), tree(after))
-}
-
 expect audited("", [], "").is_clean()
-expect audited("a b", [:remove([0], 1), :insert([0, 0], tree("c"))], "b ( c )").is_clean()
+expect audited("a b", full([:remove([0], 1), :insert([0, 0], tree("c"))]), "b ( c )").is_clean()
 
 test "the first difference is reported" {
   expect audited("a", [], "a b").faults == [:mismatch([1], :lacks("b"))]
   expect audited("a ( b )", [], "a").faults == [:mismatch([0, 0], :extra("b"))]
-  expect audited("a b c", [:remove([2], 1)], "a c").faults
+  expect audited("a b c", full([:remove([2], 1)]), "a c").faults
     == [:mismatch([1], :other_item("b", "c"))]
   expect audited("a b=1", [], "a b=2").faults == [:mismatch([1], :other_value("1", "2"))]
 }
 
 test "items that look alike are told apart by their ids" {
-  expect not audited("a=1 b=1", [:remove([0], 1)], "a=1").is_clean()
+  expect not audited("a=1 b=1", full([:remove([0], 1)]), "a=1").is_clean()
 }
 
 test "a completion that's out of range is a fault, even if the rest rebuild the snapshot" {
-  report = audited("a", [:remove([0], 1), :remove([0], 1)], "")
+  report = audited("a", full([:remove([0], 1), :remove([0], 1)]), "")
   expect report.faults == [:out_of_range(1)]
   expect "{report}".lines()[0] == "fault: #1 (did remove 1 at [0]) is out of range"
 }
@@ -64,11 +62,10 @@ test "a duplicate id is reported before a disagreement, and then no fresh stream
 }
 
 test "an id that's duplicated only during an operation passes" {
-  var watcher = Auditor.new(tree("a b"), Options { needs_warnings: false })
   stream = [did(:insert([2], tree("x x")), tree("a b x x")), did(:remove([3], 1), tree("a b x"))]
-  expect watcher.audit(stream, tree("a b x")).is_clean()
+  expect audited("a b", stream, "a b x").is_clean()
 }
 
 test "moves that undo each other pass" {
-  expect audited("a b", [:move([0], 1, [1]), :move([0], 1, [1])], "a b").is_clean()
+  expect audited("a b", full([:move([0], 1, [1]), :move([0], 1, [1])]), "a b").is_clean()
 }

@@ -4,7 +4,7 @@ import auditor { Auditor, Extent, Fault, Options, did, did_bare, will }
 import ./helpers/audits { audited, bare }
 import ./helpers/trees { tree }
 
-fn faults(before: Str, extents: [Extent], after: Str) -> List<Fault> {
+fn faults_if_bare(before: Str, extents: [Extent], after: Str) -> List<Fault> {
   audited(before, bare(extents), after).faults
 }
 
@@ -29,8 +29,11 @@ test "a late warning is named, though only it shows the item" {
 }
 
 test "stale indexes are a disagreement" {
-  expect faults("a b c d e", [:remove([0], 2), :insert([3], 1), :insert([4], 1)], "c x d y e")
-    == [:mismatch([1], :other_item("d", "x"))]
+  expect faults_if_bare(
+    "a b c d e",
+    [:remove([0], 2), :insert([3], 1), :insert([4], 1)],
+    "c x d y e",
+  ) == [:mismatch([1], :other_item("d", "x"))]
 }
 
 test "an unknown item that the model lacks is named by its completion" {
@@ -44,24 +47,24 @@ test "an unknown item that the model lacks is named by its completion" {
 test "a negative or huge count is out of range" {
   count = each(-1, 4_611_686_018_427_387_904, Int.min_value(), Int.max_value())
   wild = each(Extent.insert([2], count), :update([0], count), :remove([0], count))
-  expect faults("a b", [wild], "a b x") == [:out_of_range(0)]
+  expect faults_if_bare("a b", [wild], "a b x") == [:out_of_range(0)]
 }
 
 test "breadth is judged on the settled contents" {
-  expect faults("a=1 b=1", [:update([0], 2)], "a=2 b=1") == [:too_broad(0, ["b"])]
-  expect faults("a b", [:reset([])], "b c") == [:too_broad(0, ["b"])]
-  expect faults("a b", [:remove([0], 1), :insert([1], 1)], "b a") == [:too_broad(1, ["a"])]
+  expect faults_if_bare("a=1 b=1", [:update([0], 2)], "a=2 b=1") == [:too_broad(0, ["b"])]
+  expect faults_if_bare("a b", [:reset([])], "b c") == [:too_broad(0, ["b"])]
+  expect faults_if_bare("a b", [:remove([0], 1), :insert([1], 1)], "b a") == [:too_broad(1, ["a"])]
 }
 
 test "a count of 0 changes nothing, and nor does a reset from no items to none" {
   idle =
     each(Extent.insert([0], 0), :remove([0], 0), :move([0], 0, [1]), :update([0], 0), :reset([0]))
-  expect faults("a", [idle], "a") == [:no_effect(0)]
+  expect faults_if_bare("a", [idle], "a") == [:no_effect(0)]
 }
 
 test "a reset changes something if its list may have had items, before or after it" {
-  expect faults("a", [:reset([0]), :remove([0], 1)], "").is_empty()
-  expect faults("a", [:reset([0]), :reset([0])], "a").is_empty()
+  expect faults_if_bare("a", [:reset([0]), :remove([0], 1)], "").is_empty()
+  expect faults_if_bare("a", [:reset([0]), :reset([0])], "a").is_empty()
   expect audited("", [did_bare(:insert([0], 1)), did(:reset([0], []))], "a").is_clean()
   expect audited("", [did_bare(:insert([0], 1), tree("a")), did(:reset([0], []))], "a").faults
     == [:no_effect(1)]
@@ -89,14 +92,14 @@ test "a full reset to nothing still changes nothing if its list is known to be e
 }
 
 test "a later change may work beneath an unknown item" {
-  expect faults("a b", [:insert([2], 1), :move([0], 1, [1, 1])], "b f ( c a )").is_empty()
-  expect faults("a b", [:insert([2], 1), :move([0], 1, [1, 0])], "b f ( c a )")
+  expect faults_if_bare("a b", [:insert([2], 1), :move([0], 1, [1, 1])], "b f ( c a )").is_empty()
+  expect faults_if_bare("a b", [:insert([2], 1), :move([0], 1, [1, 0])], "b f ( c a )")
     == [:mismatch([1, 0], :other_item("a", "c"))]
 }
 
 test "what no snapshot settles is never too broad" {
-  expect faults("a=1", [:insert([1], 2), :remove([1], 2)], "a=1").is_empty()
-  expect faults("a=1", [:update([0], 1), :update([0], 1)], "a=1").is_empty()
+  expect faults_if_bare("a=1", [:insert([1], 2), :remove([1], 2)], "a=1").is_empty()
+  expect faults_if_bare("a=1", [:update([0], 1), :update([0], 1)], "a=1").is_empty()
 }
 
 test "a notification's snapshot settles what the final one leaves open" {
@@ -138,9 +141,9 @@ test "a value that's given twice to an unknown item is too broad, and no id is m
 test "an id or value that looks like a stand-in is still mine" {
   for text in ["?0:1", "?0:2", "?1:1", "?", ""] {
     model = "{text}={text}"
-    expect faults(model, [:insert([0], 2), :remove([0], 2)], model).is_empty()
-    expect faults(model, [:update([0], 1), :update([0], 1)], model).is_empty()
-    expect faults(model, [:reset([])], model) == [:too_broad(0, [text])]
+    expect faults_if_bare(model, [:insert([0], 2), :remove([0], 2)], model).is_empty()
+    expect faults_if_bare(model, [:update([0], 1), :update([0], 1)], model).is_empty()
+    expect faults_if_bare(model, [:reset([])], model) == [:too_broad(0, [text])]
   }
 }
 

@@ -1,15 +1,8 @@
 // The suggestions for streams whose completions give only positions and counts.
 
-import auditor { Cause, Extent, did, did_bare }
-import ./helpers/audits { audited, bare }
-import ./helpers/plain_audit { warning_for }
+import auditor { did, did_bare }
+import ./helpers/audits { audited, bare, best }
 import ./helpers/trees { tree }
-
-// Returns the first suggestion's cause, and the stream that it corrects this one to.
-fn best(before: Str, extents: [Extent], after: Str) -> (Cause, List<Extent>) {
-  suggestion = audited(before, bare(extents), after).suggestions[0]
-  (suggestion.cause, suggestion.corrected.map(warning_for))
-}
 
 test "stale indexes are put right, and the corrected changes have the model's items" {
   stream = bare([:remove([0], 2), :insert([3], 1), :insert([4], 1)])
@@ -34,17 +27,19 @@ test "a bare insertion's count may be off by one, and its contents aren't blamed
 }
 
 test "insertions and updates may give their ends as their counts" {
-  expect best("a b c", [:insert([2], 4), :update([4], 5)], "a b x y c=1")
-    == (:end_as_count, [:insert([2], 2), :update([4], 1)])
+  expect best("a b c", bare([:insert([2], 4), :update([4], 5)]), "a b x y c=1")
+    == (:end_as_count, [:insert([2], tree("x y")), :update([4], ["1"])])
 }
 
 test "a broad bare stream is narrowed" {
-  expect best("a b", [:reset([])], "b c") == (:too_broad, [:remove([0], 1), :insert([1], 1)])
+  expect best("a b", bare([:reset([])]), "b c")
+    == (:too_broad, [:remove([0], 1), :insert([1], tree("c"))])
 }
 
 test "a count that's wildly wrong is put right" {
   count = each(-1, 9999, 4_611_686_018_427_387_904)
-  expect best("a b", [:insert([2], count)], "a b x") == (:wrong_count, [:insert([2], 1)])
+  expect best("a b", bare([:insert([2], count)]), "a b x")
+    == (:wrong_count, [:insert([2], tree("x"))])
 }
 
 test "a change is found above a blank that hides it" {
@@ -54,15 +49,17 @@ test "a change is found above a blank that hides it" {
 }
 
 test "an item that went beneath an unknown one is suggested as moved, and not as removed" {
-  expect best("a b", [:insert([2], 1)], "b f ( a )")
-    == (:missing, [:insert([2], 1), :move([0], 1, [1, 0])])
+  expect best("a b", bare([:insert([2], 1)]), "b f ( a )")
+    == (:missing, [:insert([2], tree("f")), :move([0], 1, [1, 0])])
 }
 
 test "a reset may be of the wrong parent, be missing, or be announced as an update" {
-  expect best("f ( a ) g ( b ) h", [:reset([2])], "f ( x ) g ( b ) h")
-    == (:wrong_index, [:reset([0])])
-  expect best("f ( a ) g", [:reset([0, 0])], "f ( x ) g") == (:wrong_parent, [:reset([0])])
-  expect best("a b", [:insert([3], 1)], "x y z w") == (:missing, [:reset([]), :insert([3], 1)])
+  expect best("f ( a ) g ( b ) h", bare([:reset([2])]), "f ( x ) g ( b ) h")
+    == (:wrong_index, [:reset([0], tree("x"))])
+  expect best("f ( a ) g", bare([:reset([0, 0])]), "f ( x ) g")
+    == (:wrong_parent, [:reset([0], tree("x"))])
+  expect best("a b", bare([:insert([3], 1)]), "x y z w")
+    == (:missing, [:reset([], tree("x y z")), :insert([3], tree("w"))])
   expect audited("a b", bare([:update([0], 2)]), "x y").suggestions.any(offer => {
     offer.cause == :wrong_kind and offer.corrected == [:reset([], tree("x y"))]
   })
@@ -95,6 +92,9 @@ test "several changes that weren't announced are supplied, after the bare ones t
 }
 
 test "a model that never announces its updates is told so" {
-  expect best("a b ( c ) d", [:insert([1], 1), :reset([2])], "a=1 x b ( y z ) d=1")
-    == (:missing, [:insert([1], 1), :reset([2]), :update([0], 1), :update([3], 1)])
+  expect best("a b ( c ) d", bare([:insert([1], 1), :reset([2])]), "a=1 x b ( y z ) d=1")
+    == (
+      :missing,
+      [:insert([1], tree("x")), :reset([2], tree("y z")), :update([0], ["1"]), :update([3], ["1"])],
+    )
 }

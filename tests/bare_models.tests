@@ -2,17 +2,12 @@
 
 import auditor { Auditor, Change, Fault, Item, Notification, Options, did }
 import random { Rng }
-import ./helpers/audits { made_bare, verdict_of }
+import ./helpers/audits { made_bare, report_on, verdict_of }
 import ./helpers/outline { Operation, Outline }
 import ./helpers/plain_audit { Verdict, changed, judge, warning_for }
 import ./helpers/plain_contents { judge_list }
 import ./helpers/trees { tree }
 import ./helpers/wild_streams { half_sense, items }
-
-fn faults(before: [Item], stream: [Notification], after: [Item], options: Options) -> List<Fault> {
-  var watcher = Auditor.new(before, options)
-  watcher.audit(stream, after).faults
-}
 
 test "a correct stream passes with any completions bare, and any snapshots left out" {
   is_tree = each(true, false)
@@ -76,7 +71,7 @@ test "a correct operation on short lists passes with each choice of its completi
         if (choice >> step) & 1 == 1 { stream[step].announcement = :did_bare(warning_for(made)) }
       }
 
-      expect faults(operation.before, stream, operation.after, options) == []
+      expect report_on(operation.before, stream, operation.after, options).faults == []
     }
   }
 }
@@ -92,8 +87,8 @@ test "making nonsense bare adds no fault, and changes none if snapshots show it 
   for _ in 0..30 {
     before = items(edit rng, 2)
     (stream, after) = half_sense(edit rng, before, options)
-    full = faults(before, stream, after, options)
-    bare = faults(before, made_bare(stream, edit rng, 70), after, options)
+    full = report_on(before, stream, after, options).faults
+    bare = report_on(before, made_bare(stream, edit rng, 70), after, options).faults
     (was, now) = (verdict_of(full), verdict_of(bare))
     expect now.is_unpaired == was.is_unpaired and now.has_duplicate == was.has_duplicate
     if was.disagrees { continue }
@@ -106,7 +101,7 @@ test "making nonsense bare adds no fault, and changes none if snapshots show it 
   }
 }
 
-fn rows(edit rng: Rng, count: Int) -> List<Item> {
+fn random_rows(edit rng: Rng, count: Int) -> List<Item> {
   List.filled_by(count, _ => Item { id: "{rng.below(20)}", value: "{rng.below(2)}" })
 }
 
@@ -114,11 +109,11 @@ fn list_change(edit rng: Rng) -> Change {
   at = [rng.below(3)]
   count = [0, 1, 1, 1, 2, 2][rng.below(6)]
   match rng.below(9) {
-    0 | 1 => :insert(at, rows(edit rng, count))
+    0 | 1 => :insert(at, random_rows(edit rng, count))
     2 | 3 => :remove(at, count)
     4 | 5 => :move(at, count, [rng.below(3)])
-    6 | 7 => :update(at, rows(edit rng, count).map(item => item.value))
-    else => :reset([], rows(edit rng, count))
+    6 | 7 => :update(at, random_rows(edit rng, count).map(item => item.value))
+    else => :reset([], random_rows(edit rng, count))
   }
 }
 
@@ -149,10 +144,10 @@ test "a list gets the same verdict as from trying all contents" {
   options = Options { needs_warnings: false, counts_before_move: each(false, true) }
   var rng = random.new(each(0..4)), verdicts = Set<Verdict>()
   for _ in 0..2000 {
-    before = rows(edit rng, rng.below(4))
+    before = random_rows(edit rng, rng.below(4))
     (full, after) = list_operation(edit rng, before, options)
     stream = made_bare(full, edit rng, 75)
-    found = faults(before, stream, after, options)
+    found = report_on(before, stream, after, options).faults
 
     // No reset needs more items than the 11 of the longest list, and the 2 that each later change
     // takes.
@@ -180,7 +175,8 @@ test "a bare insertion or removal that's sent before its change is early, and no
       if sent.announcement is not :did_bare(:insert(_, _) | :remove(_, _)) { continue }
       var stream = copy right
       stream[number].seen = right[number - 1].seen
-      expect faults(operation.before, stream, operation.after, Options {}) == [:early(number)]
+      expect report_on(operation.before, stream, operation.after, Options {}).faults
+        == [:early(number)]
     }
   }
 }

@@ -1,22 +1,18 @@
-import auditor { Auditor, Cause, Change, Item, Options, did }
-import ./agreement { audited }
+// The suggestions for streams of full completions.
+
+import auditor { Auditor, Change, Item, Options, did }
+import ./helpers/audits { audited, best, full }
 import ./helpers/trees { tree }
 
-// Returns the first suggestion's cause, and the stream that it corrects this one to.
-fn best(before: Str, changes: [Change], after: Str) -> (Cause, List<Change>) {
-  suggestion = audited(before, changes, after).suggestions[0]
-  (suggestion.cause, suggestion.corrected)
-}
-
-expect audited("a", [:remove([0], 1)], "").suggestions.is_empty()
+expect audited("a", full([:remove([0], 1)]), "").suggestions.is_empty()
 
 test "changes that weren't announced are supplied" {
-  expect best("a b c", [:remove([0], 1)], "b=1 c x")
+  expect best("a b c", full([:remove([0], 1)]), "b=1 c x")
     == (:missing, [:remove([0], 1), :update([0], ["1"]), :insert([2], tree("x"))])
 }
 
 test "a broad stream is narrowed" {
-  report = audited("a b c", [:reset([], tree("c a b=1"))], "c a b=1")
+  report = audited("a b c", full([:reset([], tree("c a b=1"))]), "c a b=1")
   expect "{report}" == """
     fault: #0 (did reset the model) needlessly covers "c", "a", "b"
     suggestion: narrower notifications would do
@@ -27,7 +23,7 @@ test "a broad stream is narrowed" {
 }
 
 test "if no common mistake fits, the report says so, and gives a stream that works" {
-  report = audited("a b c", [:update([0], ["1"]), :update([1], ["1"])], "a b")
+  report = audited("a b c", full([:update([0], ["1"]), :update([1], ["1"])]), "a b")
   expect "{report}" == """
     fault: at [0], the mirror has the value "1", but the model has ""
     suggestion: no common mistake fits
@@ -50,47 +46,51 @@ test "a report shows how the announced items were wrong" {
 }
 
 test "indexes that were all taken before the operation" {
-  expect best("a b c d e f", [:remove([0], 1), :remove([2], 1), :remove([4], 1)], "b d f")
+  expect best("a b c d e f", full([:remove([0], 1), :remove([2], 1), :remove([4], 1)]), "b d f")
     == (:stale_index, [:remove([0], 1), :remove([1], 1), :remove([2], 1)])
 
-  expect best("a b c ( d )", [:remove([0], 2), :update([2, 0], ["1"])], "c ( d=1 )")
+  expect best("a b c ( d )", full([:remove([0], 2), :update([2, 0], ["1"])]), "c ( d=1 )")
     == (:stale_index, [:remove([0], 2), :update([0, 0], ["1"])])
 
-  expect best("a b c", [:insert([0], tree("x y")), :move([0], 1, [2])], "x y b c a")
+  expect best("a b c", full([:insert([0], tree("x y")), :move([0], 1, [2])]), "x y b c a")
     == (:stale_index, [:insert([0], tree("x y")), :move([2], 1, [4])])
 }
 
 test "a batch whose removals have old indexes, and whose insertions have new ones" {
-  expect best("a b c d e", [:remove([0], 2), :remove([3], 1), :insert([1], tree("x"))], "c x e")
-    == (:stale_index, [:remove([0], 2), :remove([1], 1), :insert([1], tree("x"))])
+  expect best(
+    "a b c d e",
+    full([:remove([0], 2), :remove([3], 1), :insert([1], tree("x"))]),
+    "c x e",
+  ) == (:stale_index, [:remove([0], 2), :remove([1], 1), :insert([1], tree("x"))])
 }
 
 test "indexes that are counted from 1" {
-  expect best("a b c", [:update([3], ["1"]), :remove([1], 1)], "b c=1")
+  expect best("a b c", full([:update([3], ["1"]), :remove([1], 1)]), "b c=1")
     == (:index_off_by_one, [:update([2], ["1"]), :remove([0], 1)])
 }
 
 test "wrong counts" {
-  expect best("a b c d e", [:remove([0], 0), :remove([1], 1)], "b e")
+  expect best("a b c d e", full([:remove([0], 0), :remove([1], 1)]), "b e")
     == (:count_off_by_one, [:remove([0], 1), :remove([1], 2)])
 
-  expect best("a b c d e f", [:remove([3], each(4, 5))], "a b c f")
+  expect best("a b c d e f", full([:remove([3], each(4, 5))]), "a b c f")
     == (:end_as_count, [:remove([3], 2)])
 }
 
 test "a habit is found though one change of the stream can't have it" {
   ends: List<Change> = [:remove([3], 5), :update([0], ["1"]), :move([4], 6, [0])]
-  expect best("a b c d e f g h i", ends, "g h a=1 b c f i")
+  expect best("a b c d e f g h i", full(ends), "g h a=1 b c f i")
     == (:end_as_count, [:remove([3], 2), :update([0], ["1"]), :move([4], 2, [0])])
 
   from_one: List<Change> = [:reset([], tree("a b c")), :update([3], ["1"]), :remove([1], 1)]
-  expect best("z", from_one, "b c=1").0 == :index_off_by_one
+  expect best("z", full(from_one), "b c=1").0 == :index_off_by_one
 }
 
 test "mistakes in a move" {
-  expect best("a b c d", [:move([0], 1, [3])], "b c a d")
+  expect best("a b c d", full([:move([0], 1, [3])]), "b c a d")
     == (:stale_destination, [:move([0], 1, [2])])
-  expect best("a b c d", [:move([2], 1, [0])], "b c a d") == (:reversed_move, [:move([0], 1, [2])])
+  expect best("a b c d", full([:move([2], 1, [0])]), "b c a d")
+    == (:reversed_move, [:move([0], 1, [2])])
 }
 
 test "a stream that was sent backward" {
@@ -99,12 +99,12 @@ test "a stream that was sent backward" {
     :insert([0, 0], tree("y")),
     :update([0, 0], ["1"]),
   ]
-  expect best("", changes.reversed(), "x ( y=1 )") == (:wrong_order, changes)
+  expect best("", full(changes.reversed()), "x ( y=1 )") == (:wrong_order, changes)
 }
 
 test "when many corrections fit equally well, a few are offered for each cause" {
   before = List.filled_by(200, index => "n{index}").join(" ")
-  offered = audited(before, List.filled(199, Change.remove([0], 1)), "").suggestions
+  offered = audited(before, full(List.filled(199, Change.remove([0], 1))), "").suggestions
   expect offered.count(offer => offer.cause == :count_off_by_one) == 3
   expect offered.count(offer => offer.cause == :missing) == 1
 }
@@ -123,7 +123,7 @@ test "the limit on suggestions can be changed, and never hides a fault" {
 test "a long run of stale indexes is explained in time, though their parent is then removed" {
   rows = List.filled_by(3000, index => "n{index}").join(" ")
   changes = List.filled_by(3000, index => Change.remove([0, index], 1)) + [Change.remove([0], 1)]
-  expect best("folder ( {rows} )", changes, "").0 == :stale_index
+  expect best("folder ( {rows} )", full(changes), "").0 == :stale_index
 }
 
 test "no time is spent on suggestions if none are wanted" {

@@ -1,3 +1,5 @@
+// The verdicts on a random model's correct streams, and on those that follow a fault.
+
 import auditor { Auditor, Notification, Options, did }
 import ../explain/differ { changes_between }
 import ../stream/changes { replay }

@@ -1,9 +1,10 @@
 // Plants mistakes that leave the mirror right at each point of a random model's streams, and
 // expects exactly the fault that was planted.
 
-import auditor { Auditor, Change, Fault, Item, Notification, Options, did, will }
+import auditor { Change, Fault, Item, Notification, Options, did, will }
 import random
 import ../stream/notifications { kind_of }
+import ./helpers/audits { full, report_on }
 import ./helpers/outline { Operation, Outline }
 import ./helpers/plain_audit { ids_in, warning_for }
 
@@ -21,9 +22,9 @@ fn states_of(operation: Operation) -> List<List<Item>> {
 }
 
 fn faults_if_seen(operation: Operation, number: Size, take seen: List<Item>) -> List<Fault> {
-  var stream = copy operation.stream, watcher = Auditor.new(operation.before)
+  var stream = copy operation.stream
   stream[number] = Notification { ..stream[number], seen }
-  watcher.audit(stream, operation.after).faults
+  report_on(operation.before, stream, operation.after, Options {}).faults
 }
 
 test "a notification that's sent one change too early or too late is named" {
@@ -73,8 +74,7 @@ test "warnings with wrong numbers are each named, with their own completions" {
       stream.push(did(change))
     }
 
-    var watcher = Auditor.new(operation.before)
-    expect watcher.audit(stream, operation.after).faults == planted
+    expect report_on(operation.before, stream, operation.after, Options {}).faults == planted
   }
 }
 
@@ -82,13 +82,10 @@ test "warnings with wrong numbers are each named, with their own completions" {
 fn faults_with(operation: Operation, step: Size, take planted: List<Change>) -> List<Fault> {
   var changes = operation.changes()
   changes.replace_range(step, step + 1, planted)
-  stream = changes.map(change => did(change))
+  lenient = Options { needs_warnings: false, allows_broad: true }
+  expect report_on(operation.before, full(changes), operation.after, lenient).is_clean()
 
-  var lenient = Auditor.new(operation.before, Options { needs_warnings: false, allows_broad: true })
-  expect lenient.audit(stream, operation.after).is_clean()
-
-  var watcher = Auditor.new(operation.before, Options { needs_warnings: false })
-  report = watcher.audit(stream, operation.after)
+  report = report_on(operation.before, full(changes), operation.after)
   if report.faults.any(fault => fault is :too_broad(_, _)) {
     expect report.suggestions.map(offer => offer.cause) == [:too_broad]
   }

@@ -1,14 +1,47 @@
 // Writes streams, audits them and reads the reports.
 
-import auditor { Auditor, Extent, Fault, Notification, Options, Report, did_bare }
+import auditor {
+  Auditor, Cause, Change, Extent, Fault, Item, Notification, Options, Report, did, did_bare,
+}
 import random { Rng }
 import ./plain_audit { Verdict, warning_for }
 import ./trees { tree }
 
-pub fn audited(before: Str, stream: [Notification], after: Str) -> Report {
-  var watcher = Auditor.new(tree(before), Options { needs_warnings: false })
-  watcher.audit(stream, tree(after))
+pub const without_warnings = Options { needs_warnings: false }
+
+// Audits one operation with a new auditor.
+pub fn report_on(
+  before: [Item],
+  stream: [Notification],
+  after: [Item],
+  options: Options = without_warnings,
+) -> Report {
+  var watcher = Auditor.new(before, options)
+  watcher.audit(stream, after)
 }
+
+// The same, for snapshots that are written as `tree` reads them.
+pub fn audited(
+  before: Str,
+  stream: [Notification],
+  after: Str,
+  options: Options = without_warnings,
+) -> Report {
+  report_on(tree(before), stream, tree(after), options)
+}
+
+// Returns the first suggestion's cause, and the changes that it corrects the stream to.
+pub fn best(
+  before: Str,
+  stream: [Notification],
+  after: Str,
+  options: Options = without_warnings,
+) -> (Cause, List<Change>) {
+  suggestion = audited(before, stream, after, options).suggestions[0]
+  (suggestion.cause, suggestion.corrected)
+}
+
+pub fn full(changes: [Change]) -> List<Notification> { changes.map(change => did(change)) }
 
 pub fn bare(extents: [Extent]) -> List<Notification> { extents.map(extent => did_bare(extent)) }
 
