@@ -2,16 +2,7 @@
 # Only `stet test` itself shows how a failure prints. So this turns the README's first example into
 # a test, in a project that imports the package, and reads what that prints.
 set -eu
-
-package=$PWD
-work=$(mktemp -d)
-trap 'rm -rf "$work"' EXIT
-
-stet new "$work/user" tool empty >/dev/null
-cd "$work/user"
-stet add "$package" local/auditor >/dev/null
-
-block() { awk -v wanted="$1" '/^```/ { fences++; next } fences == 2 * wanted - 1' "$package/README.md"; }
+. test/helpers/user_project.sh
 
 # The test has to fail, and show each line of $work/expected in turn, indented by two more spaces.
 expect_report() {
@@ -30,9 +21,9 @@ as_test() {
     -e 's/Console.print("{\(.*\)}")/expect_clean(\1)/'
 }
 
-block 1 | as_test >"$work/example"
+block Start 1 | as_test >"$work/example"
 cp "$work/example" src/main.tests
-block 2 >"$work/expected"
+block Start 2 >"$work/expected"
 expect_report
 
 sed 's/:remove(\[3\], 1)/:remove([1], 1)/' "$work/example" >src/main.tests
