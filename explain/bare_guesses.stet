@@ -9,7 +9,7 @@ import ../stream/notifications { Extent, count_of, positions_of }
 import ../stream/positions { shifted }
 import ../stream/sketches { Sketch, differ }
 import ../stream/sketchpads { Sketchpad }
-import ./slips { with_count }
+import ./renumbering { ends_of, with_count, with_position }
 
 // `said` is what the model sent at this step, if anything. It and the guesses count destinations as
 // the model does. Both sketches are left as they were.
@@ -88,7 +88,7 @@ fn is_replaced(mirror: Sketch, goal: Sketch, parent: [Int]) -> Bool {
 fn guess_in_range(sketch: Sketch, said: Extent, counting: Counting) -> List<Extent> {
   count = count_of(said) else 1
   var guesses = List<Extent>()
-  for end, at in positions_of(said) {
+  for (end, at) in ends_of(said) {
     if sketch.from_position(at) is some((rest, _)) and rest.size < count {
       if with_count(copy said, (_, _) => rest.size) is some(shorter) { guesses.push(shorter) }
     }
@@ -96,7 +96,7 @@ fn guess_in_range(sketch: Sketch, said: Extent, counting: Counting) -> List<Exte
     for parent in [parent_of(at), parent_of(parent_of(at)), at[..0]] {
       guesses.push(with_position(copy said, end, parent + [0]))
       (siblings, _) = sketch.from_position(parent + [0]) else continue
-      if end == 1 and counting is :before_move {
+      if end is :destination and counting is :before_move {
         guesses.push(with_position(said, end, parent + [siblings.size]))
       } else if 0 < count < siblings.size {
         guesses.push(with_position(said, end, parent + [siblings.size - count]))
@@ -105,16 +105,6 @@ fn guess_in_range(sketch: Sketch, said: Extent, counting: Counting) -> List<Exte
   }
 
   guesses
-}
-
-// `end` is 1 for a move's destination, and otherwise 0.
-fn with_position(take extent: Extent, end: Int, take position: Position) -> Extent {
-  match edit extent {
-    :move(_, _, to) if end == 1 => to = position
-    :insert(at, _) | :remove(at, _) | :move(at, _, _) | :update(at, _) | :reset(at) => at = position
-  }
-
-  extent
 }
 
 // Each site costs a pass over the tree for each guess, and a change is seldom far above its

@@ -7,7 +7,8 @@ import ../stream/sketches { Sketch }
 import ../stream/sketchpads { Mark, Sketchpad }
 import ./bare_guesses { guess_extents }
 import ./mirrors { Mirror }
-import ./slips { Slip, mend, mend_stale, with_extent }
+import ./renumbering { with_extent }
+import ./slips { Slip, mend, mend_stale }
 
 pub type SketchedMirror {
   pad: Sketchpad,

@@ -4,6 +4,7 @@ import ../stream/destinations { Counting }
 import ../stream/items { Position }
 import ../stream/notifications { Completion, Extent }
 import ../stream/positions { follow, shifted }
+import ./renumbering { with_count, with_extent, with_positions }
 import ./suggestions { Cause }
 
 pub table Slip      | cause: Cause {
@@ -92,19 +93,6 @@ pub fn mend_end(completion: Completion, slip: EndSlip, earlier: [Extent]) -> Com
   })
 }
 
-// Returns the completion with other numbers, or none if it has contents that don't suit them.
-pub fn with_extent(completion: Completion, take extent: Extent) -> Completion? {
-  :full(change) = completion else return :bare(extent)
-  :full(match (change, extent) {
-    (:insert(_, added), :insert(at, count)) if count == added.size => :insert(at, added)
-    (:remove(_, _), :remove(at, count)) => :remove(at, count)
-    (:move(_, _, _), :move(from, count, to)) => :move(from, count, to)
-    (:update(_, values), :update(at, count)) if count == values.size => :update(at, values)
-    (:reset(_, added), :reset(parent)) => :reset(parent, added)
-    else => return none
-  })
-}
-
 fn followed(take position: Position, extents: [Extent]) -> Position? {
   for extent in extents {
     if not follow(edit position, extent) { return none }
@@ -112,27 +100,3 @@ fn followed(take position: Position, extents: [Extent]) -> Position? {
 
   position
 }
-
-fn with_positions(extent: Extent, adjust: fn([Int]) -> Position?) -> Extent? {
-  match extent {
-    :insert(at, count) => :insert(try adjust(at), count)
-    :remove(at, count) => :remove(try adjust(at), count)
-    :move(from, count, to) => :move(try adjust(from), count, try adjust(to))
-    :update(at, count) => :update(try adjust(at), count)
-    :reset(parent) => :reset(try adjust(parent))
-  }
-}
-
-// `adjust` gets the first index and the count.
-pub fn with_count(take extent: Extent, adjust: fn(Int, Int) -> Int?) -> Extent? {
-  match edit extent {
-    :insert(at, count) | :remove(at, count) | :move(at, count, _) | :update(at, count) =>
-      count = try Count.of(try adjust(try at.last(), count))
-    :reset(_) => return none
-  }
-
-  extent
-}
-
-// A change of no items would only be another fault.
-type Count = Int where it >= 1
