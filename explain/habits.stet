@@ -4,37 +4,29 @@ import ../stream/notifications {
   Completion, Extent, Kind, completion_of, completions_of, kind_of, said_in,
 }
 import ./revisions { Revision, are_in_turn }
-import ./slips { EndSlip, Slip, mend, mend_end, mend_stale }
+import ./slips { Slip, mend }
 import ./suggestions { Cause, Shortlist }
 
 pub fn offer_all(edit shortlist: Shortlist) {
-  counting = shortlist.counting
-
   // These come first, so that other guesses with the same cause don't use up its places.
-  for slip in EndSlip.all {
-    offer_habit(
-      edit shortlist,
-      slip.cause,
-      [:move],
-      (said, earlier) => mend_end(said, slip, earlier),
-    )
-  }
+  offer_slips(edit shortlist, Slip.all.filter(slip => slip.is_in_one_end), [:move])
 
   // A model often has separate code for each kind of change, so a habit may affect just one kind.
-  for kinds in [copy Kind.all[..]] + Kind.all.map(kind => List.filled(1, kind)) {
-    offer_habit(
-      edit shortlist,
-      :stale_index,
-      kinds,
-      (said, earlier) => mend_stale(said, earlier, counting),
-    )
-    for slip in Slip.all {
-      offer_habit(edit shortlist, slip.cause, kinds, (said, _) => mend(said, slip, counting))
-    }
-  }
+  others = Slip.all.filter(slip => not slip.is_in_one_end)
+  offer_slips(edit shortlist, others, Kind.all)
+  for kind in Kind.all { offer_slips(edit shortlist, others, [kind]) }
 
   backward = completions_of(shortlist.stream).reversed()
   offer_habit(edit shortlist, :wrong_order, Kind.all, (_, earlier) => backward[earlier.size])
+}
+
+fn offer_slips(edit shortlist: Shortlist, tried: [Slip], kinds: [Kind]) {
+  counting = shortlist.counting
+  for slip in tried {
+    offer_habit(edit shortlist, slip.cause, kinds, (said, earlier) => {
+      mend(said, slip, counting, earlier)
+    })
+  }
 }
 
 // Corrects every change of the given kinds. `correct` also gets the earlier ones, as corrected

@@ -7,7 +7,7 @@ import ../stream/notifications { Completion }
 import ../stream/sketches { Sketch }
 import ../stream/sketchpads { Sketchpad }
 import ./guesses { guess_changes }
-import ./slips { Slip, mend }
+import ./slips { lone_slips, mend }
 
 pub trait Mirror {
   // Goes to the state after these first few completions. Returns false if one is out of range.
@@ -70,7 +70,7 @@ pub ExactMirror is Mirror {
     var guesses = guess_changes(@items, goal.sketch, announced)
       .map(guess => Completion.full(counting.change_for_model(guess)))
     if said is some(completion) {
-      for slip in Slip.all {
+      for slip in lone_slips {
         guesses.push_unique(mend(completion, slip, counting) else continue)
       }
     }

@@ -16,7 +16,7 @@ import ../stream/sketchpads { Sketchpad }
 import ./mirrors { ExactMirror, Mirror }
 import ./revisions { Revision }
 import ./sketched_mirrors { SketchedMirror }
-import ./slips { Slip, mend }
+import ./slips { lone_slips, mend }
 import ./suggestions { Cause, Shortlist }
 
 pub fn offer_all(edit shortlist: Shortlist) {
@@ -143,7 +143,7 @@ fn name_causes(
 
   var causes = List<Cause>()
   if has_stale_position(said, meant, earlier) { causes.push(:stale_index) }
-  for slip in Slip.all {
+  for slip in lone_slips {
     if mend(announced, slip, counting) is some(mended) and mended.extent() == meant {
       causes.push(slip.cause)
     }

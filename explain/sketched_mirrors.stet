@@ -8,7 +8,7 @@ import ../stream/sketchpads { Mark, Sketchpad }
 import ./bare_guesses { guess_extents }
 import ./mirrors { Mirror }
 import ./renumbering { with_extent }
-import ./slips { Slip, mend, mend_stale }
+import ./slips { lone_slips, mend }
 
 pub type SketchedMirror {
   pad: Sketchpad,
@@ -98,12 +98,13 @@ const most_recent = 8
 // Returns what the completion should have covered, for each common mistake that it may have.
 fn SketchedMirror.mendings(self, said: Completion, counting: Counting) -> List<Extent> {
   var extents: List<Extent> = [said.extent()]
-  for slip in Slip.all {
+  for slip in lone_slips {
     extents.push_unique(mend(said, slip, counting)?.extent() else continue)
   }
 
   for age in List.filled_by(most_recent, steps => steps + 1) + [@made.size] {
-    extents.push_unique(mend_stale(said, @made.last_items(age), counting)?.extent() else continue)
+    mended = mend(said, :stale_index, counting, @made.last_items(age)) else continue
+    extents.push_unique(mended.extent())
   }
 
   extents
