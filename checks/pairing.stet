@@ -1,6 +1,7 @@
 // Checks that advance warnings pair with completions.
 
-import ../stream/notifications { Extent, Kind, Notification, kind_of }
+import ../stream/notifications { Extent, Notification, kind_of }
+import ./chance_pairs { part_chance_pairs }
 import ./faults { Fault }
 import ./pairs { greedy_is_best, is_open, is_pairing, is_settled, is_valid, pairs_up, shifts_items }
 
@@ -9,18 +10,35 @@ pub fn find_faults(stream: [Notification], needs_warnings: Bool) -> List<Fault> 
   claim every fault in result { not fault.is_disagreement() and fault.is_among(stream.size) }
   claim result.is_empty() == pairs_up(stream, needs_warnings)
 
+  list_faults(find_partners(stream), stream, needs_warnings)
+}
+
+// Returns the number of the notification that each one is reported with, if there is one.
+fn find_partners(stream: [Notification]) -> List<Size?> {
+  claim is_pairing(result, stream)
+  claim every needs_warnings: Bool {
+    if pairs_up(stream, needs_warnings) { is_valid(result, stream, needs_warnings) }
+  }
+
   var partners = List<Size?>.filled(stream.size, none)
   pair_by(edit partners, stream, extent => copy extent)
 
-  // If the stream pairs up at all, this pass has found how, and the others change nothing.
+  // If the stream pairs up at all, this pass has found how, and the rest changes nothing.
   spec exact = partners
-  proof greedy_is_best(exact, stream, needs_warnings)
+  proof greedy_is_best(exact, stream, false)
+  proof greedy_is_best(exact, stream, true)
 
   // A warning with a wrong number is one mistake, so it's paired too, and reported only once.
   part_chance_pairs(edit partners, stream)
-  part_shifted_updates(edit partners, stream)
   pair_by(edit partners, stream, kind_of)
-  prove if is_valid(exact, stream, needs_warnings) { partners == exact }
+  prove if is_valid(exact, stream, false) { partners == exact }
+  partners
+}
+
+fn list_faults(partners: [Size?], stream: [Notification], needs_warnings: Bool) -> List<Fault> {
+  proved require is_pairing(partners, stream)
+  claim every fault in result { not fault.is_disagreement() and fault.is_among(stream.size) }
+  claim result.is_empty() == is_valid(partners, stream, needs_warnings)
 
   var found = List<Fault>(), last_structural: Size? = none
   for number, sent in stream {
@@ -93,72 +111,6 @@ fn pair_by<K: Key + Owned + Copy>(
       partners[number] = warning
     }
   }
-}
-
-// A warning with a wrong number may happen to match a later change. This parts such a pair, if the
-// completion has had a warning of its own kind since the last structural change, and no update has
-// used that up.
-fn part_chance_pairs(edit partners: [Size?], stream: [Notification]) {
-  proved require is_pairing(partners, stream)
-  claim is_pairing(partners, stream)
-  claim if is_valid(old partners, stream, false) { partners == old partners }
-
-  var last_structural: Size? = none, unused = Map<Kind, Int>()
-  for number, sent in stream {
-    invariant is_pairing(partners, stream)
-    invariant if last_structural is some(other) { other < number and shifts_items(stream[other]) }
-
-    if sent.announcement is :will(extent) { unused.increment(kind_of(extent)) }
-    kind = kind_of(sent.announcement.completed_extent() else continue)
-    if edit unused.get(kind) is some(count) and count > 0 {
-      count -= 1
-      if partners[number] is some(warning) and last_structural is some(other) and warning < other {
-        partners[warning] = none
-        partners[number] = none
-      }
-    }
-
-    if kind.is_structural {
-      last_structural = number
-      unused.clear()
-    }
-  }
-}
-
-// An update needs no warning, so in a run of them each wrong warning may match a later one, which
-// leaves only the last warning over. This parts those pairs.
-fn part_shifted_updates(edit partners: [Size?], stream: [Notification]) {
-  proved require is_pairing(partners, stream)
-  claim is_pairing(partners, stream)
-  claim if is_valid(old partners, stream, false) { partners == old partners }
-
-  for last in 0..stream.size {
-    if partners[last] is not none or stream[last].announcement is not :will(_) { continue }
-    for warning in shifted_warnings(partners, stream, last) {
-      update = partners[warning] else continue
-      partners[warning] = none
-      partners[update] = none
-    }
-  }
-}
-
-// Goes from a warning to the update straight after it, then to that one's partner, and so on. If it
-// ends at an update that has none, returns the warnings on the way, since each has one of its own.
-fn shifted_warnings(partners: [Size?], stream: [Notification], last: Size) -> List<Size> {
-  proved require is_pairing(partners, stream) and last < stream.size
-  claim every warning in result { warning < stream.size }
-
-  var warnings = List<Size>(), warning = last
-  while stream[warning].announcement is :will(:update(_, _))
-      and stream.get(warning + 1)?.announcement.completed_extent() is some(:update(_, _)) {
-    decreases warning
-
-    earlier = partners[warning + 1] else return warnings
-    warnings.push(earlier)
-    warning = earlier
-  }
-
-  []
 }
 
 spec fn have_same_key<K: Key + Owned + Copy>(
