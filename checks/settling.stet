@@ -75,7 +75,7 @@ fn announcer(take position: Position, events: [Event]) -> Size? {
 pub fn settle(before: [Item], events: [Event], snapshot: [Item]) -> Map<Int, Draft> fails Fault {
   claim if fails Fault(fault) { fault is :out_of_range(number) and number < events.size }
 
-  drafts = read_contents(events, snapshot, _ => false)
+  drafts = read_contents(events, snapshot, _ => false, supposing_nothing)
   if not drafts.any((_, draft) => draft.has_blanks()) { return drafts }
 
   var fitting = Set<Int>()
@@ -86,7 +86,7 @@ pub fn settle(before: [Item], events: [Event], snapshot: [Item]) -> Map<Int, Dra
     }
   })
 
-  read_contents(events, snapshot, number => fitting.has(number), avoids_idle_resets: true)
+  read_contents(events, snapshot, number => fitting.has(number), supposing_busy_resets)
 }
 
 // Returns each number of completions after which the model could have looked as this notification
@@ -106,7 +106,7 @@ pub fn steps_that_fit(
 
   seen = events[mistimed].seen else return []
   var fits: List<Bool> = [before == seen]
-  drafts = read_contents(events, snapshot, number => number < mistimed)
+  drafts = read_contents(events, snapshot, number => number < mistimed, supposing_nothing)
   walk(before, events, drafts, (number, edit pad) => {
     if events[number].completion is not none { fits.push(pad.sketch.first_mismatch(seen) is none) }
   })
@@ -119,12 +119,12 @@ pub fn steps_that_fit(
   steps
 }
 
-// Steps back through the stream, taking in the snapshots that are trusted.
+// Steps back through the stream with `step_back`, taking in the snapshots that are trusted.
 fn read_contents(
   events: [Event],
   snapshot: [Item],
   is_trusted: fn(Int) -> Bool,
-  avoids_idle_resets: Bool = false,
+  step_back: fn(edit Sketchpad, Completion) -> Draft?,
 ) -> Map<Int, Draft> fails Fault {
   claim if fails Fault(fault) { fault is :out_of_range(number) and number < events.size }
 
@@ -133,22 +133,33 @@ fn read_contents(
   for number, event in reverse events {
     if event.seen is some(seen) and is_trusted(number) { pad.settle(seen) }
     completion = event.completion else continue
-    var draft = pad.step_back(completion.extent()) else fail Fault.out_of_range(number)
-
-    // A reset from no items to none would change nothing. So suppose that there was one after it,
-    // or else before it. That one is dropped again if the list turns out to be known.
-    if avoids_idle_resets and edit draft is :reset(parent, level) and empties(completion, level) {
-      if level.is_open and completion is :bare(_) {
-        level.children.push(Sketch {})
-      } else if not pad.make(:insert(parent + [0], [Sketch {}])) {
-        fail Fault.out_of_range(number)
-      }
-    }
-
+    draft = step_back(edit pad, completion) else fail Fault.out_of_range(number)
     if completion is :bare(_) { drafts[number] = draft }
   }
 
   drafts
+}
+
+// Leaves open all that the snapshots do. Contents that other snapshots will be fitted to have to be
+// read this way, since an item that was only supposed could make a punctual one look mistimed.
+fn supposing_nothing(edit pad: Sketchpad, completion: Completion) -> Draft? {
+  pad.step_back(completion.extent())
+}
+
+// A reset from no items to none changes nothing, which is a fault. So for the contents that breadth
+// is judged on, this supposes an item after each reset that seems to leave none, or else before it.
+fn supposing_busy_resets(edit pad: Sketchpad, completion: Completion) -> Draft? {
+  var draft = try supposing_nothing(edit pad, completion)
+  :reset(parent, level) = edit draft else return draft
+  if not empties(completion, level) { return draft }
+
+  if level.is_open and completion is :bare(_) {
+    level.children.push(Sketch {})
+    return draft
+  }
+
+  // This one is dropped again if the list turns out to be known.
+  if pad.make(:insert(parent + [0], [Sketch {}])) { draft } else { none }
 }
 
 // Whether a reset leaves no items. A full one says so itself, since the sketch of its `level` may
