@@ -1,17 +1,16 @@
 // Checks a stream that has bare completions. It gives them the best contents that there are, and
 // then holds them to the same rules as full ones.
 
-import ../stream/arrivals { added_ids, has_arrived }
+import ../stream/arrivals { has_arrived }
 import ../stream/changes { apply }
-import ../stream/items { Item, all_ids }
-import ../stream/levels { most_items }
+import ../stream/items { Item }
 import ../stream/notifications { Notification, agrees, completion_of, state_after }
-import ../stream/unknowns { StandIns, unused_prefix }
 import ./agreement { first_difference }
-import ./breadth { is_narrow }
+import ./breadth { BreadthJudge, is_narrow }
+import ./contents { Contents }
 import ./faults { Fault }
 import ./fillings { is_filled_in, one_more }
-import ./settling { Event, events_of, find_disagreement, settle, spare_for, steps_that_fit }
+import ./settling { Event, events_of, find_disagreement, spare_for, steps_that_fit }
 import ./timing { is_timely }
 
 // Returns the first disagreement, or else the faults of timing and breadth.
@@ -33,8 +32,8 @@ pub fn find_faults(
   judge(before, stream, events, snapshot, judges_breadth) catch fault { [fault] }
 }
 
-// Each change is only filled in when its turn comes, since a stream of bare updates can stand for
-// more values than would fit in memory. Fails if the settled contents don't rebuild the snapshot.
+// Returns the faults of timing and breadth. Fails if the settled contents don't rebuild the
+// snapshot.
 fn judge(
   before: [Item],
   stream: [Notification],
@@ -49,39 +48,50 @@ fn judge(
       and every fault in result { fault.is_among(stream.size) }
   }
 
-  drafts = settle(before, events, snapshot)
+  var contents = Contents.new(before, stream, events, snapshot)
+  found = replay_filled(before, stream, edit contents, snapshot, judges_breadth)
+  needless = found.needless.map(fault => contents.without_stand_ins(fault))
+  mistimed = found.first_mistimed else return needless
+  [name_mistiming(before, events, snapshot, mistimed)] + needless
+}
 
-  // Finding a prefix means reading every snapshot, and most streams need none.
-  needs_prefix = drafts.any((_, draft) => draft.has_blanks())
-  prefix = if needs_prefix { unused_prefix(before, stream, snapshot) } else { "" }
-  var stand_ins = StandIns.new(prefix, most_items)
-  var mirror = copy before, known = Set.of(all_ids(before))
-  var mistimed: Size? = none, needless = List<Fault>()
+data Findings { first_mistimed: Size?, needless: List<Fault> }
+
+// Applies the completions with these contents, and fails unless that rebuilds the snapshot.
+fn replay_filled(
+  before: [Item],
+  stream: [Notification],
+  edit contents: Contents,
+  snapshot: [Item],
+  judges_breadth: Bool,
+) -> Findings fails Fault {
+  claim if fails Fault(fault) { fault.is_disagreement() and fault.is_among(stream.size) }
+  claim if succeeds {
+    is_clean = result.first_mistimed is none and result.needless.is_empty()
+    can_pass(before, stream, snapshot, is_clean, judges_breadth)
+      and (if result.first_mistimed is some(number) { number < stream.size })
+      and every fault in result.needless { fault.is_among(stream.size) }
+  }
+
+  var mirror = copy before, mistimed: Size? = none, breadth_judge = BreadthJudge.new(before)
   spec var filled: List<Notification> = []
   for number, sent in stream {
     invariant is_filled_in(filled, stream[..number])
     invariant state_after(before, filled, number) == mirror
     invariant if mistimed is some(first) { first < number } else { is_timely(before, filled) }
-    invariant every fault in needless { fault.is_among(stream.size) }
+    invariant every fault in breadth_judge.faults { fault.is_among(stream.size) }
     invariant if judges_breadth {
-      (if needless.is_empty() { is_narrow(before, filled) })
-        and every id: Text { known.has(id) == has_arrived(before, filled, number, id) }
+      (if breadth_judge.faults.is_empty() { is_narrow(before, filled) }) and every id: Text {
+        breadth_judge.known.has(id) == has_arrived(before, filled, number, id)
+      }
     }
 
     spec state = mirror
     spec var next = sent
     if completion_of(sent.announcement) is some(completion) {
-      change =
-        stand_ins.complete(completion, drafts.get(number)) else fail Fault.out_of_range(number)
+      change = contents.fill(completion, number) else fail Fault.out_of_range(number)
       spec next = Notification { announcement: :did(change), seen: sent.seen }
-      if judges_breadth {
-        if breadth.find_fault(mirror, known, change, number) is some(fault) {
-          needless.push(if needs_prefix { without_stand_ins(fault, prefix) } else { fault })
-        }
-
-        known.extend(added_ids(change))
-      }
-
+      if judges_breadth { breadth_judge.examine(mirror, change, number) }
       if apply(edit mirror, change) is none { fail Fault.out_of_range(number) }
     }
 
@@ -95,17 +105,21 @@ fn judge(
     fail Fault.mismatch(at, difference)
   }
 
-  prove passes(before, filled, snapshot, mistimed is none and needless.is_empty(), judges_breadth)
-  number = mistimed else return needless
-  steps = steps_that_fit(before, events, snapshot, number)
-  announced = events[..number + 1].count(event => event.completion is not none)
-  [timing.name_fault(number, events[number].completion is none, announced, steps)] + needless
+  spec is_clean = mistimed is none and breadth_judge.faults.is_empty()
+  prove passes(before, filled, snapshot, is_clean, judges_breadth)
+  Findings { first_mistimed: mistimed, needless: breadth_judge.faults }
 }
 
-// Two full updates can give the same value to an item whose id nothing settles.
-fn without_stand_ins(take fault: Fault, prefix: Str) -> Fault {
-  if edit fault is :too_broad(_, ids) { ids.retain(id => not id.starts_with(prefix)) }
-  fault
+// Says whether the first mistimed notification is early, late or out of step.
+fn name_mistiming(before: [Item], events: [Event], snapshot: [Item], number: Size) -> Fault
+    fails Fault {
+  proved require number < events.size
+  claim if fails Fault(fault) { fault.is_disagreement() and fault.is_among(events.size) }
+  claim if succeeds { result.is_among(events.size) }
+
+  steps = steps_that_fit(before, events, snapshot, number)
+  announced = events[..number + 1].count(event => event.completion is not none)
+  timing.name_fault(number, events[number].completion is none, announced, steps)
 }
 
 // The claims above are written in terms of these definitions.

@@ -13,29 +13,46 @@ pub fn find_faults(before: [Item], stream: [Notification]) -> List<Fault> {
   claim result.is_empty() == is_narrow(before, stream)
   claim every fault in result { names_needless(fault, before, stream) }
 
-  var mirror = copy before, known = Set.of(all_ids(before)), found = List<Fault>()
+  var mirror = copy before, breadth_judge = BreadthJudge.new(before)
   for number, sent in stream {
     invariant state_after(before, stream, number) == mirror
-    invariant every id: Text { known.has(id) == has_arrived(before, stream, number, id) }
-    invariant found.is_empty()
+    invariant every id: Text {
+      breadth_judge.known.has(id) == has_arrived(before, stream, number, id)
+    }
+
+    invariant breadth_judge.faults.is_empty()
       == every earlier in 0..number { not is_needless(before, stream, earlier) }
 
     :did(change) = sent.announcement else continue
     prove state_after(before, stream, number + 1) == applied(mirror, change)
+    prove is_needless(before, stream, number)
+      == (find_fault(mirror, breadth_judge.known, change, number) is not none)
 
-    fault = find_fault(mirror, known, change, number)
-    prove is_needless(before, stream, number) == (fault is not none)
-    if fault is some(needless) { found.push(needless) }
-
-    known.extend(added_ids(change))
+    breadth_judge.examine(mirror, change, number)
     _ = apply_in_range(edit mirror, change)
   }
 
-  found
+  breadth_judge.faults
 }
 
-// Judges the change that's next for the mirror. `known` has each id that has been there so far.
-pub fn find_fault(mirror: [Item], known: Set<Text>, change: Change, number: Size) -> Fault? {
+// Judges the changes of one operation in turn.
+pub type BreadthJudge {
+  // Each id that the mirror has had so far.
+  pub readonly known: Set<Text>,
+  pub readonly faults: List<Fault> = [],
+}
+
+pub fn BreadthJudge.new(before: [Item]) -> BreadthJudge {
+  BreadthJudge { known: Set.of(all_ids(before)) }
+}
+
+// Takes the change that's next for the mirror, before it's applied.
+pub fn BreadthJudge.examine(edit self, mirror: [Item], change: Change, number: Size) {
+  if find_fault(mirror, @known, change, number) is some(fault) { @faults.push(fault) }
+  @known.extend(added_ids(change))
+}
+
+fn find_fault(mirror: [Item], known: Set<Text>, change: Change, number: Size) -> Fault? {
   claim (result is not none)
     == (is_idle(mirror, change)
       or repeats_a_value(mirror, change)

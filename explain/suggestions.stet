@@ -157,9 +157,8 @@ pub fn Shortlist.offer(edit self, cause: Cause, revisions: [Revision]) {
   if @too_large.count(other => other == cause) >= @most_per_cause { return }
   if @prefix is none and has_bare(@stream) { @prefix = unused_prefix(@before, @stream, @snapshot) }
 
-  prefix = @prefix else ""
   revised = revise(@stream, revisions)
-  var stand_ins = StandIns.new(prefix, @spare_stand_ins)
+  var stand_ins = StandIns.new(@prefix else "", @spare_stand_ins)
   filled = revised.changes(@before, @snapshot, @counting, @most_unknown, edit stand_ins) else {
     if stand_ins.has_run_out { @too_large.push(cause) }
     return

@@ -9,15 +9,18 @@ import ./sketchpads { Draft }
 
 // Makes up to `most` stand-ins, which all start with the prefix.
 pub type StandIns {
-  prefix: Str,
+  prefix: Text,
   most: Size,
   pub readonly made: Size = 0,
   pub readonly has_run_out: Bool = false,
 } where made <= most
 
-pub fn StandIns.new(prefix: Str, most: Size) -> StandIns { StandIns { prefix, most } }
+pub fn StandIns.new(take prefix: Text, most: Size) -> StandIns { StandIns { prefix, most } }
 
 pub fn StandIns.spare(self) -> Size { @most - @made }
+
+// Whether an id or a value of the operation's changes is one of these stand-ins.
+pub fn StandIns.has(self, text: Str) -> Bool { @made > 0 and text.starts_with(@prefix) }
 
 // Returns the completion's change, which for a bare one is made from its draft.
 pub fn StandIns.complete(edit self, completion: Completion, draft: read Draft?) -> Change? {

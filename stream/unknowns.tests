@@ -9,6 +9,13 @@ test "each blank gets a stand-in of its own, until they run out" {
   expect stand_ins.fill(:update([0], 1, Map())) is none
 }
 
+test "only a stand-in is taken for one, even if no prefix was needed" {
+  var stand_ins = StandIns.new("?0:", 4)
+  _ = stand_ins.fill(:update([0], 1, Map()))
+  expect stand_ins.has("?0:1") and not stand_ins.has("?1:1")
+  expect not StandIns.new("", 4).has("a")
+}
+
 test "the prefix avoids every id and value of the operation" {
   stream = [
     did(:insert([0], tree("?2:1")), tree("a ( b=?3: )")),
