@@ -205,20 +205,9 @@ fn Auditor.find_faults(self, stream: [Notification], snapshot: [Item]) -> List<F
   if duplicate is some(id) { found.push(:duplicate_id(id)) }
 
   judges_breadth = not @options.allows_broad and duplicate is none
-
-  // Only a stream that has to be converted is copied, since its snapshots may be large.
-  found.append(
-    if @options.counts_before_move {
-      replay_faults(
-        @mirror,
-        @options.counting().stream_for_mirror(stream),
-        snapshot,
-        judges_breadth,
-      )
-    } else {
-      replay_faults(@mirror, stream, snapshot, judges_breadth)
-    }
-  )
+  found.append(@options.counting().with_all_for_mirror(stream, mirrored => {
+    replay_faults(@mirror, mirrored, snapshot, judges_breadth)
+  }))
 
   prove every filled: List<Notification> {
     if is_filled_in(filled, @options.counting().mirrored(stream)) {

@@ -147,7 +147,7 @@ pub fn move_in_place_passes(
   after: [Item],
 ) -> Bool {
   claim if result {
-    applied(before, Counting.before_move.change_for_mirror(:move(from, count, to))) == after
+    applied(before, Counting.before_move.for_mirror(Change.move(from, count, to))) == after
   }
 
   var watcher = Auditor.new(before, Options { needs_warnings: false, counts_before_move: true })
@@ -159,7 +159,7 @@ pub fn move_in_place_passes(
 // destination isn't between the moved items or beneath one. Once they're taken out, they go to a
 // place that has the same item and the same parent as the destination had.
 pub proof fn destination_is_kept(items: [Item], from: Position, count: Int, to: Position) {
-  spec move = Counting.before_move.change_for_mirror(:move(from, count, to))
+  spec move = Counting.before_move.for_mirror(Change.move(from, count, to))
 
   claim fits(items, move)
     == (run_at(items, from, count) is not none
@@ -183,7 +183,7 @@ pub proof fn only_moves_are_converted(announcement: Announcement, counting: Coun
   require announcement is not :will(:move(_, _, _))
     | :did(:move(_, _, _))
     | :did_bare(:move(_, _, _))
-  claim counting.announcement_for_mirror(announcement) == announcement
+  claim counting.for_mirror(announcement) == announcement
 }
 
 // A correct operation is still correct with `counts_before_move` on, once its destinations are
@@ -312,7 +312,7 @@ pub fn move_in_place(edit list: List<Item>, from: Int, count: Int, to: Int) -> B
     list == was[..from] + was[end..to] + was[from..end] + was[to..]
   }
 
-  apply(edit list, Counting.before_move.change_for_mirror(:move([from], count, [to]))) is not none
+  apply(edit list, Counting.before_move.for_mirror(Change.move([from], count, [to]))) is not none
 }
 
 pub fn update(edit list: List<Item>, at: Int, values: [Text]) -> Bool {

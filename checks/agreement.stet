@@ -1,6 +1,6 @@
 // Checks that the notifications rebuild the snapshot.
 
-import ../stream/changes { apply, rebuilds }
+import ../stream/changes { apply, replays_to }
 import ../stream/items { Item, Position }
 import ../stream/levels { row_at }
 import ../stream/notifications { Notification, agrees, changes_of, state_after }
@@ -23,7 +23,7 @@ pub fn find_disagreement(before: [Item], stream: [Notification], snapshot: [Item
       and row_at(state, at) != row_at(snapshot, at)
   }
 
-  if rebuilds(before, changes_of(stream), snapshot) { return none }
+  if replays_to(before, changes_of(stream), snapshot) { return none }
 
   var mirror = copy before
   for number, sent in stream {

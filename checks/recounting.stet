@@ -15,9 +15,9 @@ pub spec fn recounted(stream: [Notification]) -> [Notification] {
 
 spec fn recount(announcement: Announcement) -> Announcement {
   match announcement {
-    :will(extent) => :will(Counting.before_move.extent_for_model(extent))
-    :did(change) => :did(Counting.before_move.change_for_model(change))
-    :did_bare(extent) => :did_bare(Counting.before_move.extent_for_model(extent))
+    :will(extent) => :will(Counting.before_move.for_model(extent))
+    :did(change) => :did(Counting.before_move.for_model(change))
+    :did_bare(extent) => :did_bare(Counting.before_move.for_model(extent))
   }
 }
 

@@ -36,7 +36,7 @@ pub fn guess_extents(
   }
 
   Set.of(guesses).keys().filter(guess => {
-    not (counting.extent_for_mirror(guess) is :move(from, _, to) and from == to)
+    not (counting.for_mirror(guess) is :move(from, _, to) and from == to)
   })
 }
 
@@ -60,11 +60,11 @@ fn guess_runs(
     for count in counts {
       guesses.extend([:remove(at, count), :insert(at, count)])
       for (from, to) in find_ends(edit mirror, goal.sketch, at, count) {
-        guesses.push(counting.extent_for_model(:move(from, count, to)))
+        guesses.push(counting.for_model(Extent.move(from, count, to)))
       }
 
       for (to, from) in find_ends(edit goal, mirror.sketch, at, count) {
-        guesses.push(counting.extent_for_model(:move(from, count, to)))
+        guesses.push(counting.for_model(Extent.move(from, count, to)))
       }
     }
   }

@@ -44,12 +44,12 @@ inline fn offer_habit(
 
     said = completion_of(sent.announcement) else continue
     if not kinds.has(kind_of(said.extent())) {
-      earlier.push(shortlist.counting.extent_for_mirror(said.extent()))
+      earlier.push(shortlist.counting.for_mirror(said.extent()))
       continue
     }
 
     mended = correct(said, earlier) else said
-    earlier.push(shortlist.counting.extent_for_mirror(mended.extent()))
+    earlier.push(shortlist.counting.for_mirror(mended.extent()))
     if mended != said {
       revisions.push(Revision { at: number, count: 1, completions: [mended] })
     }

@@ -68,7 +68,7 @@ pub ExactMirror is Mirror {
   ) -> List<Completion> {
     announced: Change? = if said is some(:full(change)) { change } else { none }
     var guesses = guess_changes(@items, goal.sketch, announced)
-      .map(guess => Completion.full(counting.change_for_model(guess)))
+      .map(guess => Completion.full(counting.for_model(guess)))
     if said is some(completion) {
       for slip in lone_slips {
         guesses.push_unique(mend(completion, slip, counting) else continue)

@@ -86,5 +86,5 @@ fn offer_missing_end(edit shortlist: Shortlist) {
 
 // Returns the completions that the model should send for these changes to the mirror.
 fn in_full(changes: [Change], counting: Counting) -> List<Completion> {
-  changes.map(change => :full(counting.change_for_model(change)))
+  changes.map(change => :full(counting.for_model(change)))
 }

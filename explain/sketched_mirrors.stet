@@ -78,7 +78,8 @@ fn SketchedMirror.fit(
   said: Completion?,
   counting: Counting,
 ) -> Completion? {
-  if said == :bare(extent) or not @pad.reaches(goal, [counting.for_mirror(:bare(extent))]) {
+  if said == :bare(extent)
+      or not @pad.reaches(goal, [counting.for_mirror(Completion.bare(extent))]) {
     return none
   }
 

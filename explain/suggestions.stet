@@ -3,7 +3,7 @@
 import json { quote }
 import ../checks/faults { cite, list_some }
 import ../checks/settling { most_unseen }
-import ../stream/changes { Change }
+import ../stream/changes { Change, replays_to }
 import ../stream/destinations { Counting }
 import ../stream/items { Item }
 import ../stream/notifications {
@@ -167,7 +167,8 @@ pub fn Shortlist.offer(edit self, cause: Cause, revisions: [Revision]) {
   corrected = filled.filter_map(change => change)
   edits = edits_for(revisions, revised.starts, filled, @stream.size)
   if @accepted.any(kept => kept.cause == cause and kept.edits == edits) { return }
-  if not @counting.rebuilds(@before, corrected, @snapshot) { return }
+  is_cured = @counting.with_all_for_mirror(corrected, made => replays_to(@before, made, @snapshot))
+  if not is_cured { return }
   if not are_filled_in(corrected, apply_edits(@stream, edits)) { return }
 
   @spare_stand_ins = stand_ins.spare()

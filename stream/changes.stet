@@ -96,7 +96,7 @@ pub fn replay(before: [Item], changes: [Change]) -> List<Item>? {
   mirror
 }
 
-pub fn rebuilds(before: [Item], changes: [Change], snapshot: [Item]) -> Bool {
+pub fn replays_to(before: [Item], changes: [Change], snapshot: [Item]) -> Bool {
   claim result == (replayed(before, changes) == snapshot)
 
   replay(before, changes) is some(mirror) and mirror == snapshot

@@ -19,7 +19,7 @@ test "a move's destination is where the first item ends up" {
 test "a move doesn't take longer for an item that has many descendants" {
   rows = List.filled_by(100_000, index => Item { id: "row {index}" })
   before = [Item { id: "folder", children: rows }, Item { id: "other" }]
-  expect rebuilds(before, List.filled(10_000, Change.move([0], 1, [1])), before)
+  expect replays_to(before, List.filled(10_000, Change.move([0], 1, [1])), before)
 }
 
 test "a change that's out of range is refused" {

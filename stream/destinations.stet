@@ -2,7 +2,7 @@
 //
 // The numbers alone decide this, so it needs no snapshot, and works among unknown items too.
 
-import ./changes { Change, rebuilds, replayed }
+import ./changes { Change, replayed }
 import ./items { Item, Position }
 import ./notifications { Announcement, Completion, Extent, Notification }
 
@@ -39,72 +39,75 @@ fn shifted_depth(from: [Int], count: Int, to: [Int]) -> Size? {
   if to[..depth] == from[..depth] and to[depth] >= index { depth } else { none }
 }
 
-// These take what the model says, and return what that means for the mirror.
+// Returns what the model said, with any destination counted as the mirror counts it.
+pub fn Counting.for_mirror<T: Recountable>(self, take said: T) -> T {
+  if self is :before_move { said.recounted(:to_mirror) } else { said }
+}
 
-pub fn Counting.change_for_mirror(self, take change: Change) -> Change {
-  if self is :before_move and change is :move(from, count, to) {
-    return :move(from, count, landing_of(from, count, to))
+// Returns how the model would say something that's counted as the mirror counts.
+pub fn Counting.for_model<T: Recountable>(self, take made: T) -> T {
+  if self is :before_move { made.recounted(:to_model) } else { made }
+}
+
+// Calls `use` with all of these as `for_mirror` returns them. They're only copied if they have to
+// be converted, since their contents and snapshots may be large.
+pub inline fn Counting.with_all_for_mirror<T: Recountable + Copy, R: Owned>(
+  self,
+  said: [T],
+  use: fn([T]) -> R,
+) -> R {
+  if self is :after_move { use(said) } else { use(said.map(one => @for_mirror(one))) }
+}
+
+type Direction = to_mirror | to_model
+
+fn Direction.convert(self, from: [Int], count: Int, take to: Position) -> Position {
+  if self is :to_mirror { landing_of(from, count, to) } else { destination_of(from, count, to) }
+}
+
+// A value that may describe a move.
+trait Recountable: Owned {
+  // Converts the destination, if there is one, for a model that counts it before the move.
+  recounted(take self, direction: Direction) -> Self
+}
+
+Change is Recountable {
+  fn recounted(take self, direction: Direction) -> Change {
+    :move(from, count, to) = self else return self
+    :move(from, count, direction.convert(from, count, to))
   }
-
-  change
 }
 
-pub fn Counting.extent_for_mirror(self, take extent: Extent) -> Extent {
-  if self is :before_move and extent is :move(from, count, to) {
-    return :move(from, count, landing_of(from, count, to))
-  }
-
-  extent
-}
-
-pub fn Counting.for_mirror(self, take completion: Completion) -> Completion {
-  match take completion {
-    :full(change) => :full(@change_for_mirror(change))
-    :bare(extent) => :bare(@extent_for_mirror(extent))
+Extent is Recountable {
+  fn recounted(take self, direction: Direction) -> Extent {
+    :move(from, count, to) = self else return self
+    :move(from, count, direction.convert(from, count, to))
   }
 }
 
-pub fn Counting.announcement_for_mirror(self, announcement: Announcement) -> Announcement {
-  match announcement {
-    :will(extent) => :will(@extent_for_mirror(extent))
-    :did(change) => :did(@change_for_mirror(change))
-    :did_bare(extent) => :did_bare(@extent_for_mirror(extent))
+Completion is Recountable {
+  fn recounted(take self, direction: Direction) -> Completion {
+    match take self {
+      :full(change) => :full(change.recounted(direction))
+      :bare(extent) => :bare(extent.recounted(direction))
+    }
   }
 }
 
-pub fn Counting.stream_for_mirror(self, stream: [Notification]) -> List<Notification> {
-  claim result == @mirrored(stream)
-
-  stream.map(sent => {
-    Notification { announcement: @announcement_for_mirror(sent.announcement), seen: sent.seen }
-  })
-}
-
-pub fn Counting.rebuilds(self, before: [Item], said: [Change], snapshot: [Item]) -> Bool {
-  claim result == (@replayed(before, said) == snapshot)
-
-  // This saves a copy of the changes' contents.
-  if self is :after_move { return rebuilds(before, said, snapshot) }
-
-  rebuilds(before, said.map(change => @change_for_mirror(change)), snapshot)
-}
-
-// These take a change to the mirror, and return how the model would say it.
-
-pub fn Counting.change_for_model(self, take change: Change) -> Change {
-  if self is :before_move and change is :move(from, count, to) {
-    return :move(from, count, destination_of(from, count, to))
+Notification is Recountable {
+  fn recounted(take self, direction: Direction) -> Notification {
+    Notification { announcement: @announcement.recounted(direction), seen: @seen }
   }
-
-  change
 }
 
-pub fn Counting.extent_for_model(self, take extent: Extent) -> Extent {
-  if self is :before_move and extent is :move(from, count, to) {
-    return :move(from, count, destination_of(from, count, to))
+Announcement is Recountable {
+  fn recounted(take self, direction: Direction) -> Announcement {
+    match take self {
+      :will(extent) => :will(extent.recounted(direction))
+      :did(change) => :did(change.recounted(direction))
+      :did_bare(extent) => :did_bare(extent.recounted(direction))
+    }
   }
-
-  extent
 }
 
 // The stream, with its destinations counted as the mirror counts them.
@@ -112,7 +115,7 @@ pub spec fn Counting.mirrored(self, stream: [Notification]) -> [Notification] {
   if self is :after_move { return stream }
 
   stream.map(sent => {
-    Notification { announcement: @announcement_for_mirror(sent.announcement), seen: sent.seen }
+    Notification { announcement: @for_mirror(sent.announcement), seen: sent.seen }
   })
 }
 
@@ -120,5 +123,5 @@ pub spec fn Counting.mirrored(self, stream: [Notification]) -> [Notification] {
 pub spec fn Counting.replayed(self, before: [Item], said: [Change]) -> [Item]? {
   if self is :after_move { return replayed(before, said) }
 
-  replayed(before, said.map(change => @change_for_mirror(change)))
+  replayed(before, said.map(change => @for_mirror(change)))
 }

@@ -1,4 +1,4 @@
-import ./changes { Change, rebuilds }
+import ./changes { Change, replays_to }
 import ./items { find_item }
 import ./sketchpads { Sketchpad }
 import ../tests/helpers/outline { Outline }
@@ -51,7 +51,7 @@ test "a sketch fits just the states that the undone changes turn into the snapsh
       expect pad.undo(:full(changes[step]))
       for state in states {
         expect (pad.sketch.first_mismatch(state) is none)
-          == rebuilds(state, changes[step..], operation.after)
+          == replays_to(state, changes[step..], operation.after)
       }
     }
   }

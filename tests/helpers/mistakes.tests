@@ -167,9 +167,7 @@ fn spoiled(operation: Operation, step: Int, mistake: Mistake, edit rng: Rng) -> 
       counting: Counting = if operation.counts_before_move { :before_move } else { :after_move }
       since = changes[..step].last_items(1 + rng.below(5)).reversed().map(warning_for)
       edit_one_position(edit extent, rng.below(2) == 0, (edit at) => {
-        for other in since {
-          _ = follow(edit at, inverse_of(counting.extent_for_mirror(other)))
-        }
+        for other in since { _ = follow(edit at, inverse_of(counting.for_mirror(other))) }
       })
     }
     :high_index | :low_index => {
