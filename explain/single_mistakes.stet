@@ -26,11 +26,11 @@ pub fn offer_all(edit shortlist: Shortlist) {
     unknown = shortlist.most_unknown
     offer_with(
       edit shortlist,
-      SketchedMirror.new(shortlist.before, unknown),
+      SketchedMirror.new(shortlist.before, shortlist.counting, unknown),
       add_counts(known, unknown),
     )
   } else {
-    offer_with(edit shortlist, ExactMirror.new(shortlist.before), known)
+    offer_with(edit shortlist, ExactMirror.new(shortlist.before, shortlist.counting), known)
   }
 }
 
@@ -42,17 +42,15 @@ fn offer_with<M: Mirror + Owned>(edit shortlist: Shortlist, take mirror: M, spar
     search.offer_replacements(edit shortlist, step)
     if step > 0 { search.offer_swap(edit shortlist, step - 1) }
 
-    if not search.goal.undo(search.steps[step]) { return }
+    if not search.move_goal_before(step, shortlist.counting) { return }
     search.offer_missing(edit shortlist, step)
   }
 }
 
 // A step is an index into `steps`.
 type Search<M: Mirror + Owned> {
-  // The completions, with their destinations counted as the mirror counts them.
+  // The completions, just as the model sent them.
   steps: List<Completion>,
-  // The same ones as the model sent them. A mistake is in these numbers.
-  said: List<Completion>,
   // Each completion's index among the notifications.
   numbers: List<Size>,
   // The state after the first few steps.
@@ -60,7 +58,7 @@ type Search<M: Mirror + Owned> {
   // The state that the step being tried has to reach.
   goal: Sketchpad,
 }
-  claim @numbers.size == @steps.size == @said.size
+  claim @numbers.size == @steps.size
   claim every step in 1..@numbers.size { @numbers[step - 1] < @numbers[step] }
 
 spec fn Search.is_for(self, shortlist: Shortlist) -> Bool {
@@ -70,14 +68,20 @@ spec fn Search.is_for(self, shortlist: Shortlist) -> Bool {
 fn Search.new(shortlist: Shortlist, take mirror: M, spare: Size) -> Search<M> {
   claim result.is_for(shortlist)
 
-  var numbers = List<Size>(), said = List<Completion>()
+  var numbers = List<Size>(), steps = List<Completion>()
   for number, sent in shortlist.stream {
-    said.push(completion_of(sent.announcement) else continue)
+    steps.push(completion_of(sent.announcement) else continue)
     numbers.push(number)
   }
 
-  steps = said.map(completion => shortlist.counting.for_mirror(completion))
-  Search { steps, said, numbers, mirror, goal: Sketchpad.new(shortlist.snapshot, spare) }
+  Search { steps, numbers, mirror, goal: Sketchpad.new(shortlist.snapshot, spare) }
+}
+
+// Takes the goal back from after this step to before it. Returns false if the step can't reach it.
+fn Search.move_goal_before(edit self, step: Size, counting: Counting) -> Bool {
+  proved require step < @steps.size
+
+  counting.with_one_for_mirror(@steps[step], made => @goal.undo(made))
 }
 
 // Tries a change that wasn't announced before this step. It often fits at many steps, so only the
@@ -87,7 +91,7 @@ fn Search.offer_missing(edit self, edit shortlist: Shortlist, step: Size) {
 
   if shortlist.has(:missing) or not @mirror.seek(@steps[..step]) { return }
 
-  fitting = @mirror.find_fitting(edit @goal, none, shortlist.counting)
+  fitting = @mirror.find_fitting(edit @goal, none)
   missing = fitting.min_by(count_moved) else return
   at = if step == 0 { 0 } else { @numbers[step - 1] + 1 }
   shortlist.offer(:missing, [Revision { at, count: 0, completions: [missing] }])
@@ -99,15 +103,14 @@ fn Search.offer_replacements(edit self, edit shortlist: Shortlist, step: Size) {
 
   if not @mirror.seek(@steps[..step]) { return }
 
-  announced = @said[step]
+  announced = @steps[step]
   at = @numbers[step]
-  if @said.get(step + 1) != announced and @mirror.reaches(@goal.sketch, []) {
-    cause: Cause = if @said.get(step - 1) == announced { :repeated } else { :spurious }
+  if @steps.get(step + 1) != announced and @mirror.reaches(@goal.sketch, []) {
+    cause: Cause = if @steps.get(step - 1) == announced { :repeated } else { :spurious }
     shortlist.offer(cause, [Revision { at, count: 1, completions: [] }])
   }
 
-  for right in @mirror.find_fitting(edit @goal, announced, shortlist.counting)
-      .sorted_by(count_moved) {
+  for right in @mirror.find_fitting(edit @goal, announced).sorted_by(count_moved) {
     for cause in name_causes(announced, right, @steps[..step], shortlist.counting) {
       shortlist.offer(cause, [Revision { at, count: 1, completions: [right] }])
     }
@@ -124,8 +127,8 @@ fn Search.offer_swap(edit self, edit shortlist: Shortlist, step: Size) {
   if not @mirror.reaches(@goal.sketch, [second, first]) { return }
 
   shortlist.offer(:wrong_order, [
-    Revision { at: @numbers[step], count: 1, completions: [@said[step + 1]] },
-    Revision { at: @numbers[step + 1], count: 1, completions: [@said[step]] },
+    Revision { at: @numbers[step], count: 1, completions: [second] },
+    Revision { at: @numbers[step + 1], count: 1, completions: [first] },
   ])
 }
 
@@ -142,7 +145,7 @@ fn name_causes(
   meant = right.extent()
 
   var causes = List<Cause>()
-  if has_stale_position(said, meant, earlier) { causes.push(:stale_index) }
+  if has_stale_position(said, meant, earlier, counting) { causes.push(:stale_index) }
   for slip in lone_slips {
     if mend(announced, slip, counting) is some(mended) and mended.extent() == meant {
       causes.push(slip.cause)
@@ -153,24 +156,30 @@ fn name_causes(
 }
 
 // Whether the two differ only in their positions, and one of those is stale.
-fn has_stale_position(said: Extent, meant: Extent, earlier: [Completion]) -> Bool {
+fn has_stale_position(
+  said: Extent,
+  meant: Extent,
+  earlier: [Completion],
+  counting: Counting,
+) -> Bool {
   if kind_of(said) != kind_of(meant) or count_of(said) != count_of(meant) { return false }
 
   meant_at = positions_of(meant)
   for index, position in positions_of(said) {
-    if is_stale(position, meant_at[index], earlier) { return true }
+    if is_stale(position, meant_at[index], earlier, counting) { return true }
   }
 
   false
 }
 
 // Whether `said` is where the place that's now at `meant` was earlier in the operation.
-fn is_stale(said: [Int], meant: [Int], earlier: [Completion]) -> Bool {
+fn is_stale(said: [Int], meant: [Int], earlier: [Completion], counting: Counting) -> Bool {
   if said == meant { return false }
 
   var position = copy meant
   for _, completion in reverse earlier {
-    if not follow(edit position, inverse_of(completion.extent())) { return false }
+    made = counting.for_mirror(completion.extent())
+    if not follow(edit position, inverse_of(made)) { return false }
     if position == said { return true }
   }
 

@@ -12,13 +12,14 @@ import ./slips { lone_slips, mend }
 
 pub type SketchedMirror {
   pad: Sketchpad,
-  // The extent of each step so far, and the state before it.
+  counting: Counting,
+  // The extent of each step so far, as the mirror counts it, and the state before it.
   made: List<Extent> = [],
   marks: List<Mark> = [],
 }
 
-pub fn SketchedMirror.new(before: [Item], spare: Size) -> SketchedMirror {
-  SketchedMirror { pad: Sketchpad.new(before, spare) }
+pub fn SketchedMirror.new(before: [Item], counting: Counting, spare: Size) -> SketchedMirror {
+  SketchedMirror { pad: Sketchpad.new(before, spare), counting }
 }
 
 pub SketchedMirror is Mirror {
@@ -27,41 +28,37 @@ pub SketchedMirror is Mirror {
     @marks.truncate(earlier.size)
     @made.truncate(earlier.size)
 
-    for completion in earlier[@marks.size..] {
+    for said in earlier[@marks.size..] {
       mark = @pad.mark()
-      if not @pad.play(completion) {
+      if not @counting.with_one_for_mirror(said, step => @pad.play(step)) {
         _ = @pad.revert(mark)
         return false
       }
 
       @marks.push(mark)
-      @made.push(completion.extent())
+      @made.push(@counting.for_mirror(said.extent()))
     }
 
     true
   }
 
-  fn reaches(edit self, goal: Sketch, trial: [Completion]) -> Bool { @pad.reaches(goal, trial) }
+  fn reaches(edit self, goal: Sketch, trial: [Completion]) -> Bool {
+    @counting.with_all_for_mirror(trial, steps => @pad.reaches(goal, steps))
+  }
 
-  fn find_fitting(
-    edit self,
-    edit goal: Sketchpad,
-    said: Completion?,
-    counting: Counting,
-  ) -> List<Completion> {
-    guesses = guess_extents(edit @pad, edit goal, said?.extent(), counting)
+  fn find_fitting(edit self, edit goal: Sketchpad, said: Completion?) -> List<Completion> {
+    guesses = guess_extents(edit @pad, edit goal, said?.extent(), @counting)
     announced = said else {
-      fitting = guesses.filter_map(guess => @fit(goal.sketch, guess, none, counting))
+      fitting = guesses.filter_map(guess => @fit(goal.sketch, guess, none))
 
       // A blank can swallow an item that was moved, which then looks removed or inserted.
       moves = fitting.filter(guess => guess is :bare(:move(_, _, _)))
       return if moves.is_empty() { fitting } else { moves }
     }
 
-    var fitting = @mendings(announced, counting)
-      .filter_map(guess => @fit(goal.sketch, guess, announced, counting))
+    var fitting = @mendings(announced).filter_map(guess => @fit(goal.sketch, guess, announced))
     others = (guesses + @guess_resets(goal.sketch, announced.extent())).filter_map(
-      guess => @fit(goal.sketch, guess, announced, counting)
+      guess => @fit(goal.sketch, guess, announced)
     )
     for guess in nearest(others, announced.extent()) { fitting.push_unique(guess) }
 
@@ -71,21 +68,11 @@ pub SketchedMirror is Mirror {
 
 // Returns a completion of this extent that fits in place of what was said. It keeps the contents
 // that were said if it can.
-fn SketchedMirror.fit(
-  edit self,
-  goal: Sketch,
-  extent: Extent,
-  said: Completion?,
-  counting: Counting,
-) -> Completion? {
-  if said == :bare(extent)
-      or not @pad.reaches(goal, [counting.for_mirror(Completion.bare(extent))]) {
-    return none
-  }
-
+fn SketchedMirror.fit(edit self, goal: Sketch, extent: Extent, said: Completion?) -> Completion? {
+  if said == :bare(extent) or not @reaches(goal, [:bare(extent)]) { return none }
   if said is some(:full(change))
       and with_extent(:full(change), extent) is some(kept)
-      and @pad.reaches(goal, [counting.for_mirror(kept)]) {
+      and @reaches(goal, [kept]) {
     return if kept == said { none } else { kept }
   }
 
@@ -97,14 +84,14 @@ fn SketchedMirror.fit(
 const most_recent = 8
 
 // Returns what the completion should have covered, for each common mistake that it may have.
-fn SketchedMirror.mendings(self, said: Completion, counting: Counting) -> List<Extent> {
+fn SketchedMirror.mendings(self, said: Completion) -> List<Extent> {
   var extents: List<Extent> = [said.extent()]
   for slip in lone_slips {
-    extents.push_unique(mend(said, slip, counting)?.extent() else continue)
+    extents.push_unique(mend(said, slip, @counting)?.extent() else continue)
   }
 
   for age in List.filled_by(most_recent, steps => steps + 1) + [@made.size] {
-    mended = mend(said, :stale_index, counting, @made.last_items(age)) else continue
+    mended = mend(said, :stale_index, @counting, @made.last_items(age)) else continue
     extents.push_unique(mended.extent())
   }
 

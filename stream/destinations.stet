@@ -1,6 +1,9 @@
 // Converts a move's destination between the way that a model counts it and the mirror's way.
 //
 // The numbers alone decide this, so it needs no snapshot, and works among unknown items too.
+//
+// Notifications, guesses and suggestions are always kept as the model counts them. Whatever applies
+// one to items or a sketch, or follows a position through it, converts it first.
 
 import ./changes { Change, replayed }
 import ./items { Item, Position }
@@ -49,8 +52,19 @@ pub fn Counting.for_model<T: Recountable>(self, take made: T) -> T {
   if self is :before_move { made.recounted(:to_model) } else { made }
 }
 
-// Calls `use` with all of these as `for_mirror` returns them. They're only copied if they have to
-// be converted, since their contents and snapshots may be large.
+// Calls `use` with the completion as `for_mirror` returns it. This saves a copy of its contents,
+// since only a move has to be converted, and that has none.
+pub inline fn Counting.with_one_for_mirror<R: Owned>(
+  self,
+  said: Completion,
+  use: fn(Completion) -> R,
+) -> R {
+  is_move = said is :full(:move(_, _, _)) | :bare(:move(_, _, _))
+  if self is :before_move and is_move { use(@for_mirror(said)) } else { use(said) }
+}
+
+// The same for a whole list. It's only copied if the model counts before the move, since its
+// contents and snapshots may be large.
 pub inline fn Counting.with_all_for_mirror<T: Recountable + Copy, R: Owned>(
   self,
   said: [T],
