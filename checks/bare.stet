@@ -10,7 +10,7 @@ import ./breadth { BreadthJudge, is_narrow }
 import ./contents { Contents }
 import ./faults { Fault }
 import ./fillings { is_filled_in, one_more }
-import ./settling { Event, events_of, find_disagreement, spare_for, steps_that_fit }
+import ./settling { Event, events_of, find_disagreement, most_blanks_for, steps_that_fit }
 import ./timing { is_timely }
 
 // Returns the first disagreement, or else the faults of timing and breadth.
@@ -26,8 +26,8 @@ pub fn find_faults(
   }
 
   events = events_of(stream)
-  spare = spare_for([snapshot] + events.filter_map(event => event.seen))
-  if find_disagreement(before, events, snapshot, spare) is some(fault) { return [fault] }
+  most_blanks = most_blanks_for([snapshot] + events.filter_map(event => event.seen))
+  if find_disagreement(before, events, snapshot, most_blanks) is some(fault) { return [fault] }
 
   judge(before, stream, events, snapshot, judges_breadth) catch fault { [fault] }
 }

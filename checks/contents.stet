@@ -1,8 +1,7 @@
 // Gives each bare completion of a stream the best contents that there are.
 
 import ../stream/changes { Change }
-import ../stream/items { Item }
-import ../stream/levels { most_items }
+import ../stream/items { Item, no_limit }
 import ../stream/notifications { Completion, Notification, fills }
 import ../stream/sketchpads { Draft }
 import ../stream/unknowns { StandIns, unused_prefix }
@@ -27,7 +26,7 @@ pub fn Contents.new(
   // Finding a prefix means reading every snapshot, and most streams need none.
   needs_prefix = drafts.any((_, draft) => draft.has_blanks())
   prefix = if needs_prefix { unused_prefix(before, stream, snapshot) } else { "" }
-  Contents { drafts, stand_ins: StandIns.new(prefix, most_items) }
+  Contents { drafts, stand_ins: StandIns.new(prefix, no_limit) }
 }
 
 // Returns the change of the completion that has this number, with stand-ins for what's unknown.

@@ -3,8 +3,7 @@
 
 import ../stream/changes { applied }
 import ../stream/destinations { Counting, destination_of, landing_of }
-import ../stream/items { Item, Position }
-import ../stream/levels { most_items }
+import ../stream/items { Item, Position, most_items }
 import ../stream/notifications { Announcement, Notification, is_full, is_in_range, state_after }
 import ./pairs { is_valid }
 

@@ -3,8 +3,7 @@
 // Positions and counts alone decide where each item goes. So the contents are found by stepping
 // back from a snapshot, and whatever is still blank then can be anything at all.
 
-import ../stream/items { Item, Position, add_counts, count_items, items_from }
-import ../stream/levels { most_items }
+import ../stream/items { Item, Position, add_counts, count_items, items_from, most_items, no_limit }
 import ../stream/notifications { Completion, Notification, completion_of, inverse_of }
 import ../stream/positions { brings, follow }
 import ../stream/sketches { Sketch }
@@ -19,24 +18,30 @@ pub fn events_of(stream: [Notification]) -> List<Event> {
 }
 
 // How many items an operation may need that none of its snapshots shows.
+// stream/sketches.stet tells these apart from blanks and unknown items.
 pub const most_unseen = 1_000_000
 
-// Returns how many unknown items to allow, so that those past it are too many unseen ones.
-pub fn spare_for(snapshots: [[Item]]) -> Size {
+// Returns how many blanks to allow: one for each item that a snapshot could settle, and the unseen.
+pub fn most_blanks_for(snapshots: [[Item]]) -> Size {
   claim result <= most_items
 
-  var spare = most_unseen
-  for snapshot in snapshots { spare = add_counts(spare, count_items(snapshot)) }
+  var most = most_unseen
+  for snapshot in snapshots { most = add_counts(most, count_items(snapshot)) }
 
-  spare
+  most
 }
 
 // Returns the first way in which the completions go wrong, whatever their contents are. One that
-// takes them past `spare` unknown items is out of range.
-pub fn find_disagreement(before: [Item], events: [Event], snapshot: [Item], spare: Size) -> Fault? {
+// takes them past `most_blanks` is out of range.
+pub fn find_disagreement(
+  before: [Item],
+  events: [Event],
+  snapshot: [Item],
+  most_blanks: Size,
+) -> Fault? {
   claim if result is some(fault) { fault.is_disagreement() and fault.is_among(events.size) }
 
-  var pad = Sketchpad.new(before, spare)
+  var pad = Sketchpad.new(before, most_blanks)
   for number, event in events {
     if event.completion is some(completion) and not pad.play(completion) {
       return :out_of_range(number)
@@ -129,7 +134,7 @@ fn read_contents(
   claim if fails Fault(fault) { fault is :out_of_range(number) and number < events.size }
 
   // This needs no limit, since each blank is an item that was there on the way forward.
-  var pad = Sketchpad.new(snapshot, most_items), drafts = Map<Int, Draft>()
+  var pad = Sketchpad.new(snapshot, no_limit), drafts = Map<Int, Draft>()
   for number, event in reverse events {
     if event.seen is some(seen) and is_trusted(number) { pad.settle(seen) }
     completion = event.completion else continue

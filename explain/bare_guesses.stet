@@ -7,7 +7,7 @@ import ../stream/destinations { Counting }
 import ../stream/items { Position, parent_of }
 import ../stream/notifications { Extent, count_of, positions_of }
 import ../stream/positions { shifted }
-import ../stream/sketches { Sketch, differ }
+import ../stream/sketches { Sketch, are_in_conflict }
 import ../stream/sketchpads { Sketchpad }
 import ./renumbering { ends_of, with_count, with_position }
 
@@ -149,7 +149,7 @@ fn run_sizes(ours: [Sketch], other: Sketch) -> List<Int> {
   (theirs, _) = other.from_position(at) else return []
   var sure = 0, possible = 0
   while ours.get(possible) is some(left) and theirs.get(possible) is some(right) {
-    if differ(left.id, right.id) { break }
+    if are_in_conflict(left.id, right.id) { break }
     possible += 1
     if left.id is not none and left.id == right.id { sure = possible }
   }
@@ -195,7 +195,7 @@ fn find_ends(
       .filter(gap => ours.reaches(theirs, [:bare(:insert(gap, count))]))
   }
 
-  if not ours.revert(mark) { return [] }
+  if not ours.undo_to(mark) { return [] }
 
   for gap in gaps {
     for there in at_or_before(gap) {
@@ -207,9 +207,12 @@ fn find_ends(
   ends
 }
 
-// Blanks may have hidden where a run really starts.
+// Blanks may have hidden where a run really starts, so this many starts are tried at each end of a
+// move: the one that was found, and those just before it. Each pair of them is another guess.
+const most_starts = 4
+
 fn at_or_before(position: [Int]) -> List<Position> {
-  List.filled_by(most_sites, offset => -offset).filter_map(offset => shifted(position, offset))
+  List.filled_by(most_starts, offset => -offset).filter_map(offset => shifted(position, offset))
 }
 
 // Looks for the run by the first id that's known in it.
@@ -235,7 +238,7 @@ fn guess_updates(mirror: Sketch, goal: Sketch, conflict: [Int], said: Extent?) -
     if present[at].value is not none and present[at].value == wanted[at].value {
       if at >= index { break }
       start = at + 1
-    } else if differ(present[at].value, wanted[at].value) {
+    } else if are_in_conflict(present[at].value, wanted[at].value) {
       end = at + 1
     }
   }

@@ -1,10 +1,9 @@
 // Why the differ's cursor stays in range as it edits a tree. None of this is ever run.
 
 import ../stream/changes { Change, applied }
-import ../stream/items { Item, has_id, has_unique_ids, ids_of, has_id_in_ids }
+import ../stream/items { Item, has_id, has_id_in_ids, has_unique_ids, ids_of, most_items }
 import ../stream/levels {
-  is_past, is_place, level_at, level_reads_back, most_items, run_at, with_level, with_run,
-  with_values,
+  is_past, is_place, level_at, level_reads_back, run_at, with_level, with_run, with_values,
 }
 
 // The ids of the items that `parent` leads through, down to the parent itself.

@@ -3,14 +3,14 @@
 import ../stream/changes { Change, applied, apply_in_range, fits }
 import ../stream/items {
   Item, Position, all_ids, find_duplicate_id, find_item, has_id, has_id_in_ids, items_from,
-  parent_of,
+  most_items, parent_of,
 }
 import ../stream/levels {
-  is_place, level_at, most_items, run_at, same_level_is_no_change, with_level, with_values,
+  is_place, level_at, run_at, same_level_is_no_change, with_level, with_values,
 }
 import ../stream/positions { follow, shifted }
 import ./cursors {
-  after_removal, cursor_survives, children_are_edited, id_is_kept, is_layered, lineage,
+  after_removal, children_are_edited, cursor_survives, id_is_kept, is_layered, lineage,
   run_is_dropped, run_is_replaced, run_moves_on, step_into, unique_is_layered,
 }
 

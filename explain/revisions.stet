@@ -57,7 +57,7 @@ pub fn Revised.changes(
   before: [Item],
   snapshot: [Item],
   counting: Counting,
-  most_unknown: Size,
+  most_blanks: Size,
   edit stand_ins: StandIns,
 ) -> List<Change?>? {
   claim if result is some(changes) { changes.size == @events.size }
@@ -68,7 +68,7 @@ pub fn Revised.changes(
       Event { ..event, completion: event.completion.map(said => counting.for_mirror(said)) }
     })
 
-    if find_disagreement(before, mirrored, snapshot, most_unknown) is not none { return none }
+    if find_disagreement(before, mirrored, snapshot, most_blanks) is not none { return none }
     drafts = settle(before, mirrored, snapshot) catch _ { return none }
   }
 

@@ -1,7 +1,7 @@
 // Looks for the corrections to offer.
 
 import ../checks/faults { Fault }
-import ../checks/settling { spare_for }
+import ../checks/settling { most_blanks_for }
 import ../stream/changes { Change }
 import ../stream/destinations { Counting }
 import ../stream/items { count_items }
@@ -28,10 +28,10 @@ const quick_search_size = 4_000_000
 fn explain_disagreement(edit shortlist: Shortlist) {
   if has_bare(shortlist.stream) {
     // A tester who makes the edits may drop the other snapshots, so those allow no more items.
-    most = spare_for([shortlist.snapshot])
+    most = most_blanks_for([shortlist.snapshot])
 
-    // Each step takes time for each unknown item, and a count that makes very many is most likely
-    // the mistake. So a long stream is first searched as though that count were out of range.
+    // Each step takes time for each blank, and a count that makes very many is most likely the
+    // mistake. So a long stream is first searched as though that count were out of range.
     few = count_items(shortlist.snapshot) + quick_search_size / shortlist.stream.size
     if few < most { offer_common_causes(edit shortlist, few) }
     if shortlist.accepted.is_empty() { offer_common_causes(edit shortlist, most) }
@@ -43,8 +43,8 @@ fn explain_disagreement(edit shortlist: Shortlist) {
 }
 
 // Tries the common explanations for a stream that doesn't rebuild its snapshot.
-fn offer_common_causes(edit shortlist: Shortlist, most_unknown: Size) {
-  shortlist.most_unknown = most_unknown
+fn offer_common_causes(edit shortlist: Shortlist, most_blanks: Size) {
+  shortlist.most_blanks = most_blanks
   habits.offer_all(edit shortlist)
   single_mistakes.offer_all(edit shortlist)
   if not shortlist.has(:missing) { offer_missing_end(edit shortlist) }
@@ -65,7 +65,7 @@ fn offer_rewrite(edit shortlist: Shortlist, cause: Cause) {
 // Supposes that all that was announced is right, and that more should have followed.
 fn offer_missing_end(edit shortlist: Shortlist) {
   announced = completions_of(shortlist.stream)
-  var pad = Sketchpad.new(shortlist.before, shortlist.most_unknown)
+  var pad = Sketchpad.new(shortlist.before, shortlist.most_blanks)
   if not announced.all(completion => pad.play(shortlist.counting.for_mirror(completion))) { return }
 
   mirror = likeness(pad.sketch, shortlist.snapshot) else return

@@ -1,8 +1,8 @@
 // Looks for one mistake in a stream that's otherwise right.
 //
 // If a step is the only wrong one, then the changes before it give the state that it started from,
-// and undoing those after it gives a sketch of the state that it had to reach. Comparing the two
-// shows what it should have been, and rules out wrong guesses without replaying the whole stream.
+// and stepping back over those after it gives a sketch of the state that it had to reach. Comparing
+// the two shows what it should have been, and rules out wrong guesses without a whole replay.
 
 import ../stream/arrivals { added_ids }
 import ../stream/destinations { Counting }
@@ -23,18 +23,18 @@ pub fn offer_all(edit shortlist: Shortlist) {
   // Each blank stands for a different item that's gone, so there are no more than ever existed.
   known = count_items(shortlist.before) + changes_of(shortlist.stream).flat_map(added_ids).size
   if has_bare(shortlist.stream) {
-    unknown = shortlist.most_unknown
+    most_blanks = shortlist.most_blanks
     offer_with(
       edit shortlist,
-      SketchedMirror.new(shortlist.before, shortlist.counting, unknown),
-      add_counts(known, unknown),
+      SketchedMirror.new(shortlist.before, shortlist.counting, most_blanks),
+      add_counts(known, most_blanks),
     )
   } else {
     offer_with(edit shortlist, ExactMirror.new(shortlist.before, shortlist.counting), known)
   }
 }
 
-// The goal may have `spare` blanks.
+// The goal may make `spare` blanks.
 fn offer_with<M: Mirror + Owned>(edit shortlist: Shortlist, take mirror: M, spare: Size) {
   var search = Search.new(shortlist, mirror, spare)
   search.offer_missing(edit shortlist, search.steps.size)
@@ -81,7 +81,7 @@ fn Search.new(shortlist: Shortlist, take mirror: M, spare: Size) -> Search<M> {
 fn Search.move_goal_before(edit self, step: Size, counting: Counting) -> Bool {
   proved require step < @steps.size
 
-  counting.with_one_for_mirror(@steps[step], made => @goal.undo(made))
+  counting.with_one_for_mirror(@steps[step], made => @goal.step_back_checking(made))
 }
 
 // Tries a change that wasn't announced before this step. It often fits at many steps, so only the

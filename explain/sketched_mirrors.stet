@@ -24,14 +24,14 @@ pub fn SketchedMirror.new(before: [Item], counting: Counting, spare: Size) -> Sk
 
 pub SketchedMirror is Mirror {
   fn seek(edit self, earlier: [Completion]) -> Bool {
-    if @marks.get(earlier.size) is some(mark) and not @pad.revert(mark) { return false }
+    if @marks.get(earlier.size) is some(mark) and not @pad.undo_to(mark) { return false }
     @marks.truncate(earlier.size)
     @made.truncate(earlier.size)
 
     for said in earlier[@marks.size..] {
       mark = @pad.mark()
       if not @counting.with_one_for_mirror(said, step => @pad.play(step)) {
-        _ = @pad.revert(mark)
+        _ = @pad.undo_to(mark)
         return false
       }
 

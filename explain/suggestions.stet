@@ -71,6 +71,7 @@ pub fn apply_edits(stream: [Notification], edits: [Edit]) -> List<Completion> {
 
 // A report's suggestions have no more stand-ins than this between them, so that large counts can't
 // fill memory. An unknown item takes two, so it's enough for twice the most that can be unseen.
+// stream/sketches.stet defines these words.
 const most_stand_ins = 4 * most_unseen
 
 // Collects the suggestions for one operation. A search may offer it any guess.
@@ -82,8 +83,8 @@ pub type Shortlist {
   // too.
   pub readonly counting: Counting,
   most_per_cause: Size,
-  // How many unknown items a guess may need.
-  pub most_unknown: Size = most_unseen,
+  // How many blanks a guess may need.
+  pub most_blanks: Size = most_unseen,
   spare_stand_ins: Size = most_stand_ins,
   // The cause of each guess that needed more than that. These are slow, so few are tried.
   too_large: List<Cause> = [],
@@ -159,7 +160,7 @@ pub fn Shortlist.offer(edit self, cause: Cause, revisions: [Revision]) {
 
   revised = revise(@stream, revisions)
   var stand_ins = StandIns.new(@prefix else "", @spare_stand_ins)
-  filled = revised.changes(@before, @snapshot, @counting, @most_unknown, edit stand_ins) else {
+  filled = revised.changes(@before, @snapshot, @counting, @most_blanks, edit stand_ins) else {
     if stand_ins.has_run_out { @too_large.push(cause) }
     return
   }

@@ -2,8 +2,8 @@
 // ones that it started with.
 
 import ./changes { Change, applied }
-import ./items { Item, all_ids, has_id, has_id_in_ids, ids_of }
-import ./levels { most_items, run_at, with_level, with_run, with_values }
+import ./items { Item, all_ids, has_id, has_id_in_ids, ids_of, most_items }
+import ./levels { run_at, with_level, with_run, with_values }
 import ./notifications { Notification, state_after }
 
 pub fn added_ids(change: Change) -> List<Text> {

@@ -1,6 +1,6 @@
 // The items of a list or a tree, and the positions that address them.
 
-import ./levels { is_place, level_at, most_items, run_at, with_run, with_values }
+import ./levels { is_place, level_at, run_at, with_run, with_values }
 
 // One row of a model. A snapshot is the list of a model's top-level items.
 pub data Item {
@@ -14,6 +14,12 @@ pub data Item {
 // The indexes that lead to an item from the top, counted from 0. [2] is the third item of a list,
 // and [2, 0] is that item's first child. Any numbers are allowed, since a faulty model sends them.
 pub type Position = List<Int>
+
+// No list holds more items than this, so a call that would make a longer one never returns.
+pub const most_items = 1 << 48
+
+// A budget of blanks or stand-ins that memory runs out before.
+pub const no_limit = most_items
 
 // Returns the position of an item's parent, which is empty at the top level.
 pub fn parent_of(position: [Int]) -> [Int] { position[..max(position.size - 1, 0)] }
@@ -76,7 +82,7 @@ pub fn splice(
   removed
 }
 
-// Whether a list should give up its spare room, now that it has `size` items. Otherwise a long run
+// Whether a list should give up its unused room, now that it has `size` items. Otherwise a long run
 // would leave its room behind in each list that it passed through, at once or bit by bit.
 //
 // A list can't say how much room it has, so this is true when it drops below 11, 22, 44 and so on.

@@ -1,10 +1,7 @@
 // What it means to read and replace one level of a tree. Claims are written in these terms, and
 // none of this is ever run.
 
-import ./items { Item }
-
-// No list holds more items than this, so a call that would make a longer one never returns.
-pub const most_items = 1 << 48
+import ./items { Item, most_items }
 
 // The children of the item at `parent`, or all the items if `parent` is empty.
 pub spec fn level_at(items: [Item], parent: [Int]) -> [Item]? {

@@ -1,7 +1,18 @@
 // A tree with blanks in it, for a state of the model that's only partly known.
 //
-// A bare completion brings items or values of which nothing is known, and so does undoing a removal
-// or an update. A blank matches any item that has the descendants that other changes named.
+// A bare completion brings items or values of which nothing is known, and so does stepping back
+// over a removal or an update. A blank matches any item with the descendants that other changes
+// named.
+//
+// These words each mean one thing throughout the package:
+// - An id, a value or an item is *unknown* if nothing that's been read so far settles it. This is
+//   the word that reports use.
+// - A *blank* holds the place of an unknown item in a sketch. A snapshot may settle it later.
+// - An item is *unseen* if the operation needs it, but no snapshot ever shows it. So there may be
+//   as many blanks as the snapshots have items, and `most_unseen` more.
+// - A *stand-in* is a text that's made up for an id or a value that stays unknown, since a change
+//   needs one. An item takes two. A report's suggestions hold at most `most_stand_ins`.
+// - What's left of such a budget of blanks or stand-ins is *spare*.
 
 import ./items { Item, Position, has_dwindled, is_within, parent_of, step_out }
 import ./levels { is_place }
@@ -102,7 +113,7 @@ pub fn Sketch.extend_to(edit self, at: [Int], count: Int, edit spare: Size) -> B
   if at.size == 1 { return true }
   edit child = @children.get(index) else return false
 
-  // allow(deep-input): each level is an item of the snapshot, or uses up a spare one.
+  // allow(deep-input): each level is an item of the snapshot, or uses up a spare blank.
   child.extend_to(at[1..], count, edit spare)
 }
 
@@ -155,7 +166,10 @@ pub fn Sketch.first_conflict(self, other: Sketch) -> Position? {
 fn Sketch.conflict_reversed(self, other: Sketch) -> List<Int>? {
   for index, ours in @children {
     theirs = other.children.get(index) else return if other.is_open { none } else { [index] }
-    if differ(ours.id, theirs.id) or differ(ours.value, theirs.value) { return [index] }
+    if are_in_conflict(ours.id, theirs.id) or are_in_conflict(ours.value, theirs.value) {
+      return [index]
+    }
+
     if ours.conflict_reversed(theirs) is some(below) { return step_out(below, index) }
   }
 
@@ -163,7 +177,7 @@ fn Sketch.conflict_reversed(self, other: Sketch) -> List<Int>? {
 }
 
 // Whether both are known, and they aren't the same.
-pub fn differ(ours: Text?, theirs: Text?) -> Bool {
+pub fn are_in_conflict(ours: Text?, theirs: Text?) -> Bool {
   ours is some(left) and theirs is some(right) and left != right
 }
 

@@ -6,7 +6,8 @@ import ../tests/helpers/trees { tree }
 
 test "a removed item and an updated value become blanks" {
   var pad = Sketchpad.new(tree("a=2 c"), 99)
-  expect pad.undo(:full(:remove([1], 1))) and pad.undo(:full(:update([0], ["2"])))
+  expect pad.step_back_checking(:full(:remove([1], 1)))
+    and pad.step_back_checking(:full(:update([0], ["2"])))
   sketch = pad.sketch
   expect sketch.first_mismatch(tree("a=1 x ( y ) c")) is none
   expect sketch.first_mismatch(tree("a=1 x c ( y )")) == [2, 0]
@@ -16,7 +17,7 @@ test "a removed item and an updated value become blanks" {
   expect sketch.from_position([2]) is some((known, _)) and to_items(known) == tree("c")
 }
 
-test "a change that can't have led to the snapshot isn't undone" {
+test "a change that can't have led to the snapshot can't be stepped back over" {
   impossible: List<Change> = [
     :insert([0], tree("x")),
     :update([0], ["1"]),
@@ -24,20 +25,20 @@ test "a change that can't have led to the snapshot isn't undone" {
     :reset([], []),
   ]
   var pad = Sketchpad.new(tree("a b"), 99)
-  expect not pad.undo(:full(impossible[each(0..impossible.size)]))
+  expect not pad.step_back_checking(:full(impossible[each(0..impossible.size)]))
 }
 
-test "undoing a correct stream gives a sketch of the state before it" {
+test "stepping back through a correct stream gives a sketch of the state before it" {
   for seed in 0..500 {
     var model = Outline.new(seed, true)
     operation = model.operate(5)
     var pad = Sketchpad.new(operation.after, 99)
-    for change in operation.changes().reversed() { expect pad.undo(:full(change)) }
+    for change in operation.changes().reversed() { expect pad.step_back_checking(:full(change)) }
     expect pad.sketch.first_mismatch(operation.before) is none
   }
 }
 
-test "a sketch fits just the states that the undone changes turn into the snapshot" {
+test "a sketch fits just the states that the later changes turn into the snapshot" {
   is_tree = each(true, false)
   for seed in 0..500 {
     var model = Outline.new(seed, is_tree)
@@ -48,7 +49,7 @@ test "a sketch fits just the states that the undone changes turn into the snapsh
 
     var pad = Sketchpad.new(operation.after, 99)
     for step in reverse 0..changes.size {
-      expect pad.undo(:full(changes[step]))
+      expect pad.step_back_checking(:full(changes[step]))
       for state in states {
         expect (pad.sketch.first_mismatch(state) is none)
           == replays_to(state, changes[step..], operation.after)

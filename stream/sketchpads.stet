@@ -1,4 +1,7 @@
 // Takes a sketch forward or backward through the completions of a stream.
+//
+// *Stepping back* goes to before one of the model's changes, and leaves blanks for what that
+// removed or overwrote. *Undoing* takes back what was played on the pad, and restores it exactly.
 
 import ./changes { Change }
 import ./items { Item, Position, parent_of }
@@ -27,6 +30,7 @@ pub type Sketchpad {
   pub readonly sketch: Sketch,
   // How many more blanks it may make.
   spare: Size,
+  // What undoes each change that was played or made, for `undo_to`.
   undos: List<Draft> = [],
 }
 
@@ -53,10 +57,10 @@ pub fn Sketchpad.step_back(edit self, extent: Extent) -> Draft? {
   if @play(:bare(inverse_of(extent))) { @undos.pop() } else { none }
 }
 
-// Steps back to before a completion, so that a state fits the sketch just if the completion could
-// turn it into one that fitted before. Returns false if there's no such state, and then the sketch
-// is of no further use.
-pub fn Sketchpad.undo(edit self, completion: Completion) -> Bool {
+// Steps back too, and checks that the sketch had a full completion's contents. So a state then fits
+// the sketch just if the completion could turn it into one that fitted before. Returns false if
+// there's no such state, and then the sketch is of no further use.
+pub fn Sketchpad.step_back_checking(edit self, completion: Completion) -> Bool {
   match (@step_back(completion.extent()) else return false, completion) {
     (:insert(_, children), :full(:insert(_, added))) =>
       Sketch { children }.first_mismatch(added) is none
@@ -67,14 +71,14 @@ pub fn Sketchpad.undo(edit self, completion: Completion) -> Bool {
   }
 }
 
-// Takes a snapshot that fits the sketch as the whole truth. This can't be reverted.
+// Takes a snapshot that fits the sketch as the whole truth. This can't be undone.
 pub fn Sketchpad.settle(edit self, snapshot: [Item]) { @sketch.settle(snapshot) }
 
 pub fn Sketchpad.mark(self) -> Mark { Mark { undos: @undos.size, spare: @spare } }
 
-// Takes back all that was played since the mark, and the blanks that it added. Returns false if
+// Undoes all that was played since the mark, and the blanks that it added. Returns false if
 // the sketch was changed in some other way, so that this can't be done.
-pub fn Sketchpad.revert(edit self, mark: Mark) -> Bool {
+pub fn Sketchpad.undo_to(edit self, mark: Mark) -> Bool {
   while @undos.size > mark.undos {
     if apply(edit @sketch, @undos.remove(@undos.size - 1)) is none { return false }
   }
@@ -89,7 +93,7 @@ pub fn Sketchpad.reaches(edit self, goal: Sketch, trial: [Completion]) -> Bool {
 
   mark = @mark()
   is_reached = trial.all(step => @play(step)) and @sketch.first_conflict(goal) is none
-  @revert(mark) and is_reached
+  @undo_to(mark) and is_reached
 }
 
 // Makes a change among the items that the sketch already has. Returns false if it's out of range.

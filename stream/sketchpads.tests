@@ -23,7 +23,7 @@ test "a stream gives a sketch that its snapshot fits, and can be taken back" {
     }
 
     expect pad.sketch.first_mismatch(operation.after) is none
-    for _, (mark, sketch) in reverse earlier { expect pad.revert(mark) and pad.sketch == sketch }
+    for _, (mark, sketch) in reverse earlier { expect pad.undo_to(mark) and pad.sketch == sketch }
     expect pad.spare == 99
   }
 }
@@ -41,5 +41,5 @@ test "a change that's refused can be taken back, with the blanks that it added" 
     :reset([0, 1, wild]),
   )
   expect not pad.play(:bare(refused))
-  expect pad.revert(before.mark()) and pad == before
+  expect pad.undo_to(before.mark()) and pad == before
 }
