@@ -206,6 +206,7 @@ fn Auditor.find_faults(self, stream: [Notification], snapshot: [Item]) -> List<F
 
   judges_breadth = not @options.allows_broad and duplicate is none
   found.append(@options.counting().with_all_for_mirror(stream, mirrored => {
+    prove mirrored == @options.counting().mirrored(stream)
     replay_faults(@mirror, mirrored, snapshot, judges_breadth)
   }))
 

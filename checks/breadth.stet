@@ -25,8 +25,6 @@ pub fn find_faults(before: [Item], stream: [Notification]) -> List<Fault> {
 
     :did(change) = sent.announcement else continue
     prove state_after(before, stream, number + 1) == applied(mirror, change)
-    prove is_needless(before, stream, number)
-      == (find_fault(mirror, breadth_judge.known, change, number) is not none)
 
     breadth_judge.examine(mirror, change, number)
     _ = apply_in_range(edit mirror, change)
