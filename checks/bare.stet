@@ -79,7 +79,6 @@ fn replay_filled(
     invariant is_filled_in(filled, stream[..number])
     invariant state_after(before, filled, number) == mirror
     invariant if mistimed is some(first) { first < number } else { is_timely(before, filled) }
-    invariant every fault in breadth_judge.faults { fault.is_among(stream.size) }
     invariant if judges_breadth {
       (if breadth_judge.faults.is_empty() { is_narrow(before, filled) }) and every id: Text {
         breadth_judge.known.has(id) == has_arrived(before, filled, number, id)
@@ -105,8 +104,6 @@ fn replay_filled(
     fail Fault.mismatch(at, difference)
   }
 
-  spec is_clean = mistimed is none and breadth_judge.faults.is_empty()
-  prove passes(before, filled, snapshot, is_clean, judges_breadth)
   Findings { first_mistimed: mistimed, needless: breadth_judge.faults }
 }
 

@@ -1,7 +1,7 @@
 // Checks that the notifications cover only what changed.
 
 import ../stream/arrivals { added_ids, arriving, has_arrived }
-import ../stream/changes { Change, applied, apply_in_range }
+import ../stream/changes { Change, apply_in_range }
 import ../stream/items { Item, all_ids, children_at, items_from }
 import ../stream/levels { level_at, run_at }
 import ../stream/notifications { Notification, is_in_range, state_after }
@@ -24,8 +24,6 @@ pub fn find_faults(before: [Item], stream: [Notification]) -> List<Fault> {
       == every earlier in 0..number { not is_needless(before, stream, earlier) }
 
     :did(change) = sent.announcement else continue
-    prove state_after(before, stream, number + 1) == applied(mirror, change)
-
     breadth_judge.examine(mirror, change, number)
     _ = apply_in_range(edit mirror, change)
   }

@@ -24,8 +24,6 @@ fn part(edit partners: [Size?], stream: [Notification], warnings: [Size]) {
   claim if warnings.is_empty() { partners == old partners }
 
   for warning in warnings {
-    invariant is_pairing(partners, stream)
-
     completion = partners[warning] else continue
     partners[warning] = none
     partners[completion] = none

@@ -81,7 +81,5 @@ pub proof fn one_more(before: [Item], earlier: [Notification], next: Notificatio
 
   prove every number in 0..earlier.size {
     is_needless(before, longer, number) == is_needless(before, earlier, number)
-  } by {
-    unfold is_needless(before, longer, number)
   }
 }

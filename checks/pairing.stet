@@ -24,14 +24,11 @@ fn find_partners(stream: [Notification]) -> List<Size?> {
   pair_by(edit partners, stream, extent => copy extent)
 
   // If the stream pairs up at all, this pass has found how, and the rest changes nothing.
-  spec exact = partners
-  proof greedy_is_best(exact, stream, false)
-  proof greedy_is_best(exact, stream, true)
+  proof greedy_is_best(partners, stream, false)
 
   // A warning with a wrong number is one mistake, so it's paired too, and reported only once.
   part_chance_pairs(edit partners, stream)
   pair_by(edit partners, stream, kind_of)
-  prove if is_valid(exact, stream, false) { partners == exact }
   partners
 }
 

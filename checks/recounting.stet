@@ -3,7 +3,7 @@
 
 import ../stream/changes { applied }
 import ../stream/destinations { Counting, destination_of, landing_of }
-import ../stream/items { Item, Position, most_items }
+import ../stream/items { Item, Position }
 import ../stream/notifications { Announcement, Notification, is_full, is_in_range, state_after }
 import ./pairs { is_valid }
 
@@ -38,7 +38,6 @@ pub proof fn stream_comes_back(
   } by {
     if state_after(before, stream, number) is some(state)
         and sent.announcement is :did(:move(from, count, to)) {
-      state_is_small(before, stream, number)
       move_comes_back(state, from, count, to)
     }
   }
@@ -47,11 +46,4 @@ pub proof fn stream_comes_back(
 proof fn move_comes_back(items: [Item], from: Position, count: Int, to: Position) {
   require applied(items, :move(from, count, to)) is not none
   claim landing_of(from, count, destination_of(from, count, to)) == to
-}
-
-proof fn state_is_small(before: [Item], stream: [Notification], count: Int) {
-  require before.size <= most_items, 0 <= count <= stream.size
-  claim if state_after(before, stream, count) is some(state) { state.size <= most_items }
-
-  if count > 0 { state_is_small(before, stream, count - 1) }
 }

@@ -44,8 +44,6 @@ pub ExactMirror is Mirror {
     }
 
     while @undos.size < earlier.size {
-      invariant can_undo(@items, @undos)
-
       undo = apply_said(edit @items, earlier[@undos.size], @counting) else return false
       @undos.push(undo)
     }

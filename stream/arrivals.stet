@@ -47,7 +47,6 @@ proof fn no_other_id_arrives(items: [Item], change: Change, id: Text) {
 
   // The lemmas below speak of `has_id`, which is easier to follow down a tree.
   has_id_in_ids(items, id)
-  if applied(items, change) is some(after) { has_id_in_ids(after, id) }
   match change {
     :insert(at, added) => {
       has_id_in_ids(added, id)

@@ -89,7 +89,6 @@ pub fn replay(before: [Item], changes: [Change]) -> List<Item>? {
     // The mirror is what the changes so far have made, and a refusal settles the answer.
     invariant replayed(before, changes[..step]) == mirror
 
-    proof refusal_is_final(before, changes, step + 1)
     _ = try apply(edit mirror, change)
   }
 
