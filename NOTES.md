@@ -20,7 +20,8 @@ None.
    are counted that way. It also passes with any of its completions made bare, unless it then needs
    over a million items that no snapshot shows. There the limit wins.
 9. A fault quotes a notification with the numbers that I sent. Neither a fault nor a printed
-   suggestion shows an id or value that I didn't supply, and none of mine is mistaken for an unknown.
+   suggestion shows an id or value that I didn't supply, and none of mine is mistaken for an
+   unknown.
 
 ## Other rules
 

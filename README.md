@@ -1,11 +1,17 @@
 # auditor
-Tests the change notifications of a list or tree model. It rebuilds a mirror from the notifications
-alone, compares it with a snapshot of the real model, and catches announcements that are missing,
-misindexed, mistimed or needlessly broad. When the mirror disagrees, it tries common explanations
-and reports those that fit.
+This package tests whether a list or tree model announces its changes correctly. A view redraws only
+what the model says it inserted, removed, moved or updated, so one wrong notification leaves the
+wrong rows on screen.
 
-## Start
-Add the package with `stet add PATH/TO/THIS/FOLDER local/auditor`.
+You give the auditor the notifications that one operation sent, and a *snapshot* of the model's
+items from after it. The auditor applies the notifications to its own copy of the items, the
+*mirror*, and compares that with the snapshot. It reports notifications that are missing,
+misindexed, mistimed or needlessly broad. When the mirror disagrees, it tries common explanations
+and suggests those that fit.
+
+## Audit an operation
+Add the package to your project with `stet add PATH/TO/THIS/FOLDER local/auditor`. Then save this
+program as src/main.stet, and `stet run src/main.stet` prints the report that follows it.
 
 ```stet
 import local/auditor { Auditor, Item, did, will }
@@ -41,12 +47,37 @@ suggestion: changes were announced in the wrong order
 Keep one `Auditor` for a model, and give it each operation's notifications with a snapshot from
 after that operation. `audit` returns a `Report`, which prints as above and has `faults`,
 `suggestions` and `is_clean()`. Whatever it finds, the next operation starts from your snapshot.
-[demo/main.stet](demo/main.stet) wires up a whole model.
+[demo/main.stet](demo/main.stet) audits a whole model that has three typical bugs.
 
-**In a test, write `expect_clean(watcher.audit(stream, snapshot))`.** Unless the report is clean,
-that fails the test and shows the whole report, line by line. The test has to be in a `.tests` file,
-which imports it like the other names: `import local/auditor { Auditor, expect_clean }`. A plain
-`stet test` stops its own output at about 30 lines, and then `stet test src` prints the rest.
+## Audit in a test
+Pass the report to `expect_clean`, which only a `.tests` file can import. Save this as
+src/main.tests, and `stet test` passes.
+
+```stet
+import local/auditor { Auditor, Item, Notification, did, expect_clean, will }
+
+// This stands for your model, with a listener that records each notification and a snapshot.
+type Shelf { titles: List<Text>, sent: List<Notification> = [] }
+
+fn Shelf.snapshot(self) -> List<Item> { @titles.map(id => Item { id }) }
+
+fn Shelf.remove(edit self, index: Size) {
+  @sent.push(will(:remove([index], 1), @snapshot()))
+  @titles.remove(index)
+  @sent.push(did(:remove([index], 1), @snapshot()))
+}
+
+test "a removal is announced correctly" {
+  var shelf = Shelf { titles: ["a", "b", "c"] }
+  var watcher = Auditor.new(shelf.snapshot())
+  shelf.remove(1)
+  expect_clean(watcher.audit(shelf.sent.take(), shelf.snapshot()))
+}
+```
+
+Unless the report is clean, `expect_clean` fails the test and shows the whole report, line by line.
+A plain `stet test` stops its own output at about 30 lines, and then `stet test src` prints the
+rest.
 
 `watcher.check(stream, snapshot)` audits too, and fails with the `Report` unless it's clean. Use it
 where you catch the failure, since `stet test` shows an uncaught one only as a value that's cut
@@ -65,19 +96,22 @@ change's positions take all earlier changes into account, even within one operat
 | `:remove(at, count)` | `:remove(at, count)` | |
 | `:move(from, count, to)` | `:move(from, count, to)` | `to` is where the first item ends up. If your framework counts it before the items are taken out, as Qt does, set [`counts_before_move`](#a-model-that-counts-a-destination-before-the-move). |
 | `:update(at, count)` | `:update(at, values)` | The warning is optional. |
-| `:reset(parent)` | `:reset(parent, items)` | Replaces the parent's children, or everything for `[]`. |
+| `:reset(parent)` | `:reset(parent, items)` | It replaces the parent's children, or everything for `[]`. |
 
-These completions are *full*. If your model's notifications carry only positions and counts, record
-them as [bare ones](#a-model-that-gives-only-positions-and-counts). **Timing is checked only where
-you pass a snapshot from the moment of the notification,** as in `did(change, model.snapshot())`.
+A *warning* comes just before a change, and a *completion* just after it. The completions above are
+*full*, since they give the new items or values. If your model's notifications carry only positions
+and counts, record them as [bare ones](#a-model-that-gives-only-positions-and-counts).
 
-`Auditor.new(snapshot, Options { … })` takes these:
+**Timing is checked only where you pass a snapshot from the moment of the notification,** as in
+`did(change, model.snapshot())`.
+
+`Auditor.new(snapshot, Options { … })` takes these options:
 
 | Option | Default | |
 |-|-|-|
-| `needs_warnings` | true | Set it to false if your model has no advance warnings. |
+| `needs_warnings` | true | Set it to false if your model has no advance warnings. One that's sent still has to be completed. |
 | `allows_broad` | false | Set it to true to accept notifications that cover unchanged items. |
-| `suggestions_per_cause` | 3 | How many corrections to offer for each cause. 0 skips the search. |
+| `suggestions_per_cause` | 3 | This many corrections are offered for each cause, and 0 skips the search. |
 | `counts_before_move` | false | Set it to true if your model counts a move's destination with the items still in place. |
 
 ## A model that gives only positions and counts
@@ -122,18 +156,6 @@ A suggestion's `edits` and `corrected` changes are full, and hold the settled co
 value that nothing settles has a stand-in there, for which `suggestion.is_unknown(text)` is true. It
 prints as "an unknown item" or "an unknown value".
 
-Bare completions have these limits:
-- **Without snapshots on the notifications, a wrong index among items that the same operation
-  inserted can't be seen.** Nor can a missing or surplus update of such an item, or most mistakes
-  beneath it or after a bare reset.
-- An update or a reset that's sent early may still fit, if a later one overwrites it. It then
-  looks too broad, and not early.
-- More suggestions fit than with full completions, and one may be a guess among several that unknown
-  items make look alike.
-- An operation that needs over a million items that no snapshot shows may be `out_of_range`.
-- A report's suggestions hold at most four million stand-ins. One that would pass that is left out,
-  so a faulty stream with hundreds of updates of a whole long list may be `unexplained`.
-
 ## A model that counts a destination before the move
 Set `counts_before_move`, and have your listener pass on the numbers that it gets.
 
@@ -175,8 +197,9 @@ full and bare completions. The items go in front of the item that's there, or la
 the list's length. A destination at the first moved item, or just past the last, changes nothing.
 One that's between two of them, or beneath one, is out of range.
 
-A warning has to give the same numbers as its completion. Faults quote the numbers that you sent,
-and a suggestion's `edits` and `corrected` changes count their destinations your way.
+A warning has to give the same numbers as its completion, even if neither goes anywhere. Faults
+quote the numbers that you sent, and a suggestion's `edits` and `corrected` changes count their
+destinations your way.
 
 ## What it reports
 Notifications are numbered from 0 in each operation.
@@ -192,19 +215,81 @@ Notifications are numbered from 0 in each operation.
 Timing and breadth are judged only if the mirror comes out right, since a wrong index would look
 like both. [checks/faults.stet](checks/faults.stet) describes each fault.
 
+Removing an item and inserting it again in one operation is too broad, and so is a reset in which
+some items survive, even if your model really works that way. `allows_broad` accepts those.
+
 Suggestions are alternatives, with the most specific first. Each has a `cause`, the `edits` to make
 to the completions, and the `corrected` list of changes. The causes include an index taken before an
 earlier change, an index or count that's off by one, swapped ends of a move, a wrong order, and a
-change that's missing, repeated or never made ([all of them](explain/suggestions.stet)). The search
-looks for one mistake, or one habit that runs through the operation. If there are several, or a
-later change removed the evidence, the cause may be `unexplained`, with a fresh stream that works.
-So may a habit of wrong indexes, if your listener read the wrong items there, which bare completions
-avoid. A printed suggestion shows the first five items of each change, and only counts their
-children, but `edits` has them all.
+change that's missing, repeated or never made ([all of them](explain/suggestions.stet)). A printed
+suggestion shows the first five items of each change, and only counts their children, but `edits`
+has them all.
 
-A habit may be in just one end of every move. The sources may all have been taken before the
-operation, as in a sort that announces each row's old index and its new one. Or the last index of
-every source, or of every destination, may be one too high, or one too low.
+The search looks for one mistake, or one habit that runs through the operation. A habit may be in
+just one end of every move. The sources may all have been taken before the operation, as in a sort
+that announces each row's old index and its new one. Or the last index of every source, or of every
+destination, may be one too high, or one too low.
+
+## Limits
+
+### Mistakes that pass
+- Moves that undo each other pass. So does a move of more items than were needed, or any change that
+  a later one undoes without bringing an id back, since snapshots can't show what the model really
+  did.
+- An id that's duplicated only during an operation can pass, even if a notification's snapshot shows
+  both copies.
+- **With bare completions and no snapshots on the notifications, a wrong index among items that the
+  same operation inserted can't be seen.** Nor can a missing or surplus update of such an item, or
+  most mistakes beneath it or after a bare reset.
+- Without snapshots on the notifications, a broad bare update passes if it's sent twice, since the
+  values might have changed and changed back.
+
+### Reports that can mislead
+- A bare update or reset that's sent early may still fit, if a later one overwrites it. It then
+  looks too broad, and not early.
+- An early bare update of an item that's then removed can get the next notification blamed for its
+  timing.
+- If there are several mistakes, or a later change removed the evidence, the cause may be
+  `unexplained`, with a fresh stream that works. So may a habit of wrong indexes, if your listener
+  read the wrong items there, which bare completions avoid.
+- A listener that's connected twice often isn't recognized, and a lost bare removal may be answered
+  with a reset.
+- More suggestions fit bare completions than full ones, and one may be a guess among several that
+  unknown items make look alike.
+- A suggestion doesn't mend warnings or timing.
+
+### Size
+- An operation with bare completions that needs over a million items that no snapshot shows may be
+  `out_of_range`. A million of those take about 400 MB. Moving them takes little more memory,
+  however many lists they pass through.
+- A report's suggestions hold at most four million stand-ins between them. One that would pass that
+  is left out, so a faulty stream with hundreds of bare updates of a whole long list may be
+  `unexplained`.
+- Trees are walked by recursion, and a very deep one isn't refused. One of 100,000 levels can be
+  checked, but one of a million runs out of stack. Notifications can build such a tree even if your
+  snapshots are shallow, as a long path beneath an unknown item does.
+
+### Speed
+A long search isn't cut short, but you can set `suggestions_per_cause` to 0 to skip it.
+[bench/main.stet](bench/main.stet) times some of these cases.
+
+- Finding the faults takes time that grows with the number of items times the number of changes. A
+  thousand removals from 10,000 items take about 50 ms if they're correct, and 0.7 s to explain if
+  one is missing. From 100,000 items, they take 0.7 s and 13 s.
+- A thousand correct bare insertions into 10,000 items take about 50 ms, or 0.4 s if each has a
+  snapshot, and 3 s to explain if they're faulty. Bare moves and updates can be slower to explain
+  than insertions.
+- The items that bare completions announce count as items here, even if no snapshot shows them. A
+  million of those take about 1 s, and up to a second more for each change that covers them all.
+- The time for suggestions can grow with the square of the changes, of the items that were
+  reordered, or of a tree's depth. They take 6 s for a faulty stream of 40,000 changes, 15 s for a
+  reset that shuffles 40,000 items, and 20 s for a tree of 30,000 levels.
+- It grows with the square of the unannounced changes too. Merging 40,000 new rows alternately into
+  40,000, announced as one bare insertion, took 44 s and printed 40,000 lines.
+- With `counts_before_move`, an audit makes one copy of the stream, snapshots included. So 1,000
+  moves in 10,000 items that each have a snapshot take 0.7 s and not 0.3 s, and twice the memory.
+- Moves in a list of exactly 11, 22, 44 and so on items take three or four times as long, since each
+  one reallocates the list.
 
 ## What's proved
 The claims rest on definitions that never run, starting from `is_correct` in
@@ -241,48 +326,30 @@ own in [proved.stet](proved.stet). They hold for lists and for trees, with any o
 - Afterward the auditor keeps nothing of the operation but its snapshot, so a correct operation of
   full completions passes whatever came before it.
 - No input makes `audit`, `check` or printing a report panic, unless it runs out of memory or a tree
-  is too deep for the stack. Notifications can build such a tree even if your snapshots are shallow.
+  is too deep for the stack.
 
-The proofs stop there, and these are only tested:
-- That an operation with bare completions passes if some contents would, and so that a passing one
-  still passes when it's made bare, with destinations counted either way.
-- That an operation with bare completions isn't reported to disagree if some contents rebuild the
-  snapshot, and so that a suggestion's edits end the disagreement with the rest left bare.
-- That no stand-in is printed, or is the same as one of your ids or values.
-- Which faults a failing report lists, apart from a disagreement, and their details and wording.
-  That includes whether a mistimed notification is called early or late.
-- That a suggestion is found at all, that its cause is the right one, and that a fresh stream isn't
-  itself too broad. A suggestion doesn't mend warnings or timing.
-- How a suggestion is printed, and that `expect_clean` fails a test and shows the report.
-- That an audit ends, that a huge count in a notification takes no memory, and that moved items
-  leave little behind.
+## What's only tested
+- An operation with bare completions passes if some contents would make it pass. So one that passes
+  still does when it's made bare, with destinations counted either way.
+- An operation with bare completions isn't reported to disagree if some contents rebuild the
+  snapshot. So a suggestion's edits end the disagreement with the rest left bare.
+- No stand-in is printed, or is the same as one of your ids or values.
+- A failing report lists the right faults, with the right details and wording, and calls a mistimed
+  notification early or late correctly. The proofs only cover whether it
+  reports a disagreement.
+- A suggestion is found for common mistakes, its cause is the right one, and a fresh stream isn't
+  itself too broad.
+- Suggestions print as shown here, and `expect_clean` fails a test and shows the report.
+- An audit ends, a huge count in a notification takes no memory, and moved items leave little memory
+  behind.
 
 The tests have a separately written model that edits itself at random, with mistakes of index,
 order, timing and breadth planted in its streams. They also compare the verdicts on nonsense streams
 with those of a plain audit, and try the fresh stream between pairs of small trees of every shape.
 Those streams are made bare too, and in flat lists the verdicts are compared with those from trying
 all contents. The model and the plain audits count destinations both ways.
+
 [test/import.sh](test/import.sh) runs the examples above in a project of its own and proves the
 first, [test/failing_test.sh](test/failing_test.sh) reads what a failing test prints there, and
-[test/sizes.sh](test/sizes.sh) runs the largest bare streams.
-
-## Speed
-Finding the faults takes time that grows with the number of items times the number of changes. In
-[bench/main.stet](bench/main.stet), 1,000 removals from 10,000 items take about 50 ms if they're
-correct, and 0.7 s to explain if one is missing. From 100,000 items, they take 0.7 s and 13 s.
-
-1,000 correct bare insertions into 10,000 items take about 50 ms, or 0.4 s if each has a snapshot,
-and 3 s to explain if they're faulty. The items that bare completions announce count as items here,
-even if no snapshot shows them. A million of those take about 1 s and 400 MB, and up to a second
-more for each change that covers them all. Moving them takes little more memory, however many lists
-they pass through.
-
-With `counts_before_move`, an audit makes one copy of the stream, snapshots included. So 1,000 moves
-in 10,000 items that each have a snapshot take 0.7 s and not 0.3 s, and twice the memory.
-
-Suggestions can also grow with the square of the changes, of the items that were reordered, or of a
-tree's depth. They take 6 s for a faulty stream of 40,000 changes, 15 s for a reset that shuffles
-40,000 items, and 20 s for a tree of 30,000 levels. Set `suggestions_per_cause` to 0 to skip them.
-
-Trees are walked by recursion, so one of 100,000 levels can be checked, but one of a million runs
-out of stack. That includes a tree that a long path implies beneath an unknown item.
+[test/sizes.sh](test/sizes.sh) runs the largest bare streams. [AGENTS.md](AGENTS.md) shows a
+programmer around the code and the tests.

@@ -14,16 +14,16 @@ expect_report() {
   sed -n '/^  fault: /,/^  again: /s/^  //p' "$work/printed" | sed '$d' | diff "$work/expected" -
 }
 
-# Turns a program that prints a report into a test, written as the README recommends.
+# Turns a program that prints a report into a test, with `expect_clean` as the README recommends.
 as_test() {
   sed -e 's/^fn main()/test "the example"/' \
     -e 's/did, will }/did, expect_clean, will }/' \
     -e 's/Console.print("{\(.*\)}")/expect_clean(\1)/'
 }
 
-block Start 1 | as_test >"$work/example"
+block "Audit an operation" 1 | as_test >"$work/example"
 cp "$work/example" src/main.tests
-block Start 2 >"$work/expected"
+block "Audit an operation" 2 >"$work/expected"
 expect_report
 
 sed 's/:remove(\[3\], 1)/:remove([1], 1)/' "$work/example" >src/main.tests

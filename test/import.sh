@@ -6,7 +6,7 @@ set -eu
 
 # Each of these sections has a program, and then what it prints.
 for section in "A model that counts a destination before the move" \
-  "A model that gives only positions and counts" "Start"; do
+  "A model that gives only positions and counts" "Audit an operation"; do
   block "$section" 1 >src/main.stet
   block "$section" 2 >"$work/expected"
 
@@ -15,3 +15,7 @@ for section in "A model that counts a destination before the move" \
 done
 
 stet prove
+
+block "Audit in a test" 1 >src/main.tests
+stet test >"$work/printed" 2>&1
+grep -q "1 test passed" "$work/printed"
