@@ -335,8 +335,8 @@ own in [proved.stet](proved.stet). They hold for lists and for trees, with any o
   snapshot. So a suggestion's edits end the disagreement with the rest left bare.
 - No stand-in is printed, or is the same as one of your ids or values.
 - A failing report lists the right faults, with the right details and wording, and calls a mistimed
-  notification early or late correctly. The proofs only cover whether it
-  reports a disagreement.
+  notification early or late correctly. Of those, the proofs only cover whether a disagreement is
+  reported.
 - A suggestion is found for common mistakes, its cause is the right one, and a fresh stream isn't
   itself too broad.
 - Suggestions print as shown here, and `expect_clean` fails a test and shows the report.
